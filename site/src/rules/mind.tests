@@ -1,0 +1,42 @@
+fn hole_at(x: Int, has_room: Bool = true) -> Belief {
+  Belief { hole: HoleId { head: x, slot: 0 }, at: Spot { x, y: 0 }, has_room }
+}
+
+fn patch_at(x: Int, y: Int = 0, mouthful: Level = 1000, lurking: Level = 0) -> Patch {
+  Patch { at: Spot { x, y }, mouthful, lurking }
+}
+
+// In the open, this fish has a range of 430 cm.
+fn peckish(beliefs: [Belief]) -> Mind { Mind { mood: Mood { hunger: 500 }, beliefs } }
+
+expect Spot { x: 100, y: -100 }.distance_to(Spot { x: -200, y: 300 }) == 500
+
+test "a fish passes over a nearer hole that it believes is full" {
+  beliefs = [hole_at(900), hole_at(50, has_room: false), hole_at(-300)]
+  expect refuge_from(beliefs, Spot { x: 0, y: 0 }) == hole_at(-300)
+}
+
+test "a fish with no refuge dares nothing" {
+  expect peckish([]).choose([patch_at(0)]) is none
+  expect peckish([hole_at(0, has_room: false)]).choose([patch_at(0)]) is none
+}
+
+test "a fish grazes to the end of its range, and less far where a hunter could lurk" {
+  mind = peckish([hole_at(0)])
+  expect mind.dares(patch_at(430)) and not mind.dares(patch_at(431))
+  expect not mind.dares(patch_at(300, lurking: 500))
+}
+
+test "a fish takes the nearer of two equal mouthfuls, but goes farther for a better one" {
+  mind = peckish([hole_at(0)])
+  expect mind.choose([patch_at(400), patch_at(100)]) == patch_at(100)
+  expect mind.choose([patch_at(100, mouthful: 300), patch_at(400)]) == patch_at(400)
+  expect mind.choose([patch_at(100, mouthful: 950), patch_at(400)])?.at.x == 100
+}
+
+test "a narrow corridor opens between two refuges, if both have room" {
+  mind = peckish([hole_at(0), hole_at(1200)])
+  expect mind.dares(patch_at(600)) and not mind.dares(patch_at(600, y: 150))
+  expect not mind.dares(patch_at(-600))
+  expect not peckish([hole_at(0), hole_at(1200, has_room: false)]).dares(patch_at(600))
+}
