@@ -1,0 +1,43 @@
+// Lays the meadow's cells over the sea floor, and says how the grass grows and is cropped.
+import shading { Vec2, saturate, vec2 }
+import ../rules/meadow { Cell, Meadow, columns, rows, tallest }
+import ./floor
+
+const cells_per_meter: F32 = columns / floor.width
+
+// Each cell grows once in this many ticks, and they take turns so that every tick costs the same.
+const ticks_per_growth = 30
+
+const bite_radius: F32 = 0.52
+const deepest_bite: F32 = 120
+
+// Stubble recovers slowly and long leaves quickly, which keeps a halo's edge sharp.
+pub fn grow(edit grass: Meadow, tick: Size) {
+  for cell in tick % ticks_per_growth..meadow.cell_count by ticks_per_growth {
+    grass.grow(cell, 2 + grass.cells[cell] / 32)
+  }
+}
+
+// Crops a small round of grass, and returns the grams that were eaten.
+pub fn crop(edit grass: Meadow, at: Vec2) -> Size {
+  (column, row) = (column_at(at), row_at(at))
+  var eaten: Size = 0
+  for y in max(row - 2, 0)..min(row + 3, rows) {
+    for x in max(column - 2, 0)..min(column + 3, columns) {
+      center = (vec2(F32(x), F32(y)) + 0.5) / cells_per_meter
+      depth = saturate(1 - (center - at).length_squared() / (bite_radius * bite_radius))
+      eaten += grass.bite(y * columns + x, (depth * deepest_bite).to_int_clamped(0, tallest))
+    }
+  }
+
+  eaten
+}
+
+// From 0 for bare sand to 1 for full growth. Past an edge, it's the nearest grass inside.
+pub fn height_at(grass: Meadow, at: Vec2) -> F32 { F32(grass.cells[cell_at(at)]) / tallest }
+
+fn cell_at(at: Vec2) -> Cell { row_at(at) * columns + column_at(at) }
+
+fn column_at(at: Vec2) -> Int { (at.x * cells_per_meter).to_int_clamped(0, columns - 1) }
+
+fn row_at(at: Vec2) -> Int { (at.y * cells_per_meter).to_int_clamped(0, rows - 1) }

@@ -1,0 +1,19 @@
+test "cropped grass is bare just where it was bitten, and grows back in about a minute" {
+  var grass = Meadow()
+  at = vec2(20, 10)
+  eaten = crop(edit grass, at) + crop(edit grass, at) + crop(edit grass, at)
+  expect eaten == grass.eaten > 0
+  expect height_at(grass, at) == 0
+  expect height_at(grass, vec2(21, 10)) == 1 and height_at(grass, vec2(10, 20)) == 1
+
+  for tick in 0..900 { grow(edit grass, tick) }
+  expect 0.2 < height_at(grass, at) < 0.4
+  for tick in 900..2100 { grow(edit grass, tick) }
+  expect grass.standing() == Meadow().standing()
+}
+
+test "a bite at an edge doesn't wrap round to the other side" {
+  var grass = Meadow()
+  expect crop(edit grass, vec2(0, 20)) > 0 and crop(edit grass, vec2(64, 40)) > 0
+  expect height_at(grass, vec2(63.9, 19.9)) == 1
+}

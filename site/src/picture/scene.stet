@@ -1,0 +1,24 @@
+// What every shader needs to know about the frame that it's drawing.
+import shading { Camera2d, Vec2, noise, sin, smoothstep, vec2 }
+
+// `pixel` is the width of one pixel in meters, and `shadow` is how far a shadow falls from
+// something that's a meter above the floor.
+pub data Scene { camera: Camera2d, pixel: F32, time: F32, shadow: Vec2 = vec2(0.42, 0.56) }
+
+// How much of a pixel a shape covers, from the distance to its outline, which is negative inside.
+pub fn Scene.coverage(self, distance: F32) -> F32 {
+  smoothstep(@pixel * 0.7, @pixel * -0.7, distance)
+}
+
+// The swell that rolls across the lagoon, from about -1 in a trough to 1 on a crest.
+pub fn Scene.swell(self, at: Vec2) -> F32 {
+  sin(at.dot(vec2(0.62, 0.34)) - @time * 1.1 + noise(at * 0.13) * 7)
+    * (0.4 + noise(at * 0.07 + @time * 0.05) * 0.8)
+}
+
+// Noise at three scales, from 0 to 1. Each scale is turned, which hides the grid that it's made on.
+pub fn mottle(at: Vec2) -> F32 {
+  noise(at) * 0.55
+    + noise(at.rotate(vec2(1.7, 1.3))) * 0.3
+    + noise(at.rotate(vec2(1.9, -4.3))) * 0.15
+}
