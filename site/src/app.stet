@@ -26,13 +26,13 @@ task find_gpu {
 task play {
   run while @has_gpu == true and @screen is some(canvas)
 
-  var lagoon = Lagoon(), lens = Lens()
+  var lagoon = Lagoon.settled(1), lens = Lens()
   loop {
     now = await Window.next_frame()
     graphics.resize_to_display(canvas)
     lens.resize(vec2(F32(canvas.width), F32(canvas.height)))
     lagoon.tick()
-    painter.paint(canvas, lagoon, lens, F32(now / 1000))
+    painter.paint(canvas, lagoon, lens, F32(now / 1000), 0)
   }
 }
 

@@ -21,14 +21,52 @@ fn is_grass(color: TestColor) -> Bool { color.r < 110 and color.g > color.b and 
 
 fn is_deep_water(color: TestColor) -> Bool { color.r < 50 and Int(color.b) > Int(color.g) + 15 }
 
-test "the meadow is green, and the channel through it is blue" {
+fn is_sand(color: TestColor) -> Bool { color.r > 120 and color.g > 180 and color.b > 160 }
+
+fn is_coral(color: TestColor) -> Bool { Int(color.r) > Int(color.g) + 10 }
+
+// How many of the 25 points of a square, `step` meters apart, have a color of this kind.
+fn count_around(tab: BrowserTab, x: F64, y: F64, step: F64, kind: fn(TestColor) -> Bool) -> Int {
+  var found = 0
+  for k in 0..25 {
+    if kind(color_at(tab, x + F64(k % 5 - 2) * step, y + F64(k / 5 - 2) * step)) { found += 1 }
+  }
+
+  found
+}
+
+test "the first screen has a meadow, a channel, and coral heads in pale halos" {
   set_time_limit(2m)
   tab = open_lagoon()
-  expect is_grass(color_at(tab, 24, 3))
+  expect is_grass(color_at(tab, 14, 4))
   expect is_deep_water(color_at(tab, 55.5, 28))
+  expect count_around(tab, 22, 28, 0.45, is_coral) >= 8
+  expect count_around(tab, 24.6, 28, 0.2, is_sand) >= 15
+  expect count_around(tab, 28.5, 30, 0.2, is_grass) == 25
 }
 
 test "a browser with no WebGPU is told so" {
   tab = open_tab("/")
   expect tab.is_visible("This page needs WebGPU.")
+}
+
+// No coral, sand or water is as blue as a blue tang.
+fn is_blue_tang(color: TestColor) -> Bool { color.b > 150 and Int(color.b) > Int(color.g) + 35 }
+
+// How many of 120 points round a ring have a color of this kind.
+fn count_on_ring(tab: BrowserTab, x: F64, y: F64, radius: F64, kind: fn(TestColor) -> Bool) -> Int {
+  var found = 0
+  for k in 0..120 {
+    (angle, distance) = (F64(k) * 2.4, radius + F64(k % 4) * 0.25)
+    if kind(color_at(tab, x + angle.cos() * distance, y + angle.sin() * distance)) { found += 1 }
+  }
+
+  found
+}
+
+test "fish graze along the edge of their halo, and not out in the meadow" {
+  set_time_limit(2m)
+  tab = open_lagoon()
+  expect count_on_ring(tab, 11, 16.5, 2.8, is_blue_tang) > 0
+  expect count_on_ring(tab, 11, 16.5, 6, is_blue_tang) == 0
 }

@@ -23,7 +23,7 @@ pub fn keep_inside(at: Vec2, margin: F32) -> Vec2 {
 pub fn murk_at(at: Vec2) -> F32 {
   channel_x = 44 + at.y * 0.36 + sin(at.y * 0.21 + 2.6) * 3.4
   from_channel = (at.x - channel_x).abs() * 0.8
-  from_blue_hole = (at - vec2(8.5, 30)).length() * 0.8
+  from_blue_hole = (at - vec2(8.5, 30)).length() * 0.8 - 0.4
   ragged = noise(at * 0.22) * 2 + noise(at * 0.7) * 0.6
-  smoothstep(7, 0.6, min(from_channel, from_blue_hole) + ragged)
+  smoothstep(7.2, 1.4, min(from_channel, from_blue_hole) + ragged)
 }

@@ -8,8 +8,8 @@ const cells_per_meter: F32 = columns / floor.width
 // Each cell grows once in this many ticks, and they take turns so that every tick costs the same.
 const ticks_per_growth = 30
 
-const bite_radius: F32 = 0.52
-const deepest_bite: F32 = 120
+const bite_radius: F32 = 0.6
+const deepest_bite: F32 = 70
 
 // Stubble recovers slowly and long leaves quickly, which keeps a halo's edge sharp.
 pub fn grow(edit grass: Meadow, tick: Size) {

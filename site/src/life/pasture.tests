@@ -1,7 +1,8 @@
 test "cropped grass is bare just where it was bitten, and grows back in about a minute" {
   var grass = Meadow()
   at = vec2(20, 10)
-  eaten = crop(edit grass, at) + crop(edit grass, at) + crop(edit grass, at)
+  var eaten = 0
+  for _ in 0..5 { eaten += crop(edit grass, at) }
   expect eaten == grass.eaten > 0
   expect height_at(grass, at) == 0
   expect height_at(grass, vec2(21, 10)) == 1 and height_at(grass, vec2(10, 20)) == 1

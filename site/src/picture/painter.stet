@@ -3,21 +3,25 @@ import browser
 import graphics { Frame }
 import shading { black, transparent, vec2 }
 import ../life/lagoon { Lagoon }
+import ./coral
 import ./lens { Lens }
 import ./scene { Scene }
+import ./school
 import ./seabed
 import ./water
 
-pub fn paint(canvas: HTMLCanvasElement, lagoon: Lagoon, lens: Lens, time: F32) {
+pub fn paint(canvas: HTMLCanvasElement, lagoon: Lagoon, lens: Lens, time: F32, lag: F32) {
   var frame = Frame.new(canvas)
   (width, height) = (max(frame.width, frame.height), min(frame.width, frame.height))
   camera = lens.camera()
-  scene = Scene { camera, pixel: camera.size.x / F32(width), time }
+  scene = Scene { camera, pixel: camera.size.x / F32(width), time, lag }
 
   ground = seabed.survey(edit frame, lagoon.grass)
   below = frame.render_to_texture(width, height, transparent, (edit pass) => {
     pass.camera = camera
     seabed.draw(edit pass, scene, ground)
+    coral.draw(edit pass, scene, lagoon.reef)
+    school.draw(edit pass, scene, lagoon)
   })
 
   frame.render_to_screen(black, (edit pass) => {

@@ -1,9 +1,16 @@
 // What every shader needs to know about the frame that it's drawing.
-import shading { Camera2d, Vec2, noise, sin, smoothstep, vec2 }
+import shading { Camera2d, Vec2, noise, sin, smoothstep, srgb, vec2 }
 
-// `pixel` is the width of one pixel in meters, and `shadow` is how far a shadow falls from
-// something that's a meter above the floor.
-pub data Scene { camera: Camera2d, pixel: F32, time: F32, shadow: Vec2 = vec2(0.42, 0.56) }
+// The color of a shadow.
+pub const shade = srgb(0x042430)
+
+pub data Scene {
+  camera: Camera2d,
+  pixel: F32,                       // The width of one pixel, in meters.
+  time: F32,                        // The seconds that the waves have been rolling for.
+  lag: F32,                         // How many seconds before the latest tick this frame falls.
+  shadow: Vec2 = vec2(0.42, 0.56),  // Where the shadow falls of something that's a meter up.
+}
 
 // How much of a pixel a shape covers, from the distance to its outline, which is negative inside.
 pub fn Scene.coverage(self, distance: F32) -> F32 {

@@ -13,12 +13,13 @@ import ./scene { Scene, mottle }
 const blade_count = 100_000
 const blade_width: F32 = 0.085
 
-const pale_sand = srgb(0xfdf4dc)
-const dull_sand = srgb(0xe3d8b4)
-const stubble = srgb(0xa9bd78)
+const pale_sand = srgb(0xfff7e2)
+const dull_sand = srgb(0xcfd3b2)
+const fringe = srgb(0x8cc7a0)
+const stubble = srgb(0x86ad68)
 const leaf_litter = srgb(0x173f36)
-const deep_green = srgb(0x1c6648)
-const fresh_green = srgb(0x559548)
+const deep_green = srgb(0x1e633e)
+const fresh_green = srgb(0x57923f)
 const olive = srgb(0x8c9a42)
 
 // A texture of the whole floor. Its red is the grass's height, a little smoothed. Its green is the
@@ -61,16 +62,28 @@ fn floor_color(at: Vec2, scene: Scene, ground: Texture) -> Rgb {
   grain = noise(at * 5.3)
   height = height_at(ground, at) + (grain - 0.5) * 0.1
   shade = smoothstep(0.4, 1, height_at(ground, at - scene.shadow * 0.5)) * 0.3
-  sand = sand_color(at, grain) * (1 - shade)
+  sand =
+    sand_color(at, grain).mix(fringe, smoothstep(0, 0.75, grass_near(ground, at))) * (1 - shade)
   sand
-    .mix(stubble, smoothstep(0.08, 0.45, height) * 0.7)
-    .mix(leaf_litter, smoothstep(0.3, 0.8, height))
+    .mix(stubble, smoothstep(0.03, 0.4, height) * 0.7)
+    .mix(leaf_litter, smoothstep(0.35, 0.95, height))
+}
+
+// Fallen leaves stain the sand for a meter or so from the meadow's edge.
+fn grass_near(ground: Texture, at: Vec2) -> F32 {
+  var sum: F32 = 0
+  for k in 0..8 {
+    sum += height_at(ground, at + direction(F32(k) * 2.4) * (0.4 + F32(k) * 0.13))
+  }
+
+  sum / 8
 }
 
 fn sand_color(at: Vec2, grain: F32) -> Rgb {
   drift = noise(at * 0.55)
   ripple = sin(at.dot(vec2(11, 6)) + drift * 13 + noise(at * 1.7) * 3)
-  dull_sand.mix(pale_sand, drift * 0.6 + 0.4) * (0.93 + ripple * 0.04 + grain * 0.05)
+  dull_sand.mix(pale_sand, smoothstep(0.1, 0.8, drift * 0.6 + noise(at * 0.23) * 0.4))
+    * (0.93 + ripple * drift * 0.07 + grain * 0.06)
 }
 
 // A point of a blade's triangle. `along` runs from 0 at its root to 1 at its point, and `across`

@@ -1,11 +1,11 @@
 // The water between the floor and the viewer, which bends, tints and dapples all that's under it.
 import graphics { Texture }
-import shading { Rgb, Vec2, exp, fract, noise, rgb, sin, smoothstep, srgb, vec2 }
+import shading { Rgb, Vec2, direction, exp, fract, noise, rgb, sin, smoothstep, srgb, vec2 }
 import ../life/floor
 import ./scene { Scene }
 
 // How much of each color a meter of water absorbs.
-const absorption = rgb(0.42, 0.075, 0.085)
+const absorption = rgb(0.52, 0.06, 0.04)
 const shallow_glow = srgb(0x14a8b4)
 const deep_glow = srgb(0x0b4f88)
 const sunlit_water = rgb(0.9, 1.3, 1)
@@ -18,15 +18,21 @@ pub fn look_through(uv: Vec2, scene: Scene, below: Texture, ground: Texture) -> 
   seen = below.sample(uv + ripple * (0.018 + here.g * 0.05) / scene.camera.size).rgb()
 
   sun = 1 - cloud_at(at, scene.time) * 0.26
-  dapple = caustics(at + ripple * 0.16, scene.time) * (1 - here.g) * sun.powi(4)
-  lit = seen * (sun * (1.02 + dapple * 0.4)) + sunlit_water * (dapple * 0.05)
+  dapple = caustics(
+    (at + ripple * 0.2 + direction(noise(at * 0.4 + scene.time * 0.1) * 7) * 0.4) * 1.05,
+    scene.time,
+  ) * (1 - here.g) * sun.powi(4)
+  lit = seen * (sun * (1 + dapple * 0.3)) + sunlit_water * (dapple * 0.03)
 
-  depth = 1 + (1 - here.b) * 0.7 + here.g * here.g * 4
+  depth = 1.1 + (1 - here.b) * 0.9 + here.g * here.g * 4
   glow = shallow_glow.mix(deep_glow, smoothstep(0, 1, here.g)) * (sun + scene.swell(at) * 0.09)
   color =
     glow.mix(lit * (absorption * -depth).map(exp), exp(depth * -0.085 - here.g * here.g * 0.5))
   color * (1.08 - (uv - 0.5).length_squared() * 0.55)
 }
+
+// Brightens a color by what the shallows will take from it, for things that are near the surface.
+pub fn undimmed(color: Rgb) -> Rgb { color * (absorption * 1.5).map(exp) }
 
 // The slope of the small waves on the surface.
 fn ripple_at(at: Vec2, time: F32) -> Vec2 {
@@ -41,14 +47,18 @@ fn cloud_at(at: Vec2, time: F32) -> F32 {
   smoothstep(0.58, 0.85, noise(drifted) * 0.8 + noise(drifted * 3.1) * 0.2)
 }
 
-// The net of light that waves focus on the floor. Three lattices slide over each other, and it's
-// bright wherever a place is far from the points of all three.
+// The net of light that waves focus on the floor. Bubbles of shade circle in the squares of a grid,
+// and it's bright along the seams, where the two nearest are about as near as each other.
 fn caustics(at: Vec2, time: F32) -> F32 {
-  var nearest: F32 = 1, lattice = at * 0.62
-  for _ in 0..3 {
-    lattice = lattice.rotate(vec2(0.55, 0.74)) + vec2(0.11, 0.06) * time
-    nearest = min(nearest, (lattice.map(fract) - 0.5).length())
+  square = at - at.map(fract)
+  var nearest: F32 = 2, second: F32 = 2
+  for k in 0..9 {
+    neighbor = square + vec2(F32(k % 3), F32(k / 3)) - 1
+    phase = fract(sin(neighbor.dot(vec2(1.29, 7.82))) * 437.5)
+    distance =
+      (neighbor + 0.5 + direction(phase * 40 + time * (phase - 0.5) * 2.4) * 0.38 - at).length()
+    (nearest, second) = (min(nearest, distance), min(second, max(nearest, distance)))
   }
 
-  min((nearest * 2.1).powi(5), 1.3)
+  exp((nearest - second) * 7) * nearest * nearest * 3
 }

@@ -77,7 +77,7 @@ pub fn Mind.worth(self, patch: Patch) -> Int? {
   exposure = try exposure_at(@beliefs, patch.at)
   range = @mood.range(patch.lurking)
   if exposure > range { return none }
-  patch.mouthful * (@mood.hunger + 400) / utmost - 160 * exposure / range
+  patch.mouthful * (@mood.hunger + 400) / utmost - 110 * exposure / range
 }
 
 pub fn Mind.dares(self, patch: Patch) -> Bool { @worth(patch) is not none }

@@ -1,0 +1,26 @@
+import math { tau }
+import shading { Vec2, direction }
+import ./body { ticks_per_second }
+import ./lagoon { Lagoon }
+import ./pasture
+
+pub fn run_for(edit lagoon: Lagoon, seconds: Int) {
+  for _ in 0..seconds * ticks_per_second { lagoon.tick() }
+}
+
+// The mean height of the grass on a circle, from 0 to 1.
+pub fn height_around(lagoon: Lagoon, center: Vec2, radius: F32) -> F32 {
+  var sum: F32 = 0
+  for k in 0..24 {
+    sum += pasture.height_at(lagoon.grass, center + direction(F32(k) * tau / 24) * radius)
+  }
+
+  sum / 24
+}
+
+// How far from its center a halo is more sand than grass.
+pub fn halo_radius(lagoon: Lagoon, center: Vec2) -> F32 {
+  var radius: F32 = 1
+  while height_around(lagoon, center, radius) < 0.5 { radius += 0.1 }
+  radius
+}

@@ -1,0 +1,72 @@
+// The coral heads, and the holes in them.
+import shading { Vec2, direction, random, sqrt }
+import ../rules/hole { Hole }
+import ../rules/mind { Belief, HoleId }
+import ./fish { Fish }
+import ./floor
+
+pub const most_heads = 32
+
+// Heads stand far enough apart that two fully grown ones don't overlap.
+const spacing: F32 = 3.6
+
+// Turning by this much each time spreads things evenly round a center.
+pub const golden_angle: F32 = 2.39996
+
+pub table Stage | hole_count: Int {
+  small         | 4
+  medium        | 6
+  large         | 9
+}
+
+// `spread` is how many holes' worth of coral has grown so far. It's only for show, and soon catches
+// up.
+pub data Head { id: Size, at: Vec2, holes: List<Hole<Fish>> = [], spread: F32 = 1.5 }
+
+pub fn Head.radius(self) -> F32 { 0.5 * sqrt(F32(@holes.size)) + 0.3 }
+
+pub fn Head.capacity(self) -> Int { @holes.sum(hole => hole.capacity) }
+
+// The holes lie on a spiral, so a head can gain more without moving those that it has.
+pub fn Head.mouth(self, slot: Int) -> Vec2 {
+  @at + direction(F32(slot) * golden_angle + F32(@id % 44)) * (0.46 * sqrt(F32(slot) + 0.6))
+}
+
+// What's really so of one hole.
+pub fn Head.truth(self, slot: Int) -> Belief {
+  Belief {
+    hole: HoleId { head: @id, slot },
+    at: floor.to_spot(@mouth(slot)),
+    has_room: @holes[slot].has_room(),
+  }
+}
+
+fn Head.grow_to(edit self, stage: Stage) {
+  while @holes.size < stage.hole_count {
+    capacity = (3 + random(@id * 16 + @holes.size) * 4).to_int_clamped(3, 6)
+    @holes.push(Hole.new<Fish>(capacity))
+  }
+}
+
+pub type Refusal = too_close | too_many
+
+pub type Reef { pub heads: List<Head> = [], next_id: Size = 0 }
+
+pub fn Reef.new() -> Reef { Reef {} }
+
+pub fn Reef.plant(edit self, wanted: Vec2, stage: Stage) {
+  at = floor.keep_inside(wanted, 1)
+  if @heads.size >= most_heads { fail Refusal.too_many }
+  if @heads.any(head => (head.at - at).length() < spacing) { fail Refusal.too_close }
+  var head = Head { id: @next_id, at }
+  head.grow_to(stage)
+  @heads.push(head)
+  @next_id += 1
+}
+
+// The position in `heads` of the one that has this id, unless it has been lifted.
+pub fn Reef.find(self, id: Int) -> Int? { @heads.find_where(head => head.id == id) }
+
+pub fn Reef.tick(edit self) {
+  for edit head in @heads { head.spread += (F32(head.holes.size) - head.spread) * 0.08 }
+}
