@@ -70,3 +70,12 @@ test "fish graze along the edge of their halo, and not out in the meadow" {
   expect count_on_ring(tab, 11, 16.5, 2.8, is_blue_tang) > 0
   expect count_on_ring(tab, 11, 16.5, 6, is_blue_tang) == 0
 }
+
+fn is_shadow(color: TestColor) -> Bool { color.g < 62 and color.b < 62 }
+
+test "the shark's shadow lies on the meadow" {
+  set_time_limit(2m)
+  tab = open_lagoon()
+  expect count_around(tab, 41.2, 19.5, 0.1, is_shadow) == 25
+  expect count_around(tab, 41.2, 17, 0.1, is_shadow) == 0
+}

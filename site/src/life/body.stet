@@ -9,17 +9,18 @@ pub const tick_seconds: F32 = 1.0 / 30.0
 // beat.
 pub data Body { at: Vec2, heading: F32, speed: F32 = 0, turning: F32 = 0, stroke: F32 = 0 }
 
-// A way of swimming: its top speed, and the fastest that it turns.
-pub data Gait { speed: F32, agility: F32 }
+// A way of swimming. `agility` is the fastest that it turns, and `response` is how much of a change
+// of speed or course takes effect in one tick.
+pub data Gait { speed: F32, slowest: F32 = 0.3, agility: F32, response: F32 }
 
 // A swimmer slows down to turn, so that it doesn't circle a goal that's close beside it.
 pub fn Body.swim_toward(edit self, goal: Vec2, gait: Gait) {
   way = goal - @at
   forward = direction(@heading)
   off_course = forward.cross(way).atan2(forward.dot(way))
-  @turning = clamp(off_course * gait.agility, -gait.agility, gait.agility)
-  wanted_speed = min(gait.speed, way.length() * 5 + 0.3) / (1 + off_course * off_course * 0.6)
-  @speed += (wanted_speed - @speed) * 0.25
+  @turning += (clamp(off_course, -1, 1) * gait.agility - @turning) * min(gait.response * 2, 1)
+  wanted_speed = min(gait.speed, way.length() * 5) / (1 + off_course * off_course * 0.6)
+  @speed += (max(wanted_speed, gait.slowest) - @speed) * gait.response
   @advance()
 }
 

@@ -12,7 +12,7 @@ import ./pasture
 import ./reef { Reef }
 import ./senses
 
-const amble = Gait { speed: 2.1, agility: 7 }
+const amble = Gait { speed: 2.1, agility: 7, response: 0.3 }
 
 // A fish's mood changes once in this many ticks.
 const ticks_per_heartbeat = 6

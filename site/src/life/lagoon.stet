@@ -7,12 +7,14 @@ import ./fish { Fish, Species }
 import ./layouts
 import ./pasture
 import ./reef { Head, Reef, Stage }
+import ./shark { Shark }
 
 // `swimmers` are the fish in open water.
 pub type Lagoon {
   pub readonly grass: Meadow,
   pub readonly reef: Reef,
   pub readonly swimmers: List<Fish> = [],
+  pub shark: Shark = Shark(),
   pub readonly ticks: Size = 0,
   next_fish: Size = 0,
   rng: Rng,
@@ -29,7 +31,9 @@ pub fn Lagoon.settled(seed: Int) -> Lagoon {
     lagoon.plant(planting.at, planting.stage) catch _ { panic("a layout's heads all fit") }
   }
 
+  lagoon.shark.send_away()
   for _ in 0..45 * ticks_per_second { lagoon.tick() }
+  lagoon.shark = Shark()
   lagoon
 }
 
@@ -53,5 +57,6 @@ pub fn Lagoon.tick(edit self) {
   @ticks += 1
   pasture.grow(edit @grass, @ticks)
   @reef.tick()
+  @shark.tick(@reef, edit @rng)
   for edit swimmer in @swimmers { swimmer.tick(@reef, edit @grass, edit @rng) }
 }

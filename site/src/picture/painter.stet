@@ -24,7 +24,8 @@ pub fn paint(canvas: HTMLCanvasElement, lagoon: Lagoon, lens: Lens, time: F32, l
     school.draw(edit pass, scene, lagoon)
   })
 
+  shark = lagoon.shark.body.earlier(lag)
   frame.render_to_screen(black, (edit pass) => {
-    pass.fill(pixel => water.look_through(lens.turn(pixel.uv), scene, below, ground))
+    pass.fill(pixel => water.look_through(lens.turn(pixel.uv), scene, below, ground, shark))
   })
 }

@@ -1,5 +1,5 @@
 // What every shader needs to know about the frame that it's drawing.
-import shading { Camera2d, Vec2, noise, sin, smoothstep, srgb, vec2 }
+import shading { Camera2d, Vec2, noise, saturate, sin, smoothstep, srgb, vec2 }
 
 // The color of a shadow.
 pub const shade = srgb(0x042430)
@@ -28,4 +28,9 @@ pub fn mottle(at: Vec2) -> F32 {
   noise(at) * 0.55
     + noise(at.rotate(vec2(1.7, 1.3))) * 0.3
     + noise(at.rotate(vec2(1.9, -4.3))) * 0.15
+}
+
+// How far along a line its nearest point to `at` is, from 0 at its start to 1 at its end.
+pub fn share_along(at: Vec2, start: Vec2, end: Vec2) -> F32 {
+  saturate((at - start).dot(end - start) / max((end - start).length_squared(), 0.000001))
 }

@@ -1,8 +1,10 @@
 // The water between the floor and the viewer, which bends, tints and dapples all that's under it.
 import graphics { Texture }
 import shading { Rgb, Vec2, direction, exp, fract, noise, rgb, sin, smoothstep, srgb, vec2 }
+import ../life/body { Body }
 import ../life/floor
 import ./scene { Scene }
+import ./shadow
 
 // How much of each color a meter of water absorbs.
 const absorption = rgb(0.52, 0.06, 0.04)
@@ -11,13 +13,15 @@ const deep_glow = srgb(0x0b4f88)
 const sunlit_water = rgb(0.9, 1.3, 1)
 
 // The color that the viewer sees at `uv`, where `below` is a picture of the floor and its animals.
-pub fn look_through(uv: Vec2, scene: Scene, below: Texture, ground: Texture) -> Rgb {
+pub fn look_through(uv: Vec2, scene: Scene, below: Texture, ground: Texture, shark: Body) -> Rgb {
   at = scene.camera.top_left + uv * scene.camera.size
   here = ground.sample(at / floor.size)
   ripple = ripple_at(at, scene.time)
   seen = below.sample(uv + ripple * (0.018 + here.g * 0.05) / scene.camera.size).rgb()
 
-  sun = 1 - cloud_at(at, scene.time) * 0.26
+  // The shark's shadow is faint in murky water, for the viewer as for the fish.
+  hidden = shadow.darkness_at(at + ripple * 0.03, shark) * (0.86 - here.g * 0.36)
+  sun = (1 - cloud_at(at, scene.time) * 0.26) * (1 - hidden)
   dapple = caustics(
     (at + ripple * 0.2 + direction(noise(at * 0.4 + scene.time * 0.1) * 7) * 0.4) * 1.05,
     scene.time,
@@ -25,7 +29,8 @@ pub fn look_through(uv: Vec2, scene: Scene, below: Texture, ground: Texture) -> 
   lit = seen * (sun * (1 + dapple * 0.3)) + sunlit_water * (dapple * 0.03)
 
   depth = 1.1 + (1 - here.b) * 0.9 + here.g * here.g * 4
-  glow = shallow_glow.mix(deep_glow, smoothstep(0, 1, here.g)) * (sun + scene.swell(at) * 0.09)
+  glow =
+    shallow_glow.mix(deep_glow, smoothstep(0, 1, here.g)) * (sun * (1 + scene.swell(at) * 0.09))
   color =
     glow.mix(lit * (absorption * -depth).map(exp), exp(depth * -0.085 - here.g * here.g * 0.5))
   color * (1.08 - (uv - 0.5).length_squared() * 0.55)
