@@ -30,6 +30,14 @@ pub fn Body.coast(edit self) {
   @advance()
 }
 
+// Eases to a stop at a place, and turns to face this way.
+pub fn Body.settle(edit self, at: Vec2, facing: F32) {
+  @at = @at.mix(at, 0.25)
+  @turning = (modulo(facing - @heading + tau / 2, tau) - tau / 2) * 5
+  @speed = 0
+  @advance()
+}
+
 fn Body.advance(edit self) {
   @heading = modulo(@heading + @turning * tick_seconds, tau)
   @at += direction(@heading) * (@speed * tick_seconds)

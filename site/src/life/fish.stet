@@ -3,26 +3,26 @@ import math { tau }
 import random { Rng }
 import shading { Vec2, direction }
 import ../rules/meadow { Meadow }
-import ../rules/mind { Mind, Patch, refuge_from }
+import ../rules/mind { Belief, HoleId, Mind, refuge_from }
 import ../rules/mood { Mood, utmost }
 import ./body { Body, Gait }
-import ./cover
+import ./cover { Cover }
 import ./floor
 import ./pasture
 import ./reef { Reef }
-import ./senses
+import ./senses { Alarm }
 
 const amble = Gait { speed: 2.1, agility: 7, response: 0.3 }
+const sprint = Gait { speed: 7.5, slowest: 1.5, agility: 16, response: 0.45 }
 
 // A fish's mood changes once in this many ticks.
 const ticks_per_heartbeat = 6
 
-// How far away each of the patches that a fish considers may be. Most are just ahead of it.
-const reaches: [F32; 8] = [0.7, 0.9, 1.2, 1.5, 1.8, 2.4, 3.5, 6]
+// Neighbors notice that a fish has bolted after this many ticks, so a panic spreads as a wave.
+const ticks_to_notice = 4
 
-// A fish that's `retreating` has found nothing that it dares to eat, and one that's `searching`
-// knows of no hole with room.
-pub type Errand = foraging(Vec2) | chewing | retreating(Vec2) | searching(Vec2)
+// A fright that's weaker than this is ignored, so the wave dies out.
+const least_fright = 280
 
 pub table Species | title: Str {
   blue_tang       | "Blue tang"
@@ -31,16 +31,26 @@ pub table Species | title: Str {
   convict         | "Convict surgeonfish"
 }
 
-// `patience` is the number of ticks until it next thinks again, and `eaten` is in grams.
+pub type Errand =
+  | foraging(Vec2)
+  | chewing
+  | retreating(Vec2)  // It sees nothing that it dares to eat.
+  | searching(Vec2)   // It knows of no hole with room.
+  | dashing(Belief)
+  | stranded(Vec2)  // It's frightened, and knows of no hole with room.
+  | hiding
+
 pub type Fish {
   pub readonly id: Size,
   pub readonly species: Species,
   pub readonly body: Body,
   pub readonly mind: Mind,
   pub readonly errand: Errand = :chewing,
-  pub readonly age: Size = 0,
-  pub readonly eaten: Size = 0,
-  patience: Int = 0,
+  pub readonly age: Size = 0,    // In ticks.
+  pub readonly eaten: Size = 0,  // In grams.
+  pub readonly tucked: F32 = 0,  // How far it has drawn into a hole, from 0 to 1.
+  patience: Int = 0,             // The ticks until it thinks again.
+  bolted_at: Int? = none,        // Its age when it last bolted.
 }
 
 pub fn Fish.new(id: Size, species: Species, at: Vec2, edit rng: Rng) -> Fish {
@@ -48,15 +58,8 @@ pub fn Fish.new(id: Size, species: Species, at: Vec2, edit rng: Rng) -> Fish {
   Fish { id, species, body: Body { at, heading: F32(rng.float()) * tau }, mind: Mind { mood } }
 }
 
-pub fn Fish.tick(edit self, reef: Reef, edit grass: Meadow, edit rng: Rng) {
-  @grow_older()
-  match @errand {
-    :foraging(patch) if @body.is_within(0.25, patch) => @bite(edit grass, edit rng)
-    :foraging(goal) | :retreating(goal) | :searching(goal) => @body.swim_toward(goal, amble)
-    :chewing => @body.coast()
-  }
-
-  if @patience <= 0 { @think(reef, grass, edit rng) }
+fn Fish.begin(edit self, errand: Errand, patience: Int) {
+  (@errand, @patience) = (errand, patience)
 }
 
 // A full fish digests faster than an empty one, so its hunger settles wherever its meals put it.
@@ -64,8 +67,31 @@ fn Fish.grow_older(edit self) {
   @age += 1
   @patience -= 1
   if @age % ticks_per_heartbeat == 0 {
-    @mind.mood.pass_time(hungrier: 1 + (utmost - @mind.mood.hunger) / 100, calmer: 8)
+    @mind.mood.pass_time(hungrier: 1 + (utmost - @mind.mood.hunger) / 100, calmer: 6)
   }
+}
+
+fn Fish.look_around(edit self, reef: Reef, edit rng: Rng) {
+  @mind.beliefs = senses.look_around(@body.at, @mind.beliefs, reef, edit rng)
+}
+
+pub fn Fish.refuge(self) -> Belief? { refuge_from(@mind.beliefs, floor.to_spot(@body.at)) }
+
+// ## Grazing
+
+// One tick of life in open water.
+pub fn Fish.swim(edit self, reef: Reef, edit grass: Meadow, cover: Cover, edit rng: Rng) {
+  @grow_older()
+  @tucked *= 0.8
+  match @errand {
+    :foraging(patch) if @body.is_within(0.25, patch) => @bite(edit grass, edit rng)
+    :foraging(goal) | :retreating(goal) | :searching(goal) => @body.swim_toward(goal, amble)
+    :dashing(refuge) => @body.swim_toward(floor.from_spot(refuge.at), sprint)
+    :stranded(goal) => @body.swim_toward(goal, sprint)
+    :chewing | :hiding => @body.coast()
+  }
+
+  if @patience <= 0 { @think(reef, grass, cover, edit rng) }
 }
 
 // Young shoots are richer than old leaves, so a large mouthful is only a little better than a small
@@ -77,35 +103,76 @@ fn Fish.bite(edit self, edit grass: Meadow, edit rng: Rng) {
   @begin(:chewing, rng.between(6, 16))
 }
 
-fn Fish.begin(edit self, errand: Errand, patience: Int) {
-  (@errand, @patience) = (errand, patience)
-}
-
-fn Fish.think(edit self, reef: Reef, grass: Meadow, edit rng: Rng) {
-  @mind.beliefs = senses.look_around(@body.at, @mind.beliefs, reef, edit rng)
-  if @mind.choose(@patches_in_view(grass, edit rng)) is some(patch) {
+fn Fish.think(edit self, reef: Reef, grass: Meadow, cover: Cover, edit rng: Rng) {
+  @look_around(reef, edit rng)
+  if @mind.choose(senses.patches_in_view(@body, grass, cover, edit rng)) is some(patch) {
     @begin(:foraging(floor.from_spot(patch.at)), 120)
-  } else if refuge_from(@mind.beliefs, floor.to_spot(@body.at)) is some(refuge) {
+  } else if @refuge() is some(refuge) {
     @begin(:retreating(floor.from_spot(refuge.at)), 15)
   } else {
-    @begin(:searching(@somewhere_ahead(8, 0.7, edit rng)), 20)
+    @begin(:searching(senses.somewhere_ahead(@body, 8, 0.7, edit rng)), 20)
   }
 }
 
-fn Fish.patches_in_view(self, grass: Meadow, edit rng: Rng) -> List<Patch> {
-  reaches.map(reach => {
-    at = @somewhere_ahead(reach, 2.4, edit rng)
-    Patch {
-      at: floor.to_spot(at),
-      mouthful: cover.to_level(pasture.height_at(grass, at).sqrt()),
-      lurking: cover.lurking_at(at, grass),
-    }
-  })
+// ## Fleeing
+
+pub fn Fish.is_fleeing(self) -> Bool { @errand is :dashing(_) | :stranded(_) }
+
+// Returns whether the fish took fright.
+pub fn Fish.notice(edit self, alarm: Alarm) -> Bool {
+  fright = alarm.fright_at(@body.at) else return false
+  if fright < least_fright { return false }
+  @mind.mood.startle(fright)
+  if @errand is :hiding {
+    @patience = max(@patience, @time_to_hide())
+  } else if not @is_fleeing() {
+    @bolted_at = @age
+    @flee(@body.at - alarm.at)
+  }
+
+  true
 }
 
-// A random place that's at most `reach` away, and at most `spread` radians to either side.
-fn Fish.somewhere_ahead(self, reach: F32, spread: F32, edit rng: Rng) -> Vec2 {
-  (side, distance) = rng.float32_pair()
-  way = direction(@body.heading + (side * 2 - 1) * spread) * (reach * (0.6 + distance * 0.4))
-  floor.keep_inside(@body.at + way, 0.2)
+// It dashes for the nearest hole that it believes has room, and failing that, straight away.
+fn Fish.flee(edit self, away: Vec2) {
+  match @refuge() {
+    some(refuge) => @begin(:dashing(refuge), 150)
+    none => @begin(:stranded(floor.keep_inside(@body.at + away.normalize_or_zero() * 6, 0.2)), 18)
+  }
 }
+
+// The alarm that its neighbors get from seeing it bolt. It's weaker than the fright that caused it.
+pub fn Fish.alarm(self) -> Alarm? {
+  if @bolted_at != @age - ticks_to_notice { return none }
+  Alarm { at: @body.at, radius: 2.4, fright: @mind.mood.scare * 3 / 4 }
+}
+
+// ## Hiding
+
+// The hole that it has dashed to the mouth of.
+pub fn Fish.hole_reached(self) -> HoleId? {
+  :dashing(refuge) = @errand else return none
+  if @body.is_within(0.35, floor.from_spot(refuge.at)) { refuge.hole } else { none }
+}
+
+// It was wrong about this hole. It's close enough to see that now, so it looks round and tries
+// another.
+pub fn Fish.be_turned_away(edit self, reef: Reef, edit rng: Rng) {
+  @look_around(reef, edit rng)
+  @flee(direction(@body.heading))
+}
+
+// The fish of one hole come out one at a time, since each has a nerve of its own.
+fn Fish.time_to_hide(self) -> Int { 30 + @mind.mood.scare / 12 + @id * 37 % 90 }
+
+// One tick of life in a hole, where it turns to face out from its seat.
+pub fn Fish.hide(edit self, mouth: Vec2, facing: F32) {
+  if @errand is not :hiding { @begin(:hiding, @time_to_hide()) }
+  @grow_older()
+  @tucked += (1 - @tucked) * 0.25
+  @body.settle(mouth, facing)
+}
+
+pub fn Fish.dares_come_out(self) -> Bool { @errand is :hiding and @patience <= 0 }
+
+pub fn Fish.come_out(edit self) { @begin(:chewing, 0) }

@@ -1,6 +1,7 @@
 import math { tau }
 import shading { Vec2, direction }
 import ./body { ticks_per_second }
+import ./fish { Fish }
 import ./lagoon { Lagoon }
 import ./pasture
 
@@ -23,4 +24,10 @@ pub fn halo_radius(lagoon: Lagoon, center: Vec2) -> F32 {
   var radius: F32 = 1
   while height_around(lagoon, center, radius) < 0.5 { radius += 0.1 }
   radius
+}
+
+pub fn all_fish(lagoon: Lagoon) -> List<Fish> {
+  var found = List<Fish>()
+  lagoon.each_fish(one => found.push(one))
+  found
 }

@@ -2,17 +2,23 @@
 import random { Rng }
 import shading { Vec2 }
 import ../rules/meadow { Meadow }
-import ./body { ticks_per_second }
+import ./body { tick_seconds, ticks_per_second }
+import ./cover { Cover }
 import ./fish { Fish, Species }
 import ./layouts
 import ./pasture
 import ./reef { Head, Reef, Stage }
+import ./senses { Alarm }
 import ./shark { Shark }
 
-// `swimmers` are the fish in open water.
+// How often the fish's memory of the shark is brought up to date.
+const ticks_per_memory = 6
+
+// `swimmers` are the fish in open water. The others are inside the reef's holes.
 pub type Lagoon {
   pub readonly grass: Meadow,
   pub readonly reef: Reef,
+  pub readonly cover: Cover = Cover(),
   pub readonly swimmers: List<Fish> = [],
   pub shark: Shark = Shark(),
   pub readonly ticks: Size = 0,
@@ -53,10 +59,49 @@ fn species_for(head: Head, edit rng: Rng) -> Species {
   Species.all[if rng.chance(0.7) { head.id % kinds } else { rng.below(kinds) }]
 }
 
+// Calls `visit` with every fish, whether it's in a hole or in the open.
+pub fn Lagoon.each_fish(self, visit: fn(Fish)) {
+  for head in @reef.heads {
+    for hole in head.holes {
+      for guest in hole.guests { visit(guest) }
+    }
+  }
+
+  for swimmer in @swimmers { visit(swimmer) }
+}
+
 pub fn Lagoon.tick(edit self) {
   @ticks += 1
   pasture.grow(edit @grass, @ticks)
-  @reef.tick()
   @shark.tick(@reef, edit @rng)
-  for edit swimmer in @swimmers { swimmer.tick(@reef, edit @grass, edit @rng) }
+  threat = senses.alarm_of(@shark.body, @grass)
+  @swimmers.append(@reef.tick(threat))
+  @spread_fear(threat)
+  for edit swimmer in @swimmers { swimmer.swim(@reef, edit @grass, @cover, edit @rng) }
+  @take_shelter()
+}
+
+fn Lagoon.spread_fear(edit self, threat: Alarm) {
+  bolts = @swimmers.filter_map(swimmer => swimmer.alarm())
+  for edit swimmer in @swimmers {
+    if swimmer.notice(threat) { continue }
+    for bolt in bolts {
+      if not swimmer.is_fleeing() { _ = swimmer.notice(bolt) }
+    }
+  }
+
+  if @ticks % ticks_per_memory != 0 { return }
+  var sighting: Vec2? = none
+  @each_fish(watcher => if threat.is_seen_from(watcher.body.at) { sighting = threat.at })
+  @cover.remember(sighting, ticks_per_memory * tick_seconds)
+}
+
+// Each fish that has reached a hole gets in, or finds out that it can't.
+fn Lagoon.take_shelter(edit self) {
+  for place in reverse 0..@swimmers.size {
+    hole = @swimmers[place].hole_reached() else continue
+    var refused = @reef.admit(hole, @swimmers.swap_remove(place)) else continue
+    refused.be_turned_away(@reef, edit @rng)
+    @swimmers.push(refused)
+  }
 }

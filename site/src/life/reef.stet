@@ -1,9 +1,11 @@
 // The coral heads, and the holes in them.
+import math { tau }
 import shading { Vec2, direction, random, sqrt }
 import ../rules/hole { Hole }
 import ../rules/mind { Belief, HoleId }
 import ./fish { Fish }
 import ./floor
+import ./senses { Alarm }
 
 pub const most_heads = 32
 
@@ -67,6 +69,38 @@ pub fn Reef.plant(edit self, wanted: Vec2, stage: Stage) {
 // The position in `heads` of the one that has this id, unless it has been lifted.
 pub fn Reef.find(self, id: Int) -> Int? { @heads.find_where(head => head.id == id) }
 
-pub fn Reef.tick(edit self) {
-  for edit head in @heads { head.spread += (F32(head.holes.size) - head.spread) * 0.08 }
+// Hands the fish back if the hole is full, or is no longer there.
+pub fn Reef.admit(edit self, hole: HoleId, take guest: Fish) -> Fish? {
+  head = @find(hole.head) else return guest
+  @heads[head].holes[hole.slot].admit(guest)
+}
+
+// Returns the fish that come out of their holes in this tick.
+pub fn Reef.tick(edit self, shark: Alarm) -> List<Fish> {
+  var emerging = List<Fish>()
+  for edit head in @heads {
+    head.spread += (F32(head.holes.size) - head.spread) * 0.08
+    for slot in 0..head.holes.size {
+      if head.holes[slot].guests.is_empty() { continue }
+      mouth = head.mouth(slot)
+      if shelter(edit head.holes[slot], mouth, shark) is some(guest) { emerging.push(guest) }
+    }
+  }
+
+  emerging
+}
+
+// The guests of a hole sit in a ring and watch the shark, until one of them dares to come out.
+fn shelter(edit hole: Hole<Fish>, mouth: Vec2, shark: Alarm) -> Fish? {
+  var facing: F32 = 0
+  between_seats = tau / F32(hole.capacity)
+  hole.tend((edit guest) => {
+    guest.hide(mouth + direction(facing) * 0.06, facing)
+    _ = guest.notice(shark)
+    facing += between_seats
+  })
+
+  var bold = hole.release(try hole.guests.find_where(guest => guest.dares_come_out()))
+  bold.come_out()
+  bold
 }

@@ -1,8 +1,13 @@
-// How what a fish sees becomes what it believes.
+// What a fish makes of what it sees: holes, grass and danger.
 import random { Rng }
-import shading { Vec2 }
-import ../rules/mind { Belief }
+import shading { Vec2, direction }
+import ../rules/meadow { Meadow }
+import ../rules/mind { Belief, Patch }
+import ../rules/mood { Level, utmost }
+import ./body { Body }
+import ./cover { Cover, concealment_at, to_level }
 import ./floor
+import ./pasture
 import ./reef { Reef }
 
 // A fish sees a coral head from far away, but has to be close to see into a hole.
@@ -33,3 +38,46 @@ pub fn look_around(at: Vec2, before: [Belief], reef: Reef, edit rng: Rng) -> Lis
 
   beliefs
 }
+
+// How far away each of the patches that a fish considers may be. Most are just ahead of it.
+const reaches: [F32; 8] = [0.7, 0.9, 1.2, 1.5, 1.8, 2.4, 3.5, 6]
+
+pub fn patches_in_view(body: Body, grass: Meadow, cover: Cover, edit rng: Rng) -> List<Patch> {
+  reaches.map(reach => patch_at(somewhere_ahead(body, reach, 2.4, edit rng), grass, cover))
+}
+
+pub fn patch_at(at: Vec2, grass: Meadow, cover: Cover) -> Patch {
+  Patch {
+    at: floor.to_spot(at),
+    mouthful: to_level(pasture.height_at(grass, at).sqrt()),
+    lurking: cover.lurking_at(at, grass),
+  }
+}
+
+// A random place that's at most `reach` away, and at most `spread` radians to either side.
+pub fn somewhere_ahead(body: Body, reach: F32, spread: F32, edit rng: Rng) -> Vec2 {
+  (side, distance) = rng.float32_pair()
+  way = direction(body.heading + (side * 2 - 1) * spread) * (reach * (0.6 + distance * 0.4))
+  floor.keep_inside(body.at + way, 0.2)
+}
+
+// Something that frightens the fish within `radius` of it: the shark, or a neighbor that has
+// bolted.
+pub data Alarm { at: Vec2, radius: F32, fright: Level }
+
+// A shark in cover gets closer before it's seen, and one that's rushing is seen from farther off.
+pub fn alarm_of(shark: Body, grass: Meadow) -> Alarm {
+  head = shark.at + direction(shark.heading) * 0.8
+  radius = (6.8 + shark.speed * 0.25) * (1 - concealment_at(head, grass) * 0.55)
+  Alarm { at: head, radius, fright: utmost }
+}
+
+// How much it frightens a fish at this place, if it's noticed there at all.
+pub fn Alarm.fright_at(self, place: Vec2) -> Level? {
+  nearness = 1 - (place - @at).length_squared() / (@radius * @radius)
+  if nearness <= 0 { return none }
+  to_level(F32(@fright) / utmost * (0.55 + nearness * 0.45))
+}
+
+// A fish can watch something from well beyond the distance at which it takes fright.
+pub fn Alarm.is_seen_from(self, place: Vec2) -> Bool { (place - @at).length() < @radius * 1.8 }

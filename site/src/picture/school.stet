@@ -25,7 +25,7 @@ const liveries = Species.all.map(species => {
 })
 
 // All that a shader needs of one fish. `reach` is half of its length.
-data Figure { body: Body, reach: F32, livery: Livery }
+data Figure { body: Body, reach: F32, tucked: F32, livery: Livery }
 
 fn figure_of(swimmer: Fish, scene: Scene) -> Figure {
   livery = liveries[Int(swimmer.species)]
@@ -33,13 +33,16 @@ fn figure_of(swimmer: Fish, scene: Scene) -> Figure {
   growth = smoothstep(-10, 30, F32(swimmer.age))
   Figure {
     body: swimmer.body.earlier(scene.lag),
-    reach: livery.length / 2 * build * growth,
+    reach: livery.length / 2 * build * growth * (1 - swimmer.tucked * 0.56),
+    tucked: swimmer.tucked,
     livery,
   }
 }
 
 pub fn draw(edit pass: RenderPass, scene: Scene, lagoon: Lagoon) {
-  figures = gpu.Buffer.of(lagoon.swimmers.map(swimmer => figure_of(swimmer, scene)))
+  var crowd = List<Figure>()
+  lagoon.each_fish(one => crowd.push(figure_of(one, scene)))
+  figures = gpu.Buffer.of(crowd)
   pass.draw_quads(
     figures,
     :alpha,
@@ -91,7 +94,7 @@ fn Figure.fins(self, at: Vec2) -> F32 {
 fn Figure.shadow_at(self, uv: Vec2, scene: Scene) -> Rgba {
   at = @unbend(uv)
   blur = max(0.14, scene.pixel / @reach)
-  shade.with_alpha(smoothstep(blur, -blur, min(@trunk(at), @fins(at))) * 0.4)
+  shade.with_alpha(smoothstep(blur, -blur, min(@trunk(at), @fins(at))) * 0.4 * (1 - @tucked))
 }
 
 fn Figure.color_at(self, uv: Vec2, scene: Scene) -> Rgba {
@@ -101,5 +104,8 @@ fn Figure.color_at(self, uv: Vec2, scene: Scene) -> Rgba {
   stripe = smoothstep(-0.3, 0.2, sin(at.x * 15)) * @livery.stripes
   eye = smoothstep(0.07, 0.04, (at - vec2(0.7, @livery.girth * 0.58)).length())
   back = @livery.back * (max(roundness, 0.5) * (1 - stripe) * (1 - eye * 0.95))
-  @livery.fins.mix(back, saturate(trunk * 1.6)).with_alpha(max(trunk, fins * 0.9))
+
+  // Only the head of a hidden fish shows.
+  in_hole = smoothstep(0.35, -0.05, at.x) * @tucked
+  @livery.fins.mix(back, saturate(trunk * 1.6)).with_alpha(max(trunk, fins * 0.9) * (1 - in_hole))
 }

@@ -10,6 +10,7 @@ import ./shadow
 const absorption = rgb(0.52, 0.06, 0.04)
 const shallow_glow = srgb(0x14a8b4)
 const deep_glow = srgb(0x0b4f88)
+const skylight = rgb(0, 0.008, 0.024)
 const sunlit_water = rgb(0.9, 1.3, 1)
 
 // The color that the viewer sees at `uv`, where `below` is a picture of the floor and its animals.
@@ -33,7 +34,7 @@ pub fn look_through(uv: Vec2, scene: Scene, below: Texture, ground: Texture, sha
     shallow_glow.mix(deep_glow, smoothstep(0, 1, here.g)) * (sun * (1 + scene.swell(at) * 0.09))
   color =
     glow.mix(lit * (absorption * -depth).map(exp), exp(depth * -0.085 - here.g * here.g * 0.5))
-  color * (1.08 - (uv - 0.5).length_squared() * 0.55)
+  (color + skylight * hidden) * (1.08 - (uv - 0.5).length_squared() * 0.55)
 }
 
 // Brightens a color by what the shallows will take from it, for things that are near the surface.

@@ -1,0 +1,34 @@
+import shading { vec2 }
+import ./fish { Fish }
+
+// A lone head, whose first hole is full.
+fn crowded_reef(edit rng: Rng) -> Reef {
+  var reef = Reef()
+  reef.plant(vec2(20, 20), :small) catch _ { panic("the reef is empty") }
+  while reef.admit(reef.heads[0].truth(0).hole, Fish(0, :convict, vec2(20, 20), edit rng))
+    is none {}
+  reef
+}
+
+test "a fish trusts a hole from afar, learns that it's full up close, and hopes again in time" {
+  var rng = random.new(1)
+  reef = crowded_reef(edit rng)
+  expect look_around(vec2(31, 20), [], reef, edit rng).is_empty()
+
+  var beliefs = look_around(vec2(25, 20), [], reef, edit rng)
+  expect beliefs.map(belief => belief.has_room) == [true, true, true, true]
+  beliefs = look_around(vec2(20, 20), beliefs, reef, edit rng)
+  expect beliefs.map(belief => belief.has_room) == [false, true, true, true]
+
+  beliefs = look_around(vec2(25, 20), beliefs, reef, edit rng)
+  expect not beliefs[0].has_room
+  for _ in 0..60 { beliefs = look_around(vec2(25, 20), beliefs, reef, edit rng) }
+  expect beliefs[0].has_room
+}
+
+test "the shark gets closer unseen in the channel than on the flats" {
+  on_flats = alarm_of(Body { at: vec2(20, 10), heading: 0 }, Meadow())
+  in_channel = alarm_of(Body { at: vec2(54, 28), heading: 0 }, Meadow())
+  expect on_flats.fright_at(on_flats.at + vec2(4, 0)) is not none
+  expect in_channel.fright_at(in_channel.at + vec2(4, 0)) is none
+}
