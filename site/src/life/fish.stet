@@ -21,6 +21,10 @@ const ticks_per_heartbeat = 6
 // Neighbors notice that a fish has bolted after this many ticks, so a panic spreads as a wave.
 const ticks_to_notice = 4
 
+// A fish grows from a speck in this many ticks when it settles, and dwindles in as many when it
+// leaves.
+const ticks_to_appear = 36
+
 // A fright that's weaker than this is ignored, so the wave dies out.
 const least_fright = 280
 
@@ -39,6 +43,7 @@ pub type Errand =
   | dashing(Belief)
   | stranded(Vec2)  // It's frightened, and knows of no hole with room.
   | hiding
+  | leaving(Vec2)
 
 pub type Fish {
   pub readonly id: Size,
@@ -79,19 +84,22 @@ pub fn Fish.refuge(self) -> Belief? { refuge_from(@mind.beliefs, floor.to_spot(@
 
 // ## Grazing
 
+pub fn Fish.is_grazing(self) -> Bool { @errand is :foraging(_) | :chewing }
+
 // One tick of life in open water.
 pub fn Fish.swim(edit self, reef: Reef, edit grass: Meadow, cover: Cover, edit rng: Rng) {
   @grow_older()
   @tucked *= 0.8
   match @errand {
     :foraging(patch) if @body.is_within(0.25, patch) => @bite(edit grass, edit rng)
-    :foraging(goal) | :retreating(goal) | :searching(goal) => @body.swim_toward(goal, amble)
+    :foraging(goal) | :retreating(goal) | :searching(goal) | :leaving(goal) =>
+      @body.swim_toward(goal, amble)
     :dashing(refuge) => @body.swim_toward(floor.from_spot(refuge.at), sprint)
     :stranded(goal) => @body.swim_toward(goal, sprint)
     :chewing | :hiding => @body.coast()
   }
 
-  if @patience <= 0 { @think(reef, grass, cover, edit rng) }
+  if @patience <= 0 and @errand is not :leaving(_) { @think(reef, grass, cover, edit rng) }
 }
 
 // Young shoots are richer than old leaves, so a large mouthful is only a little better than a small
@@ -99,7 +107,7 @@ pub fn Fish.swim(edit self, reef: Reef, edit grass: Meadow, cover: Cover, edit r
 fn Fish.bite(edit self, edit grass: Meadow, edit rng: Rng) {
   grams = pasture.crop(edit grass, @body.at + direction(@body.heading) * 0.2)
   @eaten += grams
-  @mind.mood.feed((F32(grams).sqrt() * 2.7).to_int_clamped(0, utmost))
+  @mind.mood.feed((F32(grams).sqrt() * 2.25).to_int_clamped(0, utmost))
   @begin(:chewing, rng.between(6, 16))
 }
 
@@ -121,7 +129,7 @@ pub fn Fish.is_fleeing(self) -> Bool { @errand is :dashing(_) | :stranded(_) }
 // Returns whether the fish took fright.
 pub fn Fish.notice(edit self, alarm: Alarm) -> Bool {
   fright = alarm.fright_at(@body.at) else return false
-  if fright < least_fright { return false }
+  if fright < least_fright or @errand is :leaving(_) { return false }
   @mind.mood.startle(fright)
   if @errand is :hiding {
     @patience = max(@patience, @time_to_hide())
@@ -176,3 +184,19 @@ pub fn Fish.hide(edit self, mouth: Vec2, facing: F32) {
 pub fn Fish.dares_come_out(self) -> Bool { @errand is :hiding and @patience <= 0 }
 
 pub fn Fish.come_out(edit self) { @begin(:chewing, 0) }
+
+// ## Arriving and leaving
+
+pub fn Fish.is_homeless(self) -> Bool { @errand is :searching(_) and @mind.beliefs.is_empty() }
+
+pub fn Fish.leave(edit self) {
+  @begin(:leaving(@body.at + direction(@body.heading) * 10), ticks_to_appear)
+}
+
+pub fn Fish.is_gone(self) -> Bool { @errand is :leaving(_) and @patience <= 0 }
+
+// How much of it there is to see, from 0 to 1.
+pub fn Fish.presence(self) -> F32 {
+  ticks = if @errand is :leaving(_) { @patience } else { @age }
+  F32(ticks.clamp(0, ticks_to_appear)) / ticks_to_appear
+}

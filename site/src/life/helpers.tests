@@ -31,3 +31,11 @@ pub fn all_fish(lagoon: Lagoon) -> List<Fish> {
   lagoon.each_fish(one => found.push(one))
   found
 }
+
+// An empty lagoon, which the shark has left.
+pub fn at_peace() -> Lagoon {
+  var lagoon = Lagoon(1)
+  lagoon.shark.send_away()
+  run_for(edit lagoon, 15)
+  lagoon
+}

@@ -3,11 +3,12 @@ import random { Rng }
 import shading { Vec2 }
 import ../rules/meadow { Meadow }
 import ./body { tick_seconds, ticks_per_second }
+import ./census { Census, ticks_per_census }
 import ./cover { Cover }
-import ./fish { Fish, Species }
+import ./fish { Fish }
 import ./layouts
 import ./pasture
-import ./reef { Head, Reef, Stage }
+import ./reef { Reef, Stage }
 import ./senses { Alarm }
 import ./shark { Shark }
 
@@ -22,7 +23,7 @@ pub type Lagoon {
   pub readonly swimmers: List<Fish> = [],
   pub shark: Shark = Shark(),
   pub readonly ticks: Size = 0,
-  next_fish: Size = 0,
+  census: Census = Census(),
   rng: Rng,
 }
 
@@ -43,21 +44,12 @@ pub fn Lagoon.settled(seed: Int) -> Lagoon {
   lagoon
 }
 
-// A new head comes with as many fish as it has room for.
-pub fn Lagoon.plant(edit self, at: Vec2, stage: Stage) {
-  @reef.plant(at, stage)
-  head = @reef.heads[@reef.heads.size - 1]
-  for _ in 0..head.capacity() {
-    @swimmers.push(Fish(@next_fish, species_for(head, edit @rng), head.at, edit @rng))
-    @next_fish += 1
-  }
-}
+pub fn Lagoon.plant(edit self, at: Vec2, stage: Stage) { @reef.plant(at, stage) }
 
-// Most of a head's fish are of one kind, so the viewer can see them mingle along a corridor.
-fn species_for(head: Head, edit rng: Rng) -> Species {
-  kinds = Species.all.size
-  Species.all[if rng.chance(0.7) { head.id % kinds } else { rng.below(kinds) }]
-}
+// `head` is a position in the reef's heads, here and in `lift`.
+pub fn Lagoon.enlarge(edit self, head: Int) { @reef.enlarge(head) }
+
+pub fn Lagoon.lift(edit self, head: Int) { @swimmers.append(@reef.lift(head)) }
 
 // Calls `visit` with every fish, whether it's in a hole or in the open.
 pub fn Lagoon.each_fish(self, visit: fn(Fish)) {
@@ -77,6 +69,7 @@ pub fn Lagoon.tick(edit self) {
   threat = senses.alarm_of(@shark.body, @grass)
   @swimmers.append(@reef.tick(threat))
   @spread_fear(threat)
+  if @ticks % ticks_per_census == 0 { @census.hold(@reef, edit @swimmers, edit @rng) }
   for edit swimmer in @swimmers { swimmer.swim(@reef, edit @grass, @cover, edit @rng) }
   @take_shelter()
 }

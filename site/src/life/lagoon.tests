@@ -1,16 +1,8 @@
 import shading { vec2 }
-import ./helpers { all_fish, halo_radius, height_around, run_for }
+import ./helpers { all_fish, at_peace, halo_radius, height_around, run_for }
 import ./reef { Refusal }
 
 const middle = vec2(26, 18)
-
-// An empty lagoon, which the shark has left.
-fn at_peace() -> Lagoon {
-  var lagoon = Lagoon(1)
-  lagoon.shark.send_away()
-  run_for(edit lagoon, 15)
-  lagoon
-}
 
 test "fish mow a halo that widens as they get hungry, and leave the far meadow alone" {
   var lagoon = at_peace()
@@ -109,4 +101,58 @@ test "when too many fish dash for the holes at once, the rest are turned away an
   }
 
   expect most_hidden == room and was_stranded
+}
+
+type Meddling = plant(u8, u8) | enlarge(u8) | lift(u8) | lead(u8, u8) | let_go
+
+// Places are drawn from one corner of the lagoon and a little beyond it, so that things often meet.
+fn place_of(x: u8, y: u8) -> Vec2 { vec2(F32(x % 24), F32(y % 24)) - 2 }
+
+fn meddle(edit lagoon: Lagoon, meddling: Meddling) {
+  heads = lagoon.reef.heads.size
+  match meddling {
+    :plant(x, y) => lagoon.plant(place_of(x, y), :small) catch :too_close {}
+    :enlarge(head) if heads > 0 => lagoon.enlarge(Int(head) % heads) catch :fully_grown {}
+    :lift(head) if heads > 0 => lagoon.lift(Int(head) % heads)
+    :enlarge(_) | :lift(_) => {}
+    :lead(x, y) => lagoon.shark.lead(place_of(x, y))
+    :let_go => lagoon.shark.let_go()
+  }
+}
+
+// Compares the lagoon with how it was one tick before.
+fn expect_sound(lagoon: Lagoon, before: Map<Size, Fish>, eaten_before: Int) {
+  everyone = all_fish(lagoon)
+  ids = Set.of(everyone.map(one => one.id))
+  expect ids.size == everyone.size
+  expect before.all((id, one) => ids.has(id) or one.is_gone())
+  expect everyone.sum(one => one.eaten - (before.get(one.id)?.eaten else 0))
+    == lagoon.grass.eaten - eaten_before
+  expect lagoon.swimmers.all(
+    swimmer => swimmer.errand is not :hiding and swimmer.body.at.is_finite()
+  )
+  for swimmer in lagoon.swimmers {
+    if swimmer.errand is :dashing(refuge) {
+      expect refuge.has_room and swimmer.mind.beliefs.has(refuge)
+    }
+  }
+}
+
+test "whatever the viewer does, no fish is lost or doubled, and all that's eaten goes into a fish" (
+  meddlings: [Meddling; 6],
+) {
+  set_time_limit(2m)
+  var lagoon = Lagoon(1)
+  lagoon.plant(vec2(10, 10), :small)
+  lagoon.shark.lead(vec2(20, 10))
+  for meddling in meddlings {
+    meddle(edit lagoon, meddling)
+    for _ in 0..45 {
+      (before, eaten_before) = (Map.of(all_fish(lagoon), one => (one.id, one)), lagoon.grass.eaten)
+      lagoon.tick()
+      expect_sound(lagoon, before, eaten_before)
+    }
+  }
+
+  expect lagoon.grass.grown == lagoon.grass.standing() + lagoon.grass.eaten
 }

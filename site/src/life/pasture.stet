@@ -14,7 +14,7 @@ const deepest_bite: F32 = 70
 // Stubble recovers slowly and long leaves quickly, which keeps a halo's edge sharp.
 pub fn grow(edit grass: Meadow, tick: Size) {
   for cell in tick % ticks_per_growth..meadow.cell_count by ticks_per_growth {
-    grass.grow(cell, 2 + grass.cells[cell] / 32)
+    grass.grow(cell, 3 + grass.cells[cell] / 28)
   }
 }
 

@@ -1,4 +1,4 @@
-test "cropped grass is bare just where it was bitten, and grows back in about a minute" {
+test "cropped grass is bare just where it was bitten, and grows back within a minute" {
   var grass = Meadow()
   at = vec2(20, 10)
   var eaten = 0
@@ -7,9 +7,9 @@ test "cropped grass is bare just where it was bitten, and grows back in about a 
   expect height_at(grass, at) == 0
   expect height_at(grass, vec2(21, 10)) == 1 and height_at(grass, vec2(10, 20)) == 1
 
-  for tick in 0..900 { grow(edit grass, tick) }
+  for tick in 0..600 { grow(edit grass, tick) }
   expect 0.2 < height_at(grass, at) < 0.4
-  for tick in 900..2100 { grow(edit grass, tick) }
+  for tick in 600..1800 { grow(edit grass, tick) }
   expect grass.standing() == Meadow().standing()
 }
 

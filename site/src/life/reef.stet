@@ -50,9 +50,9 @@ fn Head.grow_to(edit self, stage: Stage) {
   }
 }
 
-pub type Refusal = too_close | too_many
+pub type Refusal = too_close | too_many | fully_grown
 
-pub type Reef { pub heads: List<Head> = [], next_id: Size = 0 }
+pub type Reef { pub readonly heads: List<Head> = [], next_id: Size = 0 }
 
 pub fn Reef.new() -> Reef { Reef {} }
 
@@ -66,12 +66,36 @@ pub fn Reef.plant(edit self, wanted: Vec2, stage: Stage) {
   @next_id += 1
 }
 
-// The position in `heads` of the one that has this id, unless it has been lifted.
-pub fn Reef.find(self, id: Int) -> Int? { @heads.find_where(head => head.id == id) }
+pub fn Reef.enlarge(edit self, place: Int) {
+  edit head = @heads[place]
+  next =
+    Stage.all.first_where(stage => stage.hole_count > head.holes.size) else fail Refusal.fully_grown
+  head.grow_to(next)
+}
+
+// Takes a head away, and returns the fish that were hiding in it.
+pub fn Reef.lift(edit self, place: Int) -> List<Fish> {
+  var evicted = @heads.remove(place).holes.flat_map(hole => hole.guests)
+  for edit guest in evicted { guest.come_out() }
+  evicted
+}
+
+pub fn Reef.capacity(self) -> Int { @heads.sum(head => head.capacity()) }
+
+// The position in `heads` of the one that's nearest to a place.
+pub fn Reef.nearest(self, at: Vec2) -> Int? {
+  var nearest: Int? = none, least = F32.infinity()
+  for place, head in @heads {
+    distance = (head.at - at).length_squared()
+    if distance < least { (nearest, least) = (some(place), distance) }
+  }
+
+  nearest
+}
 
 // Hands the fish back if the hole is full, or is no longer there.
 pub fn Reef.admit(edit self, hole: HoleId, take guest: Fish) -> Fish? {
-  head = @find(hole.head) else return guest
+  head = @heads.find_where(other => other.id == hole.head) else return guest
   @heads[head].holes[hole.slot].admit(guest)
 }
 

@@ -30,7 +30,7 @@ data Figure { body: Body, reach: F32, tucked: F32, livery: Livery }
 fn figure_of(swimmer: Fish, scene: Scene) -> Figure {
   livery = liveries[Int(swimmer.species)]
   build = 0.85 + random(swimmer.id) * 0.3
-  growth = smoothstep(-10, 30, F32(swimmer.age))
+  growth = 0.1 + swimmer.presence().sqrt() * 0.9
   Figure {
     body: swimmer.body.earlier(scene.lag),
     reach: livery.length / 2 * build * growth * (1 - swimmer.tucked * 0.56),

@@ -1,0 +1,61 @@
+// Keeps the number of fish near the room that there is for them. Young fish settle on a head that's
+// short of them, and a fish with no home, or too many neighbors, moves on to another lagoon.
+import random { Rng }
+import ./fish { Fish, Species }
+import ./reef { Head, Reef }
+
+pub const ticks_per_census = 6
+
+// The chances at each census. A crowd thins slowly, so refugees have to compete for holes for a
+// while.
+const chance_to_give_up = 0.025
+const chance_to_thin = 0.2
+
+pub type Census { next_id: Size = 0 }
+
+pub fn Census.new() -> Census { Census {} }
+
+pub fn Census.hold(edit self, reef: Reef, edit swimmers: List<Fish>, edit rng: Rng) {
+  swimmers.retain(swimmer => not swimmer.is_gone())
+  for edit swimmer in swimmers {
+    if swimmer.is_homeless() and rng.chance(chance_to_give_up) { swimmer.leave() }
+  }
+
+  counts = residents(reef, swimmers)
+  spare_room = reef.capacity() - counts.sum()
+  if spare_room < -reef.capacity() / 20 and rng.chance(chance_to_thin) { thin(edit swimmers) }
+  for place, head in reef.heads {
+    wanted = if spare_room > 0 { head.capacity() } else { head.capacity() * 2 / 3 }
+    for _ in 0..min(wanted - counts[place], 3) {
+      swimmers.push(Fish(@next_id, species_for(head, edit rng), head.at, edit rng))
+      @next_id += 1
+    }
+  }
+}
+
+// How many fish each head has, counting a swimmer toward the nearest one that it can see.
+fn residents(reef: Reef, swimmers: [Fish]) -> List<Int> {
+  var counts = reef.heads.map(head => head.holes.sum(hole => hole.guests.size))
+  for swimmer in swimmers {
+    if swimmer.is_homeless() or swimmer.errand is :leaving(_) { continue }
+    if reef.nearest(swimmer.body.at) is some(place) { counts[place] += 1 }
+  }
+
+  counts
+}
+
+// The hungriest fish is the one that leaves.
+fn thin(edit swimmers: List<Fish>) {
+  hunger =
+    swimmers.filter(swimmer => swimmer.is_grazing()).map(swimmer => swimmer.mind.mood.hunger).max()
+  place = swimmers.find_where(
+    swimmer => swimmer.is_grazing() and swimmer.mind.mood.hunger == hunger
+  ) else return
+  swimmers[place].leave()
+}
+
+// Most of a head's fish are of one kind, so the viewer can see them mingle along a corridor.
+fn species_for(head: Head, edit rng: Rng) -> Species {
+  kinds = Species.all.size
+  Species.all[if rng.chance(0.7) { head.id % kinds } else { rng.below(kinds) }]
+}
