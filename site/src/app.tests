@@ -8,8 +8,9 @@ fn open_lagoon() -> BrowserTab {
   tab.add_gpu()
   tab.resize(640, 400)
   tab.set_frame_rate(10)
+  tab.set_gpu_drawing(false)
   tab.visit("/")
-  wait(200ms)
+  watch_for(tab, 100ms)
   tab
 }
 
@@ -78,4 +79,71 @@ test "the shark's shadow lies on the meadow" {
   tab = open_lagoon()
   expect count_around(tab, 41.2, 19.5, 0.1, is_shadow) == 25
   expect count_around(tab, 41.2, 17, 0.1, is_shadow) == 0
+}
+
+// Lets time pass with nothing drawn, which is much quicker, and then draws a frame to look at.
+fn watch_for(tab: BrowserTab, time: Duration) {
+  tab.set_gpu_drawing(false)
+  wait(time)
+  tab.set_gpu_drawing(true)
+  wait(100ms)
+}
+
+fn point_at(tab: BrowserTab, x: F64, y: F64) { tab.point_at(css("canvas"), x * 10, y * 10) }
+
+fn tap_at(tab: BrowserTab, x: F64, y: F64) {
+  point_at(tab, x, y)
+  tab.pointer_down()
+  tab.pointer_up()
+}
+
+test "a tap plants a coral head, and a halo opens round it" {
+  set_time_limit(3m)
+  tab = open_lagoon()
+  tap_at(tab, 11, 14)
+  wait(100ms)
+  expect tab.is_visible("That's too close to another coral head.")
+  expect count_around(tab, 8, 7, 0.3, is_grass) == 25
+
+  tap_at(tab, 8, 7)
+  watch_for(tab, 15s)
+  expect count_around(tab, 8, 7, 0.3, is_coral) >= 8
+  expect count_around(tab, 9.9, 7, 0.1, is_sand) >= 10
+}
+
+test "a drag draws a route, which the shark comes to patrol" {
+  set_time_limit(3m)
+  tab = open_lagoon()
+  point_at(tab, 29, 18)
+  tab.pointer_down()
+  point_at(tab, 27, 18)
+  point_at(tab, 20, 18)
+  tab.pointer_up()
+  watch_for(tab, 100ms)
+  expect count_around(tab, 23.5, 18, 0.05, color => color.r > 110) > 0
+  expect count_around(tab, 23.5, 19, 0.05, color => color.r > 110) == 0
+
+  watch_for(tab, 15s)
+  expect count_on_ring(tab, 23.5, 18, 1.5, is_shadow) > 0
+}
+
+// The wheel turns over the middle of the window, so the head at (36, 25) moves down and to the
+// right.
+test "the wheel zooms in" {
+  set_time_limit(2m)
+  tab = open_lagoon()
+  expect count_around(tab, 43.5, 35.5, 0.5, is_coral) == 0
+  for _ in 0..4 { tab.scroll_by(css("canvas"), 0, -400) }
+  watch_for(tab, 100ms)
+  expect count_around(tab, 43.5, 35.5, 0.5, is_coral) >= 8
+}
+
+test "the lagoon is drawn again as it was, after the browser takes its GPU away" {
+  set_time_limit(2m)
+  tab = open_lagoon()
+  tap_at(tab, 8, 7)
+  watch_for(tab, 2s)
+  tab.lose_gpu(missing_for: 1s)
+  watch_for(tab, 3s)
+  expect count_around(tab, 8, 7, 0.3, is_coral) >= 8
 }

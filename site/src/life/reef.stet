@@ -82,6 +82,12 @@ pub fn Reef.lift(edit self, place: Int) -> List<Fish> {
 
 pub fn Reef.capacity(self) -> Int { @heads.sum(head => head.capacity()) }
 
+// The position in `heads` of the one that's at a place, give or take a fingertip.
+pub fn Reef.head_at(self, at: Vec2) -> Int? {
+  place = try @nearest(at)
+  if (@heads[place].at - at).length() < @heads[place].radius() + 0.7 { place } else { none }
+}
+
 // The position in `heads` of the one that's nearest to a place.
 pub fn Reef.nearest(self, at: Vec2) -> Int? {
   var nearest: Int? = none, least = F32.infinity()

@@ -16,6 +16,10 @@ const near_enough: F32 = 2.6
 // The open sea lies past the mouth of the channel, beyond the sight of any fish.
 const open_sea = vec2(58, 56)
 
+// A route is a row of evenly spaced stops. The start of a very long one is forgotten.
+const stop_spacing: F32 = 0.7
+const most_stops = 500
+
 // A route whose ends are this close is swum as a loop, and any other there and back.
 const widest_gap: F32 = 9
 
@@ -35,11 +39,15 @@ pub fn Shark.new() -> Shark {
 }
 
 pub fn Shark.lead(edit self, to: Vec2) {
-  if @orders != :follow { @route.clear() }
-  @orders = :follow
   @goal = floor.keep_inside(to, 0)
-  if @route.last() is some(last) and (last - @goal).length() < 0.7 { return }
-  @route.push(@goal)
+  if @orders != :follow { (@orders, @route) = (:follow, [@goal]) }
+  var last = @route[@route.size - 1]
+  while (@goal - last).length() >= stop_spacing {
+    last += (@goal - last).normalize_or_zero() * stop_spacing
+    @route.push(last)
+  }
+
+  if @route.size > most_stops { @route.remove_range(0, @route.size - most_stops) }
 }
 
 // Once it's let go, it keeps swimming the way that it was led.

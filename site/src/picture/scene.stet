@@ -1,15 +1,21 @@
 // What every shader needs to know about the frame that it's drawing.
 import shading { Camera2d, Vec2, noise, saturate, sin, smoothstep, srgb, vec2 }
+import ../life/body { Body }
+import ../toy { Splash }
 
 // The color of a shadow.
 pub const shade = srgb(0x042430)
 
 pub data Scene {
   camera: Camera2d,
-  pixel: F32,                       // The width of one pixel, in meters.
-  time: F32,                        // The seconds that the waves have been rolling for.
-  lag: F32,                         // How many seconds before the latest tick this frame falls.
-  shadow: Vec2 = vec2(0.42, 0.56),  // Where the shadow falls of something that's a meter up.
+  pixel: F32,  // The width of one pixel, in meters.
+  dot: F32,    // The same for a pixel of an ordinary screen, which sets the size of marks.
+  time: F32,   // The seconds that the waves have been rolling for.
+  lag: F32,    // How many seconds before the latest tick this frame falls.
+  shadow: Vec2 = vec2(0.42, 0.56),
+  shark: Body,
+  splash: Splash,
+  // Where the shadow falls of something that's a meter up.
 }
 
 // How much of a pixel a shape covers, from the distance to its outline, which is negative inside.

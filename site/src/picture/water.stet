@@ -1,7 +1,6 @@
 // The water between the floor and the viewer, which bends, tints and dapples all that's under it.
 import graphics { Texture }
 import shading { Rgb, Vec2, direction, exp, fract, noise, rgb, sin, smoothstep, srgb, vec2 }
-import ../life/body { Body }
 import ../life/floor
 import ./scene { Scene }
 import ./shadow
@@ -14,20 +13,21 @@ const skylight = rgb(0, 0.008, 0.024)
 const sunlit_water = rgb(0.9, 1.3, 1)
 
 // The color that the viewer sees at `uv`, where `below` is a picture of the floor and its animals.
-pub fn look_through(uv: Vec2, scene: Scene, below: Texture, ground: Texture, shark: Body) -> Rgb {
+pub fn look_through(uv: Vec2, scene: Scene, below: Texture, ground: Texture) -> Rgb {
   at = scene.camera.top_left + uv * scene.camera.size
   here = ground.sample(at / floor.size)
-  ripple = ripple_at(at, scene.time)
+  ring = ring_at(at, scene)
+  ripple = ripple_at(at, scene.time) + (at - scene.splash.at).normalize_or_zero() * (ring * 7)
   seen = below.sample(uv + ripple * (0.018 + here.g * 0.05) / scene.camera.size).rgb()
 
   // The shark's shadow is faint in murky water, for the viewer as for the fish.
-  hidden = shadow.darkness_at(at + ripple * 0.03, shark) * (0.86 - here.g * 0.36)
+  hidden = shadow.darkness_at(at + ripple * 0.03, scene.shark) * (0.86 - here.g * 0.36)
   sun = (1 - cloud_at(at, scene.time) * 0.26) * (1 - hidden)
   dapple = caustics(
     (at + ripple * 0.2 + direction(noise(at * 0.4 + scene.time * 0.1) * 7) * 0.4) * 1.05,
     scene.time,
   ) * (1 - here.g) * sun.powi(4)
-  lit = seen * (sun * (1 + dapple * 0.3)) + sunlit_water * (dapple * 0.03)
+  lit = seen * (sun * (1 + dapple * 0.3)) + sunlit_water * (dapple * 0.03 + max(ring, 0) * 0.2)
 
   depth = 1.1 + (1 - here.b) * 0.9 + here.g * here.g * 4
   glow =
@@ -46,6 +46,14 @@ fn ripple_at(at: Vec2, time: F32) -> Vec2 {
     sin(at.dot(vec2(1.3, 2.3)) + time * 1.7) + sin(at.dot(vec2(-3.1, 1.9)) + time * 2.3) * 0.6,
     sin(at.dot(vec2(2.5, -0.9)) - time * 1.5) + sin(at.dot(vec2(1.1, 3.7)) - time * 2.1) * 0.6,
   )
+}
+
+// The height of the waves that spread from a splash.
+fn ring_at(at: Vec2, scene: Scene) -> F32 {
+  age = scene.time - scene.splash.time
+  if age > 4 { return 0 }
+  past_front = (at - scene.splash.at).length() - 0.8 - age * 2.6
+  sin(past_front * 7 + 1.5) * exp(-past_front * past_front * 1.2 - age * 1.5)
 }
 
 fn cloud_at(at: Vec2, time: F32) -> F32 {

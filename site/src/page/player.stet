@@ -1,0 +1,66 @@
+// Runs the toy. The page's handlers leave their input here, and each frame takes it in, moves the
+// lagoon on and draws it.
+import browser
+import gpu
+import graphics
+import shading { vec2 }
+import widgets/toasts
+import ../life/lagoon { Lagoon }
+import ../life/reef { Refusal, most_heads }
+import ../picture/painter
+import ../toy { Input, Pace, Tool, Toy }
+
+pub var has_gpu: Bool? = none
+pub var tool = Tool.plant
+pub var pace = Pace.live_action
+
+var screen: HTMLCanvasElement? = none
+var inputs: List<Input> = []
+
+pub fn attach(canvas: HTMLCanvasElement) { @screen = canvas }
+
+pub fn send(input: Input) { @inputs.push(input) }
+
+// A browser may take its GPU away, as after a long sleep, and then have none for a while.
+task find_gpu {
+  loop {
+    @has_gpu = await gpu.start()
+    if @has_gpu == true {
+      await gpu.lost()
+      @has_gpu = none
+    }
+
+    await sleep(2s)
+  }
+}
+
+// Nothing of the lagoon is kept on the GPU, so it only has to wait while that's away.
+task play {
+  run while @screen is some(canvas)
+
+  var toy = Toy(Lagoon.settled(1))
+  var last_frame = await Window.next_frame()
+  loop {
+    now = await Window.next_frame()
+    gap = F32(now - replace(edit last_frame, now)) / 1000
+    waiting = replace(edit @inputs, [])
+    if @has_gpu != true { continue }
+
+    graphics.resize_to_display(canvas)
+    toy.lens.resize(vec2(F32(canvas.width), F32(canvas.height)))
+    for input in waiting {
+      toy.apply(input) catch refusal { toasts.show(excuse_for(refusal), duration: 3s) }
+    }
+
+    toy.advance(gap, @pace)
+    painter.paint(canvas, toy)
+  }
+}
+
+fn excuse_for(refusal: Refusal) -> Text {
+  match refusal {
+    :too_close => "That's too close to another coral head."
+    :too_many => "The lagoon has room for {most_heads} heads. Lift one to plant another."
+    :fully_grown => "That head is fully grown."
+  }
+}

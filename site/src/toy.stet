@@ -1,0 +1,65 @@
+// The lagoon in the viewer's hands: what each touch does to it, and how its time passes.
+import shading { Vec2 }
+import ./life/body { tick_seconds }
+import ./life/lagoon { Lagoon }
+import ./picture/lens { Lens }
+
+// What a tap does. A drag steers the shark whichever is chosen.
+pub type Tool = plant | lift
+
+pub table Pace | speed: F32 {
+  paused       | 0
+  live_action  | 1
+  time_lapse   | 6
+}
+
+// Points run from (0, 0) to (1, 1) across the window.
+pub type Input = tap(Tool, Vec2) | drag(Vec2) | let_go | pinch(point: Vec2, shift: Vec2, scale: F32)
+
+// The ring that spreads over the water from the latest tap.
+pub data Splash { at: Vec2 = Vec2.zero(), time: F32 = -100 }
+
+pub type Toy {
+  pub readonly lagoon: Lagoon,
+  pub lens: Lens = Lens(),
+  pub readonly splash: Splash = Splash {},
+  // The seconds that the waves have rolled for. They ignore a time-lapse.
+  pub readonly time: F64 = 0,
+  pub readonly lag: F32 = 0,  // How many seconds the lagoon is ahead of the picture.
+}
+
+pub fn Toy.new(take lagoon: Lagoon) -> Toy { Toy { lagoon } }
+
+pub fn Toy.apply(edit self, input: Input) {
+  match input {
+    :tap(tool, point) => @tap(tool, @lens.place_under(point))
+    :drag(point) => @lagoon.shark.lead(@lens.place_under(point))
+    :let_go => @lagoon.shark.let_go()
+    :pinch(point, shift, scale) => @lens.pinch(point, shift, scale)
+  }
+}
+
+fn Toy.tap(edit self, tool: Tool, at: Vec2) {
+  match (tool, @lagoon.reef.head_at(at)) {
+    (:plant, none) => @lagoon.plant(at, :small)
+    (:plant, some(head)) => @lagoon.enlarge(head)
+    (:lift, some(head)) => @lagoon.lift(head)
+    (:lift, none) => return
+  }
+
+  @splash = Splash { at, time: F32(@time) }
+}
+
+// A hidden tab gets no frames, and a slow one can't catch up, so a long gap counts as a short one.
+const longest_frame: F32 = 0.11
+
+pub fn Toy.advance(edit self, gap: F32, pace: Pace) {
+  if pace == :paused { return }
+  seconds = gap.clamp(0, longest_frame)
+  @time += seconds
+  @lag -= seconds * pace.speed
+  while @lag < 0 {
+    @lagoon.tick()
+    @lag += tick_seconds
+  }
+}

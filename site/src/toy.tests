@@ -1,0 +1,36 @@
+import shading { vec2 }
+import ./life/reef { Refusal }
+
+test "taps plant a head, grow it twice, and lift it" {
+  var toy = Toy(Lagoon(1))
+  point = vec2(0.25, 0.5)
+  toy.apply(:tap(:plant, point))
+  expect toy.lagoon.reef.heads.map(head => (head.at, head.holes.size)) == [(vec2(16, 20), 4)]
+
+  toy.apply(:tap(:plant, point))
+  toy.apply(:tap(:plant, point))
+  expect toy.apply(:tap(:plant, point)) fails Refusal.fully_grown
+  toy.apply(:tap(:lift, vec2(0.35, 0.5)))
+  expect toy.lagoon.reef.heads.map(head => head.holes.size) == [9]
+
+  toy.apply(:tap(:lift, point))
+  expect toy.lagoon.reef.heads.is_empty()
+}
+
+test "the lagoon takes only so many heads" {
+  var toy = Toy(Lagoon(1))
+  for k in 0..32 {
+    toy.apply(:tap(:plant, vec2(F32(k % 8 + 1), F32(k / 8 + 1)) / 9))
+  }
+
+  expect toy.apply(:tap(:plant, vec2(0.5, 0.9))) fails Refusal.too_many
+}
+
+test "the lagoon ticks 30 times a second at any frame rate, times its pace" {
+  frame_rate = each(10, 60, 144)
+  (pace, ticks) = each((Pace.paused, 0), (Pace.live_action, 30), (Pace.time_lapse, 180))
+  var toy = Toy(Lagoon(1))
+  toy.advance(0.001, :live_action)
+  for _ in 0..frame_rate { toy.advance(1 / F32(frame_rate), pace) }
+  expect toy.lagoon.ticks == 1 + ticks
+}
