@@ -1,12 +1,30 @@
 // The page: the lagoon fills the window, and everything else floats over it.
+import widgets/shortcuts
 import widgets/toasts
+import widgets/tooltips
+import ./page/commands
+import ./page/panels { Heading, Help, Tally }
 import ./page/player
 import ./page/surface { Surface }
+import ./page/toolbar { Toolbar }
 
 view Page() {
-  <main class="dark">
+  var keys = shortcuts.Listener()
+
+  <main
+    class="dark"
+    on.keydown={if @keys.press(event, commands.bindings) is some(command) { commands.run(command) }}
+  >
     <Surface/>
-    if player.has_gpu == false { <p class="panel apology">"This page needs WebGPU."</p> }
+    <Heading/>
+    if player.has_gpu == false {
+      <p class="panel apology">"This page needs WebGPU."</p>
+    } else if player.report is some(report) {
+      <Tally report={report}/>
+      <Toolbar/>
+    }
+    if commands.shows_help { <Help/> }
     <toasts.ToastList/>
+    <tooltips.Tooltips/>
   </main>
 }

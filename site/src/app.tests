@@ -147,3 +147,73 @@ test "the lagoon is drawn again as it was, after the browser takes its GPU away"
   watch_for(tab, 3s)
   expect count_around(tab, 8, 7, 0.3, is_coral) >= 8
 }
+
+// The numbers in the tally, in order: standing, eaten, grown, in the open, in holes, and room.
+fn tally(tab: BrowserTab) -> List<Int> {
+  tab.texts(css(".tally dd"))
+    .join(" ")
+    .replace(",", "")
+    .words()
+    .list()
+    .filter_map(word => word.to_int())
+}
+
+test "the tally adds up, stands still in a pause, and races in a time-lapse" {
+  set_time_limit(3m)
+  tab = open_lagoon()
+  tab.set_gpu_drawing(false)
+  tab.click("Pause")
+  wait(400ms)
+  before = tally(tab)
+  [standing, eaten, grown, in_open, in_holes, room] = before else panic("there are six figures")
+  expect standing + eaten == grown and standing > eaten > 0
+  expect in_holes < in_open and (in_open + in_holes - room).abs() < 15
+  wait(1s)
+  expect tally(tab) == before
+
+  tab.click("Pause")
+  wait(1500ms)
+  eaten_live = tally(tab)[1] - eaten
+  tab.press("f")
+  wait(1500ms)
+  expect tab.attribute("Time-lapse", "aria-pressed") == "true"
+  expect tally(tab)[1] - eaten - eaten_live > 4 * eaten_live > 0
+}
+
+test "the lift tool takes a head away" {
+  set_time_limit(2m)
+  tab = open_lagoon()
+  room = tally(tab)[5]
+  tab.click("Lift coral")
+  expect tab.is_visible("Tap a coral head to lift it out. Drag to lead the shark.")
+  tap_at(tab, 22, 28)
+  watch_for(tab, 100ms)
+  expect 27 <= room - tally(tab)[5] <= 54
+  expect count_around(tab, 22, 28, 0.45, is_sand) >= 12
+}
+
+test "the keys steer the shark, plant under it, and send it away" {
+  set_time_limit(3m)
+  tab = open_lagoon()
+  tab.set_gpu_drawing(false)
+  room = tally(tab)[5]
+  expect tab.attribute("Let the shark roam", "aria-pressed") == "true"
+  tab.press("t")
+  tab.press("left")
+  watch_for(tab, 2s)
+  expect tally(tab)[5] > room and count_around(tab, 41.5, 19.4, 0.3, is_coral) >= 5
+  expect count_on_ring(tab, 35, 19, 0.3, is_shadow) > 0
+  expect tab.attribute("Let the shark roam", "aria-pressed") == "false"
+
+  tab.press("a")
+  wait(100ms)
+  expect tab.attribute("Send the shark away", "aria-pressed") == "true"
+}
+
+test "the help opens and closes" {
+  tab = open_tab("/")
+  tab.press("?")
+  expect tab.is_visible("A map of fear") and tab.is_visible("Send the shark away")
+  tab.click("Back to the lagoon")
+  expect not tab.is_visible("A map of fear")
+}

@@ -14,7 +14,15 @@ pub table Pace | speed: F32 {
 }
 
 // Points run from (0, 0) to (1, 1) across the window.
-pub type Input = tap(Tool, Vec2) | drag(Vec2) | let_go | pinch(point: Vec2, shift: Vec2, scale: F32)
+pub type Input =
+  | tap(Tool, Vec2)
+  | drag(Vec2)
+  | let_go
+  | steer(Vec2)
+  | tap_shark(Tool)
+  | set_free
+  | send_away
+  | pinch(point: Vec2, shift: Vec2, scale: F32)
 
 // The ring that spreads over the water from the latest tap.
 pub data Splash { at: Vec2 = Vec2.zero(), time: F32 = -100 }
@@ -35,6 +43,10 @@ pub fn Toy.apply(edit self, input: Input) {
     :tap(tool, point) => @tap(tool, @lens.place_under(point))
     :drag(point) => @lagoon.shark.lead(@lens.place_under(point))
     :let_go => @lagoon.shark.let_go()
+    :steer(way) => @lagoon.shark.steer(@lens.turn(way))
+    :tap_shark(tool) => @tap(tool, @lagoon.shark.body.at)
+    :set_free => @lagoon.shark.set_free()
+    :send_away => @lagoon.shark.send_away()
     :pinch(point, shift, scale) => @lens.pinch(point, shift, scale)
   }
 }

@@ -35,7 +35,7 @@ pub fn Census.hold(edit self, reef: Reef, edit swimmers: List<Fish>, edit rng: R
 
 // How many fish each head has, counting a swimmer toward the nearest one that it can see.
 fn residents(reef: Reef, swimmers: [Fish]) -> List<Int> {
-  var counts = reef.heads.map(head => head.holes.sum(hole => hole.guests.size))
+  var counts = reef.heads.map(head => head.guest_count())
   for swimmer in swimmers {
     if swimmer.is_homeless() or swimmer.errand is :leaving(_) { continue }
     if reef.nearest(swimmer.body.at) is some(place) { counts[place] += 1 }

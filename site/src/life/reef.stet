@@ -29,6 +29,8 @@ pub fn Head.radius(self) -> F32 { 0.5 * sqrt(F32(@holes.size)) + 0.3 }
 
 pub fn Head.capacity(self) -> Int { @holes.sum(hole => hole.capacity) }
 
+pub fn Head.guest_count(self) -> Int { @holes.sum(hole => hole.guests.size) }
+
 // The holes lie on a spiral, so a head can gain more without moving those that it has.
 pub fn Head.mouth(self, slot: Int) -> Vec2 {
   @at + direction(F32(slot) * golden_angle + F32(@id % 44)) * (0.46 * sqrt(F32(slot) + 0.6))

@@ -57,6 +57,12 @@ pub fn Shark.let_go(edit self) {
   if (@route[0] - @goal).length() > widest_gap { @route += @route.reversed() }
 }
 
+// Sends it a little way in this direction, to circle there.
+pub fn Shark.steer(edit self, way: Vec2) {
+  @lead(@body.at + way * 9)
+  @let_go()
+}
+
 pub fn Shark.set_free(edit self) { (@orders, @route, @goal) = (:roam, [], @body.at) }
 
 pub fn Shark.send_away(edit self) { (@orders, @route, @goal) = (:stay_away, [], open_sea) }

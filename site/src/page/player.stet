@@ -8,11 +8,16 @@ import widgets/toasts
 import ../life/lagoon { Lagoon }
 import ../life/reef { Refusal, most_heads }
 import ../picture/painter
+import ../report { Report }
 import ../toy { Input, Pace, Tool, Toy }
+
+// Figures that changed on every frame would be too quick to read.
+const ms_between_reports = 250.0
 
 pub var has_gpu: Bool? = none
 pub var tool = Tool.plant
 pub var pace = Pace.live_action
+pub var report: Report? = none
 
 var screen: HTMLCanvasElement? = none
 var inputs: List<Input> = []
@@ -20,6 +25,13 @@ var inputs: List<Input> = []
 pub fn attach(canvas: HTMLCanvasElement) { @screen = canvas }
 
 pub fn send(input: Input) { @inputs.push(input) }
+
+pub fn choose(tool: Tool) { @tool = tool }
+
+// Asking for the pace that it already has puts it back to normal.
+pub fn toggle_pace(pace: Pace) {
+  @pace = if @pace == pace { :live_action } else { pace }
+}
 
 // A browser may take its GPU away, as after a long sleep, and then have none for a while.
 task find_gpu {
@@ -39,7 +51,7 @@ task play {
   run while @screen is some(canvas)
 
   var toy = Toy(Lagoon.settled(1))
-  var last_frame = await Window.next_frame()
+  var last_frame = await Window.next_frame(), next_report = 0.0
   loop {
     now = await Window.next_frame()
     gap = F32(now - replace(edit last_frame, now)) / 1000
@@ -54,6 +66,10 @@ task play {
 
     toy.advance(gap, @pace)
     painter.paint(canvas, toy)
+    if now >= next_report or not waiting.is_empty() {
+      @report = Report.of(toy.lagoon)
+      next_report = now + ms_between_reports
+    }
   }
 }
 

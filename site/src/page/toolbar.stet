@@ -1,0 +1,40 @@
+// The row of buttons along the bottom of the window.
+import icons { Drawing, Icon }
+import ./commands { Command }
+import ./player
+
+pub view Toolbar() {
+  live orders = player.report?.orders
+
+  <div class="panel toolbar">
+    <div role="group" aria-label="What a tap does">
+      <Button command={:plant} icon={icons.flower} is_on={player.tool == :plant} word="Plant"/>
+      <Button command={:lift} icon={icons.shovel} is_on={player.tool == :lift} word="Lift"/>
+    </div>
+    <div role="group" aria-label="The shark">
+      <Button command={:roam} icon={icons.shuffle} is_on={@orders == :roam} word="Roam"/>
+      <Button command={:send_away} icon={icons.log_out} is_on={@orders == :stay_away} word="Away"/>
+    </div>
+    <div role="group" aria-label="Time">
+      <Button command={:pause} icon={icons.pause} is_on={player.pace == :paused}/>
+      <Button command={:time_lapse} icon={icons.fast_forward} is_on={player.pace == :time_lapse}/>
+    </div>
+    <div role="group" aria-label="More">
+      <Button command={:help} icon={icons.info}/>
+    </div>
+  </div>
+}
+
+view Button(command: Command, icon: Drawing, is_on: Bool? = none, word: Str = "") {
+  <button
+    class="ghost"
+    aria-label={command.label}
+    aria-pressed={is_on}
+    data-tip={command.label}
+    data-tip-keys={command.keys.upper_ascii()}
+    on.click={commands.run(command)}
+  >
+    <Icon name={icon}/>
+    if not word.is_empty() { <span class="word">{word}</span> }
+  </button>
+}
