@@ -29,6 +29,7 @@ h1, h2 { font-family: "Iowan Old Style", Palatino, Georgia, serif; font-weight: 
 }
 .heading h1 { margin: 0 0 2px; font-size: 1.7rem; font-style: italic; line-height: 1.15; }
 .heading p { margin: 0; font-size: 0.9rem; }
+.heading .legend { margin-top: 6px; color: #ffe27a; }
 
 dl.panel {
   display: grid;

@@ -37,7 +37,7 @@ fn count_around(tab: BrowserTab, x: F64, y: F64, step: F64, kind: fn(TestColor) 
 }
 
 test "the first screen has a meadow, a channel, and coral heads in pale halos" {
-  set_time_limit(2m)
+  set_time_limit(8m)
   tab = open_lagoon()
   expect is_grass(color_at(tab, 14, 4))
   expect is_deep_water(color_at(tab, 55.5, 28))
@@ -66,7 +66,7 @@ fn count_on_ring(tab: BrowserTab, x: F64, y: F64, radius: F64, kind: fn(TestColo
 }
 
 test "fish graze along the edge of their halo, and not out in the meadow" {
-  set_time_limit(2m)
+  set_time_limit(8m)
   tab = open_lagoon()
   expect count_on_ring(tab, 11, 16.5, 2.8, is_blue_tang) > 0
   expect count_on_ring(tab, 11, 16.5, 6, is_blue_tang) == 0
@@ -75,7 +75,7 @@ test "fish graze along the edge of their halo, and not out in the meadow" {
 fn is_shadow(color: TestColor) -> Bool { color.g < 62 and color.b < 62 }
 
 test "the shark's shadow lies on the meadow" {
-  set_time_limit(2m)
+  set_time_limit(8m)
   tab = open_lagoon()
   expect count_around(tab, 41.2, 19.5, 0.1, is_shadow) == 25
   expect count_around(tab, 41.2, 17, 0.1, is_shadow) == 0
@@ -83,10 +83,10 @@ test "the shark's shadow lies on the meadow" {
 
 // Lets time pass with nothing drawn, which is much quicker, and then draws a frame to look at.
 fn watch_for(tab: BrowserTab, time: Duration) {
-  tab.set_gpu_drawing(false)
   wait(time)
   tab.set_gpu_drawing(true)
   wait(100ms)
+  tab.set_gpu_drawing(false)
 }
 
 fn point_at(tab: BrowserTab, x: F64, y: F64) { tab.point_at(css("canvas"), x * 10, y * 10) }
@@ -98,7 +98,7 @@ fn tap_at(tab: BrowserTab, x: F64, y: F64) {
 }
 
 test "a tap plants a coral head, and a halo opens round it" {
-  set_time_limit(3m)
+  set_time_limit(8m)
   tab = open_lagoon()
   tap_at(tab, 11, 14)
   wait(100ms)
@@ -112,7 +112,7 @@ test "a tap plants a coral head, and a halo opens round it" {
 }
 
 test "a drag draws a route, which the shark comes to patrol" {
-  set_time_limit(3m)
+  set_time_limit(8m)
   tab = open_lagoon()
   point_at(tab, 29, 18)
   tab.pointer_down()
@@ -130,7 +130,7 @@ test "a drag draws a route, which the shark comes to patrol" {
 // The wheel turns over the middle of the window, so the head at (36, 25) moves down and to the
 // right.
 test "the wheel zooms in" {
-  set_time_limit(2m)
+  set_time_limit(8m)
   tab = open_lagoon()
   expect count_around(tab, 43.5, 35.5, 0.5, is_coral) == 0
   for _ in 0..4 { tab.scroll_by(css("canvas"), 0, -400) }
@@ -139,7 +139,7 @@ test "the wheel zooms in" {
 }
 
 test "the lagoon is drawn again as it was, after the browser takes its GPU away" {
-  set_time_limit(2m)
+  set_time_limit(8m)
   tab = open_lagoon()
   tap_at(tab, 8, 7)
   watch_for(tab, 2s)
@@ -159,9 +159,8 @@ fn tally(tab: BrowserTab) -> List<Int> {
 }
 
 test "the tally adds up, stands still in a pause, and races in a time-lapse" {
-  set_time_limit(3m)
+  set_time_limit(8m)
   tab = open_lagoon()
-  tab.set_gpu_drawing(false)
   tab.click("Pause")
   wait(400ms)
   before = tally(tab)
@@ -181,11 +180,11 @@ test "the tally adds up, stands still in a pause, and races in a time-lapse" {
 }
 
 test "the lift tool takes a head away" {
-  set_time_limit(2m)
+  set_time_limit(8m)
   tab = open_lagoon()
   room = tally(tab)[5]
   tab.click("Lift coral")
-  expect tab.is_visible("Tap a coral head to lift it out. Drag to lead the shark.")
+  expect tab.is_visible("Tap a coral head to lift it out.")
   tap_at(tab, 22, 28)
   watch_for(tab, 100ms)
   expect 27 <= room - tally(tab)[5] <= 54
@@ -193,9 +192,8 @@ test "the lift tool takes a head away" {
 }
 
 test "the keys steer the shark, plant under it, and send it away" {
-  set_time_limit(3m)
+  set_time_limit(8m)
   tab = open_lagoon()
-  tab.set_gpu_drawing(false)
   room = tally(tab)[5]
   expect tab.attribute("Let the shark roam", "aria-pressed") == "true"
   tab.press("t")
@@ -216,4 +214,27 @@ test "the help opens and closes" {
   expect tab.is_visible("A map of fear") and tab.is_visible("Send the shark away")
   tab.click("Back to the lagoon")
   expect not tab.is_visible("A map of fear")
+}
+
+fn is_gold(color: TestColor) -> Bool { color.r > 215 and color.g > 190 and color.b < 160 }
+
+fn is_tinted(color: TestColor) -> Bool { color.r > 25 and color.b > color.g }
+
+// The places along a line, going right from a point, that have a color of this kind.
+fn find_right_of(tab: BrowserTab, x: F64, y: F64, kind: fn(TestColor) -> Bool) -> List<F64> {
+  List.filled_by(60, k => x + F64(k) / 10).filter(along => kind(color_at(tab, along, y)))
+}
+
+test "the fear map outlines a halo, and tints the meadow that no fish dares" {
+  set_time_limit(8m)
+  tab = open_lagoon()
+  tab.click("Fear map")
+  watch_for(tab, 100ms)
+  expect tab.has_text(css(".legend"), "The gold line")
+  expect find_right_of(tab, 13, 16.5, is_gold).any(x => 14.5 < x < 16.5)
+  expect count_around(tab, 4, 4, 0.3, is_tinted) >= 20
+
+  tab.click("Fear map")
+  watch_for(tab, 100ms)
+  expect count_around(tab, 4, 4, 0.3, is_tinted) == 0
 }

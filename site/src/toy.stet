@@ -1,5 +1,6 @@
 // The lagoon in the viewer's hands: what each touch does to it, and how its time passes.
 import shading { Vec2 }
+import ./chart { Chart }
 import ./life/body { tick_seconds }
 import ./life/lagoon { Lagoon }
 import ./picture/lens { Lens }
@@ -30,6 +31,7 @@ pub data Splash { at: Vec2 = Vec2.zero(), time: F32 = -100 }
 pub type Toy {
   pub readonly lagoon: Lagoon,
   pub lens: Lens = Lens(),
+  pub readonly chart: Chart? = none,  // The fear map, while it's shown.
   pub readonly splash: Splash = Splash {},
   // The seconds that the waves have rolled for. They ignore a time-lapse.
   pub readonly time: F64 = 0,
@@ -60,6 +62,17 @@ fn Toy.tap(edit self, tool: Tool, at: Vec2) {
   }
 
   @splash = Splash { at, time: F32(@time) }
+}
+
+// Call this once a frame.
+pub fn Toy.survey(edit self, shows_map: Bool) {
+  if not shows_map {
+    @chart = none
+  } else if edit @chart is some(shown) {
+    shown.update(@lagoon)
+  } else {
+    @chart = Chart(@lagoon)
+  }
 }
 
 // A hidden tab gets no frames, and a slow one can't catch up, so a long gap counts as a short one.

@@ -9,7 +9,7 @@ const cells_per_meter: F32 = columns / floor.width
 const ticks_per_growth = 30
 
 const bite_radius: F32 = 0.6
-const deepest_bite: F32 = 70
+const deepest_bite: F32 = 105
 
 // Stubble recovers slowly and long leaves quickly, which keeps a halo's edge sharp.
 pub fn grow(edit grass: Meadow, tick: Size) {

@@ -2,7 +2,7 @@
 import math { tau }
 import shading { Vec2, direction, random, sqrt }
 import ../rules/hole { Hole }
-import ../rules/mind { Belief, HoleId }
+import ../rules/mind { HoleId }
 import ./fish { Fish }
 import ./floor
 import ./senses { Alarm }
@@ -34,15 +34,6 @@ pub fn Head.guest_count(self) -> Int { @holes.sum(hole => hole.guests.size) }
 // The holes lie on a spiral, so a head can gain more without moving those that it has.
 pub fn Head.mouth(self, slot: Int) -> Vec2 {
   @at + direction(F32(slot) * golden_angle + F32(@id % 44)) * (0.46 * sqrt(F32(slot) + 0.6))
-}
-
-// What's really so of one hole.
-pub fn Head.truth(self, slot: Int) -> Belief {
-  Belief {
-    hole: HoleId { head: @id, slot },
-    at: floor.to_spot(@mouth(slot)),
-    has_room: @holes[slot].has_room(),
-  }
 }
 
 fn Head.grow_to(edit self, stage: Stage) {
@@ -99,6 +90,10 @@ pub fn Reef.nearest(self, at: Vec2) -> Int? {
   }
 
   nearest
+}
+
+pub fn Reef.has_room(self, hole: HoleId) -> Bool {
+  @heads.any(head => head.id == hole.head and head.holes[hole.slot].has_room())
 }
 
 // Hands the fish back if the hole is full, or is no longer there.

@@ -2,7 +2,7 @@
 import random { Rng }
 import shading { Vec2, direction }
 import ../rules/meadow { Meadow }
-import ../rules/mind { Belief, Patch }
+import ../rules/mind { Belief, HoleId, Patch }
 import ../rules/mood { Level, utmost }
 import ./body { Body }
 import ./cover { Cover, concealment_at, to_level }
@@ -11,28 +11,37 @@ import ./pasture
 import ./reef { Reef }
 
 // A fish sees a coral head from far away, but has to be close to see into a hole.
-pub const sight: F32 = 10
+pub const sight: F32 = 12
 const peering_distance: F32 = 1.2
 
 // The chance, at each look, that a fish decides that a full hole has probably emptied by now.
 const hope = 0.12
 
-// The beliefs that a fish holds after a look round. It forgets the heads that are out of sight, and
-// takes it on trust that a hole which it hasn't looked into has room.
-pub fn look_around(at: Vec2, before: [Belief], reef: Reef, edit rng: Rng) -> List<Belief> {
-  seen_full = before.filter(belief => not belief.has_room)
+// The holes in sight, as a newcomer sees them. It takes it on trust that each has room.
+pub fn first_impressions(at: Vec2, reef: Reef) -> List<Belief> {
   var beliefs = List<Belief>()
   for head in reef.heads {
     if (head.at - at).length_squared() > sight * sight { continue }
     for slot in 0..head.holes.size {
-      truth = head.truth(slot)
-      has_room = if (floor.from_spot(truth.at) - at).length() < peering_distance {
-        truth.has_room
-      } else {
-        not seen_full.any(belief => belief.hole == truth.hole) or rng.chance(hope)
-      }
+      hole = HoleId { head: head.id, slot }
+      beliefs.push(Belief { hole, at: floor.to_spot(head.mouth(slot)), has_room: true })
+    }
+  }
 
-      beliefs.push(Belief { ..truth, has_room })
+  beliefs
+}
+
+// The beliefs that a fish holds after a look round. It forgets the heads that are out of sight,
+// learns the truth about the holes that it's close to, and for a while remembers those that were
+// full.
+pub fn look_around(at: Vec2, before: [Belief], reef: Reef, edit rng: Rng) -> List<Belief> {
+  seen_full = before.filter(belief => not belief.has_room)
+  var beliefs = first_impressions(at, reef)
+  for edit belief in beliefs {
+    if (floor.from_spot(belief.at) - at).length() < peering_distance {
+      belief.has_room = reef.has_room(belief.hole)
+    } else if seen_full.any(full => full.hole == belief.hole) {
+      belief.has_room = rng.chance(hope)
     }
   }
 

@@ -5,7 +5,7 @@ import ./fish { Fish }
 fn crowded_reef(edit rng: Rng) -> Reef {
   var reef = Reef()
   reef.plant(vec2(20, 20), :small) catch _ { panic("the reef is empty") }
-  while reef.admit(reef.heads[0].truth(0).hole, Fish(0, :convict, vec2(20, 20), edit rng))
+  while reef.admit(HoleId { head: 0, slot: 0 }, Fish(0, :convict, vec2(20, 20), edit rng))
     is none {}
   reef
 }
@@ -13,7 +13,7 @@ fn crowded_reef(edit rng: Rng) -> Reef {
 test "a fish trusts a hole from afar, learns that it's full up close, and hopes again in time" {
   var rng = random.new(1)
   reef = crowded_reef(edit rng)
-  expect look_around(vec2(31, 20), [], reef, edit rng).is_empty()
+  expect look_around(vec2(33, 20), [], reef, edit rng).is_empty()
 
   var beliefs = look_around(vec2(25, 20), [], reef, edit rng)
   expect beliefs.map(belief => belief.has_room) == [true, true, true, true]

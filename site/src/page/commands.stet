@@ -13,6 +13,7 @@ pub table Command | label: Str               | keys: shortcuts.Keys {
   swim_up         | "Steer up"               | "up"
   swim_down       | "Steer down"             | "down"
   tap_shark       | "Tap where the shark is" | "t"
+  map             | "Fear map"               | "m"
   pause           | "Pause"                  | "p"
   time_lapse      | "Time-lapse"             | "f"
   help            | "How it works"           | "?"
@@ -33,6 +34,7 @@ pub fn run(command: Command) {
     :swim_up => player.send(:steer(vec2(0, -1)))
     :swim_down => player.send(:steer(vec2(0, 1)))
     :tap_shark => player.send(:tap_shark(player.tool))
+    :map => player.toggle_map()
     :pause => player.toggle_pace(:paused)
     :time_lapse => player.toggle_pace(:time_lapse)
     :help => @shows_help = not @shows_help

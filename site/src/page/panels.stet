@@ -14,7 +14,11 @@ table hint_for(tool: Tool) -> Str {
 pub view Heading() {
   <header class="heading">
     <h1>"Circles in the Seagrass"</h1>
-    <p>"{hint_for(player.tool)} Drag to lead the shark."</p>
+    <p>{hint_for(player.tool)}</p>
+    <p>"Drag to lead the shark."</p>
+    if player.shows_map {
+      <p class="legend">"The gold line is as far as a calm, fairly hungry fish dares to go."</p>
+    }
   </header>
 }
 

@@ -17,6 +17,7 @@ const ms_between_reports = 250.0
 pub var has_gpu: Bool? = none
 pub var tool = Tool.plant
 pub var pace = Pace.live_action
+pub var shows_map = false
 pub var report: Report? = none
 
 var screen: HTMLCanvasElement? = none
@@ -27,6 +28,8 @@ pub fn attach(canvas: HTMLCanvasElement) { @screen = canvas }
 pub fn send(input: Input) { @inputs.push(input) }
 
 pub fn choose(tool: Tool) { @tool = tool }
+
+pub fn toggle_map() { @shows_map = not @shows_map }
 
 // Asking for the pace that it already has puts it back to normal.
 pub fn toggle_pace(pace: Pace) {
@@ -65,6 +68,7 @@ task play {
     }
 
     toy.advance(gap, @pace)
+    toy.survey(@shows_map)
     painter.paint(canvas, toy)
     if now >= next_report or not waiting.is_empty() {
       @report = Report.of(toy.lagoon)

@@ -20,6 +20,7 @@ pub view Toolbar() {
       <Button command={:time_lapse} icon={icons.fast_forward} is_on={player.pace == :time_lapse}/>
     </div>
     <div role="group" aria-label="More">
+      <Button command={:map} icon={icons.radar} is_on={player.shows_map} word="Fear map"/>
       <Button command={:help} icon={icons.info}/>
     </div>
   </div>

@@ -3,6 +3,7 @@ import browser
 import graphics { Frame }
 import shading { black, transparent }
 import ../toy { Toy }
+import ./contours
 import ./coral
 import ./marks
 import ./scene { Scene }
@@ -24,6 +25,7 @@ pub fn paint(canvas: HTMLCanvasElement, toy: Toy) {
 
   overlay = frame.render_to_texture(width, height, transparent, (edit pass) => {
     pass.camera = scene.camera
+    if toy.chart is some(chart) { contours.draw(edit pass, scene, chart) }
     marks.draw(edit pass, scene, toy.lagoon.shark)
   })
 

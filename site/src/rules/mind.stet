@@ -64,8 +64,9 @@ pub fn exposure_at(beliefs: [Belief], at: Spot) -> Size? {
   var felt: Size = sprint
   for other in beliefs {
     if not other.has_room { continue }
-    detour = sprint + at.distance_to(other.at) - refuge.at.distance_to(other.at)
-    felt = min(felt, sprint * 3 / 5 + max(detour, 0) * 5)
+    both_ways = sprint + at.distance_to(other.at)
+    detour = max(both_ways - refuge.at.distance_to(other.at), 0)
+    felt = min(felt, both_ways * 3 / 10 + detour * 4)
   }
 
   felt

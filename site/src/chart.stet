@@ -1,0 +1,47 @@
+// The fear map. It's surveyed by the same rules that the fish choose by, and has no effect on them.
+import shading { Vec2, vec2 }
+import ./life/floor
+import ./life/lagoon { Lagoon }
+import ./life/senses
+import ./rules/mind { Mind, exposure_at }
+import ./rules/mood { Mood }
+
+pub const columns = 96
+pub const rows = 60
+
+// Strain is the sprint home as a share of a fish's range, so it's 1 at the brink of what it dares.
+// This much stands for all that's far beyond.
+pub const worst_strain: F32 = 2.6
+
+// One frame surveys only one place in this many, and what's shown eases toward what was found.
+const frames_per_survey = 13
+
+const ordinary_mood = Mood { hunger: 500 }
+
+pub type Chart { pub readonly strains: List<F32>, found: List<F32>, frames: Size = 0 }
+
+pub fn Chart.new(lagoon: Lagoon) -> Chart {
+  found = List.filled_by(columns * rows, cell => strain_at(center_of(cell), lagoon))
+  Chart { strains: found, found }
+}
+
+pub fn Chart.update(edit self, lagoon: Lagoon) {
+  @frames += 1
+  for cell in @frames % frames_per_survey..@found.size by frames_per_survey {
+    @found[cell] = strain_at(center_of(cell), lagoon)
+  }
+
+  for cell, edit strain in @strains { strain += (@found[cell] - strain) * 0.1 }
+}
+
+fn center_of(cell: Int) -> Vec2 {
+  (vec2(F32(cell % columns), F32(cell / columns)) + 0.5) * (floor.size / vec2(columns, rows))
+}
+
+// This is for a calm, fairly hungry fish that trusts every hole in sight.
+fn strain_at(at: Vec2, lagoon: Lagoon) -> F32 {
+  mind = Mind { mood: ordinary_mood, beliefs: senses.first_impressions(at, lagoon.reef) }
+  exposure = exposure_at(mind.beliefs, floor.to_spot(at)) else return worst_strain
+  range = mind.mood.range(lagoon.cover.lurking_at(at, lagoon.grass))
+  min(F32(exposure) / F32(range), worst_strain)
+}

@@ -1,0 +1,18 @@
+import ./life/helpers { at_peace, run_for }
+
+fn Chart.at(self, x: Int, y: Int) -> F32 { @strains[y * 3 / 2 * columns + x * 3 / 2] }
+
+test "strain rises with the sprint home, and rises again where the shark has been seen" {
+  var lagoon = at_peace()
+  lagoon.plant(vec2(20, 20), :medium)
+  run_for(edit lagoon, 40)
+  var chart = Chart(lagoon)
+  expect chart.at(20, 20) < 0.2 < chart.at(22, 20) < 1 < chart.at(26, 20) < chart.at(40, 20)
+  expect chart.at(40, 20) == worst_strain
+
+  before = chart.at(24, 20)
+  lagoon.shark.lead(vec2(26, 20))
+  run_for(edit lagoon, 12)
+  for _ in 0..60 { chart.update(lagoon) }
+  expect chart.at(24, 20) > before * 2
+}
