@@ -1,7 +1,7 @@
 @import "stet/look";
 @palette { color: #2bb8b0 }
 
-:root { --ink: #eefcf6; --faint-ink: #b2dcd2; --sand: #c9f5e2; --edge: 16px; }
+:root { --ink: #eefcf6; --faint-ink: #b2dcd2; --sand: #c9f5e2; --gold: #ffdd70; --edge: 16px; }
 
 html, body { margin: 0; height: 100%; overflow: hidden; background: #0f5a50; }
 canvas { position: fixed; inset: 0; width: 100%; height: 100%; touch-action: none; cursor: crosshair; }
@@ -27,25 +27,33 @@ h1, h2 { font-family: "Iowan Old Style", Palatino, Georgia, serif; font-weight: 
   text-shadow: 0 1px 3px rgb(0 24 24 / 0.8), 0 0 18px rgb(0 24 24 / 0.7);
   pointer-events: none;
 }
+/* A soft shade keeps the words readable over a pale halo. */
+.heading::before { content: ""; position: absolute; inset: -14px -20px -8px -40px; z-index: -1; background: rgb(4 36 42 / 0.55); filter: blur(20px); }
 .heading h1 { margin: 0 0 2px; font-size: 1.7rem; font-style: italic; line-height: 1.15; }
 .heading p { margin: 0; font-size: 0.9rem; }
-.heading .legend { margin-top: 6px; color: #ffe27a; }
+.heading .legend { margin-top: 6px; color: var(--gold); }
 
-dl.panel {
+.tally, .fish-card { padding: 10px 14px; font-size: 0.78rem; pointer-events: none; }
+.tally, .fish-card dl {
   display: grid;
   grid-template-columns: auto auto;
   gap: 1px 14px;
   margin: 0;
-  padding: 10px 14px;
-  font-size: 0.78rem;
   font-variant-numeric: tabular-nums;
-  pointer-events: none;
 }
-dl.panel dt { color: var(--faint-ink); font-size: inherit; }
-dl.panel dd { margin: 0; text-align: right; }
+.panel dt { color: var(--faint-ink); font-size: inherit; }
+.panel dd { margin: 0; text-align: right; }
 
 .tally { top: var(--edge); right: var(--edge); }
 .tally .total { padding-bottom: 7px; }
+
+.fish-card { bottom: calc(var(--edge) + 58px); left: var(--edge); width: 16.5rem; }
+.fish-card h2 { margin: 0; font-size: 1.1rem; }
+.fish-card p { margin: 0 0 6px; color: var(--gold); }
+.fish-card button { position: absolute; top: 6px; right: 6px; pointer-events: auto; }
+.fish-card progress { display: inline-block; width: 5.5rem; height: 6px; vertical-align: middle; }
+.scare::-webkit-progress-value { background: #ff8f8a; }
+.scare::-moz-progress-bar { background: #ff8f8a; }
 
 .toolbar { inset: auto 0 var(--edge); display: flex; margin: auto; width: max-content; padding: 5px 0; }
 .toolbar [role=group] { display: flex; gap: 2px; padding: 0 5px; }
@@ -68,7 +76,7 @@ dl.panel dd { margin: 0; text-align: right; }
   .heading { max-width: calc(100vw - 12.5rem); }
   .heading h1 { font-size: 1.15rem; }
   .heading p { font-size: 0.75rem; }
-  dl.panel { gap: 0 8px; padding: 6px 10px; font-size: 0.66rem; }
+  .tally { gap: 0 8px; padding: 6px 10px; font-size: 0.66rem; }
   .toolbar [role=group] { gap: 0; padding: 0 2px; }
   .toolbar button { width: 8.8vw; min-width: 0; padding: 0; }
 }

@@ -3,7 +3,7 @@ import widgets/shortcuts
 import widgets/toasts
 import widgets/tooltips
 import ./page/commands
-import ./page/panels { Heading, Help, Tally }
+import ./page/panels { FishCard, Heading, Help, Tally }
 import ./page/player
 import ./page/surface { Surface }
 import ./page/toolbar { Toolbar }
@@ -21,6 +21,7 @@ view Page() {
       <p class="panel apology">"This page needs WebGPU."</p>
     } else if player.report is some(report) {
       <Tally report={report}/>
+      if report.portrait is some(portrait) { <FishCard portrait={portrait}/> }
       <Toolbar/>
     }
     if commands.shows_help { <Help/> }

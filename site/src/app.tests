@@ -238,3 +238,34 @@ test "the fear map outlines a halo, and tints the meadow that no fish dares" {
   watch_for(tab, 100ms)
   expect count_around(tab, 4, 4, 0.3, is_tinted) == 0
 }
+
+test "a watched fish shows its range, and its card follows it through a scare" {
+  set_time_limit(8m)
+  tab = open_lagoon()
+  tab.click("Watch a fish")
+  tap_at(tab, 14, 16.5)
+  watch_for(tab, 100ms)
+  expect tab.texts(css(".fish-card p")) == ["Grazing"]
+    and tab.attribute(css("progress.scare"), "value") == "0"
+  expect find_right_of(tab, 12.5, 16.5, is_gold).size > 0
+  expect find_right_of(tab, 24, 28, is_gold).is_empty()
+  expect count_around(tab, 4, 4, 0.3, is_tinted) == 0
+  calm_range = watched_range(tab)
+  expect 2 < calm_range < 6
+
+  point_at(tab, 14, 16.5)
+  tab.pointer_down()
+  point_at(tab, 11, 16.5)
+  wait(7s)
+  expect tab.texts(css(".fish-card p")) == ["Hiding"] and watched_range(tab) < calm_range / 2
+
+  tab.pointer_up()
+  tab.click("Stop watching")
+  wait(100ms)
+  expect tab.count(css(".fish-card")) == 0
+}
+
+fn watched_range(tab: BrowserTab) -> F64 {
+  tab.texts(css(".fish-card dd"))[2].strip_suffix(" m")?.to_float()
+    else panic("a range is in meters")
+}

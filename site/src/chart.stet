@@ -20,15 +20,17 @@ const ordinary_mood = Mood { hunger: 500 }
 
 pub type Chart { pub readonly strains: List<F32>, found: List<F32>, frames: Size = 0 }
 
-pub fn Chart.new(lagoon: Lagoon) -> Chart {
-  found = List.filled_by(columns * rows, cell => strain_at(center_of(cell), lagoon))
+// The map is of the subject's own fears. With no subject, it's for a calm, fairly hungry fish that
+// trusts every hole in sight.
+pub fn Chart.new(lagoon: Lagoon, subject: Mind?) -> Chart {
+  found = List.filled_by(columns * rows, cell => strain_at(center_of(cell), lagoon, subject))
   Chart { strains: found, found }
 }
 
-pub fn Chart.update(edit self, lagoon: Lagoon) {
+pub fn Chart.update(edit self, lagoon: Lagoon, subject: Mind?) {
   @frames += 1
   for cell in @frames % frames_per_survey..@found.size by frames_per_survey {
-    @found[cell] = strain_at(center_of(cell), lagoon)
+    @found[cell] = strain_at(center_of(cell), lagoon, subject)
   }
 
   for cell, edit strain in @strains { strain += (@found[cell] - strain) * 0.1 }
@@ -38,9 +40,16 @@ fn center_of(cell: Int) -> Vec2 {
   (vec2(F32(cell % columns), F32(cell / columns)) + 0.5) * (floor.size / vec2(columns, rows))
 }
 
-// This is for a calm, fairly hungry fish that trusts every hole in sight.
-fn strain_at(at: Vec2, lagoon: Lagoon) -> F32 {
-  mind = Mind { mood: ordinary_mood, beliefs: senses.first_impressions(at, lagoon.reef) }
+fn strain_at(at: Vec2, lagoon: Lagoon, subject: Mind?) -> F32 {
+  if subject is some(mind) { return strain_of(mind, at, lagoon) }
+  strain_of(
+    Mind { mood: ordinary_mood, beliefs: senses.first_impressions(at, lagoon.reef) },
+    at,
+    lagoon,
+  )
+}
+
+fn strain_of(mind: Mind, at: Vec2, lagoon: Lagoon) -> F32 {
   exposure = exposure_at(mind.beliefs, floor.to_spot(at)) else return worst_strain
   range = mind.mood.range(lagoon.cover.lurking_at(at, lagoon.grass))
   min(F32(exposure) / F32(range), worst_strain)

@@ -6,13 +6,28 @@ test "strain rises with the sprint home, and rises again where the shark has bee
   var lagoon = at_peace()
   lagoon.plant(vec2(20, 20), :medium)
   run_for(edit lagoon, 40)
-  var chart = Chart(lagoon)
+  var chart = Chart(lagoon, none)
   expect chart.at(20, 20) < 0.2 < chart.at(22, 20) < 1 < chart.at(26, 20) < chart.at(40, 20)
   expect chart.at(40, 20) == worst_strain
 
   before = chart.at(24, 20)
   lagoon.shark.lead(vec2(26, 20))
   run_for(edit lagoon, 12)
-  for _ in 0..60 { chart.update(lagoon) }
+  for _ in 0..60 { chart.update(lagoon, none) }
   expect chart.at(24, 20) > before * 2
+}
+
+test "a fish's own map closes in when it's scared, and leaves out a head that it doesn't know of" {
+  var lagoon = at_peace()
+  lagoon.plant(vec2(20, 20), :medium)
+  lagoon.plant(vec2(40, 20), :medium)
+  var mind = Mind {
+    mood: ordinary_mood,
+    beliefs: senses.first_impressions(vec2(20, 20), lagoon.reef),
+  }
+
+  expect Chart(lagoon, mind).at(22, 20) < 1 < Chart(lagoon, mind).at(40, 20)
+
+  mind.mood.startle(1000)
+  expect Chart(lagoon, mind).at(22, 20) > 1
 }

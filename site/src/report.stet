@@ -1,6 +1,9 @@
 // The figures that the page shows beside the picture.
+import ./life/fish { Errand, Fish, Species }
+import ./life/floor
 import ./life/lagoon { Lagoon }
 import ./life/shark { Orders }
+import ./rules/mood { Mood }
 
 // Grass is in grams, and `room` is how many fish all of the holes can hold.
 pub data Report {
@@ -11,9 +14,10 @@ pub data Report {
   hiding: Int,
   room: Int,
   orders: Orders,
+  portrait: Portrait?,
 }
 
-pub fn Report.of(lagoon: Lagoon) -> Report {
+pub fn Report.of(lagoon: Lagoon, watched: Fish?) -> Report {
   claim result.grown == result.standing + result.eaten
 
   Report {
@@ -24,5 +28,42 @@ pub fn Report.of(lagoon: Lagoon) -> Report {
     hiding: lagoon.reef.heads.sum(head => head.guest_count()),
     room: lagoon.reef.capacity(),
     orders: lagoon.shark.orders,
+    portrait: watched.map(subject => Portrait.of(subject, lagoon)),
+  }
+}
+
+// What's on the mind of the fish that's being watched. Its range and its sprint are in centimeters.
+pub data Portrait {
+  species: Species,
+  doing: Text,
+  mood: Mood,
+  range: Int,
+  sprint: Int?,
+  holes_known: Int,
+  holes_trusted: Int,
+}
+
+fn Portrait.of(subject: Fish, lagoon: Lagoon) -> Portrait {
+  (at, mind) = (subject.body.at, subject.mind)
+  Portrait {
+    species: subject.species,
+    doing: describe(subject.errand),
+    mood: mind.mood,
+    range: mind.mood.range(lagoon.cover.lurking_at(at, lagoon.grass)),
+    sprint: subject.refuge().map(refuge => floor.to_spot(at).distance_to(refuge.at)),
+    holes_known: mind.beliefs.size,
+    holes_trusted: mind.beliefs.count(belief => belief.has_room),
+  }
+}
+
+fn describe(errand: Errand) -> Str {
+  match errand {
+    :foraging(_) | :chewing => "Grazing"
+    :retreating(_) => "Keeping close to home"
+    :searching(_) => "Looking for a refuge"
+    :dashing(_) => "Dashing for a hole"
+    :stranded(_) => "Fleeing, with nowhere to hide"
+    :hiding => "Hiding"
+    :leaving(_) => "Leaving the lagoon"
   }
 }

@@ -2,11 +2,12 @@
 import shading { Vec2 }
 import ./chart { Chart }
 import ./life/body { tick_seconds }
+import ./life/fish { Fish }
 import ./life/lagoon { Lagoon }
 import ./picture/lens { Lens }
 
 // What a tap does. A drag steers the shark whichever is chosen.
-pub type Tool = plant | lift
+pub type Tool = plant | lift | watch
 
 pub table Pace | speed: F32 {
   paused       | 0
@@ -23,6 +24,7 @@ pub type Input =
   | tap_shark(Tool)
   | set_free
   | send_away
+  | stop_watching
   | pinch(point: Vec2, shift: Vec2, scale: F32)
 
 // The ring that spreads over the water from the latest tap.
@@ -31,7 +33,9 @@ pub data Splash { at: Vec2 = Vec2.zero(), time: F32 = -100 }
 pub type Toy {
   pub readonly lagoon: Lagoon,
   pub lens: Lens = Lens(),
-  pub readonly chart: Chart? = none,  // The fear map, while it's shown.
+  pub readonly chart: Chart? = none,
+  pub readonly shows_map: Bool = false,
+  watched_id: Size? = none,
   pub readonly splash: Splash = Splash {},
   // The seconds that the waves have rolled for. They ignore a time-lapse.
   pub readonly time: F64 = 0,
@@ -49,6 +53,7 @@ pub fn Toy.apply(edit self, input: Input) {
     :tap_shark(tool) => @tap(tool, @lagoon.shark.body.at)
     :set_free => @lagoon.shark.set_free()
     :send_away => @lagoon.shark.send_away()
+    :stop_watching => @watch(none)
     :pinch(point, shift, scale) => @lens.pinch(point, shift, scale)
   }
 }
@@ -59,19 +64,28 @@ fn Toy.tap(edit self, tool: Tool, at: Vec2) {
     (:plant, some(head)) => @lagoon.enlarge(head)
     (:lift, some(head)) => @lagoon.lift(head)
     (:lift, none) => return
+    (:watch, _) => return @watch(@lagoon.fish_near(at, 4))
   }
 
   @splash = Splash { at, time: F32(@time) }
 }
 
-// Call this once a frame.
+// The chart starts afresh, since the last one was of another fish's fears.
+fn Toy.watch(edit self, id: Size?) { (@watched_id, @chart) = (id, none) }
+
+// It's none once that fish has left the lagoon.
+pub fn Toy.watched(self) -> Fish? { @lagoon.find_fish(try @watched_id) }
+
+// Call this once a frame. There's a chart only while there's a map to show, or a fish's range.
 pub fn Toy.survey(edit self, shows_map: Bool) {
-  if not shows_map {
+  @shows_map = shows_map
+  subject = @watched()?.mind
+  if not shows_map and subject is none {
     @chart = none
   } else if edit @chart is some(shown) {
-    shown.update(@lagoon)
+    shown.update(@lagoon, subject)
   } else {
-    @chart = Chart(@lagoon)
+    @chart = Chart(@lagoon, subject)
   }
 }
 

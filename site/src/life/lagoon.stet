@@ -62,6 +62,23 @@ pub fn Lagoon.each_fish(self, visit: fn(Fish)) {
   for swimmer in @swimmers { visit(swimmer) }
 }
 
+pub fn Lagoon.find_fish(self, id: Size) -> Fish? {
+  var found: Fish? = none
+  @each_fish(one => if one.id == id { found = one })
+  found
+}
+
+// The id of the fish that's nearest to a place, unless there's none within `reach`.
+pub fn Lagoon.fish_near(self, at: Vec2, reach: F32) -> Size? {
+  var nearest: Size? = none, least = reach
+  @each_fish(one => {
+    distance = (one.body.at - at).length()
+    if distance < least { (nearest, least) = (some(one.id), distance) }
+  })
+
+  nearest
+}
+
 pub fn Lagoon.tick(edit self) {
   @ticks += 1
   pasture.grow(edit @grass, @ticks)

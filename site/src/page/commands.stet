@@ -6,6 +6,8 @@ import ./player
 pub table Command | label: Str               | keys: shortcuts.Keys {
   plant           | "Plant coral"            | "1"
   lift            | "Lift coral"             | "2"
+  watch | "Watch a fish" | "3"
+  stop_watching | "Stop watching" | "escape"
   roam            | "Let the shark roam"     | "r"
   send_away       | "Send the shark away"    | "a"
   swim_left       | "Steer left"             | "left"
@@ -27,6 +29,8 @@ pub fn run(command: Command) {
   match command {
     :plant => player.choose(:plant)
     :lift => player.choose(:lift)
+    :watch => player.choose(:watch)
+    :stop_watching => player.send(:stop_watching)
     :roam => player.send(:set_free)
     :send_away => player.send(:send_away)
     :swim_left => player.send(:steer(vec2(-1, 0)))

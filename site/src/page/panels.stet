@@ -1,7 +1,9 @@
 // The words that float over the lagoon.
+import icons { Icon }
 import widgets/dialog
 import widgets/shortcuts
-import ../report { Report }
+import ../report { Portrait, Report }
+import ../rules/mood { utmost }
 import ../toy { Tool }
 import ./commands
 import ./player
@@ -9,6 +11,7 @@ import ./player
 table hint_for(tool: Tool) -> Str {
   :plant => "Tap to plant a coral head, and again to grow it."
   :lift  => "Tap a coral head to lift it out."
+  :watch => "Tap a fish to see what it's thinking."
 }
 
 pub view Heading() {
@@ -16,7 +19,9 @@ pub view Heading() {
     <h1>"Circles in the Seagrass"</h1>
     <p>{hint_for(player.tool)}</p>
     <p>"Drag to lead the shark."</p>
-    if player.shows_map {
+    if player.report?.portrait is not none {
+      <p class="legend">"The gold line is as far as this fish dares to go just now."</p>
+    } else if player.shows_map {
       <p class="legend">"The gold line is as far as a calm, fairly hungry fish dares to go."</p>
     }
   </header>
@@ -36,6 +41,30 @@ pub view Tally(report: Report) {
     <dd>"{report.hiding} of {report.room}"</dd>
   </dl>
 }
+
+pub view FishCard(portrait: Portrait) {
+  <section class="panel fish-card" aria-label="The fish that you're watching">
+    <h2>{portrait.species.title}</h2>
+    <button class="ghost icon small" aria-label="Stop watching" on.click={commands.run(:stop_watching)}>
+      <Icon name={icons.x}/>
+    </button>
+    <p>{portrait.doing}</p>
+    <dl>
+      <dt>"Hunger"</dt>
+      <dd><progress aria-label="Hunger" max={utmost} value={portrait.mood.hunger}></progress></dd>
+      <dt>"Scare"</dt>
+      <dd><progress class="scare" aria-label="Scare" max={utmost} value={portrait.mood.scare}></progress></dd>
+      <dt>"Range from here"</dt>
+      <dd>{meters(portrait.range)}</dd>
+      <dt>"Sprint home"</dt>
+      <dd>{portrait.sprint.map(meters) else "nowhere"}</dd>
+      <dt>"Believes there's room in"</dt>
+      <dd>"{portrait.holes_trusted} of {portrait.holes_known} holes"</dd>
+    </dl>
+  </section>
+}
+
+fn meters(centimeters: Int) -> Text { "{(F64(centimeters) / 100).to_fixed(1)} m" }
 
 pub view Help() {
   <dialog.Dialog class="help" aria-label="How it works" on.close={commands.run(:help)}>

@@ -71,7 +71,7 @@ task play {
     toy.survey(@shows_map)
     painter.paint(canvas, toy)
     if now >= next_report or not waiting.is_empty() {
-      @report = Report.of(toy.lagoon)
+      @report = Report.of(toy.lagoon, toy.watched())
       next_report = now + ms_between_reports
     }
   }

@@ -10,6 +10,7 @@ pub view Toolbar() {
     <div role="group" aria-label="What a tap does">
       <Button command={:plant} icon={icons.flower} is_on={player.tool == :plant} word="Plant"/>
       <Button command={:lift} icon={icons.shovel} is_on={player.tool == :lift} word="Lift"/>
+      <Button command={:watch} icon={icons.fish} is_on={player.tool == :watch} word="Watch"/>
     </div>
     <div role="group" aria-label="The shark">
       <Button command={:roam} icon={icons.shuffle} is_on={@orders == :roam} word="Roam"/>
