@@ -58,10 +58,11 @@ h1, h2 { font-family: "Iowan Old Style", Palatino, Georgia, serif; font-weight: 
 .toolbar { inset: auto 0 var(--edge); display: flex; margin: auto; width: max-content; padding: 5px 0; }
 .toolbar [role=group] { display: flex; gap: 2px; padding: 0 5px; }
 .toolbar [role=group] + [role=group] { border-left: 1px solid rgb(255 255 255 / 0.14); }
-.toolbar button { min-height: 38px; padding: 0 11px; border-radius: 10px; color: inherit; }
-.toolbar button:hover { background: rgb(255 255 255 / 0.12); }
-.toolbar button[aria-pressed=true] { color: #06343a; background: var(--sand); }
+.toolbar .ghost { min-height: 38px; padding: 0 11px; border-radius: 10px; color: inherit; }
+.toolbar .ghost:hover { background: rgb(255 255 255 / 0.12); }
+.toolbar .ghost[aria-pressed=true] { color: #06343a; background: var(--sand); }
 
+dialog, .floating-panel[role=menu], .toast { color: var(--ink); background: #08323a; --accent: #14505a; --muted-foreground: var(--faint-ink); }
 .toasts { --toasts-inset: auto var(--edge) 5rem auto; }
 
 .help { width: min(40rem, 92vw); max-width: none; }
@@ -78,5 +79,5 @@ h1, h2 { font-family: "Iowan Old Style", Palatino, Georgia, serif; font-weight: 
   .heading p { font-size: 0.75rem; }
   .tally { gap: 0 8px; padding: 6px 10px; font-size: 0.66rem; }
   .toolbar [role=group] { gap: 0; padding: 0 2px; }
-  .toolbar button { width: 8.8vw; min-width: 0; padding: 0; }
+  .toolbar .ghost { width: 8.8vw; min-width: 0; padding: 0; }
 }

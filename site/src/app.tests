@@ -269,3 +269,13 @@ fn watched_range(tab: BrowserTab) -> F64 {
   tab.texts(css(".fish-card dd"))[2].strip_suffix(" m")?.to_float()
     else panic("a range is in meters")
 }
+
+test "the menu rearranges the coral" {
+  set_time_limit(8m)
+  tab = open_lagoon()
+  tab.click("Rearrange the coral")
+  tab.click("Lattice")
+  watch_for(tab, 1s)
+  expect count_around(tab, 5.5, 9.4, 0.3, is_coral) >= 8
+  expect count_around(tab, 22, 28, 0.45, is_sand) >= 12
+}

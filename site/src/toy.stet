@@ -4,6 +4,7 @@ import ./chart { Chart }
 import ./life/body { tick_seconds }
 import ./life/fish { Fish }
 import ./life/lagoon { Lagoon }
+import ./life/layouts { Layout }
 import ./picture/lens { Lens }
 
 // What a tap does. A drag steers the shark whichever is chosen.
@@ -25,6 +26,7 @@ pub type Input =
   | set_free
   | send_away
   | stop_watching
+  | arrange(Layout)
   | pinch(point: Vec2, shift: Vec2, scale: F32)
 
 // The ring that spreads over the water from the latest tap.
@@ -53,6 +55,7 @@ pub fn Toy.apply(edit self, input: Input) {
     :tap_shark(tool) => @tap(tool, @lagoon.shark.body.at)
     :set_free => @lagoon.shark.set_free()
     :send_away => @lagoon.shark.send_away()
+    :arrange(layout) => @lagoon.arrange(layout)
     :stop_watching => @watch(none)
     :pinch(point, shift, scale) => @lens.pinch(point, shift, scale)
   }

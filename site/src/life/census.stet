@@ -6,10 +6,8 @@ import ./reef { Head, Reef }
 
 pub const ticks_per_census = 6
 
-// The chances at each census. A crowd thins slowly, so refugees have to compete for holes for a
-// while.
+// The chance, at each census, that a fish with no head in sight gives up looking.
 const chance_to_give_up = 0.025
-const chance_to_thin = 0.2
 
 pub type Census { next_id: Size = 0 }
 
@@ -23,7 +21,11 @@ pub fn Census.hold(edit self, reef: Reef, edit swimmers: List<Fish>, edit rng: R
 
   counts = residents(reef, swimmers)
   spare_room = reef.capacity() - counts.sum()
-  if spare_room < -reef.capacity() / 20 and rng.chance(chance_to_thin) { thin(edit swimmers) }
+
+  // A crowd thins slowly, so refugees have to compete for holes for a while.
+  is_crowded = spare_room < -reef.capacity() / 20
+  if is_crowded and rng.chance(0.15 - F64(spare_room) / 250) { thin(edit swimmers) }
+
   for place, head in reef.heads {
     wanted = if spare_room > 0 { head.capacity() } else { head.capacity() * 2 / 3 }
     for _ in 0..min(wanted - counts[place], 3) {

@@ -6,7 +6,7 @@ import ./body { tick_seconds, ticks_per_second }
 import ./census { Census, ticks_per_census }
 import ./cover { Cover }
 import ./fish { Fish }
-import ./layouts
+import ./layouts { Layout }
 import ./pasture
 import ./reef { Reef, Stage }
 import ./senses { Alarm }
@@ -34,10 +34,7 @@ pub fn Lagoon.new(seed: Int) -> Lagoon {
 // The lagoon that the viewer first sees, where the fish have already been at work for a while.
 pub fn Lagoon.settled(seed: Int) -> Lagoon {
   var lagoon = Lagoon(seed)
-  for planting in layouts.patch_reefs {
-    lagoon.plant(planting.at, planting.stage) catch _ { panic("a layout's heads all fit") }
-  }
-
+  lagoon.arrange(:patch_reefs)
   lagoon.shark.send_away()
   for _ in 0..45 * ticks_per_second { lagoon.tick() }
   lagoon.shark = Shark()
@@ -50,6 +47,14 @@ pub fn Lagoon.plant(edit self, at: Vec2, stage: Stage) { @reef.plant(at, stage) 
 pub fn Lagoon.enlarge(edit self, head: Int) { @reef.enlarge(head) }
 
 pub fn Lagoon.lift(edit self, head: Int) { @swimmers.append(@reef.lift(head)) }
+
+// Only the coral changes, so the old halos grow over as the new ones open.
+pub fn Lagoon.arrange(edit self, layout: Layout) {
+  while not @reef.heads.is_empty() { @lift(0) }
+  for planting in layout.plantings() {
+    @plant(planting.at, planting.stage) catch _ { panic("a layout's heads all fit") }
+  }
+}
 
 // Calls `visit` with every fish, whether it's in a hole or in the open.
 pub fn Lagoon.each_fish(self, visit: fn(Fish)) {

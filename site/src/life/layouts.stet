@@ -1,11 +1,30 @@
 // Arrangements of coral heads to start from.
-import shading { Vec2, vec2 }
+import math { tau }
+import shading { Vec2, direction, vec2 }
 import ./reef { Stage }
+
+pub table Layout | title: Str {
+  patch_reefs    | "Patch reefs"
+  necklace       | "Necklace"
+  lattice        | "Lattice"
+  serpent        | "Serpent"
+  open_meadow    | "Open meadow"
+}
 
 pub data Planting { at: Vec2, stage: Stage }
 
-// It has some of everything: lone halos, merged ones, a corridor, and one that the channel stunts.
-pub const patch_reefs = [
+pub fn Layout.plantings(self) -> List<Planting> {
+  match self {
+    :patch_reefs => patch_reefs
+    :necklace => necklace()
+    :lattice => lattice()
+    :serpent => serpent()
+    :open_meadow => []
+  }
+}
+
+// It has some of everything: lone halos, merged ones, corridors, and one that the channel stunts.
+const patch_reefs: List<Planting> = [
   Planting { at: vec2(11, 16.5), stage: :medium },
   Planting { at: vec2(24.5, 9), stage: :large },
   Planting { at: vec2(35.5, 11), stage: :medium },
@@ -15,3 +34,33 @@ pub const patch_reefs = [
   Planting { at: vec2(50.5, 27.5), stage: :small },
   Planting { at: vec2(56, 13), stage: :medium },
 ]
+
+// Beads that are strung together by corridors, round one that's too far off to join them.
+fn necklace() -> List<Planting> {
+  center = vec2(27.5, 19)
+  beads = List.filled_by(9, k => {
+    Planting {
+      at: center + direction(F32(k) * tau / 9 + tau / 4) * vec2(15.5, 12.8),
+      stage: :small,
+    }
+  })
+
+  beads + [Planting { at: center, stage: :small }]
+}
+
+// The corridors of a lattice leave islands of grass between them.
+fn lattice() -> List<Planting> {
+  List.filled_by(18, k => {
+    (column, row) = (k % 6, k / 6)
+    Planting { at: vec2(5.5 + F32(column) * 10.6, 9.4 + F32(row) * 10.6), stage: :small }
+  })
+}
+
+// Each head is within reach of only the next, so their halos join into one winding road.
+fn serpent() -> List<Planting> {
+  places = [
+    vec2(6, 19), vec2(10, 11), vec2(18.5, 8.5), vec2(23, 16.5), vec2(22.5, 25), vec2(29, 31.5),
+    vec2(37, 28), vec2(37.5, 19), vec2(38, 10),
+  ]
+  places.map(at => Planting { at, stage: :small })
+}

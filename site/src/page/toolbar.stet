@@ -1,5 +1,7 @@
 // The row of buttons along the bottom of the window.
 import icons { Drawing, Icon }
+import widgets/menus
+import ../life/layouts { Layout }
 import ./commands { Command }
 import ./player
 
@@ -22,9 +24,22 @@ pub view Toolbar() {
     </div>
     <div role="group" aria-label="More">
       <Button command={:map} icon={icons.radar} is_on={player.shows_map} word="Fear map"/>
+      <LayoutMenu/>
       <Button command={:help} icon={icons.info}/>
     </div>
   </div>
+}
+
+view LayoutMenu() {
+  <menus.Menu class="ghost" aria-label="Rearrange the coral">
+    view label() {
+      <Icon name={icons.shapes}/>
+      <span class="word">"Reefs"</span>
+    }
+    for layout in Layout.all {
+      <menus.MenuItem on.click={player.send(:arrange(layout))}>{layout.title}</menus.MenuItem>
+    }
+  </menus.Menu>
 }
 
 view Button(command: Command, icon: Drawing, is_on: Bool? = none, word: Str = "") {
