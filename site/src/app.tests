@@ -279,3 +279,15 @@ test "the menu rearranges the coral" {
   expect count_around(tab, 5.5, 9.4, 0.3, is_coral) >= 8
   expect count_around(tab, 22, 28, 0.45, is_sand) >= 12
 }
+
+test "night falls, and the coral glows in it" {
+  set_time_limit(8m)
+  tab = open_lagoon()
+  tab.click("Send the shark away")
+  tab.click("Time-lapse")
+  watch_for(tab, 36s)
+  expect count_around(tab, 24.6, 28, 0.2, color => color.g < 150 and color.b > color.g) >= 15
+
+  // The middle of a head is mostly holes and fish, so this looks at the colonies round it.
+  expect count_on_ring(tab, 35.5, 11, 0.7, color => color.r > 150) >= 20
+}

@@ -1,5 +1,5 @@
-// The places where a hunter could lurk unseen: tall grass, murky water, and wherever it was last
-// seen.
+// The places where a hunter could lurk unseen: tall grass, murky water, the dark, and wherever it
+// was last seen.
 import shading { Vec2, mix, smoothstep, vec2 }
 import ../rules/meadow { Meadow }
 import ../rules/mood { Level, utmost }
@@ -21,23 +21,23 @@ const posts_down = floor.height + 1
 
 // The fish share one memory of where the shark has been seen. It's kept from 0 to 1, at posts that
 // are a meter apart.
-pub type Cover { dread: List<F32> }
+pub type Cover { dread: List<F32>, pub gloom: F32 = 0 }
 
 pub fn Cover.new() -> Cover { Cover { dread: List.filled(posts_across * posts_down, 0) } }
 
 // Mowing clears the view, so a halo's own edge makes the next mouthful a little safer.
 pub fn Cover.lurking_at(self, at: Vec2, grass: Meadow) -> Level {
-  to_level(concealment_at(at, grass) + @dread_at(at))
+  to_level(@concealment_at(at, grass) + @dread_at(at))
 }
 
 // How well a hunter that's really there is hidden, from 0 on bare sand to 1.
-pub fn concealment_at(at: Vec2, grass: Meadow) -> F32 {
+pub fn Cover.concealment_at(self, at: Vec2, grass: Meadow) -> F32 {
   var thicket: F32 = 0
   for glance in glances {
     thicket += pasture.height_at(grass, at + glance) / F32(glances.size)
   }
 
-  min(thicket * 0.36 + floor.murk_at(at) * 0.9, 1)
+  min(thicket * 0.36 + floor.murk_at(at) * 0.9 + @gloom * 0.5, 1)
 }
 
 fn Cover.dread_at(self, at: Vec2) -> F32 {

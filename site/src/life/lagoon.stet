@@ -5,6 +5,7 @@ import ../rules/meadow { Meadow }
 import ./body { tick_seconds, ticks_per_second }
 import ./census { Census, ticks_per_census }
 import ./cover { Cover }
+import ./day
 import ./fish { Fish }
 import ./layouts { Layout }
 import ./pasture
@@ -86,9 +87,10 @@ pub fn Lagoon.fish_near(self, at: Vec2, reach: F32) -> Size? {
 
 pub fn Lagoon.tick(edit self) {
   @ticks += 1
+  @cover.gloom = day.gloom_at(@ticks)
   pasture.grow(edit @grass, @ticks)
   @shark.tick(@reef, edit @rng)
-  threat = senses.alarm_of(@shark.body, @grass)
+  threat = senses.alarm_of(@shark.body, @grass, @cover)
   @swimmers.append(@reef.tick(threat))
   @spread_fear(threat)
   if @ticks % ticks_per_census == 0 { @census.hold(@reef, edit @swimmers, edit @rng) }

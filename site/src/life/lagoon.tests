@@ -67,6 +67,7 @@ test "a halo grows over while the shark circles it, and is mown again afterward"
   run_for(edit lagoon, 80)
   expect height_around(lagoon, middle, 2.5) > 0.9
 
+  lagoon.ticks = 0  // It's morning again, so that night doesn't fall before the end.
   lagoon.shark.send_away()
   run_for(edit lagoon, 100)
   expect height_around(lagoon, middle, 2.5) < 0.1
@@ -101,6 +102,16 @@ test "when too many fish dash for the holes at once, the rest are turned away an
   }
 
   expect most_hidden == room and was_stranded
+}
+
+test "a halo draws in at night, and opens out again in the morning" {
+  var lagoon = with_halo()
+  run_for(edit lagoon, 135)
+  evening = halo_radius(lagoon, middle)
+  run_for(edit lagoon, 75)
+  dawn = halo_radius(lagoon, middle)
+  run_for(edit lagoon, 70)
+  expect dawn < evening - 0.5 and dawn < halo_radius(lagoon, middle) - 0.5
 }
 
 type Meddling = plant(u8, u8) | enlarge(u8) | lift(u8) | lead(u8, u8) | let_go

@@ -5,7 +5,7 @@ import ../rules/meadow { Meadow }
 import ../rules/mind { Belief, HoleId, Patch }
 import ../rules/mood { Level, utmost }
 import ./body { Body }
-import ./cover { Cover, concealment_at, to_level }
+import ./cover { Cover, to_level }
 import ./floor
 import ./pasture
 import ./reef { Reef }
@@ -75,9 +75,9 @@ pub fn somewhere_ahead(body: Body, reach: F32, spread: F32, edit rng: Rng) -> Ve
 pub data Alarm { at: Vec2, radius: F32, fright: Level }
 
 // A shark in cover gets closer before it's seen, and one that's rushing is seen from farther off.
-pub fn alarm_of(shark: Body, grass: Meadow) -> Alarm {
+pub fn alarm_of(shark: Body, grass: Meadow, cover: Cover) -> Alarm {
   head = shark.at + direction(shark.heading) * 0.8
-  radius = (6.8 + shark.speed * 0.25) * (1 - concealment_at(head, grass) * 0.55)
+  radius = (6.8 + shark.speed * 0.25) * (1 - cover.concealment_at(head, grass) * 0.55)
   Alarm { at: head, radius, fright: utmost }
 }
 

@@ -27,8 +27,8 @@ test "a fish trusts a hole from afar, learns that it's full up close, and hopes 
 }
 
 test "the shark gets closer unseen in the channel than on the flats" {
-  on_flats = alarm_of(Body { at: vec2(20, 10), heading: 0 }, Meadow())
-  in_channel = alarm_of(Body { at: vec2(54, 28), heading: 0 }, Meadow())
+  on_flats = alarm_of(Body { at: vec2(20, 10), heading: 0 }, Meadow(), Cover())
+  in_channel = alarm_of(Body { at: vec2(54, 28), heading: 0 }, Meadow(), Cover())
   expect on_flats.fright_at(on_flats.at + vec2(4, 0)) is not none
   expect in_channel.fright_at(in_channel.at + vec2(4, 0)) is none
 }

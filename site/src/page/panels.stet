@@ -72,7 +72,7 @@ pub view Help() {
     <p>
       "Reef fish graze only as far as they can safely dash home. Each one weighs a mouthful against "
       "its sprint to a hole that it believes has room, and against the places where a hunter could "
-      "lurk: tall grass, murky water, and wherever the shark was last seen. Nothing else draws the halos."
+      "lurk: tall grass, murky water, the night, and wherever the shark was last seen. Nothing else draws the halos."
     </p>
     <ul>
       <li>"Plant two heads a little more than a halo apart, and a corridor opens between them."</li>

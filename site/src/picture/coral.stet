@@ -96,7 +96,10 @@ fn Lump.color_at(self, at: Vec2, scene: Scene) -> Rgba {
   dome = 0.95 - offset.dot(scene.shadow) * 0.45 - edge.powi(4) * 0.25
   detail = smoothstep(0.22, 0.1, scene.pixel / @radius)
   color = @color * (dome * mix(0.92, @pattern(offset, edge, scene.time), 0.4 + detail * 0.6))
-  (color * coverage).with_alpha(max(coverage, shadow))
+
+  // The brightest parts of the living coral fluoresce at night.
+  glow = color * (color * rgb(1.6, 2.6, 1) + rgb(2.6, 1.2, 0.3)) * scene.gloom
+  ((color + glow) * coverage).with_alpha(max(coverage, shadow))
 }
 
 // How far the lump reaches in this direction, as a share of its radius.

@@ -1,7 +1,8 @@
 // Draws a frame: the floor and its animals from the bottom up, and then the water over them.
 import browser
 import graphics { Frame }
-import shading { black, transparent }
+import shading { black, rgb, transparent, white }
+import ../life/day
 import ../toy { Toy }
 import ./contours
 import ./coral
@@ -10,6 +11,9 @@ import ./scene { Scene }
 import ./school
 import ./seabed
 import ./water
+
+const low_sun = rgb(2.1, 0.98, 0.68)
+const moon = rgb(0.15, 0.27, 0.62)
 
 pub fn paint(canvas: HTMLCanvasElement, toy: Toy) {
   var frame = Frame.new(canvas)
@@ -40,12 +44,15 @@ pub fn paint(canvas: HTMLCanvasElement, toy: Toy) {
 fn scene_of(toy: Toy, width: Int) -> Scene {
   camera = toy.lens.camera()
   pixel = camera.size.x / F32(width)
+  gloom = toy.lagoon.cover.gloom
   Scene {
     camera,
     pixel,
     dot: max(pixel, camera.size.x / 1400),
     time: F32(toy.time),
     lag: toy.lag,
+    gloom,
+    sunlight: white.mix(low_sun, day.gold_at(toy.lagoon.ticks)).mix(moon, gloom),
     shark: toy.lagoon.shark.body.earlier(toy.lag),
     splash: toy.splash,
   }

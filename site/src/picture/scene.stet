@@ -1,10 +1,13 @@
 // What every shader needs to know about the frame that it's drawing.
-import shading { Camera2d, Vec2, noise, saturate, sin, smoothstep, srgb, vec2 }
+import shading { Camera2d, Rgb, Vec2, noise, rgb, saturate, sin, smoothstep, srgb, vec2 }
 import ../life/body { Body }
 import ../toy { Splash }
 
 // The color of a shadow.
 pub const shade = srgb(0x042430)
+
+// The color of the plankton that light up at night when they're stirred.
+pub const sparkle = rgb(0.25, 1.5, 1.7)
 
 pub data Scene {
   camera: Camera2d,
@@ -13,6 +16,8 @@ pub data Scene {
   time: F32,   // The seconds that the waves have been rolling for.
   lag: F32,    // How many seconds before the latest tick this frame falls.
   shadow: Vec2 = vec2(0.42, 0.56),
+  gloom: F32,  // From 0 by day to 1 at night.
+  sunlight: Rgb,  // Or moonlight.
   shark: Body,
   splash: Splash,
   // Where the shadow falls of something that's a meter up.

@@ -5,7 +5,7 @@ import shading { Quad, Rgb, Rgba, Vec2, direction, random, saturate, sin, smooth
 import ../life/body { Body }
 import ../life/fish { Fish, Species }
 import ../life/lagoon { Lagoon }
-import ./scene { Scene, shade }
+import ./scene { Scene, shade, sparkle }
 import ./water
 
 // `girth` is the body's half width as a share of its half length, and `stripes` is how dark they
@@ -105,7 +105,11 @@ fn Figure.color_at(self, uv: Vec2, scene: Scene) -> Rgba {
   eye = smoothstep(0.07, 0.04, (at - vec2(0.7, @livery.girth * 0.58)).length())
   back = @livery.back * (max(roundness, 0.5) * (1 - stripe) * (1 - eye * 0.95))
 
+  // At night a fish stirs up a glow, which is brightest when it sprints.
+  glow = sparkle * (scene.gloom * (0.1 + @body.speed * 0.25) * smoothstep(0.6, -0.8, at.x) * 3)
+  color = @livery.fins.mix(back, saturate(trunk * 1.6)) * (1 + scene.gloom) + glow
+
   // Only the head of a hidden fish shows.
   in_hole = smoothstep(0.35, -0.05, at.x) * @tucked
-  @livery.fins.mix(back, saturate(trunk * 1.6)).with_alpha(max(trunk, fins * 0.9) * (1 - in_hole))
+  color.with_alpha(max(trunk, fins * 0.9) * (1 - in_hole))
 }

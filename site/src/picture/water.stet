@@ -1,8 +1,8 @@
 // The water between the floor and the viewer, which bends, tints and dapples all that's under it.
 import graphics { Texture }
-import shading { Rgb, Vec2, direction, exp, fract, noise, rgb, sin, smoothstep, srgb, vec2 }
+import shading { Rgb, Vec2, black, direction, exp, fract, noise, rgb, sin, smoothstep, srgb, vec2 }
 import ../life/floor
-import ./scene { Scene }
+import ./scene { Scene, sparkle }
 import ./shadow
 
 // How much of each color a meter of water absorbs.
@@ -34,7 +34,16 @@ pub fn look_through(uv: Vec2, scene: Scene, below: Texture, ground: Texture) -> 
     shallow_glow.mix(deep_glow, smoothstep(0, 1, here.g)) * (sun * (1 + scene.swell(at) * 0.09))
   color =
     glow.mix(lit * (absorption * -depth).map(exp), exp(depth * -0.085 - here.g * here.g * 0.5))
-  (color + skylight * hidden) * (1.08 - (uv - 0.5).length_squared() * 0.55)
+  lit_color = (color + skylight * hidden) * scene.sunlight + plankton_at(at, hidden, ring, scene)
+  lit_color * (1.08 - (uv - 0.5).length_squared() * 0.55)
+}
+
+// At night, plankton glitter here and there, and blaze along a splash and round the shark.
+fn plankton_at(at: Vec2, hidden: F32, ring: F32, scene: Scene) -> Rgb {
+  if scene.gloom == 0 { return black }
+  stirred = smoothstep(0, 0.25, hidden) * smoothstep(0.6, 0.3, hidden) + max(ring, 0) * 2
+  specks = noise(at.rotate(vec2(5, 3)) + scene.time * 0.3) * noise(at.rotate(vec2(-4, 6)) - scene.time * 0.4)
+  sparkle * (scene.gloom * (smoothstep(0.78, 1, specks) * 0.5 + stirred * (0.06 + specks * specks * 0.9)))
 }
 
 // Brightens a color by what the shallows will take from it, for things that are near the surface.
