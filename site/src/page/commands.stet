@@ -6,8 +6,8 @@ import ./player
 pub table Command | label: Str               | keys: shortcuts.Keys {
   plant           | "Plant coral"            | "1"
   lift            | "Lift coral"             | "2"
-  watch | "Watch a fish" | "3"
-  stop_watching | "Stop watching" | "escape"
+  watch           | "Watch a fish"           | "3"
+  stop_watching   | "Stop watching"          | "escape"
   roam            | "Let the shark roam"     | "r"
   send_away       | "Send the shark away"    | "a"
   swim_left       | "Steer left"             | "left"

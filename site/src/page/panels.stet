@@ -38,14 +38,20 @@ pub view Tally(report: Report) {
     <dt>"Fish in the open"</dt>
     <dd>"{report.swimming}"</dd>
     <dt>"Fish in holes"</dt>
-    <dd>"{report.hiding} of {report.room}"</dd>
+    <dd>"{report.hiding}"</dd>
+    <dt>"Room in holes"</dt>
+    <dd>"{report.room}"</dd>
   </dl>
 }
 
 pub view FishCard(portrait: Portrait) {
   <section class="panel fish-card" aria-label="The fish that you're watching">
     <h2>{portrait.species.title}</h2>
-    <button class="ghost icon small" aria-label="Stop watching" on.click={commands.run(:stop_watching)}>
+    <button
+      class="ghost icon small"
+      aria-label="Stop watching"
+      on.click={commands.run(:stop_watching)}
+    >
       <Icon name={icons.x}/>
     </button>
     <p>{portrait.doing}</p>
@@ -53,7 +59,14 @@ pub view FishCard(portrait: Portrait) {
       <dt>"Hunger"</dt>
       <dd><progress aria-label="Hunger" max={utmost} value={portrait.mood.hunger}></progress></dd>
       <dt>"Scare"</dt>
-      <dd><progress class="scare" aria-label="Scare" max={utmost} value={portrait.mood.scare}></progress></dd>
+      <dd>
+        <progress
+          class="scare"
+          aria-label="Scare"
+          max={utmost}
+          value={portrait.mood.scare}
+        ></progress>
+      </dd>
       <dt>"Range from here"</dt>
       <dd>{meters(portrait.range)}</dd>
       <dt>"Sprint home"</dt>

@@ -61,7 +61,7 @@ task play {
     waiting = replace(edit @inputs, [])
     if @has_gpu != true { continue }
 
-    graphics.resize_to_display(canvas)
+    graphics.resize_to_display(canvas, most_pixels: 3_000_000)
     toy.lens.resize(vec2(F32(canvas.width), F32(canvas.height)))
     for input in waiting {
       toy.apply(input) catch refusal { toasts.show(excuse_for(refusal), duration: 3s) }

@@ -59,7 +59,7 @@ fn add_lumps(edit lumps: List<Lump>, head: Head) {
   }
 }
 
-pub fn mouth_radius(capacity: Int) -> F32 { 0.08 * sqrt(F32(capacity)) }
+fn mouth_radius(capacity: Int) -> F32 { 0.08 * sqrt(F32(capacity)) }
 
 // Each head favors three bright hues among the drab ones, which gives it a character of its own.
 fn colony(head: Head, k: Int, growth: F32) -> Lump {

@@ -7,8 +7,8 @@ import ../life/floor
 import ../life/shark { Shark }
 import ./scene { Scene, share_along }
 
-// A stroke that keeps `radius` meters from a line. So it's the line itself if that's 0, and a ring or
-// a dot if the line's ends are the same. `width` is in the scene's dots.
+// A stroke that keeps `radius` meters from a line. So it's the line itself if that's 0, and a ring
+// or a dot if the line's ends are the same. `width` is in the scene's dots.
 data Mark { start: Vec2, end: Vec2, radius: F32 = 0, width: F32, color: Rgba }
 
 const route_color = srgb(0xd8f4ff).with_alpha(0.5)
@@ -35,7 +35,12 @@ fn ring(at: Vec2, radius: F32, width: F32, color: Rgba) -> Mark {
 // Each hole that the fish knows of is ringed by what it believes, and a line shows its sprint home.
 fn thoughts_of(subject: Fish, scene: Scene) -> List<Mark> {
   var marks = subject.mind.beliefs.map(belief => {
-    ring(floor.from_spot(belief.at), 0.24, 1.6, if belief.has_room { free_color } else { full_color })
+    ring(
+      floor.from_spot(belief.at),
+      0.24,
+      1.6,
+      if belief.has_room { free_color } else { full_color },
+    )
   })
 
   at = subject.body.earlier(scene.lag).at
@@ -55,5 +60,6 @@ fn Mark.quad(self, scene: Scene) -> Quad {
 
 fn Mark.color_at(self, at: Vec2, scene: Scene) -> Rgba {
   from_line = (at - @start.mix(@end, share_along(at, @start, @end))).length()
-  @color.rgb().with_alpha(@color.a * scene.coverage((from_line - @radius).abs() - @width * scene.dot / 2))
+  @color.rgb()
+    .with_alpha(@color.a * scene.coverage((from_line - @radius).abs() - @width * scene.dot / 2))
 }

@@ -4,8 +4,10 @@ import graphics { Frame }
 import shading { black, rgb, transparent, white }
 import ../life/day
 import ../toy { Toy }
+import ./blades
 import ./contours
 import ./coral
+import ./ground
 import ./marks
 import ./scene { Scene }
 import ./school
@@ -19,10 +21,11 @@ pub fn paint(canvas: HTMLCanvasElement, toy: Toy) {
   var frame = Frame.new(canvas)
   (width, height) = (max(frame.width, frame.height), min(frame.width, frame.height))
   scene = scene_of(toy, width)
-  ground = seabed.survey(edit frame, toy.lagoon.grass)
+  survey = ground.survey_of(edit frame, toy.lagoon.grass)
   below = frame.render_to_texture(width, height, transparent, (edit pass) => {
     pass.camera = scene.camera
-    seabed.draw(edit pass, scene, ground)
+    seabed.draw(edit pass, scene, survey)
+    blades.draw(edit pass, scene, survey)
     coral.draw(edit pass, scene, toy.lagoon.reef)
     school.draw(edit pass, scene, toy.lagoon)
   })
@@ -37,7 +40,7 @@ pub fn paint(canvas: HTMLCanvasElement, toy: Toy) {
   frame.render_to_screen(black, (edit pass) => pass.fill(pixel => {
     uv = lens.turn(pixel.uv)
     ink = overlay.sample(uv)
-    water.look_through(uv, scene, below, ground) * (1 - ink.a) + ink.rgb()
+    water.look_through(uv, scene, below, survey) * (1 - ink.a) + ink.rgb()
   }))
 }
 

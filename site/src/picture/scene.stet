@@ -16,7 +16,7 @@ pub data Scene {
   time: F32,   // The seconds that the waves have been rolling for.
   lag: F32,    // How many seconds before the latest tick this frame falls.
   shadow: Vec2 = vec2(0.42, 0.56),
-  gloom: F32,  // From 0 by day to 1 at night.
+  gloom: F32,     // From 0 by day to 1 at night.
   sunlight: Rgb,  // Or moonlight.
   shark: Body,
   splash: Splash,
@@ -32,13 +32,6 @@ pub fn Scene.coverage(self, distance: F32) -> F32 {
 pub fn Scene.swell(self, at: Vec2) -> F32 {
   sin(at.dot(vec2(0.62, 0.34)) - @time * 1.1 + noise(at * 0.13) * 7)
     * (0.4 + noise(at * 0.07 + @time * 0.05) * 0.8)
-}
-
-// Noise at three scales, from 0 to 1. Each scale is turned, which hides the grid that it's made on.
-pub fn mottle(at: Vec2) -> F32 {
-  noise(at) * 0.55
-    + noise(at.rotate(vec2(1.7, 1.3))) * 0.3
-    + noise(at.rotate(vec2(1.9, -4.3))) * 0.15
 }
 
 // How far along a line its nearest point to `at` is, from 0 at its start to 1 at its end.

@@ -1,7 +1,7 @@
 // The water between the floor and the viewer, which bends, tints and dapples all that's under it.
 import graphics { Texture }
 import shading { Rgb, Vec2, black, direction, exp, fract, noise, rgb, sin, smoothstep, srgb, vec2 }
-import ../life/floor
+import ./ground { Ground, ground_at }
 import ./scene { Scene, sparkle }
 import ./shadow
 
@@ -13,37 +13,40 @@ const skylight = rgb(0, 0.008, 0.024)
 const sunlit_water = rgb(0.9, 1.3, 1)
 
 // The color that the viewer sees at `uv`, where `below` is a picture of the floor and its animals.
-pub fn look_through(uv: Vec2, scene: Scene, below: Texture, ground: Texture) -> Rgb {
+pub fn look_through(uv: Vec2, scene: Scene, below: Texture, survey: Texture) -> Rgb {
   at = scene.camera.top_left + uv * scene.camera.size
-  here = ground.sample(at / floor.size)
+  here = ground_at(survey, at)
   ring = ring_at(at, scene)
   ripple = ripple_at(at, scene.time) + (at - scene.splash.at).normalize_or_zero() * (ring * 7)
-  seen = below.sample(uv + ripple * (0.018 + here.g * 0.05) / scene.camera.size).rgb()
+  seen = below.sample(uv + ripple * (0.018 + here.murk * 0.05) / scene.camera.size).rgb()
 
   // The shark's shadow is faint in murky water, for the viewer as for the fish.
-  hidden = shadow.darkness_at(at + ripple * 0.03, scene.shark) * (0.86 - here.g * 0.36)
+  hidden = shadow.darkness_at(at + ripple * 0.03, scene.shark) * (0.86 - here.murk * 0.36)
   sun = (1 - cloud_at(at, scene.time) * 0.26) * (1 - hidden)
-  dapple = caustics(
-    (at + ripple * 0.2 + direction(noise(at * 0.4 + scene.time * 0.1) * 7) * 0.4) * 1.05,
-    scene.time,
-  ) * (1 - here.g) * sun.powi(4)
+  dapple = caustics(at + ripple * 0.2, scene.time) * (1 - here.murk) * sun.powi(4)
   lit = seen * (sun * (1 + dapple * 0.3)) + sunlit_water * (dapple * 0.03 + max(ring, 0) * 0.2)
 
-  depth = 1.1 + (1 - here.b) * 0.9 + here.g * here.g * 4
-  glow =
-    shallow_glow.mix(deep_glow, smoothstep(0, 1, here.g)) * (sun * (1 + scene.swell(at) * 0.09))
-  color =
-    glow.mix(lit * (absorption * -depth).map(exp), exp(depth * -0.085 - here.g * here.g * 0.5))
-  lit_color = (color + skylight * hidden) * scene.sunlight + plankton_at(at, hidden, ring, scene)
-  lit_color * (1.08 - (uv - 0.5).length_squared() * 0.55)
+  by_day = tinted(lit, here, sun * (1 + scene.swell(at) * 0.09)) + skylight * hidden
+  vignette = 1.08 - (uv - 0.5).length_squared() * 0.55
+  (by_day * scene.sunlight + plankton_at(at, hidden, ring, scene)) * vignette
+}
+
+// Water takes the red out of a color, and adds a glow of its own that's bluer where it's deep.
+fn tinted(color: Rgb, here: Ground, sun: F32) -> Rgb {
+  depth = 1.1 + (1 - here.shoal) * 0.9 + here.murk * here.murk * 4
+  clarity = exp(depth * -0.085 - here.murk * here.murk * 0.5)
+  glow = shallow_glow.mix(deep_glow, smoothstep(0, 1, here.murk)) * sun
+  glow.mix(color * (absorption * -depth).map(exp), clarity)
 }
 
 // At night, plankton glitter here and there, and blaze along a splash and round the shark.
 fn plankton_at(at: Vec2, hidden: F32, ring: F32, scene: Scene) -> Rgb {
   if scene.gloom == 0 { return black }
   stirred = smoothstep(0, 0.25, hidden) * smoothstep(0.6, 0.3, hidden) + max(ring, 0) * 2
-  specks = noise(at.rotate(vec2(5, 3)) + scene.time * 0.3) * noise(at.rotate(vec2(-4, 6)) - scene.time * 0.4)
-  sparkle * (scene.gloom * (smoothstep(0.78, 1, specks) * 0.5 + stirred * (0.06 + specks * specks * 0.9)))
+  specks = noise(at.rotate(vec2(5, 3)) + scene.time * 0.3)
+    * noise(at.rotate(vec2(-4, 6)) - scene.time * 0.4)
+  sparkle
+    * (scene.gloom * (smoothstep(0.78, 1, specks) * 0.5 + stirred * (0.06 + specks * specks * 0.9)))
 }
 
 // Brightens a color by what the shallows will take from it, for things that are near the surface.
@@ -72,7 +75,8 @@ fn cloud_at(at: Vec2, time: F32) -> F32 {
 
 // The net of light that waves focus on the floor. Bubbles of shade circle in the squares of a grid,
 // and it's bright along the seams, where the two nearest are about as near as each other.
-fn caustics(at: Vec2, time: F32) -> F32 {
+fn caustics(place: Vec2, time: F32) -> F32 {
+  at = place + direction(noise(place * 0.4 + time * 0.1) * 7) * 0.4
   square = at - at.map(fract)
   var nearest: F32 = 2, second: F32 = 2
   for k in 0..9 {
