@@ -66,6 +66,7 @@ dialog, .floating-panel[role=menu], .toast { color: var(--ink); background: #083
 .toasts { --toasts-inset: auto var(--edge) 5rem auto; }
 
 .help { width: min(40rem, 92vw); max-width: none; }
+.help h2 { font-size: 1.4rem; outline: none; }
 .help dl.shortcuts { display: grid; grid-template-columns: repeat(auto-fit, minmax(15rem, 1fr)); gap: 0 2rem; }
 
 @media (max-width: 820px) {

@@ -1,40 +1,11 @@
-import test_tabs { BrowserTab, TestColor, css, open_blank_tab, open_tab, wait }
+import test_tabs { css, open_blank_tab, open_tab, wait }
+import ./page/helpers {
+  color_at, count_around, count_differences, greens_below, count_on_ring, find_right_of,
+  is_blue_tang, is_coral, is_deep_water, is_gold, is_grass, is_sand, is_shadow, is_tinted,
+  open_lagoon, point_at, tally, tap_at, watch_for, watched_range,
+}
 
 with test_tabs
-
-// The window shows the whole lagoon, at ten pixels to the meter.
-fn open_lagoon() -> BrowserTab {
-  tab = open_blank_tab()
-  tab.add_gpu()
-  tab.resize(640, 400)
-  tab.set_frame_rate(10)
-  tab.set_gpu_drawing(false)
-  tab.visit("/")
-  watch_for(tab, 100ms)
-  tab
-}
-
-fn color_at(tab: BrowserTab, x: F64, y: F64) -> TestColor {
-  tab.color_at(css("canvas"), x * 10, y * 10)
-}
-
-fn is_grass(color: TestColor) -> Bool { color.r < 110 and color.g > color.b and color.g > 60 }
-
-fn is_deep_water(color: TestColor) -> Bool { color.r < 50 and Int(color.b) > Int(color.g) + 15 }
-
-fn is_sand(color: TestColor) -> Bool { color.r > 120 and color.g > 180 and color.b > 160 }
-
-fn is_coral(color: TestColor) -> Bool { Int(color.r) > Int(color.g) + 10 }
-
-// How many of the 25 points of a square, `step` meters apart, have a color of this kind.
-fn count_around(tab: BrowserTab, x: F64, y: F64, step: F64, kind: fn(TestColor) -> Bool) -> Int {
-  var found = 0
-  for k in 0..25 {
-    if kind(color_at(tab, x + F64(k % 5 - 2) * step, y + F64(k / 5 - 2) * step)) { found += 1 }
-  }
-
-  found
-}
 
 test "the first screen has a meadow, a channel, and coral heads in pale halos" {
   set_time_limit(8m)
@@ -51,20 +22,6 @@ test "a browser with no WebGPU is told so" {
   expect tab.is_visible("This page needs WebGPU.")
 }
 
-// No coral, sand or water is as blue as a blue tang.
-fn is_blue_tang(color: TestColor) -> Bool { color.b > 150 and Int(color.b) > Int(color.g) + 35 }
-
-// How many of 120 points round a ring have a color of this kind.
-fn count_on_ring(tab: BrowserTab, x: F64, y: F64, radius: F64, kind: fn(TestColor) -> Bool) -> Int {
-  var found = 0
-  for k in 0..120 {
-    (angle, distance) = (F64(k) * 2.4, radius + F64(k % 4) * 0.25)
-    if kind(color_at(tab, x + angle.cos() * distance, y + angle.sin() * distance)) { found += 1 }
-  }
-
-  found
-}
-
 test "fish graze along the edge of their halo, and not out in the meadow" {
   set_time_limit(8m)
   tab = open_lagoon()
@@ -72,29 +29,11 @@ test "fish graze along the edge of their halo, and not out in the meadow" {
   expect count_on_ring(tab, 11, 16.5, 6, is_blue_tang) == 0
 }
 
-fn is_shadow(color: TestColor) -> Bool { color.g < 62 and color.b < 62 }
-
 test "the shark's shadow lies on the meadow" {
   set_time_limit(8m)
   tab = open_lagoon()
   expect count_around(tab, 41.2, 19.5, 0.1, is_shadow) == 25
   expect count_around(tab, 41.2, 17, 0.1, is_shadow) == 0
-}
-
-// Lets time pass with nothing drawn, which is much quicker, and then draws a frame to look at.
-fn watch_for(tab: BrowserTab, time: Duration) {
-  wait(time)
-  tab.set_gpu_drawing(true)
-  wait(100ms)
-  tab.set_gpu_drawing(false)
-}
-
-fn point_at(tab: BrowserTab, x: F64, y: F64) { tab.point_at(css("canvas"), x * 10, y * 10) }
-
-fn tap_at(tab: BrowserTab, x: F64, y: F64) {
-  point_at(tab, x, y)
-  tab.pointer_down()
-  tab.pointer_up()
 }
 
 test "a tap plants a coral head, and a halo opens round it" {
@@ -146,16 +85,6 @@ test "the lagoon is drawn again as it was, after the browser takes its GPU away"
   tab.lose_gpu(missing_for: 1s)
   watch_for(tab, 3s)
   expect count_around(tab, 8, 7, 0.3, is_coral) >= 8
-}
-
-// The numbers in the tally, in order: standing, eaten, grown, in the open, in holes, and room.
-fn tally(tab: BrowserTab) -> List<Int> {
-  tab.texts(css(".tally dd"))
-    .join(" ")
-    .replace(",", "")
-    .words()
-    .list()
-    .filter_map(word => word.to_int())
 }
 
 test "the tally adds up, stands still in a pause, and races in a time-lapse" {
@@ -216,15 +145,6 @@ test "the help opens and closes" {
   expect not tab.is_visible("A map of fear")
 }
 
-fn is_gold(color: TestColor) -> Bool { color.r > 215 and color.g > 190 and color.b < 160 }
-
-fn is_tinted(color: TestColor) -> Bool { color.r > 25 and color.b > color.g }
-
-// The places along a line, going right from a point, that have a color of this kind.
-fn find_right_of(tab: BrowserTab, x: F64, y: F64, kind: fn(TestColor) -> Bool) -> List<F64> {
-  List.filled_by(60, k => x + F64(k) / 10).filter(along => kind(color_at(tab, along, y)))
-}
-
 test "the fear map outlines a halo, and tints the meadow that no fish dares" {
   set_time_limit(8m)
   tab = open_lagoon()
@@ -265,11 +185,6 @@ test "a watched fish shows its range, and its card follows it through a scare" {
   expect tab.count(css(".fish-card")) == 0
 }
 
-fn watched_range(tab: BrowserTab) -> F64 {
-  tab.texts(css(".fish-card dd"))[2].strip_suffix(" m")?.to_float()
-    else panic("a range is in meters")
-}
-
 test "the menu rearranges the coral" {
   set_time_limit(8m)
   tab = open_lagoon()
@@ -290,4 +205,50 @@ test "night falls, and the coral glows in it" {
 
   // The middle of a head is mostly holes and fish, so this looks at the colonies round it.
   expect count_on_ring(tab, 35.5, 11, 0.7, color => color.r > 150) >= 20
+}
+
+test "the meadow is made of separate blades, which sway" {
+  set_time_limit(8m)
+  tab = open_lagoon()
+  for _ in 0..4 { tab.scroll_by(css("canvas"), 0, -400) }
+  watch_for(tab, 100ms)
+  before = greens_below(tab, 10, 15)
+  expect count_differences(before[1..], before[..before.size - 1]) >= 10
+
+  watch_for(tab, 1s)
+  expect count_differences(greens_below(tab, 10, 15), before) >= 10
+}
+
+test "frightened fish leave the sand, and peer out of their holes" {
+  set_time_limit(8m)
+  tab = open_lagoon()
+  point_at(tab, 16, 16.5)
+  tab.pointer_down()
+  point_at(tab, 11, 16.5)
+  wait(8s)
+  point_at(tab, 22, 17)
+  watch_for(tab, 1500ms)
+  expect tally(tab)[4] >= 20
+  expect count_on_ring(tab, 11, 16.5, 2.8, is_blue_tang) == 0
+  expect count_on_ring(tab, 11, 16.5, 0.4, color => Int(color.b) > Int(color.r) + 25) > 0
+}
+
+test "a phone shows the lagoon on its side, takes a finger's tap, and fits the toolbar" {
+  set_time_limit(8m)
+  tab = open_blank_tab()
+  tab.add_gpu()
+  tab.add_touch_screen()
+  tab.resize(400, 640)
+  tab.set_frame_rate(10)
+  tab.set_gpu_drawing(false)
+  tab.visit("/")
+  wait(200ms)
+  tab.finger_down(css("canvas"), 340, 440)
+  tab.finger_up()
+  watch_for(tab, 1s)
+  expect count_around(tab, 28, 22, 0.45, is_coral) >= 8
+  expect count_on_ring(tab, 34, 44, 0.4, is_coral) >= 20
+
+  toolbar = tab.bounding_box(css(".toolbar"))
+  expect toolbar.x >= 0 and toolbar.x + toolbar.width <= 400
 }

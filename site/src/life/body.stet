@@ -5,8 +5,7 @@ import shading { Vec2, clamp, direction, modulo }
 pub const ticks_per_second = 30
 pub const tick_seconds: F32 = 1.0 / 30.0
 
-// `turning` is in radians a second, and `stroke` is the angle that the tail has reached in its
-// beat.
+// `turning` is in radians a second, and `stroke` is how far the tail is through its beat.
 pub data Body { at: Vec2, heading: F32, speed: F32 = 0, turning: F32 = 0, stroke: F32 = 0 }
 
 // A way of swimming. `agility` is the fastest that it turns, and `response` is how much of a change

@@ -35,7 +35,7 @@ pub fn Census.hold(edit self, reef: Reef, edit swimmers: List<Fish>, edit rng: R
   }
 }
 
-// How many fish each head has, counting a swimmer toward the nearest one that it can see.
+// How many fish each head has, counting a swimmer toward the one that it's nearest to.
 fn residents(reef: Reef, swimmers: [Fish]) -> List<Int> {
   var counts = reef.heads.map(head => head.guest_count())
   for swimmer in swimmers {
@@ -48,12 +48,10 @@ fn residents(reef: Reef, swimmers: [Fish]) -> List<Int> {
 
 // The hungriest fish is the one that leaves.
 fn thin(edit swimmers: List<Fish>) {
-  hunger =
-    swimmers.filter(swimmer => swimmer.is_grazing()).map(swimmer => swimmer.mind.mood.hunger).max()
-  place = swimmers.find_where(
-    swimmer => swimmer.is_grazing() and swimmer.mind.mood.hunger == hunger
-  ) else return
-  swimmers[place].leave()
+  grazers =
+    List.filled_by(swimmers.size, place => place).filter(place => swimmers[place].is_grazing())
+  hungriest = grazers.max_by(place => swimmers[place].mind.mood.hunger) else return
+  swimmers[hungriest].leave()
 }
 
 // Most of a head's fish are of one kind, so the viewer can see them mingle along a corridor.

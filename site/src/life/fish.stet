@@ -21,8 +21,7 @@ const ticks_per_heartbeat = 6
 // Neighbors notice that a fish has bolted after this many ticks, so a panic spreads as a wave.
 const ticks_to_notice = 4
 
-// A fish grows from a speck in this many ticks when it settles, and dwindles in as many when it
-// leaves.
+// A fish takes this many ticks to grow from a speck when it settles, or to dwindle as it leaves.
 const ticks_to_appear = 36
 
 // A fright that's weaker than this is ignored, so the wave dies out.
@@ -102,7 +101,7 @@ pub fn Fish.swim(edit self, reef: Reef, edit grass: Meadow, cover: Cover, edit r
   if @patience <= 0 and @errand is not :leaving(_) { @think(reef, grass, cover, edit rng) }
 }
 
-// Young shoots are richer than old leaves, so a large mouthful is only a little better than a small
+// Young shoots are richer than old leaves, so a large bite is only a little better than a small
 // one.
 fn Fish.bite(edit self, edit grass: Meadow, edit rng: Rng) {
   grams = pasture.crop(edit grass, @body.at + direction(@body.heading) * 0.2)
@@ -163,8 +162,7 @@ pub fn Fish.hole_reached(self) -> HoleId? {
   if @body.is_within(0.35, floor.from_spot(refuge.at)) { refuge.hole } else { none }
 }
 
-// It was wrong about this hole. It's close enough to see that now, so it looks round and tries
-// another.
+// It was wrong about this hole. It can see that now, so it looks round and tries another.
 pub fn Fish.be_turned_away(edit self, reef: Reef, edit rng: Rng) {
   @look_around(reef, edit rng)
   @flee(direction(@body.heading))

@@ -93,11 +93,13 @@ pub fn Lagoon.tick(edit self) {
   threat = senses.alarm_of(@shark.body, @grass, @cover)
   @swimmers.append(@reef.tick(threat))
   @spread_fear(threat)
+  if @ticks % ticks_per_memory == 0 { @remember(threat) }
   if @ticks % ticks_per_census == 0 { @census.hold(@reef, edit @swimmers, edit @rng) }
   for edit swimmer in @swimmers { swimmer.swim(@reef, edit @grass, @cover, edit @rng) }
   @take_shelter()
 }
 
+// A fish takes fright at the shark itself, or else at a neighbor that has just bolted.
 fn Lagoon.spread_fear(edit self, threat: Alarm) {
   bolts = @swimmers.filter_map(swimmer => swimmer.alarm())
   for edit swimmer in @swimmers {
@@ -106,8 +108,9 @@ fn Lagoon.spread_fear(edit self, threat: Alarm) {
       if not swimmer.is_fleeing() { _ = swimmer.notice(bolt) }
     }
   }
+}
 
-  if @ticks % ticks_per_memory != 0 { return }
+fn Lagoon.remember(edit self, threat: Alarm) {
   var sighting: Vec2? = none
   @each_fish(watcher => if threat.is_seen_from(watcher.body.at) { sighting = threat.at })
   @cover.remember(sighting, ticks_per_memory * tick_seconds)

@@ -61,6 +61,17 @@ test "the fish hide from the shark, and come out again when it has gone" {
   expect lagoon.swimmers.size == everyone
 }
 
+test "a panic spreads to fish that are too far off to see its cause" {
+  var lagoon = with_halo()
+  glimpse = Alarm { at: lagoon.swimmers[0].body.at, radius: 0.01, fright: 1000 }
+  lagoon.spread_fear(glimpse)
+  expect lagoon.swimmers.count(one => one.is_fleeing()) == 1
+
+  run_for(edit lagoon, 1)
+  scares = all_fish(lagoon).map(one => one.mind.mood.scare)
+  expect scares.count(scare => scare > 0) >= 3 and scares.count(scare => scare > 800) == 1
+}
+
 test "a halo grows over while the shark circles it, and is mown again afterward" {
   var lagoon = with_halo()
   lagoon.shark.lead(middle)

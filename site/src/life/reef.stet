@@ -21,8 +21,7 @@ pub table Stage | hole_count: Int {
   large         | 9
 }
 
-// `spread` is how many holes' worth of coral has grown so far. It's only for show, and soon catches
-// up.
+// `spread` is how many holes' worth of coral has grown so far. It's only for show.
 pub data Head { id: Size, at: Vec2, holes: List<Hole<Fish>> = [], spread: F32 = 1.5 }
 
 pub fn Head.radius(self) -> F32 { 0.5 * sqrt(F32(@holes.size)) + 0.3 }

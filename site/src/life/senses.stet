@@ -70,8 +70,7 @@ pub fn somewhere_ahead(body: Body, reach: F32, spread: F32, edit rng: Rng) -> Ve
   floor.keep_inside(body.at + way, 0.2)
 }
 
-// Something that frightens the fish within `radius` of it: the shark, or a neighbor that has
-// bolted.
+// Something that frightens the fish within `radius` of it: the shark, or a neighbor that bolts.
 pub data Alarm { at: Vec2, radius: F32, fright: Level }
 
 // A shark in cover gets closer before it's seen, and one that's rushing is seen from farther off.

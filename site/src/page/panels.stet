@@ -81,11 +81,12 @@ fn meters(centimeters: Int) -> Text { "{(F64(centimeters) / 100).to_fixed(1)} m"
 
 pub view Help() {
   <dialog.Dialog class="help" aria-label="How it works" on.close={commands.run(:help)}>
-    <h2>"A map of fear"</h2>
+    <h2 tabindex="-1" autofocus>"A map of fear"</h2>
     <p>
-      "Reef fish graze only as far as they can safely dash home. Each one weighs a mouthful against "
-      "its sprint to a hole that it believes has room, and against the places where a hunter could "
-      "lurk: tall grass, murky water, the night, and wherever the shark was last seen. Nothing else draws the halos."
+      "Reef fish graze only as far as they can safely dash home. Each one weighs a mouthful "
+      "against its sprint to a hole that it believes has room, and against the places where a "
+      "hunter could lurk: tall grass, murky water, the night, and wherever the shark was last "
+      "seen. Nothing else draws the halos."
     </p>
     <ul>
       <li>"Plant two heads a little more than a halo apart, and a corridor opens between them."</li>

@@ -11,16 +11,15 @@ pub const sparkle = rgb(0.25, 1.5, 1.7)
 
 pub data Scene {
   camera: Camera2d,
-  pixel: F32,  // The width of one pixel, in meters.
-  dot: F32,    // The same for a pixel of an ordinary screen, which sets the size of marks.
-  time: F32,   // The seconds that the waves have been rolling for.
-  lag: F32,    // How many seconds before the latest tick this frame falls.
-  shadow: Vec2 = vec2(0.42, 0.56),
+  pixel: F32,     // The width of one pixel, in meters.
+  dot: F32,       // The same for a pixel of an ordinary screen, which sets the size of marks.
+  time: F32,      // The seconds that the waves have been rolling for.
+  lag: F32,       // How many seconds before the latest tick this frame falls.
   gloom: F32,     // From 0 by day to 1 at night.
   sunlight: Rgb,  // Or moonlight.
   shark: Body,
   splash: Splash,
-  // Where the shadow falls of something that's a meter up.
+  shadow: Vec2 = vec2(0.42, 0.56),  // Where the shadow falls of something that's a meter up.
 }
 
 // How much of a pixel a shape covers, from the distance to its outline, which is negative inside.

@@ -8,8 +8,7 @@ import ../life/lagoon { Lagoon }
 import ./scene { Scene, shade, sparkle }
 import ./water
 
-// `girth` is the body's half width as a share of its half length, and `stripes` is how dark they
-// are.
+// `girth` is the body's half width as a share of its half length, and `stripes` is their darkness.
 data Livery { back: Rgb, fins: Rgb, length: F32, girth: F32, stripes: F32 = 0 }
 
 table livery_of(species: Species) -> Livery {

@@ -108,8 +108,8 @@ pub fn Mind.choose(self, patches: [Patch]) -> Patch? {
   best
 }
 
-// A fish is never caught out by its own choice: wherever it dares to graze, it believes that
-// there's room in a hole that's at most two thirds farther than its range.
+// Wherever a fish dares to graze, it believes that there's room in a hole that's at most about two
+// thirds farther than its range. Only a corridor stretches it that far.
 pub proof fn never_strays_from_refuge(mind: Mind, patch: Patch) {
   claim if mind.dares(patch) {
     any belief in mind.beliefs {

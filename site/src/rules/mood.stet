@@ -35,6 +35,8 @@ pub fn Mood.startle(edit self, fright: Level) {
 
 // Time makes a fish hungrier, and calmer.
 pub fn Mood.pass_time(edit self, hungrier: Level, calmer: Level) {
+  claim @hunger >= old @hunger and @scare <= old @scare
+
   @hunger = min(@hunger + hungrier, utmost)
   @scare = max(@scare - calmer, 0)
 }
