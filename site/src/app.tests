@@ -1,8 +1,8 @@
 import test_tabs { css, open_blank_tab, open_tab, wait }
 import ./page/helpers {
   color_at, count_around, count_differences, greens_below, count_on_ring, find_right_of,
-  is_blue_tang, is_coral, is_deep_water, is_gold, is_grass, is_sand, is_shadow, is_tinted,
-  open_lagoon, point_at, tally, tap_at, watch_for, watched_range,
+  is_blue_tang, is_coral, is_deep_water, is_gold, is_hole, is_white, is_grass, is_sand, is_shadow,
+  is_tinted, open_lagoon, point_at, tally, tap_at, watch_for, watched_range,
 }
 
 with test_tabs
@@ -159,9 +159,10 @@ test "the fear map outlines a halo, and tints the meadow that no fish dares" {
   expect count_around(tab, 4, 4, 0.3, is_tinted) == 0
 }
 
-test "a watched fish shows its range, and its card follows it through a scare" {
+test "a watched fish shows its range and its holes, and its card follows it through a scare" {
   set_time_limit(8m)
   tab = open_lagoon()
+  expect count_on_ring(tab, 11, 16.5, 0.3, is_white) == 0
   tab.click("Watch a fish")
   tap_at(tab, 14, 16.5)
   watch_for(tab, 100ms)
@@ -169,6 +170,7 @@ test "a watched fish shows its range, and its card follows it through a scare" {
     and tab.attribute(css("progress.scare"), "value") == "0"
   expect find_right_of(tab, 12.5, 16.5, is_gold).size > 0
   expect find_right_of(tab, 24, 28, is_gold).is_empty()
+  expect count_on_ring(tab, 11, 16.5, 0.3, is_white) >= 10
   expect count_around(tab, 4, 4, 0.3, is_tinted) == 0
   calm_range = watched_range(tab)
   expect 2 < calm_range < 6
@@ -219,7 +221,7 @@ test "the meadow is made of separate blades, which sway" {
   expect count_differences(greens_below(tab, 10, 15), before) >= 10
 }
 
-test "frightened fish leave the sand, and peer out of their holes" {
+test "frightened fish leave the sand for their holes" {
   set_time_limit(8m)
   tab = open_lagoon()
   point_at(tab, 16, 16.5)
@@ -230,7 +232,28 @@ test "frightened fish leave the sand, and peer out of their holes" {
   watch_for(tab, 1500ms)
   expect tally(tab)[4] >= 20
   expect count_on_ring(tab, 11, 16.5, 2.8, is_blue_tang) == 0
-  expect count_on_ring(tab, 11, 16.5, 0.4, color => Int(color.b) > Int(color.r) + 25) > 0
+}
+
+// This head's fish are blue tangs. It's seen at five times its size, so its holes lie on these
+// rings.
+test "up close, a head has dark holes, and hidden fish peer out of them" {
+  set_time_limit(8m)
+  tab = open_lagoon()
+  tab.click("Send the shark away")
+  tap_at(tab, 32, 20)
+  for _ in 0..7 { tab.scroll_by(css("canvas"), 0, -400) }
+  watch_for(tab, 12s)
+  expect count_on_ring(tab, 32, 20, 1.4, is_hole) + count_on_ring(tab, 32, 20, 2.6, is_hole) >= 6
+
+  point_at(tab, 40, 20)
+  tab.pointer_down()
+  point_at(tab, 32, 20)
+  wait(10s)
+  point_at(tab, 2, 20)
+  watch_for(tab, 2s)
+  expect count_on_ring(tab, 32, 20, 1.4, is_blue_tang)
+      + count_on_ring(tab, 32, 20, 2.6, is_blue_tang)
+    >= 2
 }
 
 test "a phone shows the lagoon on its side, takes a finger's tap, and fits the toolbar" {

@@ -111,10 +111,14 @@ pub fn is_sand(color: TestColor) -> Bool { color.r > 120 and color.g > 180 and c
 pub fn is_coral(color: TestColor) -> Bool { Int(color.r) > Int(color.g) + 10 }
 
 // No coral, sand or water is as blue as a blue tang.
-pub fn is_blue_tang(color: TestColor) -> Bool { color.b > 150 and Int(color.b) > Int(color.g) + 35 }
+pub fn is_blue_tang(color: TestColor) -> Bool { color.r < 90 and color.b > 150 and Int(color.b) > Int(color.g) + 35 }
 
 pub fn is_shadow(color: TestColor) -> Bool { color.g < 62 and color.b < 62 }
 
 pub fn is_gold(color: TestColor) -> Bool { color.r > 215 and color.g > 190 and color.b < 160 }
 
 pub fn is_tinted(color: TestColor) -> Bool { color.r > 25 and color.b > color.g }
+
+pub fn is_hole(color: TestColor) -> Bool { color.r < 40 and color.g < 75 and color.b < 85 }
+
+pub fn is_white(color: TestColor) -> Bool { color.r > 205 and color.g > 205 and color.b > 205 }
