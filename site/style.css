@@ -59,10 +59,16 @@ h1, h2 { font-family: "Iowan Old Style", Palatino, Georgia, serif; font-weight: 
 .toolbar [role=group] { display: flex; gap: 2px; padding: 0 5px; }
 .toolbar [role=group] + [role=group] { border-left: 1px solid rgb(255 255 255 / 0.14); }
 .toolbar .ghost { min-height: 38px; padding: 0 11px; border-radius: 10px; color: inherit; }
-.toolbar .ghost:hover { background: rgb(255 255 255 / 0.12); }
+.toolbar .ghost:hover, .toolbar .ghost[aria-expanded=true] { background: rgb(255 255 255 / 0.12); }
 .toolbar .ghost[aria-pressed=true] { color: #06343a; background: var(--sand); }
 
-dialog, .floating-panel[role=menu], .toast { color: var(--ink); background: #08323a; --accent: #14505a; --muted-foreground: var(--faint-ink); }
+dialog, .layouts, .toast {
+  --accent: #14505a;
+  --border: #1d5560;
+  --muted-foreground: var(--faint-ink);
+  color: var(--ink);
+  background: #08323a;
+}
 .toasts { --toasts-inset: auto var(--edge) 5rem auto; }
 
 .help { width: min(40rem, 92vw); max-width: none; }

@@ -50,6 +50,20 @@ test "a tap plants a coral head, and a halo opens round it" {
   expect count_around(tab, 9.9, 7, 0.1, is_sand) >= 10
 }
 
+test "a right click plants nothing" {
+  set_time_limit(8m)
+  tab = open_lagoon()
+  room = tally(tab)[5]
+  point_at(tab, 8, 7)
+  tab.right_click(css("canvas"))
+  wait(400ms)
+  expect tally(tab)[5] == room
+
+  tap_at(tab, 8, 7)
+  wait(400ms)
+  expect tally(tab)[5] > room
+}
+
 test "a drag draws a route, which the shark comes to patrol" {
   set_time_limit(8m)
   tab = open_lagoon()

@@ -25,7 +25,7 @@ pub view Surface() {
     role="img"
     aria-label="A seagrass meadow from above, where fish mow pale halos round coral heads and a shark's shadow passes between them"
     on.mount={player.attach(element)}
-    on.pointerdown={@pointers.press(event)}
+    on.pointerdown={if event.button == 0 { @pointers.press(event) }}
     on.pointermove={move(event)}
     on.pointerup={lift(event)}
     on.pointercancel={
