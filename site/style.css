@@ -62,7 +62,7 @@ h1, h2 { font-family: "Iowan Old Style", Palatino, Georgia, serif; font-weight: 
 .toolbar .ghost:hover, .toolbar .ghost[aria-expanded=true] { background: rgb(255 255 255 / 0.12); }
 .toolbar .ghost[aria-pressed=true] { color: #06343a; background: var(--sand); }
 
-dialog, .layouts, .toast {
+dialog, [role=menu], .toast {
   --accent: #14505a;
   --border: #1d5560;
   --muted-foreground: var(--faint-ink);

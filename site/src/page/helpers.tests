@@ -90,7 +90,8 @@ pub fn find_right_of(tab: BrowserTab, x: F64, y: F64, kind: fn(TestColor) -> Boo
   List.filled_by(60, k => x + F64(k) / 10).filter(along => kind(color_at(tab, along, y)))
 }
 
-// The green of each of 60 pixels, going down from a point, which is across the way that most blades lie.
+// The green of each of 60 pixels, going down from a point, which is across the way that most blades
+// lie.
 pub fn greens_below(tab: BrowserTab, x: F64, y: F64) -> List<Int> {
   List.filled_by(60, k => Int(color_at(tab, x, y + F64(k) / 10).g))
 }
@@ -111,7 +112,9 @@ pub fn is_sand(color: TestColor) -> Bool { color.r > 120 and color.g > 180 and c
 pub fn is_coral(color: TestColor) -> Bool { Int(color.r) > Int(color.g) + 10 }
 
 // No coral, sand or water is as blue as a blue tang.
-pub fn is_blue_tang(color: TestColor) -> Bool { color.r < 90 and color.b > 150 and Int(color.b) > Int(color.g) + 35 }
+pub fn is_blue_tang(color: TestColor) -> Bool {
+  color.r < 90 and color.b > 150 and Int(color.b) > Int(color.g) + 35
+}
 
 pub fn is_shadow(color: TestColor) -> Bool { color.g < 62 and color.b < 62 }
 

@@ -31,7 +31,7 @@ pub view Toolbar() {
 }
 
 view LayoutMenu() {
-  <menus.Menu class="ghost" popup_class="layouts" aria-label="Rearrange the coral">
+  <menus.Menu class="ghost" aria-label="Rearrange the coral">
     view label() {
       <Icon name={icons.shapes}/>
       <span class="word">"Reefs"</span>
