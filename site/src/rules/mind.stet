@@ -20,8 +20,18 @@ pub data Patch { at: Spot, mouthful: Level, lurking: Level }
 
 pub data Mind { mood: Mood, beliefs: List<Belief> = [] }
 
+spec fn trusted(beliefs: [Belief]) -> [Belief] { beliefs.filter(belief => belief.has_room) }
+
+// Of two that are as near as each other, this is the earlier.
+spec fn nearest_of(holes: [Belief], from: Spot) -> Belief? {
+  last = holes.last() else return none
+  earlier = nearest_of(holes[..holes.size - 1], from) else return last
+  if from.distance_to(last.at) < from.distance_to(earlier.at) { last } else { earlier }
+}
+
 // The nearest hole that the fish believes has room. A hole that it believes is full doesn't count.
 pub fn refuge_from(beliefs: [Belief], from: Spot) -> Belief? {
+  claim result == nearest_of(trusted(beliefs), from)
   claim (result is none) == beliefs.all(belief => not belief.has_room)
   claim if result is some(refuge) {
     refuge.has_room and beliefs.has(refuge) and every other in beliefs {
@@ -31,6 +41,7 @@ pub fn refuge_from(beliefs: [Belief], from: Spot) -> Belief? {
 
   var nearest: Belief? = none, shortest = 0
   for seen, belief in beliefs {
+    invariant nearest == nearest_of(trusted(beliefs[..seen]), from)
     invariant nearest is not none or beliefs[..seen].all(other => not other.has_room)
     invariant if nearest is some(refuge) {
       refuge.has_room
@@ -59,6 +70,12 @@ pub fn exposure_at(beliefs: [Belief], at: Spot) -> Size? {
     none => result is none
   }
 
+  // It feels shorter only by the best corridor to a second hole that the fish believes has room.
+  claim if refuge_from(beliefs, at) is some(refuge) and result is some(felt) {
+    ways_home = trusted(beliefs).map(other => along_corridor(at, refuge.at, other.at))
+    ways_home.all(way => felt <= way) and (felt == at.distance_to(refuge.at) or ways_home.has(felt))
+  }
+
   refuge = try refuge_from(beliefs, at)
   sprint = at.distance_to(refuge.at)
   var felt: Size = sprint
@@ -70,6 +87,12 @@ pub fn exposure_at(beliefs: [Belief], at: Spot) -> Size? {
   }
 
   felt
+}
+
+// How long the sprint from a place would feel, with a refuge at each of these ends.
+spec fn along_corridor(at: Spot, near: Spot, far: Spot) -> Int {
+  both_ways = at.distance_to(near) + at.distance_to(far)
+  both_ways * 3 / 10 + max(both_ways - near.distance_to(far), 0) * 4
 }
 
 // What a patch is worth to this fish, or none if it doesn't dare to go there. A mouthful counts for
@@ -134,5 +157,34 @@ pub proof fn scare_opens_no_patch(calmer: Mind, warier: Mind, patch: Patch) {
       and warier.mood.scare >= calmer.mood.scare
       and warier.dares(patch) {
     calmer.dares(patch)
+  }
+}
+
+// A hole that a fish believes is full counts for nothing, even as the far end of a corridor. The
+// fish weighs every patch just as it would if it had never seen that hole.
+pub proof fn full_holes_count_for_nothing(mind: Mind, unaware: Mind, patch: Patch) {
+  claim if unaware.mood == mind.mood and unaware.beliefs == trusted(mind.beliefs) {
+    unaware.worth(patch) == mind.worth(patch)
+  }
+
+  if unaware.beliefs == trusted(mind.beliefs) {
+    // Leaving out the full holes a second time changes nothing, so both have the same refuge.
+    prove trusted(unaware.beliefs) == unaware.beliefs
+    prove refuge_from(unaware.beliefs, patch.at) == refuge_from(mind.beliefs, patch.at)
+    prove exposure_at(unaware.beliefs, patch.at) == exposure_at(mind.beliefs, patch.at)
+  }
+}
+
+// Beyond its range, a fish dares only what lies between two refuges. Going from one to the other by
+// way of the patch is at most a nineteenth farther than going straight.
+pub proof fn only_a_corridor_stretches_range(mind: Mind, patch: Patch) {
+  claim if mind.dares(patch)
+      and refuge_from(mind.beliefs, patch.at) is some(near)
+      and patch.at.distance_to(near.at) > mind.mood.range(patch.lurking) {
+    any far in mind.beliefs {
+      far.has_room
+        and (patch.at.distance_to(near.at) + patch.at.distance_to(far.at)) * 19
+          <= near.at.distance_to(far.at) * 20
+    }
   }
 }

@@ -11,6 +11,16 @@ fn peckish(beliefs: [Belief]) -> Mind { Mind { mood: Mood { hunger: 500 }, belie
 
 expect Spot { x: 100, y: -100 }.distance_to(Spot { x: -200, y: 300 }) == 500
 
+// The claims measure with `distance_to` too, so they'd share any mistake in it.
+test "a distance is the straight line, rounded down to a centimeter" (
+  from: (i16, i16),
+  to: (i16, i16),
+) {
+  distance = Spot { x: from.0, y: from.1 }.distance_to(Spot { x: to.0, y: to.1 })
+  square = (Int(from.0) - to.0).pow(2) + (Int(from.1) - to.1).pow(2)
+  expect distance.pow(2) <= square < (distance + 1).pow(2)
+}
+
 test "a fish passes over a nearer hole that it believes is full" {
   beliefs = [hole_at(900), hole_at(50, has_room: false), hole_at(-300)]
   expect refuge_from(beliefs, Spot { x: 0, y: 0 }) == hole_at(-300)
@@ -32,6 +42,12 @@ test "a fish takes the nearer of two equal mouthfuls, but goes farther for a bet
   expect mind.choose([patch_at(400), patch_at(100)]) == patch_at(100)
   expect mind.choose([patch_at(100, mouthful: 300), patch_at(400)]) == patch_at(400)
   expect mind.choose([patch_at(100, mouthful: 950), patch_at(400)])?.at.x == 100
+}
+
+test "the hungrier a fish is, the more a mouthful is worth to it" {
+  (full, starving) = (Mood { hunger: 0 }, Mood { hunger: 1000 })
+  expect Mind { mood: full, beliefs: [hole_at(0)] }.worth(patch_at(0)) == 400
+  expect Mind { mood: starving, beliefs: [hole_at(0)] }.worth(patch_at(0)) == 1400
 }
 
 test "a narrow corridor opens between two refuges, if both have room" {
