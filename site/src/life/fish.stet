@@ -3,7 +3,7 @@ import math { tau }
 import random { Rng }
 import shading { Vec2, direction }
 import ../rules/meadow { Meadow }
-import ../rules/mind { Belief, HoleId, Mind, refuge_from }
+import ../rules/mind { Belief, HoleId, Mind, Patch, refuge_from }
 import ../rules/mood { Mood, utmost }
 import ./body { Body, Gait }
 import ./cover { Cover }
@@ -35,14 +35,24 @@ pub table Species | title: Str {
 }
 
 pub type Errand =
-  | foraging(Vec2)
+  | foraging(Patch)  // The patch is as the fish saw it when it set off.
   | chewing
-  | retreating(Vec2)  // It sees nothing that it dares to eat.
-  | searching(Vec2)   // It knows of no hole with room.
+  | retreating(Belief)  // It sees nothing that it dares to eat.
+  | searching(Vec2)     // It knows of no hole with room.
   | dashing(Belief)
   | stranded(Vec2)  // It's frightened, and knows of no hole with room.
   | hiding
   | leaving(Vec2)
+
+// Whether a fish with this mind could be on this errand.
+spec fn allows(mind: Mind, errand: Errand) -> Bool {
+  match errand {
+    :foraging(patch) => mind.dares(patch)
+    :retreating(refuge) | :dashing(refuge) => refuge.has_room and mind.beliefs.has(refuge)
+    :searching(_) | :stranded(_) => mind.beliefs.all(belief => not belief.has_room)
+    :chewing | :hiding | :leaving(_) => true
+  }
+}
 
 pub type Fish {
   pub readonly id: Size,
@@ -56,6 +66,13 @@ pub type Fish {
   patience: Int = 0,             // The ticks until it thinks again.
   bolted_at: Int? = none,        // Its age when it last bolted.
 }
+  // Whatever a fish is doing, its own mood and beliefs allow it at this moment.
+  claim allows(@mind, @errand)
+  // Only time calms it, only time and meals change its hunger, and only a look changes its beliefs.
+  claim every pub method except [swim, hide] {
+    @mind.mood.scare >= old @mind.mood.scare and @mind.mood.hunger == old @mind.mood.hunger
+  }
+  claim every pub method except [swim, be_turned_away] { @mind.beliefs == old @mind.beliefs }
 
 pub fn Fish.new(id: Size, species: Species, at: Vec2, edit rng: Rng) -> Fish {
   mood = Mood { hunger: rng.between(250, 450) }
@@ -63,6 +80,8 @@ pub fn Fish.new(id: Size, species: Species, at: Vec2, edit rng: Rng) -> Fish {
 }
 
 fn Fish.begin(edit self, errand: Errand, patience: Int) {
+  proved require allows(@mind, errand)
+
   (@errand, @patience) = (errand, patience)
 }
 
@@ -75,11 +94,22 @@ fn Fish.grow_older(edit self) {
   }
 }
 
+// It drops its errand, which rested on what it believed before.
 fn Fish.look_around(edit self, reef: Reef, edit rng: Rng) {
+  @errand = :chewing
   @mind.beliefs = senses.look_around(@body.at, @mind.beliefs, reef, edit rng)
 }
 
-pub fn Fish.refuge(self) -> Belief? { refuge_from(@mind.beliefs, floor.to_spot(@body.at)) }
+pub fn Fish.refuge(self) -> Belief? {
+  spec here = floor.to_spot(@body.at)
+  claim if result is some(nearest) { nearest.has_room and @mind.beliefs.has(nearest) }
+  claim every other in @mind.beliefs {
+    not other.has_room
+      or (result is some(nearest) and here.distance_to(nearest.at) <= here.distance_to(other.at))
+  }
+
+  refuge_from(@mind.beliefs, floor.to_spot(@body.at))
+}
 
 // ## Grazing
 
@@ -90,9 +120,16 @@ pub fn Fish.swim(edit self, reef: Reef, edit grass: Meadow, cover: Cover, edit r
   @grow_older()
   @tucked *= 0.8
   match @errand {
-    :foraging(patch) if @body.is_within(0.25, patch) => @bite(edit grass, edit rng)
-    :foraging(goal) | :retreating(goal) | :searching(goal) | :leaving(goal) =>
-      @body.swim_toward(goal, amble)
+    :foraging(patch) => {
+      goal = floor.from_spot(patch.at)
+      if @body.is_within(0.25, goal) {
+        @bite(edit grass, edit rng)
+      } else {
+        @body.swim_toward(goal, amble)
+      }
+    }
+    :retreating(refuge) => @body.swim_toward(floor.from_spot(refuge.at), amble)
+    :searching(goal) | :leaving(goal) => @body.swim_toward(goal, amble)
     :dashing(refuge) => @body.swim_toward(floor.from_spot(refuge.at), sprint)
     :stranded(goal) => @body.swim_toward(goal, sprint)
     :chewing | :hiding => @body.coast()
@@ -105,17 +142,28 @@ pub fn Fish.swim(edit self, reef: Reef, edit grass: Meadow, cover: Cover, edit r
 // one.
 fn Fish.bite(edit self, edit grass: Meadow, edit rng: Rng) {
   grams = pasture.crop(edit grass, @body.at + direction(@body.heading) * 0.2)
+  @begin(:chewing, rng.between(6, 16))
   @eaten += grams
   @mind.mood.feed((F32(grams).sqrt() * 2.25).to_int_clamped(0, utmost))
-  @begin(:chewing, rng.between(6, 16))
 }
 
 fn Fish.think(edit self, reef: Reef, grass: Meadow, cover: Cover, edit rng: Rng) {
+  // It sets off for the best of the patches that it dares, if there's any, and else for its refuge.
+  claim every senses.patches_in_view(_) returned patches {
+    match @mind.choose(patches) {
+      some(best) => @errand is :foraging(patch) and patch == best
+      none => @errand is :retreating(_) | :searching(_)
+    }
+  }
+
+  claim if @errand is :retreating(refuge) { @refuge() == refuge }
+  claim @mind.mood == old @mind.mood
+
   @look_around(reef, edit rng)
   if @mind.choose(senses.patches_in_view(@body, grass, cover, edit rng)) is some(patch) {
-    @begin(:foraging(floor.from_spot(patch.at)), 120)
+    @begin(:foraging(patch), 120)
   } else if @refuge() is some(refuge) {
-    @begin(:retreating(floor.from_spot(refuge.at)), 15)
+    @begin(:retreating(refuge), 15)
   } else {
     @begin(:searching(senses.somewhere_ahead(@body, 8, 0.7, edit rng)), 20)
   }
@@ -127,21 +175,32 @@ pub fn Fish.is_fleeing(self) -> Bool { @errand is :dashing(_) | :stranded(_) }
 
 // Returns whether the fish took fright.
 pub fn Fish.notice(edit self, alarm: Alarm) -> Bool {
+  // A fright opens no patch to it, and stops it grazing at once.
+  claim every patch: Patch { not @mind.dares(patch) or (old @mind).dares(patch) }
+  claim if result { @is_fleeing() or @errand is :hiding } else { identical(self, old self) }
+  claim if result {
+    alarm.fright_at(@body.at) is some(fright) and @mind.mood.scare >= fright
+  }
+
   fright = alarm.fright_at(@body.at) else return false
   if fright < least_fright or @errand is :leaving(_) { return false }
-  @mind.mood.startle(fright)
-  if @errand is :hiding {
-    @patience = max(@patience, @time_to_hide())
-  } else if not @is_fleeing() {
+  if @errand is not :hiding and not @is_fleeing() {
     @bolted_at = @age
     @flee(@body.at - alarm.at)
   }
 
+  @mind.mood.startle(fright)
+  if @errand is :hiding { @patience = max(@patience, @time_to_hide()) }
   true
 }
 
 // It dashes for the nearest hole that it believes has room, and failing that, straight away.
 fn Fish.flee(edit self, away: Vec2) {
+  claim match @refuge() {
+    some(nearest) => @errand is :dashing(refuge) and refuge == nearest
+    none => @errand is :stranded(_)
+  }
+
   match @refuge() {
     some(refuge) => @begin(:dashing(refuge), 150)
     none => @begin(:stranded(floor.keep_inside(@body.at + away.normalize_or_zero() * 6, 0.2)), 18)

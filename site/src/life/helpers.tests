@@ -1,9 +1,12 @@
 import math { tau }
+import random { Rng }
 import shading { Vec2, direction }
+import ../rules/mind { HoleId }
 import ./body { ticks_per_second }
 import ./fish { Fish }
 import ./lagoon { Lagoon }
 import ./pasture
+import ./reef { Reef }
 
 pub fn run_for(edit lagoon: Lagoon, seconds: Int) {
   for _ in 0..seconds * ticks_per_second { lagoon.tick() }
@@ -38,4 +41,9 @@ pub fn at_peace() -> Lagoon {
   lagoon.shark.send_away()
   run_for(edit lagoon, 15)
   lagoon
+}
+
+// Fills a hole with fish, which stay there for as long as the reef isn't ticked.
+pub fn fill(edit reef: Reef, hole: HoleId, edit rng: Rng) {
+  while reef.admit(hole, Fish(0, :convict, Vec2.zero(), edit rng)) is none {}
 }

@@ -1,12 +1,11 @@
 import shading { vec2 }
-import ./fish { Fish }
+import ./helpers { fill }
 
 // A lone head, whose first hole is full.
 fn crowded_reef(edit rng: Rng) -> Reef {
   var reef = Reef()
   reef.plant(vec2(20, 20), :small) catch _ { panic("the reef is empty") }
-  while reef.admit(HoleId { head: 0, slot: 0 }, Fish(0, :convict, vec2(20, 20), edit rng))
-    is none {}
+  fill(edit reef, HoleId { head: 0, slot: 0 }, edit rng)
   reef
 }
 
@@ -24,6 +23,16 @@ test "a fish trusts a hole from afar, learns that it's full up close, and hopes 
   expect not beliefs[0].has_room
   for _ in 0..60 { beliefs = look_around(vec2(25, 20), beliefs, reef, edit rng) }
   expect beliefs[0].has_room
+}
+
+test "a full hole isn't taken for the same hole of another head" {
+  var rng = random.new(1)
+  var reef = crowded_reef(edit rng)
+  reef.plant(vec2(26, 20), :small)
+  beliefs = look_around(vec2(20, 20), [], reef, edit rng)
+  expect beliefs.size == 8
+  expect beliefs.filter(belief => not belief.has_room).map(belief => belief.hole)
+    == [HoleId { head: 0, slot: 0 }]
 }
 
 test "the shark gets closer unseen in the channel than on the flats" {

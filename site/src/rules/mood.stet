@@ -36,9 +36,14 @@ pub fn Mood.startle(edit self, fright: Level) {
 // Time makes a fish hungrier, and calmer.
 pub fn Mood.pass_time(edit self, hungrier: Level, calmer: Level) {
   claim @hunger >= old @hunger and @scare <= old @scare
+  claim every lurking: Level { @range(lurking) >= (old self).range(lurking) }
 
   @hunger = min(@hunger + hungrier, utmost)
   @scare = max(@scare - calmer, 0)
+  prove every lurking: Level { @range(lurking) >= (old self).range(lurking) } by {
+    hunger_never_shortens_range(old self, Mood { hunger: @hunger, scare: old @scare }, lurking)
+    scare_never_lengthens_range(self, Mood { hunger: @hunger, scare: old @scare }, lurking)
+  }
 }
 
 pub fn Mood.feed(edit self, meal: Size) { @hunger = max(@hunger - meal, 0) }
@@ -57,4 +62,10 @@ pub proof fn terror_halves_range(hunger: Level, lurking: Level) {
 
 pub proof fn cover_never_lengthens_range(mood: Mood, less: Level, more: Level) {
   claim if less <= more { mood.range(more) <= mood.range(less) }
+}
+
+pub proof fn hunger_never_shortens_range(fuller: Mood, hungrier: Mood, lurking: Level) {
+  claim if fuller.scare == hungrier.scare and fuller.hunger <= hungrier.hunger {
+    fuller.range(lurking) <= hungrier.range(lurking)
+  }
 }

@@ -1,0 +1,89 @@
+import shading { vec2 }
+import ./helpers { fill }
+
+const home = vec2(20, 20)
+
+fn lone_head() -> Reef {
+  var reef = Reef()
+  reef.plant(home, :small) catch _ { panic("the reef is empty") }
+  reef
+}
+
+// A fish in open water, which has yet to look round.
+fn fish_at(at: Vec2, mood: Mood) -> Fish {
+  Fish { id: 0, species: :convict, body: Body { at, heading: 0 }, mind: Mind { mood } }
+}
+
+// The patch that a fish sets off for from here, if there's one that it dares.
+fn choice_of(mood: Mood, at: Vec2, seed: Int) -> Patch? {
+  var rng = random.new(seed), one = fish_at(at, mood)
+  one.think(lone_head(), Meadow(), Cover(), edit rng)
+  if one.errand is :foraging(patch) { patch } else { none }
+}
+
+test "at equal hunger, a scared fish keeps to its own range, and dares no more than a calm one" {
+  (hunger, scare) = (each(0, 400, 800), each(100, 500, 1000))
+  (calmer, warier) = (Mood { hunger }, Mood { hunger, scare })
+  trusting = senses.first_impressions(home, lone_head())
+  var held_back = 0
+  for seed in 0..100 {
+    at = home + vec2(F32(seed) / 20, 0)
+    if choice_of(warier, at, seed) is some(patch) {
+      expect Mind { mood: warier, beliefs: trusting }.dares(patch)
+      expect choice_of(calmer, at, seed) is not none
+    } else if choice_of(calmer, at, seed) is not none {
+      held_back += 1
+    }
+  }
+
+  expect held_back > 0
+}
+
+test "a fish that sees every hole full grazes nowhere, and has nowhere to dash" {
+  var rng = random.new(1), reef = lone_head()
+  for slot in 0..4 { fill(edit reef, HoleId { head: 0, slot }, edit rng) }
+  var one = fish_at(home, Mood { hunger: utmost })
+  one.think(reef, Meadow(), Cover(), edit rng)
+  expect one.errand is :searching(_)
+  expect one.notice(Alarm { at: home, radius: 1, fright: utmost }) and one.errand is :stranded(_)
+}
+
+test "a fish that's turned away dashes for another hole, and remembers the full one from afar" {
+  var rng = random.new(1), reef = lone_head()
+  (full, mouth) = (HoleId { head: 0, slot: 3 }, reef.heads[0].mouth(3))
+  fill(edit reef, full, edit rng)
+  var one = fish_at(mouth + (mouth - home) * 3, Mood { hunger: 500 })
+  one.think(reef, Meadow(), Cover(), edit rng)
+  expect one.notice(Alarm { at: one.body.at, radius: 1, fright: utmost })
+
+  var grass = Meadow()
+  while one.hole_reached() is none { one.swim(reef, edit grass, Cover(), edit rng) }
+  expect one.hole_reached() == full and one.body.is_within(0.4, mouth)
+
+  one.be_turned_away(reef, edit rng)
+  expect one.errand is :dashing(refuge) and refuge.hole != full
+
+  // At about one look in eight, it hopes that the hole has emptied.
+  one.body.at = home + vec2(5, 0)
+  var remembered = 0
+  for _ in 0..200 {
+    var twin = copy one
+    twin.think(reef, grass, Cover(), edit rng)
+    if not twin.mind.beliefs[3].has_room { remembered += 1 }
+  }
+
+  expect 160 < remembered < 192
+}
+
+test "the worst scare wears off in about half a minute, in a hole or out of it" {
+  is_hidden = each(true, false)
+  var rng = random.new(1)
+  var grass = Meadow()
+  var one = fish_at(home, Mood { hunger: 500, scare: utmost })
+  (reef, cover) = (lone_head(), Cover())
+  while one.mind.mood.scare > 0 {
+    if is_hidden { one.hide(home, 0) } else { one.swim(reef, edit grass, cover, edit rng) }
+  }
+
+  expect one.age / body.ticks_per_second == 33
+}
