@@ -2,11 +2,19 @@
 import widgets/shortcuts
 import widgets/toasts
 import widgets/tooltips
+import ./life/fish { Fish }
+import ./life/pasture
 import ./page/commands
 import ./page/panels { FishCard, Heading, Help, Tally }
 import ./page/player
 import ./page/surface { Surface }
 import ./page/toolbar { Toolbar }
+import ./rules/meadow { Meadow }
+
+// Nothing draws the halos but bites, which a fish takes only where it dares.
+claim never uses Meadow.bite except [pasture.crop]
+claim never uses pasture.crop except [Fish.bite]
+claim never uses Fish.bite except [Fish.swim]
 
 view Page() {
   var keys = shortcuts.Listener()

@@ -43,11 +43,12 @@ test "a tap plants a coral head, and a halo opens round it" {
   wait(100ms)
   expect tab.is_visible("That's too close to another coral head.")
   expect count_around(tab, 8, 7, 0.3, is_grass) == 25
+  expect count_on_ring(tab, 8, 7, 1.9, is_sand) == 0
 
   tap_at(tab, 8, 7)
   watch_for(tab, 15s)
   expect count_around(tab, 8, 7, 0.3, is_coral) >= 8
-  expect count_around(tab, 9.9, 7, 0.1, is_sand) >= 10
+  expect count_on_ring(tab, 8, 7, 1.9, is_sand) >= 60
 }
 
 test "a right click plants nothing" {

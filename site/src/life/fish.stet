@@ -117,13 +117,18 @@ pub fn Fish.is_grazing(self) -> Bool { @errand is :foraging(_) | :chewing }
 
 // One tick of life in open water.
 pub fn Fish.swim(edit self, reef: Reef, edit grass: Meadow, cover: Cover, edit rng: Rng) {
+  // It judges a bite by the grass and the cover that are really there.
+  claim before Fish.bite(_, meadow, seen) {
+    identical(meadow, old grass) and identical(seen, cover)
+  }
+
   @grow_older()
   @tucked *= 0.8
   match @errand {
     :foraging(patch) => {
       goal = floor.from_spot(patch.at)
       if @body.is_within(0.25, goal) {
-        @bite(edit grass, edit rng)
+        @bite(edit grass, cover, edit rng)
       } else {
         @body.swim_toward(goal, amble)
       }
@@ -138,12 +143,19 @@ pub fn Fish.swim(edit self, reef: Reef, edit grass: Meadow, cover: Cover, edit r
   if @patience <= 0 and @errand is not :leaving(_) { @think(reef, grass, cover, edit rng) }
 }
 
-// Young shoots are richer than old leaves, so a large bite is only a little better than a small
-// one.
-fn Fish.bite(edit self, edit grass: Meadow, edit rng: Rng) {
-  grams = pasture.crop(edit grass, @body.at + direction(@body.heading) * 0.2)
+// It weighs the place again first. The shark may have been seen there since it set off, and its
+// mouth is never quite on the patch that it chose.
+fn Fish.bite(edit self, edit grass: Meadow, cover: Cover, edit rng: Rng) {
+  claim before pasture.crop(_, at) { (old @mind).dares(senses.patch_at(at, old grass, cover)) }
+
+  mouth = @body.at + direction(@body.heading) * 0.2
+  if not @mind.dares(senses.patch_at(mouth, grass, cover)) { return @begin(:chewing, 0) }
+  grams = pasture.crop(edit grass, mouth)
   @begin(:chewing, rng.between(6, 16))
   @eaten += grams
+
+  // Young shoots are richer than old leaves, so a large bite is only a little better than a small
+  // one.
   @mind.mood.feed((F32(grams).sqrt() * 2.25).to_int_clamped(0, utmost))
 }
 

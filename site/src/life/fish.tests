@@ -87,3 +87,37 @@ test "the worst scare wears off in about half a minute, in a hole or out of it" 
 
   expect one.age / body.ticks_per_second == 33
 }
+
+// The grams that a fish eats as it reaches the patch that it chose, where the shark may have been
+// seen since it set off.
+fn eaten_on_arrival(one: Fish, sighting: Vec2?) -> Int {
+  var rng = random.new(1), grass = Meadow(), cover = Cover(), grazer = one
+  for _ in 0..30 { cover.remember(sighting, 0.2) }
+  grazer.swim(lone_head(), edit grass, cover, edit rng)
+  grass.eaten
+}
+
+// A hungry fish that's about to reach a patch, this many meters beyond the last of its holes.
+fn arriving(meters: F32) -> Fish {
+  hole = Belief { hole: HoleId { head: 0, slot: 0 }, at: floor.to_spot(home), has_room: true }
+  at = home + vec2(meters, 0)
+  Fish {
+    id: 0,
+    species: :convict,
+    body: Body { at, heading: 0 },
+    mind: Mind { mood: Mood { hunger: utmost }, beliefs: [hole] },
+    errand: :foraging(senses.patch_at(at, Meadow(), Cover())),
+    patience: 60,
+  }
+}
+
+test "a fish doesn't bite a patch where the shark has been seen since it set off" {
+  expect eaten_on_arrival(arriving(4), none) > 0
+  expect eaten_on_arrival(arriving(4), home + vec2(5, 0)) == 0
+}
+
+// In tall grass, its range is 4.98 m. Its mouth is 20 cm ahead of it.
+test "a fish doesn't bite where its mouth has overshot its range" {
+  expect eaten_on_arrival(arriving(4.75), none) > 0
+  expect eaten_on_arrival(arriving(4.85), none) == 0
+}

@@ -1,4 +1,5 @@
-import shading { vec2 }
+import shading { direction, vec2 }
+import ../rules/mind { Mind }
 import ./helpers { all_fish, at_peace, halo_radius, height_around, run_for }
 import ./reef { Refusal }
 
@@ -123,6 +124,39 @@ test "a halo draws in at night, and opens out again in the morning" {
   dawn = halo_radius(lagoon, middle)
   run_for(edit lagoon, 70)
   expect dawn < evening - 0.5 and dawn < halo_radius(lagoon, middle) - 0.5
+}
+
+// Expects that each fish that has just eaten dared to, and returns how many have. `before` has the
+// fish as they were a tick ago.
+fn audit_bites(lagoon: Lagoon, before: Map<Size, Fish>) -> Int {
+  var bites = 0
+  for one in lagoon.swimmers {
+    earlier = before.get(one.id) else continue
+    if one.eaten == earlier.eaten { continue }
+    bites += 1
+
+    // Its meal has since taken the edge off its hunger, which can have risen by 11 in a tick.
+    var mind = Mind { ..earlier.mind, mood: one.mind.mood }
+    mind.mood.hunger = min(earlier.mind.mood.hunger + 11, 1000)
+    mouth = one.body.at + direction(one.body.heading) * 0.2
+    expect mind.dares(senses.patch_at(mouth, lagoon.grass, lagoon.cover))
+  }
+
+  bites
+}
+
+test "as the shark roams and night falls, every bite lands where its fish dares at that moment" {
+  set_time_limit(2m)
+  var lagoon = Lagoon(each(1, 2)), bites = 0
+  lagoon.arrange(:patch_reefs)
+  lagoon.ticks = day.ticks_per_day * 6 / 10
+  for _ in 0..70 * ticks_per_second {
+    before = Map.of(lagoon.swimmers, one => (one.id, one))
+    lagoon.tick()
+    bites += audit_bites(lagoon, before)
+  }
+
+  expect bites > 5000 and lagoon.cover.gloom == 1
 }
 
 type Meddling = plant(u8, u8) | enlarge(u8) | lift(u8) | lead(u8, u8) | let_go
