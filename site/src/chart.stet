@@ -4,7 +4,7 @@ import ./life/floor
 import ./life/lagoon { Lagoon }
 import ./life/senses
 import ./rules/mind { Mind, exposure_at }
-import ./rules/mood { Mood }
+import ./rules/mood { Mood, Range }
 
 pub const columns = 96
 pub const rows = 60
@@ -20,14 +20,31 @@ const ordinary_mood = Mood { hunger: 500 }
 
 pub type Chart { pub readonly strains: List<F32>, found: List<F32>, frames: Size = 0 }
 
+// The gold line is drawn where the strain is 1, so that has to be the edge of what the fish dares.
+spec fn is_true_to(mind: Mind, strain: F32, at: Vec2, lagoon: Lagoon) -> Bool {
+  (strain <= 1) == mind.dares(senses.patch_at(at, lagoon.grass, lagoon.cover))
+}
+
 // The map is of the subject's own fears. With no subject, it's for a calm, fairly hungry fish that
 // trusts every hole in sight.
 pub fn Chart.new(lagoon: Lagoon, subject: Mind?) -> Chart {
+  claim result.strains.size == columns * rows
+  claim if subject is some(mind) {
+    every cell, strain in result.strains { is_true_to(mind, strain, center_of(cell), lagoon) }
+  }
+
   found = List.filled_by(columns * rows, cell => strain_at(center_of(cell), lagoon, subject))
   Chart { strains: found, found }
 }
 
 pub fn Chart.update(edit self, lagoon: Lagoon, subject: Mind?) {
+  // Each place is either left as it was, or surveyed afresh for this subject.
+  claim if subject is some(mind) {
+    every cell, strain in @found {
+      identical(strain, (old @found)[cell]) or is_true_to(mind, strain, center_of(cell), lagoon)
+    }
+  }
+
   @frames += 1
   for cell in @frames % frames_per_survey..@found.size by frames_per_survey {
     @found[cell] = strain_at(center_of(cell), lagoon, subject)
@@ -41,6 +58,8 @@ fn center_of(cell: Int) -> Vec2 {
 }
 
 fn strain_at(at: Vec2, lagoon: Lagoon, subject: Mind?) -> F32 {
+  claim if subject is some(mind) { is_true_to(mind, result, at, lagoon) }
+
   if subject is some(mind) { return strain_of(mind, at, lagoon) }
   strain_of(
     Mind { mood: ordinary_mood, beliefs: senses.first_impressions(at, lagoon.reef) },
@@ -50,7 +69,18 @@ fn strain_at(at: Vec2, lagoon: Lagoon, subject: Mind?) -> F32 {
 }
 
 fn strain_of(mind: Mind, at: Vec2, lagoon: Lagoon) -> F32 {
+  claim is_true_to(mind, result, at, lagoon)
+
   exposure = exposure_at(mind.beliefs, floor.to_spot(at)) else return worst_strain
-  range = mind.mood.range(lagoon.cover.lurking_at(at, lagoon.grass))
+  share_of(exposure, mind.mood.range(lagoon.cover.lurking_at(at, lagoon.grass)))
+}
+
+fn share_of(exposure: Size, range: Range) -> F32 {
+  claim (result <= 1) == (exposure <= range)
+
+  // One centimeter too far is enough to survive the rounding.
+  prove if exposure > range * 3 { F32(exposure) / F32(range) > 1.001 }
+  prove if range < exposure <= range * 3 { F32(exposure) - F32(range) >= 0.99 }
+  prove if range < exposure <= range * 3 { F32(exposure) / F32(range) > 1.001 }
   min(F32(exposure) / F32(range), worst_strain)
 }

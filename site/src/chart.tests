@@ -31,3 +31,20 @@ test "a fish's own map closes in when it's scared, and leaves out a head that it
   mind.mood.startle(1000)
   expect Chart(lagoon, mind).at(22, 20) > 1
 }
+
+test "a fish's own map opens no ground round the holes that it believes are full" {
+  var lagoon = at_peace()
+  lagoon.plant(vec2(20, 20), :medium)
+  lagoon.plant(vec2(30, 20), :medium)
+  var mind = Mind {
+    mood: ordinary_mood,
+    beliefs: senses.first_impressions(vec2(25, 20), lagoon.reef),
+  }
+
+  var chart = Chart(lagoon, mind)
+  expect chart.at(20, 20) < 1 and chart.at(25, 20) < 1 and chart.at(30, 20) < 1
+
+  for edit belief in mind.beliefs { belief.has_room = belief.hole.head == 0 }
+  for _ in 0..90 { chart.update(lagoon, mind) }
+  expect chart.at(20, 20) < 1 < chart.at(25, 20) < chart.at(30, 20)
+}

@@ -2,6 +2,7 @@
 import ./life/fish { Errand, Fish, Species }
 import ./life/floor
 import ./life/lagoon { Lagoon }
+import ./life/senses
 import ./life/shark { Orders }
 import ./rules/mood { Mood }
 
@@ -19,6 +20,8 @@ pub data Report {
 
 pub fn Report.of(lagoon: Lagoon, watched: Fish?) -> Report {
   claim result.grown == result.standing + result.eaten
+  claim result.standing == lagoon.grass.cells.sum() and result.eaten == lagoon.grass.eaten
+  claim result.hiding <= result.room
 
   Report {
     grown: lagoon.grass.grown,
@@ -44,6 +47,13 @@ pub data Portrait {
 }
 
 fn Portrait.of(subject: Fish, lagoon: Lagoon) -> Portrait {
+  // The card shows a sprint home just when it shows a trusted hole, and never a range that the fish
+  // wouldn't dare.
+  claim (result.sprint is none) == (result.holes_trusted == 0)
+  claim if result.sprint is some(sprint) and sprint <= result.range {
+    subject.mind.dares(senses.patch_at(subject.body.at, lagoon.grass, lagoon.cover))
+  }
+
   (at, mind) = (subject.body.at, subject.mind)
   Portrait {
     species: subject.species,

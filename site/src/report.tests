@@ -1,5 +1,8 @@
+import random
 import shading { vec2 }
-import ./life/helpers { at_peace, run_for }
+import ./life/helpers { at_peace, fill, run_for }
+import ./life/senses { Alarm }
+import ./rules/mind { HoleId }
 
 test "a portrait counts the holes that the fish believes in, and not those that really have room" {
   var lagoon = at_peace()
@@ -14,4 +17,22 @@ test "a portrait counts the holes that the fish believes in, and not those that 
   portrait = report.portrait else panic("a fish is being watched")
   expect (portrait.doing, portrait.holes_trusted, portrait.holes_known) == ("Grazing", 6, 6)
   expect portrait.sprint is some(sprint) and sprint < 500
+}
+
+test "a portrait passes over a hole that's believed full, and allows for grass and a scare" {
+  var lagoon = at_peace(), rng = random.new(1)
+  lagoon.plant(vec2(20, 20), :small)
+  var reef = copy lagoon.reef
+  fill(edit reef, HoleId { head: 0, slot: 0 }, edit rng)
+  mouth = reef.heads[0].mouth(0)
+  var one = Fish(0, :convict, mouth, edit rng)
+  one.be_turned_away(reef, edit rng)
+  calm = Portrait.of(one, lagoon)
+  expect (calm.holes_trusted, calm.holes_known) == (3, 4)
+  expect calm.sprint is some(sprint) and 70 <= sprint <= 72  // That's to the fourth hole.
+
+  // Fully grown grass gives a hunter 360 of cover.
+  expect calm.range == Mood { hunger: calm.mood.hunger }.range(360)
+  expect one.notice(Alarm { at: mouth, radius: 1, fright: 1000 })
+  expect Portrait.of(one, lagoon).range == Mood { ..calm.mood, scare: 1000 }.range(360)
 }

@@ -1,4 +1,5 @@
 import shading { vec2 }
+import ./chart
 import ./life/reef { Refusal }
 
 test "taps plant a head, grow it twice, and lift it" {
@@ -33,4 +34,32 @@ test "the lagoon ticks 30 times a second at any frame rate, times its pace" {
   toy.advance(0.001, :live_action)
   for _ in 0..frame_rate { toy.advance(1 / F32(frame_rate), pace) }
   expect toy.lagoon.ticks == 1 + ticks
+}
+
+// The strain that the chart shows at a place.
+fn Toy.strain_at(self, x: Int, y: Int) -> F32? {
+  @chart?.strains[y * 3 / 2 * chart.columns + x * 3 / 2]
+}
+
+test "the chart is of the watched fish's fears, from the first frame on" {
+  var toy = Toy(Lagoon(1))
+  toy.lagoon.shark.send_away()
+  toy.lagoon.plant(vec2(16, 8), :small)
+  toy.lagoon.plant(vec2(16, 32), :small)
+  for _ in 0..90 { toy.lagoon.tick() }
+
+  // A fish knows only of its own head, since the other is out of sight.
+  for (own, other) in [(8, 32), (32, 8)] {
+    toy.tap(:watch, vec2(16, F32(own)))
+    for _ in 0..30 {
+      toy.survey(false)
+      expect toy.strain_at(16, own) is some(near)
+        and toy.strain_at(16, other) is some(far)
+        and near < 1 < far
+    }
+  }
+
+  toy.apply(:stop_watching)
+  toy.survey(false)
+  expect toy.chart is none
 }
