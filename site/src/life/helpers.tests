@@ -1,6 +1,7 @@
 import math { tau }
 import random { Rng }
 import shading { Vec2, direction }
+import ../rules/meadow { Grams, Meadow, cell_count, tallest }
 import ../rules/mind { HoleId }
 import ./body { ticks_per_second }
 import ./fish { Fish }
@@ -46,4 +47,11 @@ pub fn at_peace() -> Lagoon {
 // Fills a hole with fish, which stay there for as long as the reef isn't ticked.
 pub fn fill(edit reef: Reef, hole: HoleId, edit rng: Rng) {
   while reef.admit(hole, Fish(0, :convict, Vec2.zero(), edit rng)) is none {}
+}
+
+// A meadow that's cropped to the same height everywhere.
+pub fn lawn(height: Grams) -> Meadow {
+  var grass = Meadow()
+  for cell in 0..cell_count { _ = grass.bite(cell, tallest - height) }
+  grass
 }

@@ -98,6 +98,16 @@ test "the side of a halo where the shark keeps being seen grows over, and the fa
   expect height_around(lagoon, middle - vec2(3.4, 0), 0.3) < 0.2
 }
 
+test "a shark that no fish can see leaves no dread" {
+  var lagoon = with_halo()
+  (hidden, seen) = (middle + vec2(-18, -10), middle + vec2(0, -6))
+  for (place, is_feared) in [(hidden, false), (seen, true)] {
+    before = lagoon.cover.lurking_at(place, lagoon.grass)
+    lagoon.remember(Alarm { at: place, radius: 5, fright: 1000 })
+    expect (lagoon.cover.lurking_at(place, lagoon.grass) > before) == is_feared
+  }
+}
+
 test "when too many fish dash for the holes at once, the rest are turned away and stay outside" {
   var lagoon = with_halo()
   room = lagoon.reef.heads[0].capacity()

@@ -18,3 +18,21 @@ test "a bite at an edge doesn't wrap round to the other side" {
   expect crop(edit grass, vec2(0, 20)) > 0 and crop(edit grass, vec2(64, 40)) > 0
   expect height_at(grass, vec2(63.9, 19.9)) == 1
 }
+
+// A fish dares the middle of its bite, so this is how far past its range the grass can be cropped.
+test "a bite crops all the grass within half a meter, and none that's over 60 cm away" (
+  x: u8,
+  y: u8,
+) {
+  at = vec2(20, 10) + vec2(F32(x), F32(y)) / 255
+  var grass = Meadow()
+  _ = crop(edit grass, at)
+  for row in 34..50 {
+    for column in 74..90 {
+      center = (vec2(F32(column), F32(row)) + 0.5) / 4
+      distance = (center - at).length()
+      if distance < 0.5 { expect height_at(grass, center) < 1 }
+      if distance > 0.6 { expect height_at(grass, center) == 1 }
+    }
+  }
+}

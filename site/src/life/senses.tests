@@ -1,5 +1,5 @@
 import shading { vec2 }
-import ./helpers { fill }
+import ./helpers { fill, lawn }
 
 // A lone head, whose first hole is full.
 fn crowded_reef(edit rng: Rng) -> Reef {
@@ -40,4 +40,19 @@ test "the shark gets closer unseen in the channel than on the flats" {
   in_channel = alarm_of(Body { at: vec2(54, 28), heading: 0 }, Meadow(), Cover())
   expect on_flats.fright_at(on_flats.at + vec2(4, 0)) is not none
   expect in_channel.fright_at(in_channel.at + vec2(4, 0)) is none
+}
+
+test "the shark gets closer unseen in tall grass than over sand" {
+  shark = Body { at: vec2(20, 10), heading: 0 }
+  (over_sand, in_grass) = (alarm_of(shark, lawn(0), Cover()), alarm_of(shark, Meadow(), Cover()))
+  expect over_sand.fright_at(over_sand.at + vec2(6, 0)) is not none
+  expect in_grass.fright_at(in_grass.at + vec2(6, 0)) is none
+}
+
+test "a patch offers the grass that's on it, and has all the cover that's round it" {
+  at = vec2(20, 10)
+  (height, mouthful, lurking) = each((0, 0, 0), (40, 400, 57), (250, 1000, 360))
+  patch = patch_at(at, lawn(height), Cover())
+  expect patch.at == floor.to_spot(at)
+  expect (patch.mouthful - mouthful).abs() <= 1 and (patch.lurking - lurking).abs() <= 1
 }
