@@ -1,7 +1,7 @@
 // Keeps the number of fish near the room that there is for them. Young fish settle on a head that's
 // short of them, and a fish with no home, or too many neighbors, moves on to another lagoon.
 import random { Rng }
-import ./fish { Fish, Species }
+import ./fish { Fish, Species, are_exposed }
 import ./reef { Head, Reef }
 
 pub const ticks_per_census = 6
@@ -14,8 +14,12 @@ pub type Census { next_id: Size = 0 }
 pub fn Census.new() -> Census { Census {} }
 
 pub fn Census.hold(edit self, reef: Reef, edit swimmers: List<Fish>, edit rng: Rng) {
+  claim if are_exposed(old swimmers) { are_exposed(swimmers) }
+
   swimmers.retain(swimmer => not swimmer.is_gone())
   for edit swimmer in swimmers {
+    invariant if are_exposed(old swimmers) { are_exposed(swimmers) }
+
     if swimmer.is_homeless() and rng.chance(chance_to_give_up) { swimmer.leave() }
   }
 
@@ -48,6 +52,8 @@ fn residents(reef: Reef, swimmers: [Fish]) -> List<Int> {
 
 // The hungriest fish is the one that leaves.
 fn thin(edit swimmers: List<Fish>) {
+  claim if are_exposed(old swimmers) { are_exposed(swimmers) }
+
   grazers =
     List.filled_by(swimmers.size, place => place).filter(place => swimmers[place].is_grazing())
   hungriest = grazers.max_by(place => swimmers[place].mind.mood.hunger) else return

@@ -73,6 +73,7 @@ pub type Fish {
     @mind.mood.scare >= old @mind.mood.scare and @mind.mood.hunger == old @mind.mood.hunger
   }
   claim every pub method except [swim, be_turned_away] { @mind.beliefs == old @mind.beliefs }
+  claim every pub method except [swim] { @eaten == old @eaten }
 
 pub fn Fish.new(id: Size, species: Species, at: Vec2, edit rng: Rng) -> Fish {
   mood = Mood { hunger: rng.between(250, 450) }
@@ -117,6 +118,11 @@ pub fn Fish.is_grazing(self) -> Bool { @errand is :foraging(_) | :chewing }
 
 // One tick of life in open water.
 pub fn Fish.swim(edit self, reef: Reef, edit grass: Meadow, cover: Cover, edit rng: Rng) {
+  // All the grass that goes missing goes into this fish.
+  claim @eaten - old @eaten == grass.eaten - old grass.eaten and grass.grown == old grass.grown
+  claim @eaten >= old @eaten
+  claim old @errand is :hiding or @errand is not :hiding
+
   // It judges a bite by the grass and the cover that are really there.
   claim before Fish.bite(_, meadow, seen) {
     identical(meadow, old grass) and identical(seen, cover)
@@ -226,6 +232,8 @@ pub fn Fish.alarm(self) -> Alarm? {
 }
 
 // ## Hiding
+
+pub spec fn are_exposed(school: [Fish]) -> Bool { school.all(one => one.errand is not :hiding) }
 
 // The hole that it has dashed to the mouth of.
 pub fn Fish.hole_reached(self) -> HoleId? {

@@ -6,7 +6,7 @@ import ./body { tick_seconds, ticks_per_second }
 import ./census { Census, ticks_per_census }
 import ./cover { Cover }
 import ./day
-import ./fish { Fish }
+import ./fish { Fish, are_exposed }
 import ./layouts { Layout }
 import ./pasture
 import ./reef { Reef, Stage }
@@ -27,6 +27,15 @@ pub type Lagoon {
   census: Census = Census(),
   rng: Rng,
 }
+  // A fish can hide only in a hole, where it takes up room.
+  claim are_exposed(@swimmers)
+  // Nothing that the viewer does touches the grass, and only a census changes the number of fish.
+  claim every pub method except [tick] { identical(@grass, old @grass) }
+  claim every method except [tick] {
+    population(@swimmers, @reef) == population(old @swimmers, old @reef)
+  }
+
+spec fn population(swimmers: [Fish], reef: Reef) -> Int { swimmers.size + reef.guest_count() }
 
 pub fn Lagoon.new(seed: Int) -> Lagoon {
   Lagoon { grass: Meadow(), reef: Reef(), rng: random.new(seed) }
@@ -86,6 +95,12 @@ pub fn Lagoon.fish_near(self, at: Vec2, reach: F32) -> Size? {
 }
 
 pub fn Lagoon.tick(edit self) {
+  claim if @ticks % ticks_per_census != 0 {
+    population(@swimmers, @reef) == population(old @swimmers, old @reef)
+  }
+
+  claim @grass.eaten >= old @grass.eaten
+
   @ticks += 1
   @cover.gloom = day.gloom_at(@ticks)
   pasture.grow(edit @grass, @ticks)
@@ -95,8 +110,17 @@ pub fn Lagoon.tick(edit self) {
   @spread_fear(threat)
   if @ticks % ticks_per_memory == 0 { @remember(threat) }
   if @ticks % ticks_per_census == 0 { @census.hold(@reef, edit @swimmers, edit @rng) }
-  for edit swimmer in @swimmers { swimmer.swim(@reef, edit @grass, @cover, edit @rng) }
+  @let_swim()
   @take_shelter()
+}
+
+fn Lagoon.let_swim(edit self) {
+  // All the grass that's eaten goes into a fish.
+  claim @swimmers.sum(one => one.eaten) - (old @swimmers).sum(one => one.eaten)
+    == @grass.eaten - old @grass.eaten
+  claim @grass.eaten >= old @grass.eaten
+
+  for edit swimmer in @swimmers { swimmer.swim(@reef, edit @grass, @cover, edit @rng) }
 }
 
 // A fish takes fright at the shark itself, or else at a neighbor that has just bolted.

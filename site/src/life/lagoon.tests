@@ -186,6 +186,21 @@ fn meddle(edit lagoon: Lagoon, meddling: Meddling) {
   }
 }
 
+fn roll_call(lagoon: Lagoon) -> List<Size> { all_fish(lagoon).map(one => one.id).sorted() }
+
+test "hidden fish stay in a head that grows, and come out when the coral is rearranged" {
+  var lagoon = with_halo()
+  lagoon.shark.lead(middle)
+  run_for(edit lagoon, 12)
+  (present, eaten) = (roll_call(lagoon), lagoon.grass.eaten)
+  lagoon.enlarge(0)
+  expect lagoon.swimmers.is_empty() and roll_call(lagoon) == present
+
+  lagoon.arrange(:necklace)
+  expect lagoon.swimmers.size == present.size > 0 and roll_call(lagoon) == present
+  expect lagoon.grass.eaten == eaten
+}
+
 // Compares the lagoon with how it was one tick before.
 fn expect_sound(lagoon: Lagoon, before: Map<Size, Fish>, eaten_before: Int) {
   everyone = all_fish(lagoon)
@@ -212,7 +227,9 @@ test "whatever the viewer does, no fish is lost or doubled, and all that's eaten
   lagoon.plant(vec2(10, 10), :small)
   lagoon.shark.lead(vec2(20, 10))
   for meddling in meddlings {
+    present = roll_call(lagoon)
     meddle(edit lagoon, meddling)
+    expect roll_call(lagoon) == present
     for _ in 0..45 {
       (before, eaten_before) = (Map.of(all_fish(lagoon), one => (one.id, one)), lagoon.grass.eaten)
       lagoon.tick()

@@ -13,6 +13,8 @@ const deepest_bite: F32 = 105
 
 // Stubble recovers slowly and long leaves quickly, which keeps a halo's edge sharp.
 pub fn grow(edit grass: Meadow, tick: Size) {
+  claim grass.eaten == old grass.eaten
+
   for cell in tick % ticks_per_growth..meadow.cell_count by ticks_per_growth {
     grass.grow(cell, 3 + grass.cells[cell] / 28)
   }
@@ -20,6 +22,8 @@ pub fn grow(edit grass: Meadow, tick: Size) {
 
 // Crops a small round of grass, and returns the grams that were eaten.
 pub fn crop(edit grass: Meadow, at: Vec2) -> Size {
+  claim grass.eaten == old grass.eaten + result and grass.grown == old grass.grown
+
   (column, row) = (column_at(at), row_at(at))
   var eaten: Size = 0
   for y in max(row - 2, 0)..min(row + 3, rows) {

@@ -3,7 +3,7 @@ import math { tau }
 import shading { Vec2, direction, random, sqrt }
 import ../rules/hole { Hole }
 import ../rules/mind { HoleId }
-import ./fish { Fish }
+import ./fish { Fish, are_exposed }
 import ./floor
 import ./senses { Alarm }
 
@@ -48,7 +48,13 @@ pub type Reef { pub readonly heads: List<Head> = [], next_id: Size = 0 }
 
 pub fn Reef.new() -> Reef { Reef {} }
 
+pub spec fn Reef.guest_count(self) -> Int {
+  @heads.sum(head => head.holes.sum(hole => hole.guests.size))
+}
+
 pub fn Reef.plant(edit self, wanted: Vec2, stage: Stage) {
+  claim @guest_count() == (old self).guest_count()
+
   at = floor.keep_inside(wanted, 1)
   if @heads.size >= most_heads { fail Refusal.too_many }
   if @heads.any(head => (head.at - at).length() < spacing) { fail Refusal.too_close }
@@ -59,6 +65,8 @@ pub fn Reef.plant(edit self, wanted: Vec2, stage: Stage) {
 }
 
 pub fn Reef.enlarge(edit self, place: Int) {
+  claim @guest_count() == (old self).guest_count()
+
   edit head = @heads[place]
   next =
     Stage.all.first_where(stage => stage.hole_count > head.holes.size) else fail Refusal.fully_grown
@@ -67,7 +75,13 @@ pub fn Reef.enlarge(edit self, place: Int) {
 
 // Takes a head away, and returns the fish that were hiding in it.
 pub fn Reef.lift(edit self, place: Int) -> List<Fish> {
+  claim @guest_count() + result.size == (old self).guest_count()
+  claim are_exposed(result)
+
   var evicted = @heads.remove(place).holes.flat_map(hole => hole.guests)
+  prove evicted.size == (old @heads)[place].holes.sum(hole => hole.guests.size)
+  prove @guest_count() + (old @heads)[place].holes.sum(hole => hole.guests.size)
+    == (old self).guest_count()
   for edit guest in evicted { guest.come_out() }
   evicted
 }
@@ -97,12 +111,20 @@ pub fn Reef.has_room(self, hole: HoleId) -> Bool {
 
 // Hands the fish back if the hole is full, or is no longer there.
 pub fn Reef.admit(edit self, hole: HoleId, take guest: Fish) -> Fish? {
+  claim match result {
+    some(refused) => identical(refused, guest) and identical(self, old self)
+    none => @guest_count() == (old self).guest_count() + 1
+  }
+
   head = @heads.find_where(other => other.id == hole.head) else return guest
   @heads[head].holes[hole.slot].admit(guest)
 }
 
 // Returns the fish that come out of their holes in this tick.
 pub fn Reef.tick(edit self, shark: Alarm) -> List<Fish> {
+  claim @guest_count() + result.size == (old self).guest_count()
+  claim are_exposed(result)
+
   var emerging = List<Fish>()
   for edit head in @heads {
     head.spread += (F32(head.holes.size) - head.spread) * 0.08
@@ -118,6 +140,9 @@ pub fn Reef.tick(edit self, shark: Alarm) -> List<Fish> {
 
 // The guests of a hole sit in a ring and watch the shark, until one of them dares to come out.
 fn shelter(edit hole: Hole<Fish>, mouth: Vec2, shark: Alarm) -> Fish? {
+  claim hole.guests.size == old hole.guests.size - if result is none { 0 } else { 1 }
+  claim if result is some(guest) { guest.errand is not :hiding }
+
   var facing: F32 = 0
   between_seats = tau / F32(hole.capacity)
   hole.tend((edit guest) => {
