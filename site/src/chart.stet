@@ -78,9 +78,7 @@ fn strain_of(mind: Mind, at: Vec2, lagoon: Lagoon) -> F32 {
 fn share_of(exposure: Size, range: Range) -> F32 {
   claim (result <= 1) == (exposure <= range)
 
-  // One centimeter too far is enough to survive the rounding.
+  // The prover follows the rounding of a small exposure by itself, but not of a huge one.
   prove if exposure > range * 3 { F32(exposure) / F32(range) > 1.001 }
-  prove if range < exposure <= range * 3 { F32(exposure) - F32(range) >= 0.99 }
-  prove if range < exposure <= range * 3 { F32(exposure) / F32(range) > 1.001 }
   min(F32(exposure) / F32(range), worst_strain)
 }

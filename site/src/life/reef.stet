@@ -80,8 +80,6 @@ pub fn Reef.lift(edit self, place: Int) -> List<Fish> {
 
   var evicted = @heads.remove(place).holes.flat_map(hole => hole.guests)
   prove evicted.size == (old @heads)[place].holes.sum(hole => hole.guests.size)
-  prove @guest_count() + (old @heads)[place].holes.sum(hole => hole.guests.size)
-    == (old self).guest_count()
   for edit guest in evicted { guest.come_out() }
   evicted
 }

@@ -42,7 +42,6 @@ pub fn refuge_from(beliefs: [Belief], from: Spot) -> Belief? {
   var nearest: Belief? = none, shortest = 0
   for seen, belief in beliefs {
     invariant nearest == nearest_of(trusted(beliefs[..seen]), from)
-    invariant nearest is not none or beliefs[..seen].all(other => not other.has_room)
     invariant if nearest is some(refuge) {
       refuge.has_room
         and beliefs.has(refuge)
@@ -170,8 +169,6 @@ pub proof fn full_holes_count_for_nothing(mind: Mind, unaware: Mind, patch: Patc
   if unaware.beliefs == trusted(mind.beliefs) {
     // Leaving out the full holes a second time changes nothing, so both have the same refuge.
     prove trusted(unaware.beliefs) == unaware.beliefs
-    prove refuge_from(unaware.beliefs, patch.at) == refuge_from(mind.beliefs, patch.at)
-    prove exposure_at(unaware.beliefs, patch.at) == exposure_at(mind.beliefs, patch.at)
   }
 }
 

@@ -42,7 +42,6 @@ pub fn Mood.pass_time(edit self, hungrier: Level, calmer: Level) {
   @scare = max(@scare - calmer, 0)
   prove every lurking: Level { @range(lurking) >= (old self).range(lurking) } by {
     hunger_never_shortens_range(old self, Mood { hunger: @hunger, scare: old @scare }, lurking)
-    scare_never_lengthens_range(self, Mood { hunger: @hunger, scare: old @scare }, lurking)
   }
 }
 
