@@ -47,4 +47,9 @@ test "a fish's own map opens no ground round the holes that it believes are full
   for edit belief in mind.beliefs { belief.has_room = belief.hole.head == 0 }
   for _ in 0..90 { chart.update(lagoon, mind) }
   expect chart.at(20, 20) < 1 < chart.at(25, 20) < chart.at(30, 20)
+
+  // What's shown has settled on what a fresh survey finds.
+  for cell, strain in Chart(lagoon, mind).strains {
+    expect (chart.strains[cell] - strain).abs() < 0.01
+  }
 }

@@ -68,7 +68,8 @@ pub type Fish {
 }
   // Whatever a fish is doing, its own mood and beliefs allow it at this moment.
   claim allows(@mind, @errand)
-  // Only time calms it, only time and meals change its hunger, and only a look changes its beliefs.
+  // Only a tick of its life calms it, feeds it or makes it hungry. Its beliefs change only as it
+  // swims or is turned away.
   claim every pub method except [swim, hide] {
     @mind.mood.scare >= old @mind.mood.scare and @mind.mood.hunger == old @mind.mood.hunger
   }
@@ -149,12 +150,17 @@ pub fn Fish.swim(edit self, reef: Reef, edit grass: Meadow, cover: Cover, edit r
   if @patience <= 0 and @errand is not :leaving(_) { @think(reef, grass, cover, edit rng) }
 }
 
+fn Fish.mouth(self) -> Vec2 { @body.at + direction(@body.heading) * 0.2 }
+
 // It weighs the place again first. The shark may have been seen there since it set off, and its
 // mouth is never quite on the patch that it chose.
 fn Fish.bite(edit self, edit grass: Meadow, cover: Cover, edit rng: Rng) {
   claim before pasture.crop(_, at) { (old @mind).dares(senses.patch_at(at, old grass, cover)) }
+  claim if (old @mind).dares(senses.patch_at((old self).mouth(), old grass, cover)) {
+    pasture.crop called
+  }
 
-  mouth = @body.at + direction(@body.heading) * 0.2
+  mouth = @mouth()
   if not @mind.dares(senses.patch_at(mouth, grass, cover)) { return @begin(:chewing, 0) }
   grams = pasture.crop(edit grass, mouth)
   @begin(:chewing, rng.between(6, 16))

@@ -39,6 +39,33 @@ test "at equal hunger, a scared fish keeps to its own range, and dares no more t
   expect held_back > 0
 }
 
+test "a fish sets off for no patch that the night has put out of its range" {
+  var night = Cover(), rng = random.new(1), outings = 0
+  night.gloom = 1
+  (reef, grass) = (lone_head(), Meadow())
+  for step in 0..100 {
+    var one = fish_at(home + vec2(F32(step) / 20, 0), Mood { hunger: utmost })
+    one.think(reef, grass, night, edit rng)
+    :foraging(patch) = one.errand else continue
+    expect one.mind.dares(senses.patch_at(floor.from_spot(patch.at), grass, night))
+    outings += 1
+  }
+
+  expect 30 < outings < 100
+}
+
+test "a fish that's too far out to graze swims straight back, and grazes nearer home" {
+  way = direction(F32(each(0..4)) * tau / 4)
+  var rng = random.new(1), grass = Meadow(), one = fish_at(home + way * 11, Mood { hunger: 0 })
+  (reef, cover) = (lone_head(), Cover())
+  while grass.eaten == 0 and one.age < 8 * body.ticks_per_second {
+    one.swim(reef, edit grass, cover, edit rng)
+    if one.errand is :retreating(_) { expect (one.body.at - home).cross(way).abs() < 1 }
+  }
+
+  expect grass.eaten > 0 and one.body.is_within(4, home)
+}
+
 test "a fish that sees every hole full grazes nowhere, and has nowhere to dash" {
   var rng = random.new(1), reef = lone_head()
   for slot in 0..4 { fill(edit reef, HoleId { head: 0, slot }, edit rng) }

@@ -62,6 +62,18 @@ test "the fish hide from the shark, and come out again when it has gone" {
   expect lagoon.swimmers.size == everyone
 }
 
+test "hidden fish keep to their holes for as long as the shark is over them" {
+  var lagoon = with_halo()
+  lagoon.shark.lead(middle)
+  run_for(edit lagoon, 12)
+  for _ in 0..20 * ticks_per_second {
+    lagoon.tick()
+    expect lagoon.reef.heads[0].holes.all(hole => hole.guests.all(guest => guest.errand is :hiding))
+  }
+
+  expect all_fish(lagoon).all(one => one.errand is :hiding and one.mind.mood.scare > 800)
+}
+
 test "a panic spreads to fish that are too far off to see its cause" {
   var lagoon = with_halo()
   glimpse = Alarm { at: lagoon.swimmers[0].body.at, radius: 0.01, fright: 1000 }
