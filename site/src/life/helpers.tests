@@ -37,8 +37,8 @@ pub fn all_fish(lagoon: Lagoon) -> List<Fish> {
 }
 
 // An empty lagoon, which the shark has left.
-pub fn at_peace() -> Lagoon {
-  var lagoon = Lagoon(1)
+pub fn at_peace(seed: Int = 1) -> Lagoon {
+  var lagoon = Lagoon(seed)
   lagoon.shark.send_away()
   run_for(edit lagoon, 15)
   lagoon

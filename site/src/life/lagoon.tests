@@ -43,8 +43,8 @@ test "a head can't be planted on another" {
 }
 
 // A lone head, with a halo that has had time to open.
-fn with_halo() -> Lagoon {
-  var lagoon = at_peace()
+fn with_halo(seed: Int = 1) -> Lagoon {
+  var lagoon = at_peace(seed)
   lagoon.plant(middle, :medium)
   run_for(edit lagoon, 60)
   lagoon
@@ -98,7 +98,8 @@ test "a halo grows over while the shark circles it, and is mown again afterward"
 }
 
 test "the side of a halo where the shark keeps being seen grows over, and the far side doesn't" {
-  var lagoon = with_halo()
+  set_time_limit(2m)
+  var lagoon = with_halo(each(1..=10))
   for _ in 0..5 {
     lagoon.shark.lead(middle + vec2(7, 0))
     run_for(edit lagoon, 7)
@@ -106,8 +107,9 @@ test "the side of a halo where the shark keeps being seen grows over, and the fa
     run_for(edit lagoon, 20)
   }
 
-  expect height_around(lagoon, middle + vec2(3.4, 0), 0.3) > 0.7
-  expect height_around(lagoon, middle - vec2(3.4, 0), 0.3) < 0.2
+  // The new edge is about 3.1 m out on the shark's side, so this looks well beyond it.
+  expect height_around(lagoon, middle + vec2(3.7, 0), 0.3) > 0.9
+  expect height_around(lagoon, middle - vec2(3.7, 0), 0.3) < 0.2
 }
 
 test "a shark that no fish can see leaves no dread" {
