@@ -148,3 +148,10 @@ test "a fish doesn't bite where its mouth has overshot its range" {
   expect eaten_on_arrival(arriving(4.75), none) > 0
   expect eaten_on_arrival(arriving(4.85), none) == 0
 }
+
+test "a fish at the end of its range crops the near side of its bite, and leaves the far side" {
+  var rng = random.new(1), grass = Meadow(), one = arriving(4.75)
+  one.swim(lone_head(), edit grass, Cover(), edit rng)
+  expect pasture.height_at(grass, home + vec2(4.6, 0)) < 1
+  expect pasture.height_at(grass, home + vec2(5.3, 0)) == 1
+}
