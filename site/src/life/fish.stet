@@ -2,7 +2,7 @@
 import math { tau }
 import random { Rng }
 import shading { Vec2, direction }
-import ../rules/meadow { Meadow }
+import ../rules/meadow { Cell, Meadow, cell_count }
 import ../rules/mind { Belief, HoleId, Mind, Patch, refuge_from }
 import ../rules/mood { Mood, utmost }
 import ./body { Body, Gait }
@@ -152,9 +152,18 @@ pub fn Fish.swim(edit self, reef: Reef, edit grass: Meadow, cover: Cover, edit r
 
 fn Fish.mouth(self) -> Vec2 { @body.at + direction(@body.heading) * 0.2 }
 
+spec fn dares_cell(mind: Mind, cell: Cell, grass: Meadow, cover: Cover) -> Bool {
+  mind.dares(senses.patch_at(pasture.center_of(cell), grass, cover))
+}
+
 // It weighs the place again first. The shark may have been seen there since it set off, and its
 // mouth is never quite on the patch that it chose.
 fn Fish.bite(edit self, edit grass: Meadow, cover: Cover, edit rng: Rng) {
+  // No grass goes missing from any ground that it doesn't dare.
+  claim every cell in 0..cell_count {
+    grass.cells[cell] == (old grass).cells[cell] or dares_cell(old @mind, cell, old grass, cover)
+  }
+
   claim before pasture.crop(_, at) { (old @mind).dares(senses.patch_at(at, old grass, cover)) }
   claim if (old @mind).dares(senses.patch_at((old self).mouth(), old grass, cover)) {
     pasture.crop called

@@ -40,6 +40,10 @@ pub fn crop(edit grass: Meadow, at: Vec2) -> Size {
 // From 0 for bare sand to 1 for full growth. Past an edge, it's the nearest grass inside.
 pub fn height_at(grass: Meadow, at: Vec2) -> F32 { F32(grass.cells[cell_at(at)]) / tallest }
 
+pub fn center_of(cell: Cell) -> Vec2 {
+  (vec2(F32(cell % columns), F32(cell / columns)) + 0.5) / cells_per_meter
+}
+
 fn cell_at(at: Vec2) -> Cell { row_at(at) * columns + column_at(at) }
 
 fn column_at(at: Vec2) -> Int { (at.x * cells_per_meter).to_int_clamped(0, columns - 1) }

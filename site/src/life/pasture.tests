@@ -36,3 +36,10 @@ test "a bite crops all the grass within half a meter, and none that's over 60 cm
     }
   }
 }
+
+// The claim on a fish's bite places each cell by `center_of`, so it would share a mistake in that.
+test "a cell's center is in the middle of that cell" {
+  expect center_of(0) == vec2(0.125, 0.125)
+  expect center_of(meadow.cell_count - 1) == vec2(63.875, 39.875)
+  for cell in 0..meadow.cell_count { expect cell_at(center_of(cell)) == cell }
+}
