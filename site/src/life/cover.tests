@@ -1,6 +1,6 @@
 import math { tau }
 import shading { direction }
-import ./helpers { lawn }
+import ./helpers { lawn, mow }
 
 // The water is clear here.
 const flats = vec2(20, 12)
@@ -18,10 +18,10 @@ test "the taller the grass, the better it hides a hunter" {
 test "mowing clears the view on whichever side it's done, but not from far off" {
   way = direction(F32(each(0..6)) * tau / 6)
   var grass = Meadow()
-  for _ in 0..5 { _ = pasture.crop(edit grass, flats + way * 2.2) }
+  for _ in 0..5 { _ = mow(edit grass, flats + way * 2.2) }
   expect Cover().lurking_at(flats, grass) == 360
 
-  for _ in 0..5 { _ = pasture.crop(edit grass, flats + way * 1.2) }
+  for _ in 0..5 { _ = mow(edit grass, flats + way * 1.2) }
   expect (Cover().lurking_at(flats, grass) - 300).abs() <= 1
 }
 
@@ -80,6 +80,6 @@ test "no place feels safer for a sighting or the dark, or less safe for being mo
   by_night = seen.lurking_at(at, grass)
   expect by_night >= by_day
 
-  _ = pasture.crop(edit grass, at + vec2(F32(mown.0), F32(mown.1)) / 64)
+  _ = mow(edit grass, at + vec2(F32(mown.0), F32(mown.1)) / 64)
   expect seen.lurking_at(at, grass) <= by_night
 }

@@ -157,7 +157,8 @@ spec fn dares_cell(mind: Mind, cell: Cell, grass: Meadow, cover: Cover) -> Bool 
 }
 
 // It weighs the place again first. The shark may have been seen there since it set off, and its
-// mouth is never quite on the patch that it chose.
+// mouth is never quite on the patch that it chose. A bite may straddle the brink, so it also weighs
+// each cell, and leaves those that it doesn't dare.
 fn Fish.bite(edit self, edit grass: Meadow, cover: Cover, edit rng: Rng) {
   // No grass goes missing from any ground that it doesn't dare.
   claim every cell in 0..cell_count {
@@ -171,7 +172,9 @@ fn Fish.bite(edit self, edit grass: Meadow, cover: Cover, edit rng: Rng) {
 
   mouth = @mouth()
   if not @mind.dares(senses.patch_at(mouth, grass, cover)) { return @begin(:chewing, 0) }
-  grams = pasture.crop(edit grass, mouth)
+  dared = pasture.cells_in_reach(mouth)
+    .filter(cell => @mind.dares(senses.patch_at(pasture.center_of(cell), grass, cover)))
+  grams = pasture.crop(edit grass, mouth, dared)
   @begin(:chewing, rng.between(6, 16))
   @eaten += grams
 

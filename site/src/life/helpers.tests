@@ -55,3 +55,8 @@ pub fn lawn(height: Grams) -> Meadow {
   for cell in 0..cell_count { _ = grass.bite(cell, tallest - height) }
   grass
 }
+
+// A whole bite, such as a fish takes when it dares all of it.
+pub fn mow(edit grass: Meadow, at: Vec2) -> Size {
+  pasture.crop(edit grass, at, pasture.cells_in_reach(at))
+}

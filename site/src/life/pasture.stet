@@ -1,6 +1,6 @@
 // Lays the meadow's cells over the sea floor, and says how the grass grows and is cropped.
-import shading { Vec2, saturate, vec2 }
-import ../rules/meadow { Cell, Meadow, columns, rows, tallest }
+import shading { Vec2, vec2 }
+import ../rules/meadow { Cell, Grams, Meadow, cell_count, columns, rows, tallest }
 import ./floor
 
 const cells_per_meter: F32 = columns / floor.width
@@ -15,25 +15,39 @@ const deepest_bite: F32 = 105
 pub fn grow(edit grass: Meadow, tick: Size) {
   claim grass.eaten == old grass.eaten
 
-  for cell in tick % ticks_per_growth..meadow.cell_count by ticks_per_growth {
+  for cell in tick % ticks_per_growth..cell_count by ticks_per_growth {
     grass.grow(cell, 3 + grass.cells[cell] / 28)
   }
 }
 
-// Crops a small round of grass, and returns the grams that were eaten.
-pub fn crop(edit grass: Meadow, at: Vec2) -> Size {
-  claim grass.eaten == old grass.eaten + result and grass.grown == old grass.grown
-
+// The small round of cells that a mouth at this place can reach.
+pub fn cells_in_reach(at: Vec2) -> List<Cell> {
   (column, row) = (column_at(at), row_at(at))
-  var eaten: Size = 0
+  var cells = List<Cell>()
   for y in max(row - 2, 0)..min(row + 3, rows) {
     for x in max(column - 2, 0)..min(column + 3, columns) {
-      center = (vec2(F32(x), F32(y)) + 0.5) / cells_per_meter
-      depth = saturate(1 - (center - at).length_squared() / (bite_radius * bite_radius))
-      eaten += grass.bite(y * columns + x, (depth * deepest_bite).to_int_clamped(0, tallest))
+      if depth_of_bite(at, y * columns + x) > 0 { cells.push(y * columns + x) }
     }
   }
 
+  cells
+}
+
+// A bite is deepest at the mouth, and tapers to nothing at its rim.
+fn depth_of_bite(at: Vec2, cell: Cell) -> Grams {
+  depth = 1 - (center_of(cell) - at).length_squared() / (bite_radius * bite_radius)
+  (depth * deepest_bite).to_int_clamped(0, tallest)
+}
+
+// Crops these cells with a mouth at this place, and returns the grams that were eaten.
+pub fn crop(edit grass: Meadow, at: Vec2, cells: [Cell]) -> Size {
+  claim grass.eaten == old grass.eaten + result and grass.grown == old grass.grown
+  claim every cell in 0..cell_count {
+    grass.cells[cell] == (old grass).cells[cell] or cells.has(cell)
+  }
+
+  var eaten: Size = 0
+  for cell in cells { eaten += grass.bite(cell, depth_of_bite(at, cell)) }
   eaten
 }
 

@@ -1,8 +1,10 @@
+import ./helpers { mow }
+
 test "cropped grass is bare just where it was bitten, and grows back within a minute" {
   var grass = Meadow()
   at = vec2(20, 10)
   var eaten = 0
-  for _ in 0..5 { eaten += crop(edit grass, at) }
+  for _ in 0..5 { eaten += mow(edit grass, at) }
   expect eaten == grass.eaten > 0
   expect height_at(grass, at) == 0
   expect height_at(grass, vec2(21, 10)) == 1 and height_at(grass, vec2(10, 20)) == 1
@@ -15,18 +17,17 @@ test "cropped grass is bare just where it was bitten, and grows back within a mi
 
 test "a bite at an edge doesn't wrap round to the other side" {
   var grass = Meadow()
-  expect crop(edit grass, vec2(0, 20)) > 0 and crop(edit grass, vec2(64, 40)) > 0
+  expect mow(edit grass, vec2(0, 20)) > 0 and mow(edit grass, vec2(64, 40)) > 0
   expect height_at(grass, vec2(63.9, 19.9)) == 1
 }
 
-// A fish dares the middle of its bite, so this is how far past its range the grass can be cropped.
 test "a bite crops all the grass within half a meter, and none that's over 60 cm away" (
   x: u8,
   y: u8,
 ) {
   at = vec2(20, 10) + vec2(F32(x), F32(y)) / 255
   var grass = Meadow()
-  _ = crop(edit grass, at)
+  _ = mow(edit grass, at)
   for row in 34..50 {
     for column in 74..90 {
       center = (vec2(F32(column), F32(row)) + 0.5) / 4
@@ -40,6 +41,6 @@ test "a bite crops all the grass within half a meter, and none that's over 60 cm
 // The claim on a fish's bite places each cell by `center_of`, so it would share a mistake in that.
 test "a cell's center is in the middle of that cell" {
   expect center_of(0) == vec2(0.125, 0.125)
-  expect center_of(meadow.cell_count - 1) == vec2(63.875, 39.875)
-  for cell in 0..meadow.cell_count { expect cell_at(center_of(cell)) == cell }
+  expect center_of(cell_count - 1) == vec2(63.875, 39.875)
+  for cell in 0..cell_count { expect cell_at(center_of(cell)) == cell }
 }
