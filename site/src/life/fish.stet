@@ -124,6 +124,12 @@ pub fn Fish.swim(edit self, reef: Reef, edit grass: Meadow, cover: Cover, edit r
   claim @eaten >= old @eaten
   claim old @errand is :hiding or @errand is not :hiding
 
+  // Once it has reached its patch, it tries a bite.
+  claim if old @errand is :foraging(patch)
+      and (old @body).is_within(0.25, floor.from_spot(patch.at)) {
+    Fish.bite called
+  }
+
   // It judges a bite by the grass and the cover that are really there.
   claim before Fish.bite(_, meadow, seen) {
     identical(meadow, old grass) and identical(seen, cover)
@@ -211,6 +217,11 @@ pub fn Fish.is_fleeing(self) -> Bool { @errand is :dashing(_) | :stranded(_) }
 
 // Returns whether the fish took fright.
 pub fn Fish.notice(edit self, alarm: Alarm) -> Bool {
+  // However hungry it is, it ignores only a faint fright, unless it's leaving the lagoon.
+  claim if alarm.fright_at(old @body.at) is some(fright) and fright >= least_fright {
+    result or @errand is :leaving(_)
+  }
+
   // A fright opens no patch to it, and stops it grazing at once.
   claim every patch: Patch { not @mind.dares(patch) or (old @mind).dares(patch) }
   claim if result { @is_fleeing() or @errand is :hiding } else { identical(self, old self) }
@@ -255,6 +266,12 @@ pub spec fn are_exposed(school: [Fish]) -> Bool { school.all(one => one.errand i
 
 // The hole that it has dashed to the mouth of.
 pub fn Fish.hole_reached(self) -> HoleId? {
+  claim if result is some(hole) {
+    any belief in @mind.beliefs {
+      belief.hole == hole and belief.has_room and @body.is_within(0.35, floor.from_spot(belief.at))
+    }
+  }
+
   :dashing(refuge) = @errand else return none
   if @body.is_within(0.35, floor.from_spot(refuge.at)) { refuge.hole } else { none }
 }

@@ -142,6 +142,8 @@ fn Lagoon.remember(edit self, threat: Alarm) {
 
 // Each fish that has reached a hole gets in, or finds out that it can't.
 fn Lagoon.take_shelter(edit self) {
+  claim before Reef.admit(_, hole, guest) { guest.hole_reached() == hole }
+
   for place in reverse 0..@swimmers.size {
     hole = @swimmers[place].hole_reached() else continue
     var refused = @reef.admit(hole, @swimmers.swap_remove(place)) else continue

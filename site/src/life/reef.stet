@@ -114,6 +114,14 @@ pub fn Reef.admit(edit self, hole: HoleId, take guest: Fish) -> Fish? {
     none => @guest_count() == (old self).guest_count() + 1
   }
 
+  // It gets in whenever that hole has room, and then it's in that hole and no other.
+  claim if (old @heads).find_where(head => head.id == hole.head) is some(place) {
+    wanted = (old @heads)[place].holes[hole.slot]
+    if wanted.guests.size < wanted.capacity {
+      result is none and identical(@heads[place].holes[hole.slot].guests, wanted.guests + [guest])
+    }
+  }
+
   head = @heads.find_where(other => other.id == hole.head) else return guest
   @heads[head].holes[hole.slot].admit(guest)
 }

@@ -45,7 +45,12 @@ pub fn Mood.pass_time(edit self, hungrier: Level, calmer: Level) {
   }
 }
 
-pub fn Mood.feed(edit self, meal: Size) { @hunger = max(@hunger - meal, 0) }
+// A meal does nothing for a scare.
+pub fn Mood.feed(edit self, meal: Size) {
+  claim @hunger <= old @hunger and @scare == old @scare
+
+  @hunger = max(@hunger - meal, 0)
+}
 
 // At equal hunger, a recent scare never lengthens a fish's range.
 pub proof fn scare_never_lengthens_range(calmer: Mood, warier: Mood, lurking: Level) {
