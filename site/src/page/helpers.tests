@@ -4,9 +4,10 @@ import test_tabs { BrowserTab, TestColor, css, open_blank_tab, wait }
 // ## Using the page
 
 // The window shows the whole lagoon, at ten pixels to the meter.
-pub fn open_lagoon() -> BrowserTab {
+pub fn open_lagoon(has_touch_screen: Bool = false) -> BrowserTab {
   tab = open_blank_tab()
   tab.add_gpu()
+  if has_touch_screen { tab.add_touch_screen() }
   tab.resize(640, 400)
   tab.set_frame_rate(10)
   tab.set_gpu_drawing(false)
@@ -30,6 +31,8 @@ pub fn tap_at(tab: BrowserTab, x: F64, y: F64) {
   tab.pointer_down()
   tab.pointer_up()
 }
+
+pub fn is_on(tab: BrowserTab, button: Str) -> Bool { tab.attribute(button, "aria-pressed") == "true" }
 
 // The numbers in the tally, in order: standing, eaten, grown, in the open, in holes, and room.
 pub fn tally(tab: BrowserTab) -> List<Int> {
@@ -117,6 +120,9 @@ pub fn is_blue_tang(color: TestColor) -> Bool {
 }
 
 pub fn is_shadow(color: TestColor) -> Bool { color.g < 62 and color.b < 62 }
+
+// No grass is as pale as the dots of the shark's route.
+pub fn is_route(color: TestColor) -> Bool { color.r > 110 }
 
 pub fn is_gold(color: TestColor) -> Bool { color.r > 215 and color.g > 190 and color.b < 160 }
 
