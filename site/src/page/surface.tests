@@ -1,5 +1,6 @@
-import test_tabs { css, wait }
-import ./helpers { count_around, is_route, open_lagoon, watch_for }
+import random { Rng }
+import test_tabs { BrowserTab, css, wait }
+import ./helpers { count_around, is_on, is_route, open_lagoon, tally, watch_for }
 
 with test_tabs
 
@@ -22,4 +23,44 @@ test "the shark keeps its route after a pinch, though one finger slips as they l
   tab.finger_up()
   watch_for(tab, 100ms)
   expect count_around(tab, 23.5, 18, 0.05, is_route) > 0
+}
+
+// Puts two fingers down, and then moves, lifts and adds fingers at random until none is left.
+fn fumble(tab: BrowserTab, edit rng: Rng) {
+  var down = Set<Int>(), steps = 0
+  while steps < 2 or not down.is_empty() {
+    finger = if steps < 2 { steps + 1 } else { rng.between(1, 3) }
+    (x, y) = (F64(rng.between(50, 400)), F64(rng.between(150, 300)))
+    if not down.has(finger) {
+      if steps > 8 { continue }
+      tab.finger_down(css("canvas"), x, y, finger: finger)
+      down.add(finger)
+    } else if rng.chance(0.5) {
+      tab.finger_move(css("canvas"), x, y, finger: finger)
+    } else {
+      tab.finger_up(finger: finger)
+      down.swap_remove(finger)
+    }
+
+    steps += 1
+  }
+}
+
+test "a touch of several fingers never leads the shark or plants coral, and one finger still can" {
+  set_time_limit(8m)
+  tab = open_lagoon(has_touch_screen: true)
+  room = tally(tab)[5]
+  var rng = random.new(1)
+  for _ in 0..12 {
+    fumble(tab, edit rng)
+    wait(200ms)
+    expect is_on(tab, "Let the shark roam") and tally(tab)[5] == room
+
+    tab.finger_down(css("canvas"), 290, 180)
+    tab.finger_move(css("canvas"), 200, 180)
+    if rng.chance(0.5) { tab.finger_up() } else { tab.cancel_touch() }
+    wait(200ms)
+    expect not is_on(tab, "Let the shark roam")
+    tab.press("r")
+  }
 }
