@@ -7,12 +7,20 @@ import ./player
 pub view Surface() {
   var pointers = gestures.Pointers.new()
 
+  // Fingers never lift quite together, so a pinch lasts until the last of them has.
+  var is_pinch = false
+
+  fn press(event: PointerEvent) {
+    @pointers.press(event)
+    @is_pinch = @pointers.count() > 1
+  }
+
   fn move(event: PointerEvent) {
     motion = @pointers.move(event) else return
-    if motion.pointer_count == 1 {
-      player.send(:drag(share_of(event, motion.x, motion.y)))
-    } else {
+    if @is_pinch {
       pinch(event, motion)
+    } else {
+      player.send(:drag(share_of(event, motion.x, motion.y)))
     }
   }
 
@@ -25,7 +33,7 @@ pub view Surface() {
     role="img"
     aria-label="A seagrass meadow from above, where fish mow pale halos round coral heads and a shark's shadow passes between them"
     on.mount={player.attach(element)}
-    on.pointerdown={if event.button == 0 { @pointers.press(event) }}
+    on.pointerdown={if event.button == 0 { press(event) }}
     on.pointermove={move(event)}
     on.pointerup={lift(event)}
     on.pointercancel={
