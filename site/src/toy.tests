@@ -1,5 +1,6 @@
 import shading { vec2 }
 import ./chart
+import ./life/helpers { at_peace }
 import ./life/reef { Refusal }
 
 test "taps plant a head, grow it twice, and lift it" {
@@ -62,4 +63,10 @@ test "the chart is of the watched fish's fears, from the first frame on" {
   toy.apply(:stop_watching)
   toy.survey(false)
   expect toy.chart is none
+}
+
+test "a tap where the shark is plants nothing while it's out at sea" {
+  var toy = Toy(at_peace())
+  toy.apply(:tap_shark(:plant)) catch _ {}
+  expect toy.lagoon.reef.heads.is_empty()
 }
