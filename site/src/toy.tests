@@ -1,5 +1,7 @@
+import random
 import shading { vec2 }
 import ./chart
+import ./life/floor
 import ./life/helpers { at_peace }
 import ./life/reef { Refusal }
 
@@ -69,4 +71,25 @@ test "a tap where the shark is plants nothing while it's out at sea" {
   var toy = Toy(at_peace())
   toy.apply(:tap_shark(:plant)) catch _ {}
   expect toy.lagoon.reef.heads.is_empty()
+}
+
+test "in any window, a tap where the shark is plants there just if that place is in view" (
+  window: (u8, u8),
+  zoom: (u8, u8, u8),
+  shark: (u8, u8),
+) {
+  var toy = Toy(Lagoon(1)), rng = random.new(1)
+  toy.lens.resize(vec2(F32(window.0), F32(window.1)) * 8 + 300)
+  toy.apply(:pinch(vec2(F32(zoom.0), F32(zoom.1)) / 255, Vec2.zero(), F32(zoom.2) / 100))
+  toy.lagoon.shark.lead(vec2(F32(shark.0), F32(shark.1)) / 255 * floor.size)
+  for _ in 0..200 { toy.lagoon.shark.tick(toy.lagoon.reef, edit rng) }
+
+  at = toy.lagoon.shark.body.at
+  (first, last) = (toy.lens.place_under(vec2(0, 0)), toy.lens.place_under(vec2(1, 1)))
+  toy.apply(:tap_shark(:plant)) catch _ {}
+  if first.x <= at.x <= last.x and first.y <= at.y <= last.y {
+    expect toy.lagoon.reef.heads is [head] and (head.at - at).length() < 1.5
+  } else {
+    expect toy.lagoon.reef.heads.is_empty()
+  }
 }
