@@ -150,6 +150,11 @@ test "the keys steer the shark, plant under it, and send it away" {
   tab.press("a")
   wait(100ms)
   expect tab.attribute("Send the shark away", "aria-pressed") == "true"
+
+  wait(10s)
+  tab.press("t")
+  wait(100ms)
+  expect tab.is_visible("The shark is out of sight. Steer it back to tap where it is.")
 }
 
 test "the help opens and closes" {

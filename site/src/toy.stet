@@ -29,6 +29,9 @@ pub type Input =
   | arrange(Layout)
   | pinch(point: Vec2, shift: Vec2, scale: F32)
 
+// A key can tap only where a finger could, so that nothing is planted or lifted unseen.
+pub type SharkOutOfSight {}
+
 // The ring that spreads over the water from the latest tap.
 pub data Splash { at: Vec2 = Vec2.zero(), time: F32 = -100 }
 
@@ -52,7 +55,10 @@ pub fn Toy.apply(edit self, input: Input) {
     :drag(point) => @lagoon.shark.lead(@lens.place_under(point))
     :let_go => @lagoon.shark.let_go()
     :steer(way) => @lagoon.shark.steer(@lens.turn(way))
-    :tap_shark(tool) => @tap(tool, @lagoon.shark.body.at)
+    :tap_shark(tool) => {
+      if not @lens.shows(@lagoon.shark.body.at) { fail SharkOutOfSight {} }
+      @tap(tool, @lagoon.shark.body.at)
+    }
     :set_free => @lagoon.shark.set_free()
     :send_away => @lagoon.shark.send_away()
     :arrange(layout) => @lagoon.arrange(layout)

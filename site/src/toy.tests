@@ -69,7 +69,7 @@ test "the chart is of the watched fish's fears, from the first frame on" {
 
 test "a tap where the shark is plants nothing while it's out at sea" {
   var toy = Toy(at_peace())
-  toy.apply(:tap_shark(:plant)) catch _ {}
+  expect toy.apply(:tap_shark(:plant)) fails SharkOutOfSight {}
   expect toy.lagoon.reef.heads.is_empty()
 }
 
@@ -86,10 +86,11 @@ test "in any window, a tap where the shark is plants there just if that place is
 
   at = toy.lagoon.shark.body.at
   (first, last) = (toy.lens.place_under(vec2(0, 0)), toy.lens.place_under(vec2(1, 1)))
-  toy.apply(:tap_shark(:plant)) catch _ {}
   if first.x <= at.x <= last.x and first.y <= at.y <= last.y {
+    toy.apply(:tap_shark(:plant))
     expect toy.lagoon.reef.heads is [head] and (head.at - at).length() < 1.5
   } else {
+    expect toy.apply(:tap_shark(:plant)) fails SharkOutOfSight {}
     expect toy.lagoon.reef.heads.is_empty()
   }
 }

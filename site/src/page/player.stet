@@ -9,7 +9,7 @@ import ../life/lagoon { Lagoon }
 import ../life/reef { Refusal, most_heads }
 import ../picture/painter
 import ../report { Report }
-import ../toy { Input, Pace, Tool, Toy }
+import ../toy { Input, Pace, SharkOutOfSight, Tool, Toy }
 
 // Figures that changed on every frame would be too quick to read.
 const ms_between_reports = 250.0
@@ -64,7 +64,14 @@ task play {
     graphics.resize_to_display(canvas, most_pixels: 3_000_000)
     toy.lens.resize(vec2(F32(canvas.width), F32(canvas.height)))
     for input in waiting {
-      toy.apply(input) catch refusal { toasts.show(excuse_for(refusal), duration: 3s) }
+      toy.apply(input) catch failure {
+        excuse = match failure {
+          Refusal(refusal) => excuse_for(refusal)
+          SharkOutOfSight(_) => "The shark is out of sight. Steer it back to tap where it is."
+        }
+
+        toasts.show(excuse, duration: 3s)
+      }
     }
 
     toy.advance(gap, @pace)

@@ -32,6 +32,11 @@ pub fn Lens.place_under(self, point: Vec2) -> Vec2 {
   camera.top_left + @turn(point) * camera.size
 }
 
+pub fn Lens.shows(self, place: Vec2) -> Bool {
+  (first, last) = (@place_under(vec2(0, 0)), @place_under(vec2(1, 1)))
+  first.x <= place.x <= last.x and first.y <= place.y <= last.y
+}
+
 // Zooms by `scale`, and brings to `point` whatever was `shift` short of it, unless an edge is in
 // the way.
 pub fn Lens.pinch(edit self, point: Vec2, shift: Vec2, scale: F32) {
