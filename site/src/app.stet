@@ -21,7 +21,10 @@ view Page() {
 
   <main
     class="dark"
-    on.keydown={if @keys.press(event, commands.bindings) is some(command) { commands.run(command) }}
+    on.keydown={
+      command = @keys.press(event, commands.bindings) else return
+      if command.repeats or not event.repeat { commands.run(command) }
+    }
   >
     <Surface/>
     <Heading/>

@@ -3,22 +3,23 @@ import shading { vec2 }
 import widgets/shortcuts
 import ./player
 
-pub table Command | label: Str               | keys: shortcuts.Keys {
-  plant           | "Plant coral"            | "1"
-  lift            | "Lift coral"             | "2"
-  watch           | "Watch a fish"           | "3"
-  stop_watching   | "Stop watching"          | "escape"
-  roam            | "Let the shark roam"     | "r"
-  send_away       | "Send the shark away"    | "a"
-  swim_left       | "Steer left"             | "left"
-  swim_right      | "Steer right"            | "right"
-  swim_up         | "Steer up"               | "up"
-  swim_down       | "Steer down"             | "down"
-  tap_shark       | "Tap where the shark is" | "t"
-  map             | "Fear map"               | "m"
-  pause           | "Pause"                  | "p"
-  time_lapse      | "Time-lapse"             | "f"
-  help            | "How it works"           | "?"
+// `repeats` is whether it runs again and again while its key is held.
+pub table Command | label: Str               | keys: shortcuts.Keys | repeats: Bool {
+  plant           | "Plant coral"            | "1"                  | false
+  lift            | "Lift coral"             | "2"                  | false
+  watch           | "Watch a fish"           | "3"                  | false
+  stop_watching   | "Stop watching"          | "escape"             | false
+  roam            | "Let the shark roam"     | "r"                  | false
+  send_away       | "Send the shark away"    | "a"                  | false
+  swim_left       | "Steer left"             | "left"               | true
+  swim_right      | "Steer right"            | "right"              | true
+  swim_up         | "Steer up"               | "up"                 | true
+  swim_down       | "Steer down"             | "down"               | true
+  tap_shark       | "Tap where the shark is" | "t"                  | false
+  map             | "Fear map"               | "m"                  | false
+  pause           | "Pause"                  | "p"                  | false
+  time_lapse      | "Time-lapse"             | "f"                  | false
+  help            | "How it works"           | "?"                  | false
 }
 
 pub live bindings = Command.all.map(id => shortcuts.Command { id, label: id.label, keys: id.keys })
