@@ -1,5 +1,7 @@
 import test_tabs { wait }
-import ./helpers { open_lagoon, tally }
+import ./helpers {
+  count_around, is_coral, is_route, is_sand, open_lagoon, point_at, tally, tap_at, watch_for,
+}
 
 with test_tabs
 
@@ -12,4 +14,30 @@ test "a layout that's chosen while the GPU is away is there when it comes back" 
   tab.click("Open meadow")
   wait(3s)
   expect tally(tab)[5] == 0
+}
+
+test "taps, drags and keys all take effect in order, however long the GPU is away" {
+  set_time_limit(8m)
+  tab = open_lagoon()
+  tab.lose_gpu(missing_for: 3s)
+  wait(each(200ms, 2500ms))
+  tab.press("2")
+  tap_at(tab, 22, 28)
+  tab.press("1")
+  tap_at(tab, 8, 7)
+  tab.press("a")
+
+  // The second route takes the first one's place only if the first was let go.
+  for y in [20.0, 18.0] {
+    point_at(tab, 29, y)
+    tab.pointer_down()
+    for x in [27.0, 20.0] { point_at(tab, x, y) }
+    tab.pointer_up()
+  }
+
+  watch_for(tab, 5s)
+  expect count_around(tab, 8, 7, 0.3, is_coral) >= 8
+  expect count_around(tab, 22, 28, 0.45, is_sand) >= 12
+  expect count_around(tab, 23.5, 18, 0.05, is_route) > 0
+  expect count_around(tab, 23.5, 20, 0.05, is_route) == 0
 }
