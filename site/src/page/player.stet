@@ -49,7 +49,8 @@ task find_gpu {
   }
 }
 
-// Nothing of the lagoon is kept on the GPU, so it only has to wait while that's away.
+// Nothing of the lagoon is kept on the GPU, so it only has to wait while that's away. The viewer's
+// input waits with it.
 task play {
   run while @screen is some(canvas)
 
@@ -58,9 +59,9 @@ task play {
   loop {
     now = await Window.next_frame()
     gap = F32(now - replace(edit last_frame, now)) / 1000
-    waiting = replace(edit @inputs, [])
     if @has_gpu != true { continue }
 
+    waiting = replace(edit @inputs, [])
     graphics.resize_to_display(canvas, most_pixels: 3_000_000)
     toy.lens.resize(vec2(F32(canvas.width), F32(canvas.height)))
     for input in waiting {

@@ -25,19 +25,20 @@ test "taps, drags and keys all take effect in order, however long the GPU is awa
   tap_at(tab, 22, 28)
   tab.press("1")
   tap_at(tab, 8, 7)
-  tab.press("a")
+  tab.press("t")
 
   // The second route takes the first one's place only if the first was let go.
-  for y in [20.0, 18.0] {
-    point_at(tab, 29, y)
+  for y in [25.0, 23.0] {
+    point_at(tab, 14, y)
     tab.pointer_down()
-    for x in [27.0, 20.0] { point_at(tab, x, y) }
+    for x in [12.0, 5.0] { point_at(tab, x, y) }
     tab.pointer_up()
   }
 
   watch_for(tab, 5s)
   expect count_around(tab, 8, 7, 0.3, is_coral) >= 8
+  expect count_around(tab, 41.5, 19.4, 0.3, is_coral) >= 5
   expect count_around(tab, 22, 28, 0.45, is_sand) >= 12
-  expect count_around(tab, 23.5, 18, 0.05, is_route) > 0
-  expect count_around(tab, 23.5, 20, 0.05, is_route) == 0
+  expect count_around(tab, 8.5, 23, 0.05, is_route) > 0
+  expect count_around(tab, 8.5, 25, 0.05, is_route) == 0
 }
