@@ -1,5 +1,7 @@
 import test_tabs { BrowserTab, css, wait }
-import ./helpers { count_on_ring, is_on, is_shadow, open_lagoon, tally, watch_for }
+import ./helpers {
+  count_around, count_on_ring, is_coral, is_on, is_route, is_shadow, open_lagoon, tally, watch_for,
+}
 
 with test_tabs
 
@@ -43,4 +45,37 @@ test "holding an arrow keeps the shark going that way" {
   // One press takes it 9 m, from 42 m across.
   watch_for(tab, 0s)
   expect count_on_ring(tab, 17.5, 19, 0.3, is_shadow) > 0
+}
+
+// The head at (36, 25) is 4 m right of the window's middle, and 5 m below it.
+test "the keys zoom in, look around and zoom out" {
+  set_time_limit(8m)
+  tab = open_lagoon()
+  for _ in 0..2 { tab.press("+") }
+  watch_for(tab, 100ms)
+  expect count_around(tab, 41, 31.2, 0.5, is_coral) >= 8
+
+  for key in ["shift+right", "shift+right", "shift+down", "shift+down", "shift+down"] {
+    tab.press(key)
+  }
+
+  watch_for(tab, 100ms)
+  expect count_around(tab, 28.2, 19.2, 0.5, is_coral) >= 8
+  expect is_on(tab, "Let the shark roam")
+
+  for _ in 0..2 { tab.press("-") }
+  watch_for(tab, 100ms)
+  expect count_around(tab, 22, 28, 0.45, is_coral) >= 8
+}
+
+// The shark starts at about (41.6, 19.5), and the pause keeps it there.
+test "the keys draw a route with a corner in it" {
+  set_time_limit(8m)
+  tab = open_lagoon()
+  tab.press("p")
+  tab.press("d")
+  for key in ["left", "left", "left", "left", "down", "down", "d"] { tab.press(key) }
+  watch_for(tab, 100ms)
+  expect count_around(tab, 33, 19.5, 0.1, is_route) > 0
+  expect count_around(tab, 29.6, 23, 0.1, is_route) > 0
 }
