@@ -1,4 +1,5 @@
 import test_tabs { BrowserTab, css, wait }
+import ../toy { Input }
 import ./helpers {
   count_around, count_on_ring, is_coral, is_on, is_route, is_shadow, open_lagoon, tally, watch_for,
 }
@@ -78,4 +79,22 @@ test "the keys draw a route with a corner in it" {
   watch_for(tab, 100ms)
   expect count_around(tab, 33, 19.5, 0.1, is_route) > 0
   expect count_around(tab, 29.6, 23, 0.1, is_route) > 0
+}
+
+// A new kind of input doesn't compile until this says how it's given without a pointer.
+fn keys_for(input: Input) -> List<Text> {
+  match input {
+    :tap(_, _) | :tap_shark(_) => ["t"]
+    :drag(_) | :let_go => ["d", "left", "right", "up", "down"]
+    :steer(_) => ["left", "right", "up", "down"]
+    :pinch(_, _, _) => ["plus", "-", "shift+left", "shift+right", "shift+up", "shift+down"]
+    :set_free => ["r"]
+    :send_away => ["a"]
+    :stop_watching => ["escape"]
+    :arrange(_) => []  // The menu has keys of its own.
+  }
+}
+
+test "whatever a pointer can do has keys too" (input: Input) {
+  for keys in keys_for(input) { expect Command.all.any(command => command.keys == keys) }
 }
