@@ -22,6 +22,7 @@ pub type Input =
   | drag(Vec2)
   | let_go
   | steer(Vec2)
+  | toggle_route
   | tap_shark(Tool)
   | set_free
   | send_away
@@ -55,6 +56,7 @@ pub fn Toy.apply(edit self, input: Input) {
     :drag(point) => @lagoon.shark.lead(@lens.place_under(point))
     :let_go => @lagoon.shark.let_go()
     :steer(way) => @lagoon.shark.steer(@lens.turn(way))
+    :toggle_route => @lagoon.shark.toggle_route()
     :tap_shark(tool) => {
       if not @lens.shows(@lagoon.shark.body.at) { fail SharkOutOfSight {} }
       @tap(tool, @lagoon.shark.body.at)

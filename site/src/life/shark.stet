@@ -57,8 +57,15 @@ pub fn Shark.let_go(edit self) {
   if (@route[0] - @goal).length() > widest_gap { @route += @route.reversed() }
 }
 
-// Sends it a little way in this direction, to circle there.
+// Starts a route from where it is, for `steer` to draw, or else lets go of the one that's begun.
+pub fn Shark.toggle_route(edit self) {
+  if @orders == :follow { @let_go() } else { @lead(@body.at) }
+}
+
+// Adds a step in this direction to a route that's being drawn. If there's none, it sends the shark
+// a little way off, to circle there.
 pub fn Shark.steer(edit self, way: Vec2) {
+  if @orders == :follow { return @lead(@goal + way * 3) }
   @lead(@body.at + way * 9)
   @let_go()
 }

@@ -29,6 +29,22 @@ test "it patrols a line there and back" {
   expect places.all(place => 3 < place.y < 13)
 }
 
+test "it patrols a route that's drawn by steering, and is steered as before once that has ended" {
+  var shark = Shark()
+  shark.toggle_route()
+  for _ in 0..8 { shark.steer(vec2(-1, 0)) }
+  for _ in 0..4 { shark.steer(vec2(0, 1)) }
+  shark.toggle_route()
+  _ = track(edit shark, 20)
+  places = track(edit shark, 30)
+  expect [vec2(41, 19.5), vec2(18, 19.5), vec2(18, 30.5)].all(stop => passes(places, stop))
+  expect not passes(places, vec2(30, 26))
+
+  ahead = shark.body.at + vec2(0, -9)
+  shark.steer(vec2(0, -1))
+  expect shark.orders == :patrol and shark.route == [ahead]
+}
+
 test "it leaves the lagoon when it's sent away, and roams it again when it's set free" {
   var shark = Shark()
   shark.send_away()

@@ -1,5 +1,5 @@
 // Everything that a button or a key can do.
-import shading { vec2 }
+import shading { Vec2, vec2 }
 import widgets/shortcuts
 import ./player
 
@@ -15,7 +15,14 @@ pub table Command | label: Str               | keys: shortcuts.Keys | repeats: B
   swim_right      | "Steer right"            | "right"              | true
   swim_up         | "Steer up"               | "up"                 | true
   swim_down       | "Steer down"             | "down"               | true
+  route           | "Start or end a route"   | "d"                  | false
   tap_shark       | "Tap where the shark is" | "t"                  | false
+  zoom_in         | "Zoom in"                | "i"                  | true
+  zoom_out        | "Zoom out"               | "o"                  | true
+  look_left       | "Look left"              | "shift+left"         | true
+  look_right      | "Look right"             | "shift+right"        | true
+  look_up         | "Look up"                | "shift+up"           | true
+  look_down       | "Look down"              | "shift+down"         | true
   map             | "Fear map"               | "m"                  | false
   pause           | "Pause"                  | "p"                  | false
   time_lapse      | "Time-lapse"             | "f"                  | false
@@ -38,10 +45,25 @@ pub fn run(command: Command) {
     :swim_right => player.send(:steer(vec2(1, 0)))
     :swim_up => player.send(:steer(vec2(0, -1)))
     :swim_down => player.send(:steer(vec2(0, 1)))
+    :route => player.send(:toggle_route)
     :tap_shark => player.send(:tap_shark(player.tool))
+    :zoom_in => zoom(zoom_step)
+    :zoom_out => zoom(1 / zoom_step)
+    :look_left => look(vec2(-1, 0))
+    :look_right => look(vec2(1, 0))
+    :look_up => look(vec2(0, -1))
+    :look_down => look(vec2(0, 1))
     :map => player.toggle_map()
     :pause => player.toggle_pace(:paused)
     :time_lapse => player.toggle_pace(:time_lapse)
     :help => @shows_help = not @shows_help
   }
 }
+
+const middle: Vec2 = vec2(0.5, 0.5)
+const zoom_step: F32 = 1.5
+
+fn zoom(scale: F32) { player.send(:pinch(middle, Vec2.zero(), scale)) }
+
+// The picture slides a tenth of the window the other way.
+fn look(way: Vec2) { player.send(:pinch(middle, way * -0.1, 1)) }

@@ -26,11 +26,12 @@ test "no key's repeat undoes its switch, or changes the coral again" {
   tab = open_lagoon()
   for command in Command.all {
     tab.press("1")
-    tab.key_down(command.keys)
+    keys = command.keys.split('+').list()
+    for key in keys { tab.key_down(key) }
     after_press = settings_of(tab)
-    tab.key_repeat(command.keys)
+    tab.key_repeat(keys[keys.size - 1])
     expect (command, settings_of(tab)) == (command, after_press)
-    tab.key_up(command.keys)
+    for key in keys { tab.key_up(key) }
   }
 }
 
@@ -52,7 +53,7 @@ test "holding an arrow keeps the shark going that way" {
 test "the keys zoom in, look around and zoom out" {
   set_time_limit(8m)
   tab = open_lagoon()
-  for _ in 0..2 { tab.press("+") }
+  for _ in 0..2 { tab.press("i") }
   watch_for(tab, 100ms)
   expect count_around(tab, 41, 31.2, 0.5, is_coral) >= 8
 
@@ -64,7 +65,7 @@ test "the keys zoom in, look around and zoom out" {
   expect count_around(tab, 28.2, 19.2, 0.5, is_coral) >= 8
   expect is_on(tab, "Let the shark roam")
 
-  for _ in 0..2 { tab.press("-") }
+  for _ in 0..2 { tab.press("o") }
   watch_for(tab, 100ms)
   expect count_around(tab, 22, 28, 0.45, is_coral) >= 8
 }
@@ -85,9 +86,9 @@ test "the keys draw a route with a corner in it" {
 fn keys_for(input: Input) -> List<Text> {
   match input {
     :tap(_, _) | :tap_shark(_) => ["t"]
-    :drag(_) | :let_go => ["d", "left", "right", "up", "down"]
+    :drag(_) | :let_go | :toggle_route => ["d", "left", "right", "up", "down"]
     :steer(_) => ["left", "right", "up", "down"]
-    :pinch(_, _, _) => ["plus", "-", "shift+left", "shift+right", "shift+up", "shift+down"]
+    :pinch(_, _, _) => ["i", "o", "shift+left", "shift+right", "shift+up", "shift+down"]
     :set_free => ["r"]
     :send_away => ["a"]
     :stop_watching => ["escape"]

@@ -95,6 +95,7 @@ pub view Help() {
         "Lift one of two neighbors, and then scare the crowd. Some will find their hole full."
       </li>
       <li>"Scroll or pinch to look closer."</li>
+      <li>"To draw a route with the keys, press D, then the arrows, and then D again."</li>
     </ul>
     <shortcuts.Sheet commands={commands.bindings}/>
     <button class="primary" on.click={commands.run(:help)}>"Back to the lagoon"</button>
