@@ -88,3 +88,9 @@ dialog, [role=menu], .toast {
   .toolbar [role=group] { gap: 0; padding: 0 2px; }
   .toolbar .ghost { width: 8.8vw; min-width: 0; padding: 0; }
 }
+
+/* A low window has room above a fish's card for only the legend. */
+@media (max-height: 380px) {
+  main:has(.fish-card) .heading > :not(.legend) { display: none; }
+  main:has(.fish-card) .heading .legend { margin: 0; font-size: 0.75rem; }
+}
