@@ -254,7 +254,8 @@ fn Fish.flee(edit self, away: Vec2) {
   }
 }
 
-// The alarm that its neighbors get from seeing it bolt. It's weaker than the fright that caused it.
+// The alarm that its neighbors get from seeing it bolt. It's weaker than the fish's own scare,
+// which may be left over from a worse fright than this one.
 pub fn Fish.alarm(self) -> Alarm? {
   if @bolted_at != @age - ticks_to_notice { return none }
   Alarm { at: @body.at, radius: 2.4, fright: @mind.mood.scare * 3 / 4 }

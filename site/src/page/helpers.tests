@@ -32,7 +32,9 @@ pub fn tap_at(tab: BrowserTab, x: F64, y: F64) {
   tab.pointer_up()
 }
 
-pub fn is_on(tab: BrowserTab, button: Str) -> Bool { tab.attribute(button, "aria-pressed") == "true" }
+pub fn is_on(tab: BrowserTab, button: Str) -> Bool {
+  tab.attribute(button, "aria-pressed") == "true"
+}
 
 // The numbers in the tally, in order: standing, eaten, grown, in the open, in holes, and room.
 pub fn tally(tab: BrowserTab) -> List<Int> {

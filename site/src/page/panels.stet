@@ -90,12 +90,11 @@ pub view Help() {
     </p>
     <ul>
       <li>"Plant two heads a little more than a halo apart, and a corridor opens between them."</li>
-      <li>"Draw a route for the shark. It keeps to it, and the grass closes in along the way."</li>
+      <li>"Drag a route for the shark, or use D and the arrows. The grass closes in along it."</li>
       <li>
         "Lift one of two neighbors, and then scare the crowd. Some will find their hole full."
       </li>
       <li>"Scroll or pinch to look closer."</li>
-      <li>"To draw a route with the keys, press D, then the arrows, and then D again."</li>
     </ul>
     <shortcuts.Sheet commands={commands.bindings}/>
     <button class="primary" on.click={commands.run(:help)}>"Back to the lagoon"</button>
