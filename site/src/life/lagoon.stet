@@ -127,8 +127,12 @@ fn Lagoon.let_swim(edit self) {
 fn Lagoon.spread_fear(edit self, threat: Alarm) {
   bolts = @swimmers.filter_map(swimmer => swimmer.alarm())
   for edit swimmer in @swimmers {
+    invariant are_exposed(@swimmers)
+
     if swimmer.notice(threat) { continue }
     for bolt in bolts {
+      invariant swimmer.errand is not :hiding
+
       if not swimmer.is_fleeing() { _ = swimmer.notice(bolt) }
     }
   }
