@@ -1,6 +1,6 @@
 import test_tabs { css, open_blank_tab, open_tab, wait }
 import ./page/helpers {
-  color_at, count_around, count_differences, greens_below, count_on_ring, find_right_of,
+  capacity, color_at, count_around, count_differences, greens_below, count_on_ring, find_right_of,
   is_blue_tang, is_coral, is_deep_water, is_gold, is_hole, is_white, is_grass, is_sand, is_shadow,
   is_tinted, open_lagoon, point_at, tally, tap_at, watch_for, watched_range,
 }
@@ -54,15 +54,15 @@ test "a tap plants a coral head, and a halo opens round it" {
 test "a right click plants nothing" {
   set_time_limit(8m)
   tab = open_lagoon()
-  room = tally(tab)[5]
+  room = capacity(tab)
   point_at(tab, 8, 7)
   tab.right_click(css("canvas"))
   wait(400ms)
-  expect tally(tab)[5] == room
+  expect capacity(tab) == room
 
   tap_at(tab, 8, 7)
   wait(400ms)
-  expect tally(tab)[5] > room
+  expect capacity(tab) > room
 }
 
 test "a drag draws a route, which the shark comes to patrol" {
@@ -108,9 +108,10 @@ test "the tally adds up, stands still in a pause, and races in a time-lapse" {
   tab.click("Pause")
   wait(400ms)
   before = tally(tab)
-  [standing, eaten, grown, in_open, in_holes, room] = before else panic("there are six figures")
+  [standing, eaten, grown, in_open, in_holes, room_left] =
+    before else panic("there are six figures")
   expect standing + eaten == grown and standing > eaten > 0
-  expect in_holes < in_open and (in_open + in_holes - room).abs() < 15
+  expect in_holes < in_open and (in_open - room_left).abs() < 15
   wait(1s)
   expect tally(tab) == before
 
@@ -123,27 +124,53 @@ test "the tally adds up, stands still in a pause, and races in a time-lapse" {
   expect tally(tab)[1] - eaten - eaten_live > 4 * eaten_live > 0
 }
 
+test "the room that's left falls as fish hide" {
+  set_time_limit(8m)
+  tab = open_lagoon()
+  expect tab.texts(css(".tally dt"))[5] == "Room left"
+  point_at(tab, 25, 28)
+  tab.pointer_down()
+  point_at(tab, 22, 28)
+  wait(6s)
+  [_, _, _, _, in_holes, room_left] = tally(tab) else panic("there are six figures")
+  expect in_holes >= 40 and room_left == 221 - in_holes
+}
+
+test "the tally says day, dusk, night, dawn, and day again" {
+  set_time_limit(8m)
+  tab = open_lagoon()
+  tab.click("Time-lapse")
+  var phases = List<Text>()
+  for _ in 0..45 {
+    phase = tab.texts(css(".tally dd"))[6]
+    if phases.last() != phase { phases.push(phase) }
+    wait(1s)
+  }
+
+  expect phases == ["day", "dusk", "night", "dawn", "day"]
+}
+
 test "the lift tool takes a head away" {
   set_time_limit(8m)
   tab = open_lagoon()
-  room = tally(tab)[5]
+  room = capacity(tab)
   tab.click("Lift coral")
   expect tab.is_visible("Tap a coral head to lift it out.")
   tap_at(tab, 22, 28)
   watch_for(tab, 100ms)
-  expect 27 <= room - tally(tab)[5] <= 54
+  expect 27 <= room - capacity(tab) <= 54
   expect count_around(tab, 22, 28, 0.45, is_sand) >= 12
 }
 
 test "the keys steer the shark, plant under it, and send it away" {
   set_time_limit(8m)
   tab = open_lagoon()
-  room = tally(tab)[5]
+  room = capacity(tab)
   expect tab.attribute("Let the shark roam", "aria-pressed") == "true"
   tab.press("t")
   tab.press("left")
   watch_for(tab, 2s)
-  expect tally(tab)[5] > room and count_around(tab, 41.5, 19.4, 0.3, is_coral) >= 5
+  expect capacity(tab) > room and count_around(tab, 41.5, 19.4, 0.3, is_coral) >= 5
   expect count_on_ring(tab, 35, 19, 0.3, is_shadow) > 0
   expect tab.attribute("Let the shark roam", "aria-pressed") == "false"
 

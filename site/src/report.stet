@@ -1,4 +1,5 @@
 // The figures that the page shows beside the picture.
+import ./life/day { Phase }
 import ./life/fish { Errand, Fish, Species }
 import ./life/floor
 import ./life/lagoon { Lagoon }
@@ -6,14 +7,15 @@ import ./life/senses
 import ./life/shark { Orders }
 import ./rules/mood { Mood }
 
-// Grass is in grams, and `room` is how many fish all of the holes can hold.
+// Grass is in grams, and `room_left` is how many more fish the holes could take.
 pub data Report {
   grown: Int,
   standing: Int,
   eaten: Int,
   swimming: Int,
   hiding: Int,
-  room: Int,
+  room_left: Int,
+  phase: Phase,
   orders: Orders,
   portrait: Portrait?,
 }
@@ -21,15 +23,17 @@ pub data Report {
 pub fn Report.of(lagoon: Lagoon, watched: Fish?) -> Report {
   claim result.grown == result.standing + result.eaten
   claim result.standing == lagoon.grass.cells.sum() and result.eaten == lagoon.grass.eaten
-  claim result.hiding <= result.room
+  claim result.room_left >= 0 and result.hiding + result.room_left == lagoon.reef.capacity()
 
+  hiding = lagoon.reef.heads.sum(head => head.guest_count())
   Report {
     grown: lagoon.grass.grown,
     standing: lagoon.grass.standing(),
     eaten: lagoon.grass.eaten,
     swimming: lagoon.swimmers.size,
-    hiding: lagoon.reef.heads.sum(head => head.guest_count()),
-    room: lagoon.reef.capacity(),
+    hiding,
+    room_left: lagoon.reef.capacity() - hiding,
+    phase: day.phase_at(lagoon.ticks),
     orders: lagoon.shark.orders,
     portrait: watched.map(subject => Portrait.of(subject, lagoon)),
   }

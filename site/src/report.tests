@@ -13,7 +13,7 @@ test "a portrait counts the holes that the fish believes in, and not those that 
   run_for(edit lagoon, 14)
 
   report = Report.of(lagoon, grazer)
-  expect (report.swimming, report.hiding) == (0, report.room)
+  expect (report.swimming, report.hiding, report.room_left) == (0, lagoon.reef.capacity(), 0)
   portrait = report.portrait else panic("a fish is being watched")
   expect (portrait.doing, portrait.holes_trusted, portrait.holes_known) == ("Grazing", 6, 6)
   expect portrait.sprint is some(sprint) and sprint < 500
@@ -35,4 +35,12 @@ test "a portrait passes over a hole that's believed full, and allows for grass a
   expect calm.range == Mood { hunger: calm.mood.hunger }.range(360)
   expect one.notice(Alarm { at: mouth, radius: 1, fright: 1000 })
   expect Portrait.of(one, lagoon).range == Mood { ..calm.mood, scare: 1000 }.range(360)
+}
+
+test "with 221 places in the holes and 40 fish inside, there's room left for 181" {
+  var lagoon = Lagoon.settled(1)
+  expect Report.of(lagoon, none).room_left == 221
+
+  while Report.of(lagoon, none).hiding != 40 { lagoon.tick() }
+  expect Report.of(lagoon, none).room_left == 181
 }

@@ -1,7 +1,8 @@
 import test_tabs { BrowserTab, css, wait }
 import ../toy { Input }
 import ./helpers {
-  count_around, count_on_ring, is_coral, is_on, is_route, is_shadow, open_lagoon, tally, watch_for,
+  capacity, count_around, count_on_ring, is_coral, is_on, is_route, is_shadow, open_lagoon,
+  watch_for,
 }
 
 with test_tabs
@@ -18,7 +19,7 @@ test "holding P a moment too long still pauses" {
 // Which buttons are on, how much coral there is, and how many notices and dialogs show.
 fn settings_of(tab: BrowserTab) -> List<Int> {
   wait(100ms)
-  [tab.count(css("[aria-pressed=true]")), tally(tab)[5], tab.count(css(".toast, dialog"))]
+  [tab.count(css("[aria-pressed=true]")), capacity(tab), tab.count(css(".toast, dialog"))]
 }
 
 test "no key's repeat undoes its switch, or changes the coral again" {

@@ -36,7 +36,7 @@ pub fn is_on(tab: BrowserTab, button: Str) -> Bool {
   tab.attribute(button, "aria-pressed") == "true"
 }
 
-// The numbers in the tally, in order: standing, eaten, grown, in the open, in holes, and room.
+// The numbers in the tally, in order: standing, eaten, grown, in the open, in holes, room left.
 pub fn tally(tab: BrowserTab) -> List<Int> {
   tab.texts(css(".tally dd"))
     .join(" ")
@@ -45,6 +45,9 @@ pub fn tally(tab: BrowserTab) -> List<Int> {
     .list()
     .filter_map(word => word.to_int())
 }
+
+// How many fish the holes can hold, which tells how much coral there is.
+pub fn capacity(tab: BrowserTab) -> Int { tally(tab)[4..].sum() }
 
 pub fn watched_range(tab: BrowserTab) -> F64 {
   tab.texts(css(".fish-card dd"))[2].strip_suffix(" m")?.to_float()

@@ -39,8 +39,10 @@ pub view Tally(report: Report) {
     <dd>"{report.swimming}"</dd>
     <dt>"Fish in holes"</dt>
     <dd>"{report.hiding}"</dd>
-    <dt>"Room in holes"</dt>
-    <dd>"{report.room}"</dd>
+    <dt>"Room left"</dt>
+    <dd>"{report.room_left}"</dd>
+    <dt>"Time of day"</dt>
+    <dd>{report.phase.name}</dd>
   </dl>
 }
 

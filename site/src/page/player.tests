@@ -1,6 +1,6 @@
 import test_tabs { wait }
 import ./helpers {
-  count_around, is_coral, is_route, is_sand, open_lagoon, point_at, tally, tap_at, watch_for,
+  capacity, count_around, is_coral, is_route, is_sand, open_lagoon, point_at, tap_at, watch_for,
 }
 
 with test_tabs
@@ -13,7 +13,7 @@ test "a layout that's chosen while the GPU is away is there when it comes back" 
   tab.click("Rearrange the coral")
   tab.click("Open meadow")
   wait(3s)
-  expect tally(tab)[5] == 0
+  expect capacity(tab) == 0
 }
 
 test "taps, drags and keys all take effect in order, however long the GPU is away" {

@@ -1,6 +1,6 @@
 import random { Rng }
 import test_tabs { BrowserTab, css, wait }
-import ./helpers { count_around, is_on, is_route, open_lagoon, tally, watch_for }
+import ./helpers { capacity, count_around, is_on, is_route, open_lagoon, watch_for }
 
 with test_tabs
 
@@ -49,12 +49,12 @@ fn fumble(tab: BrowserTab, edit rng: Rng) {
 test "a touch of several fingers never leads the shark or plants coral, and one finger still can" {
   set_time_limit(8m)
   tab = open_lagoon(has_touch_screen: true)
-  room = tally(tab)[5]
+  room = capacity(tab)
   var rng = random.new(1)
   for _ in 0..12 {
     fumble(tab, edit rng)
     wait(200ms)
-    expect is_on(tab, "Let the shark roam") and tally(tab)[5] == room
+    expect is_on(tab, "Let the shark roam") and capacity(tab) == room
 
     tab.finger_down(css("canvas"), 290, 180)
     tab.finger_move(css("canvas"), 200, 180)
