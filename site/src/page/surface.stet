@@ -2,51 +2,64 @@
 import browser
 import shading { Vec2, vec2 }
 import extra/gestures
+import ../toy { Input, Tool }
 import ./player
 
+const main_button = 0
+const right_button = 2
+
 pub view Surface() {
-  var pointers = gestures.Pointers.new()
-
-  // Fingers never lift quite together, so a pinch lasts until the last of them has.
-  var is_pinch = false
-
-  fn press(event: PointerEvent) {
-    @pointers.press(event)
-    @is_pinch = @pointers.count() > 1
-  }
-
-  fn move(event: PointerEvent) {
-    motion = @pointers.move(event) else return
-    if @is_pinch {
-      pinch(event, motion)
-    } else {
-      player.send(:drag(share_of(event, motion.x, motion.y)))
-    }
-  }
-
-  fn lift(event: PointerEvent) {
-    is_tap = @pointers.lift(event)
-    player.send(if is_tap { :tap(player.tool, share_of(event, event.x, event.y)) } else { :let_go })
-  }
+  var hand = Hand {}
 
   <canvas
     role="img"
     aria-label="A seagrass meadow from above, where fish mow pale halos round coral heads and a shark's shadow passes between them"
     on.mount={player.attach(element)}
-    on.pointerdown={if event.button == 0 { press(event) }}
-    on.pointermove={move(event)}
-    on.pointerup={lift(event)}
+    on.pointerdown={@hand.press(event)}
+    on.pointermove={send(@hand.move(event))}
+    on.pointerup={send(@hand.lift(event, player.tool))}
     on.pointercancel={
-      @pointers.cancel(event)
+      @hand.pointers.cancel(event)
       player.send(:let_go)
     }
-    on.wheel.prevent={pinch(event, gestures.wheel(event, always_zooms: true))}
+    on.contextmenu={event.prevent_default()}
+    on.wheel.prevent={player.send(pinch(event, gestures.wheel(event, always_zooms: true)))}
   ></canvas>
 }
 
-fn pinch(event: PointerEvent, motion: gestures.Motion) {
+fn send(inputs: [Input]) {
+  for input in inputs { player.send(input) }
+}
+
+// What moving the pointer does. Fingers never lift quite together, so a pinch goes on panning until
+// the last of them has.
+type Grip = lead | pan
+
+// Turns the pointer's events into the toy's input.
+type Hand { pointers: gestures.Pointers = gestures.Pointers.new(), grip: Grip = :lead }
+
+fn Hand.press(edit self, event: PointerEvent) {
+  if event.button != main_button and event.button != right_button { return }
+  @pointers.press(event)
+  @grip = if @pointers.count() > 1 or event.button == right_button { :pan } else { :lead }
+}
+
+fn Hand.move(edit self, event: PointerEvent) -> List<Input> {
+  motion = @pointers.move(event) else return []
+  match @grip {
+    :lead => [:drag(share_of(event, motion.x, motion.y))]
+    :pan => [pinch(event, motion)]
+  }
+}
+
+fn Hand.lift(edit self, event: PointerEvent, tool: Tool) -> List<Input> {
+  is_tap = @pointers.lift(event) and @grip != :pan
+  [if is_tap { :tap(tool, share_of(event, event.x, event.y)) } else { :let_go }]
+}
+
+fn pinch(event: PointerEvent, motion: gestures.Motion) -> Input {
   (point, shift) = (share_of(event, motion.x, motion.y), share_of(event, motion.dx, motion.dy))
-  player.send(:pinch(point, shift, F32(motion.scale)))
+  :pinch(point, shift, F32(motion.scale))
 }
 
 // Turns pixels into shares of the canvas's width and height.
