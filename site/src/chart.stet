@@ -22,7 +22,7 @@ pub type Chart { pub readonly strains: List<F32>, found: List<F32>, frames: Size
 
 // The gold line is drawn where the strain is 1, so that has to be the edge of what the fish dares.
 spec fn is_true_to(mind: Mind, strain: F32, at: Vec2, lagoon: Lagoon) -> Bool {
-  (strain <= 1) == mind.dares(senses.patch_at(at, lagoon.grass, lagoon.cover))
+  (strain <= 1) == mind.dares(senses.patch_at(at, lagoon.grass, lagoon.cover), lagoon.cover.rocks)
 }
 
 // The map is of the subject's own fears. With no subject, it's for a calm, fairly hungry fish that
@@ -71,7 +71,8 @@ fn strain_at(at: Vec2, lagoon: Lagoon, subject: Mind?) -> F32 {
 fn strain_of(mind: Mind, at: Vec2, lagoon: Lagoon) -> F32 {
   claim is_true_to(mind, result, at, lagoon)
 
-  exposure = exposure_at(mind.beliefs, floor.to_spot(at)) else return worst_strain
+  exposure =
+    exposure_at(mind.beliefs, floor.to_spot(at), lagoon.cover.rocks) else return worst_strain
   share_of(exposure, mind.mood.range(lagoon.cover.lurking_at(at, lagoon.grass)))
 }
 

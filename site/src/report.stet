@@ -51,11 +51,17 @@ pub data Portrait {
 }
 
 fn Portrait.of(subject: Fish, lagoon: Lagoon) -> Portrait {
-  // The card shows a sprint home just when it shows a trusted hole, and never a range that the fish
-  // wouldn't dare.
-  claim (result.sprint is none) == (result.holes_trusted == 0)
+  // The card shows a sprint home just when there's a clear dash to a trusted hole, and never a
+  // range that the fish wouldn't dare.
+  spec here = floor.to_spot(subject.body.at)
+  claim (result.sprint is none)
+    == subject.mind.beliefs.all(belief => not belief.is_refuge_from(here, lagoon.cover.rocks))
+  claim (result.holes_trusted == 0) == subject.mind.beliefs.all(belief => not belief.has_room)
   claim if result.sprint is some(sprint) and sprint <= result.range {
-    subject.mind.dares(senses.patch_at(subject.body.at, lagoon.grass, lagoon.cover))
+    subject.mind.dares(
+      senses.patch_at(subject.body.at, lagoon.grass, lagoon.cover),
+      lagoon.cover.rocks,
+    )
   }
 
   (at, mind) = (subject.body.at, subject.mind)
@@ -64,7 +70,8 @@ fn Portrait.of(subject: Fish, lagoon: Lagoon) -> Portrait {
     doing: describe(subject.errand),
     mood: mind.mood,
     range: mind.mood.range(lagoon.cover.lurking_at(at, lagoon.grass)),
-    sprint: subject.refuge().map(refuge => floor.to_spot(at).distance_to(refuge.at)),
+    sprint: subject.refuge(lagoon.cover.rocks)
+      .map(refuge => floor.to_spot(at).distance_to(refuge.at)),
     holes_known: mind.beliefs.size,
     holes_trusted: mind.beliefs.count(belief => belief.has_room),
   }

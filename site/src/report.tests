@@ -3,6 +3,7 @@ import shading { vec2 }
 import ./life/helpers { at_peace, fill, run_for }
 import ./life/senses { Alarm }
 import ./rules/mind { HoleId }
+import ./rules/rock { Rocks }
 
 test "a portrait counts the holes that the fish believes in, and not those that really have room" {
   var lagoon = at_peace()
@@ -26,14 +27,14 @@ test "a portrait passes over a hole that's believed full, and allows for grass a
   fill(edit reef, HoleId { head: 0, slot: 0 }, edit rng)
   mouth = reef.heads[0].mouth(0)
   var one = Fish(0, :convict, mouth, edit rng)
-  one.be_turned_away(reef, edit rng)
+  one.be_turned_away(reef, Rocks(), edit rng)
   calm = Portrait.of(one, lagoon)
   expect (calm.holes_trusted, calm.holes_known) == (3, 4)
   expect calm.sprint is some(sprint) and 70 <= sprint <= 72  // That's to the fourth hole.
 
   // Fully grown grass gives a hunter 360 of cover.
   expect calm.range == Mood { hunger: calm.mood.hunger }.range(360)
-  expect one.notice(Alarm { at: mouth, radius: 1, fright: 1000 })
+  expect one.notice(Alarm { at: mouth, radius: 1, fright: 1000 }, Rocks())
   expect Portrait.of(one, lagoon).range == Mood { ..calm.mood, scare: 1000 }.range(360)
 }
 

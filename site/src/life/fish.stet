@@ -5,6 +5,7 @@ import shading { Vec2, direction }
 import ../rules/meadow { Cell, Meadow, cell_count }
 import ../rules/mind { Belief, HoleId, Mind, Patch, refuge_from }
 import ../rules/mood { Mood, utmost }
+import ../rules/rock { Rocks }
 import ./body { Body, Gait }
 import ./cover { Cover }
 import ./floor
@@ -38,18 +39,21 @@ pub type Errand =
   | foraging(Patch)  // The patch is as the fish saw it when it set off.
   | chewing
   | retreating(Belief)  // It sees nothing that it dares to eat.
-  | searching(Vec2)     // It knows of no hole with room.
+  | searching(Vec2)     // It has no refuge.
   | dashing(Belief)
-  | stranded(Vec2)  // It's frightened, and knows of no hole with room.
+  | stranded(Vec2)  // It's frightened, and has no refuge.
   | hiding
   | leaving(Vec2)
 
-// Whether a fish with this mind could be on this errand.
-spec fn allows(mind: Mind, errand: Errand) -> Bool {
+// Whether a fish with this mind could be on this errand, at this place among these rocks.
+spec fn allows(mind: Mind, errand: Errand, at: Vec2, rocks: Rocks) -> Bool {
+  here = floor.to_spot(at)
   match errand {
-    :foraging(patch) => mind.dares(patch)
-    :retreating(refuge) | :dashing(refuge) => refuge.has_room and mind.beliefs.has(refuge)
-    :searching(_) | :stranded(_) => mind.beliefs.all(belief => not belief.has_room)
+    :foraging(patch) => mind.dares(patch, rocks)
+    :retreating(refuge) | :dashing(refuge) =>
+      refuge.is_refuge_from(here, rocks) and mind.beliefs.has(refuge)
+    :searching(_) | :stranded(_) =>
+      mind.beliefs.all(belief => not belief.is_refuge_from(here, rocks))
     :chewing | :hiding | :leaving(_) => true
   }
 }
@@ -66,8 +70,6 @@ pub type Fish {
   patience: Int = 0,             // The ticks until it thinks again.
   bolted_at: Int? = none,        // Its age when it last bolted.
 }
-  // Whatever a fish is doing, its own mood and beliefs allow it at this moment.
-  claim allows(@mind, @errand)
   // Only a tick of its life calms it, feeds it or makes it hungry. Its beliefs change only as it
   // swims or is turned away.
   claim every pub method except [swim, hide] {
@@ -81,9 +83,14 @@ pub fn Fish.new(id: Size, species: Species, at: Vec2, edit rng: Rng) -> Fish {
   Fish { id, species, body: Body { at, heading: F32(rng.float()) * tau }, mind: Mind { mood } }
 }
 
-fn Fish.begin(edit self, errand: Errand, patience: Int) {
-  proved require allows(@mind, errand)
+// Whatever it's doing, its own mood and beliefs allow it at this moment, and so does the rock.
+pub spec fn Fish.is_sensible(self, rocks: Rocks) -> Bool { allows(@mind, @errand, @body.at, rocks) }
 
+pub spec fn are_sensible(school: [Fish], rocks: Rocks) -> Bool {
+  school.all(one => one.is_sensible(rocks))
+}
+
+fn Fish.begin(edit self, errand: Errand, patience: Int) {
   (@errand, @patience) = (errand, patience)
 }
 
@@ -102,15 +109,32 @@ fn Fish.look_around(edit self, reef: Reef, edit rng: Rng) {
   @mind.beliefs = senses.look_around(@body.at, @mind.beliefs, reef, edit rng)
 }
 
-pub fn Fish.refuge(self) -> Belief? {
+pub fn Fish.refuge(self, rocks: Rocks) -> Belief? {
   spec here = floor.to_spot(@body.at)
-  claim if result is some(nearest) { nearest.has_room and @mind.beliefs.has(nearest) }
+  claim if result is some(nearest) {
+    nearest.is_refuge_from(here, rocks) and @mind.beliefs.has(nearest)
+  }
+
   claim every other in @mind.beliefs {
-    not other.has_room
+    not other.is_refuge_from(here, rocks)
       or (result is some(nearest) and here.distance_to(nearest.at) <= here.distance_to(other.at))
   }
 
-  refuge_from(@mind.beliefs, floor.to_spot(@body.at))
+  refuge_from(@mind.beliefs, floor.to_spot(@body.at), rocks)
+}
+
+// It chooses again as soon as rock cuts off its way, or a refuge comes out from behind some.
+fn Fish.check_way(edit self, rocks: Rocks) {
+  here = floor.to_spot(@body.at)
+  must_choose = match @errand {
+    :foraging(patch) => not rocks.is_clear(here, patch.at)
+    :retreating(refuge) | :dashing(refuge) => not rocks.is_clear(here, refuge.at)
+    :searching(_) | :stranded(_) => @refuge(rocks) is not none
+    :chewing | :hiding | :leaving(_) => false
+  }
+
+  if not must_choose { return }
+  if @is_fleeing() { @flee(direction(@body.heading), rocks) } else { @begin(:chewing, 0) }
 }
 
 // ## Grazing
@@ -123,6 +147,7 @@ pub fn Fish.swim(edit self, reef: Reef, edit grass: Meadow, cover: Cover, edit r
   claim @eaten - old @eaten == grass.eaten - old grass.eaten and grass.grown == old grass.grown
   claim @eaten >= old @eaten
   claim old @errand is :hiding or @errand is not :hiding
+  claim if (old self).is_sensible(cover.rocks) { @is_sensible(cover.rocks) }
 
   // Once it has reached its patch, it tries a bite.
   claim if old @errand is :foraging(patch)
@@ -153,13 +178,14 @@ pub fn Fish.swim(edit self, reef: Reef, edit grass: Meadow, cover: Cover, edit r
     :chewing | :hiding => @body.coast()
   }
 
+  @check_way(cover.rocks)
   if @patience <= 0 and @errand is not :leaving(_) { @think(reef, grass, cover, edit rng) }
 }
 
 fn Fish.mouth(self) -> Vec2 { @body.at + direction(@body.heading) * 0.2 }
 
 spec fn dares_cell(mind: Mind, cell: Cell, grass: Meadow, cover: Cover) -> Bool {
-  mind.dares(senses.patch_at(pasture.center_of(cell), grass, cover))
+  mind.dares(senses.patch_at(pasture.center_of(cell), grass, cover), cover.rocks)
 }
 
 // It weighs the place again first. The shark may have been seen there since it set off, and its
@@ -171,15 +197,22 @@ fn Fish.bite(edit self, edit grass: Meadow, cover: Cover, edit rng: Rng) {
     grass.cells[cell] == (old grass).cells[cell] or dares_cell(old @mind, cell, old grass, cover)
   }
 
-  claim before pasture.crop(_, at) { (old @mind).dares(senses.patch_at(at, old grass, cover)) }
-  claim if (old @mind).dares(senses.patch_at((old self).mouth(), old grass, cover)) {
+  claim before pasture.crop(_, at) {
+    (old @mind).dares(senses.patch_at(at, old grass, cover), cover.rocks)
+  }
+
+  claim if (old @mind).dares(senses.patch_at((old self).mouth(), old grass, cover), cover.rocks) {
     pasture.crop called
   }
 
   mouth = @mouth()
-  if not @mind.dares(senses.patch_at(mouth, grass, cover)) { return @begin(:chewing, 0) }
-  dared = pasture.cells_in_reach(mouth)
-    .filter(cell => @mind.dares(senses.patch_at(pasture.center_of(cell), grass, cover)))
+  if not @mind.dares(senses.patch_at(mouth, grass, cover), cover.rocks) {
+    return @begin(:chewing, 0)
+  }
+
+  dared = pasture.cells_in_reach(mouth).filter(
+    cell => @mind.dares(senses.patch_at(pasture.center_of(cell), grass, cover), cover.rocks)
+  )
   grams = pasture.crop(edit grass, mouth, dared)
   @begin(:chewing, rng.between(6, 16))
   @eaten += grams
@@ -192,19 +225,20 @@ fn Fish.bite(edit self, edit grass: Meadow, cover: Cover, edit rng: Rng) {
 fn Fish.think(edit self, reef: Reef, grass: Meadow, cover: Cover, edit rng: Rng) {
   // It sets off for the best of the patches that it dares, if there's any, and else for its refuge.
   claim every senses.patches_in_view(_) returned patches {
-    match @mind.choose(patches) {
+    match @mind.choose(patches, cover.rocks) {
       some(best) => @errand is :foraging(patch) and patch == best
       none => @errand is :retreating(_) | :searching(_)
     }
   }
 
-  claim if @errand is :retreating(refuge) { @refuge() == refuge }
-  claim @mind.mood == old @mind.mood
+  claim if @errand is :retreating(refuge) { @refuge(cover.rocks) == refuge }
+  claim @mind.mood == old @mind.mood and @is_sensible(cover.rocks)
 
   @look_around(reef, edit rng)
-  if @mind.choose(senses.patches_in_view(@body, grass, cover, edit rng)) is some(patch) {
+  if @mind.choose(senses.patches_in_view(@body, grass, cover, edit rng), cover.rocks)
+      is some(patch) {
     @begin(:foraging(patch), 120)
-  } else if @refuge() is some(refuge) {
+  } else if @refuge(cover.rocks) is some(refuge) {
     @begin(:retreating(refuge), 15)
   } else {
     @begin(:searching(senses.somewhere_ahead(@body, 8, 0.7, edit rng)), 20)
@@ -216,24 +250,29 @@ fn Fish.think(edit self, reef: Reef, grass: Meadow, cover: Cover, edit rng: Rng)
 pub fn Fish.is_fleeing(self) -> Bool { @errand is :dashing(_) | :stranded(_) }
 
 // Returns whether the fish took fright.
-pub fn Fish.notice(edit self, alarm: Alarm) -> Bool {
+pub fn Fish.notice(edit self, alarm: Alarm, rocks: Rocks) -> Bool {
   // However hungry it is, it ignores only a faint fright, unless it's leaving the lagoon.
   claim if alarm.fright_at(old @body.at) is some(fright) and fright >= least_fright {
     result or @errand is :leaving(_)
   }
 
   // A fright opens no patch to it, and stops it grazing at once.
-  claim every patch: Patch { not @mind.dares(patch) or (old @mind).dares(patch) }
+  claim every patch: Patch {
+    not @mind.dares(patch, rocks) or (old @mind).dares(patch, rocks)
+  }
+
   claim if result { @is_fleeing() or @errand is :hiding } else { identical(self, old self) }
   claim if result {
     alarm.fright_at(@body.at) is some(fright) and @mind.mood.scare >= fright
   }
 
+  claim if (old self).is_sensible(rocks) { @is_sensible(rocks) }
+
   fright = alarm.fright_at(@body.at) else return false
   if fright < least_fright or @errand is :leaving(_) { return false }
   if @errand is not :hiding and not @is_fleeing() {
     @bolted_at = @age
-    @flee(@body.at - alarm.at)
+    @flee(@body.at - alarm.at, rocks)
   }
 
   @mind.mood.startle(fright)
@@ -241,14 +280,14 @@ pub fn Fish.notice(edit self, alarm: Alarm) -> Bool {
   true
 }
 
-// It dashes for the nearest hole that it believes has room, and failing that, straight away.
-fn Fish.flee(edit self, away: Vec2) {
-  claim match @refuge() {
+// It dashes for its nearest refuge, and failing that, straight away.
+fn Fish.flee(edit self, away: Vec2, rocks: Rocks) {
+  claim match @refuge(rocks) {
     some(nearest) => @errand is :dashing(refuge) and refuge == nearest
     none => @errand is :stranded(_)
   }
 
-  match @refuge() {
+  match @refuge(rocks) {
     some(refuge) => @begin(:dashing(refuge), 150)
     none => @begin(:stranded(floor.keep_inside(@body.at + away.normalize_or_zero() * 6, 0.2)), 18)
   }
@@ -278,9 +317,9 @@ pub fn Fish.hole_reached(self) -> HoleId? {
 }
 
 // It was wrong about this hole. It can see that now, so it looks round and tries another.
-pub fn Fish.be_turned_away(edit self, reef: Reef, edit rng: Rng) {
+pub fn Fish.be_turned_away(edit self, reef: Reef, rocks: Rocks, edit rng: Rng) {
   @look_around(reef, edit rng)
-  @flee(direction(@body.heading))
+  @flee(direction(@body.heading), rocks)
 }
 
 // The fish of one hole come out one at a time, since each has a nerve of its own.

@@ -29,7 +29,7 @@ test "at equal hunger, a scared fish keeps to its own range, and dares no more t
   for seed in 0..100 {
     at = home + vec2(F32(seed) / 20, 0)
     if choice_of(warier, at, seed) is some(patch) {
-      expect Mind { mood: warier, beliefs: trusting }.dares(patch)
+      expect Mind { mood: warier, beliefs: trusting }.dares(patch, Rocks())
       expect choice_of(calmer, at, seed) is not none
     } else if choice_of(calmer, at, seed) is not none {
       held_back += 1
@@ -47,7 +47,7 @@ test "a fish sets off for no patch that the night has put out of its range" {
     var one = fish_at(home + vec2(F32(step) / 20, 0), Mood { hunger: utmost })
     one.think(reef, grass, night, edit rng)
     :foraging(patch) = one.errand else continue
-    expect one.mind.dares(senses.patch_at(floor.from_spot(patch.at), grass, night))
+    expect one.mind.dares(senses.patch_at(floor.from_spot(patch.at), grass, night), Rocks())
     outings += 1
   }
 
@@ -72,7 +72,8 @@ test "a fish that sees every hole full grazes nowhere, and has nowhere to dash" 
   var one = fish_at(home, Mood { hunger: utmost })
   one.think(reef, Meadow(), Cover(), edit rng)
   expect one.errand is :searching(_)
-  expect one.notice(Alarm { at: home, radius: 1, fright: utmost }) and one.errand is :stranded(_)
+  expect one.notice(Alarm { at: home, radius: 1, fright: utmost }, Rocks())
+    and one.errand is :stranded(_)
 }
 
 test "a fish that's turned away dashes for another hole, and remembers the full one from afar" {
@@ -81,13 +82,13 @@ test "a fish that's turned away dashes for another hole, and remembers the full 
   fill(edit reef, full, edit rng)
   var one = fish_at(mouth + (mouth - home) * 3, Mood { hunger: 500 })
   one.think(reef, Meadow(), Cover(), edit rng)
-  expect one.notice(Alarm { at: one.body.at, radius: 1, fright: utmost })
+  expect one.notice(Alarm { at: one.body.at, radius: 1, fright: utmost }, Rocks())
 
   var grass = Meadow()
   while one.hole_reached() is none { one.swim(reef, edit grass, Cover(), edit rng) }
   expect one.hole_reached() == full and one.body.is_within(0.4, mouth)
 
-  one.be_turned_away(reef, edit rng)
+  one.be_turned_away(reef, Rocks(), edit rng)
   expect one.errand is :dashing(refuge) and refuge.hole != full
 
   // At about one look in eight, it hopes that the hole has emptied.

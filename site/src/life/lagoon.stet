@@ -6,7 +6,7 @@ import ./body { tick_seconds, ticks_per_second }
 import ./census { Census, ticks_per_census }
 import ./cover { Cover }
 import ./day
-import ./fish { Fish, are_exposed }
+import ./fish { Fish, are_exposed, are_sensible }
 import ./layouts { Layout }
 import ./pasture
 import ./reef { Reef, Stage }
@@ -29,6 +29,8 @@ pub type Lagoon {
 }
   // A fish can hide only in a hole, where it takes up room.
   claim are_exposed(@swimmers)
+  // Whatever a fish is doing, its mood, its beliefs and the rock allow it at this moment.
+  claim are_sensible(@swimmers, @cover.rocks)
   // Nothing that the viewer does touches the grass, and only a census changes the number of fish.
   claim every pub method except [tick] { identical(@grass, old @grass) }
   claim every method except [tick] {
@@ -106,7 +108,7 @@ pub fn Lagoon.tick(edit self) {
   pasture.grow(edit @grass, @ticks)
   @shark.tick(@reef, edit @rng)
   threat = senses.alarm_of(@shark.body, @grass, @cover)
-  @swimmers.append(@reef.tick(threat))
+  @swimmers.append(@reef.tick(threat, @cover.rocks))
   @spread_fear(threat)
   if @ticks % ticks_per_memory == 0 { @remember(threat) }
   if @ticks % ticks_per_census == 0 { @census.hold(@reef, edit @swimmers, edit @rng) }
@@ -129,11 +131,11 @@ fn Lagoon.spread_fear(edit self, threat: Alarm) {
   for edit swimmer in @swimmers {
     invariant are_exposed(@swimmers)
 
-    if swimmer.notice(threat) { continue }
+    if swimmer.notice(threat, @cover.rocks) { continue }
     for bolt in bolts {
       invariant swimmer.errand is not :hiding
 
-      if not swimmer.is_fleeing() { _ = swimmer.notice(bolt) }
+      if not swimmer.is_fleeing() { _ = swimmer.notice(bolt, @cover.rocks) }
     }
   }
 }
@@ -151,7 +153,7 @@ fn Lagoon.take_shelter(edit self) {
   for place in reverse 0..@swimmers.size {
     hole = @swimmers[place].hole_reached() else continue
     var refused = @reef.admit(hole, @swimmers.swap_remove(place)) else continue
-    refused.be_turned_away(@reef, edit @rng)
+    refused.be_turned_away(@reef, @cover.rocks, edit @rng)
     @swimmers.push(refused)
   }
 }

@@ -163,7 +163,7 @@ fn audit_bites(lagoon: Lagoon, before: Map<Size, Fish>) -> Int {
     var mind = Mind { ..earlier.mind, mood: one.mind.mood }
     mind.mood.hunger = min(earlier.mind.mood.hunger + 11, 1000)
     mouth = one.body.at + direction(one.body.heading) * 0.2
-    expect mind.dares(senses.patch_at(mouth, lagoon.grass, lagoon.cover))
+    expect mind.dares(senses.patch_at(mouth, lagoon.grass, lagoon.cover), lagoon.cover.rocks)
   }
 
   bites

@@ -3,6 +3,7 @@ import math { tau }
 import shading { Vec2, direction, random, sqrt }
 import ../rules/hole { Hole }
 import ../rules/mind { HoleId }
+import ../rules/rock { Rocks }
 import ./fish { Fish, are_exposed }
 import ./floor
 import ./senses { Alarm }
@@ -127,7 +128,7 @@ pub fn Reef.admit(edit self, hole: HoleId, take guest: Fish) -> Fish? {
 }
 
 // Returns the fish that come out of their holes in this tick.
-pub fn Reef.tick(edit self, shark: Alarm) -> List<Fish> {
+pub fn Reef.tick(edit self, shark: Alarm, rocks: Rocks) -> List<Fish> {
   claim @guest_count() + result.size == (old self).guest_count()
   claim are_exposed(result)
 
@@ -137,7 +138,7 @@ pub fn Reef.tick(edit self, shark: Alarm) -> List<Fish> {
     for slot in 0..head.holes.size {
       if head.holes[slot].guests.is_empty() { continue }
       mouth = head.mouth(slot)
-      if shelter(edit head.holes[slot], mouth, shark) is some(guest) { emerging.push(guest) }
+      if shelter(edit head.holes[slot], mouth, shark, rocks) is some(guest) { emerging.push(guest) }
     }
   }
 
@@ -145,7 +146,7 @@ pub fn Reef.tick(edit self, shark: Alarm) -> List<Fish> {
 }
 
 // The guests of a hole sit in a ring and watch the shark, until one of them dares to come out.
-fn shelter(edit hole: Hole<Fish>, mouth: Vec2, shark: Alarm) -> Fish? {
+fn shelter(edit hole: Hole<Fish>, mouth: Vec2, shark: Alarm, rocks: Rocks) -> Fish? {
   claim hole.guests.size == old hole.guests.size - if result is none { 0 } else { 1 }
   claim if result is some(guest) { guest.errand is not :hiding }
 
@@ -153,7 +154,7 @@ fn shelter(edit hole: Hole<Fish>, mouth: Vec2, shark: Alarm) -> Fish? {
   between_seats = tau / F32(hole.capacity)
   hole.tend((edit guest) => {
     guest.hide(mouth + direction(facing) * 0.06, facing)
-    _ = guest.notice(shark)
+    _ = guest.notice(shark, rocks)
     facing += between_seats
   })
 

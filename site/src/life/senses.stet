@@ -51,8 +51,12 @@ pub fn look_around(at: Vec2, before: [Belief], reef: Reef, edit rng: Rng) -> Lis
 // How far away each of the patches that a fish considers may be. Most are just ahead of it.
 const reaches: [F32; 8] = [0.7, 0.9, 1.2, 1.5, 1.8, 2.4, 3.5, 6]
 
+// It can't see a patch that's behind rock, so it never sets off for one.
 pub fn patches_in_view(body: Body, grass: Meadow, cover: Cover, edit rng: Rng) -> List<Patch> {
-  reaches.map(reach => patch_at(somewhere_ahead(body, reach, 2.4, edit rng), grass, cover))
+  here = floor.to_spot(body.at)
+  reaches
+    .map(reach => patch_at(somewhere_ahead(body, reach, 2.4, edit rng), grass, cover))
+    .filter(patch => cover.rocks.is_clear(here, patch.at))
 }
 
 pub fn patch_at(at: Vec2, grass: Meadow, cover: Cover) -> Patch {

@@ -5,6 +5,7 @@ import shading { Quad, Rgba, Vec2, srgb }
 import ../life/fish { Fish }
 import ../life/floor
 import ../life/shark { Shark }
+import ../rules/rock { Rocks }
 import ./scene { Scene, share_along }
 
 // A stroke that keeps `radius` meters from a line. So it's the line itself if that's 0, and a ring
@@ -17,9 +18,9 @@ const watched_rim = srgb(0xffffff).opaque()
 const free_color = srgb(0xffffff).with_alpha(0.9)
 const full_color = srgb(0xff2a2a).opaque()
 
-pub fn draw(edit pass: RenderPass, scene: Scene, shark: Shark, watched: Fish?) {
+pub fn draw(edit pass: RenderPass, scene: Scene, shark: Shark, watched: Fish?, rocks: Rocks) {
   var marks = shark.route.map(stop => ring(stop, 0, 3.4, route_color))
-  if watched is some(subject) { marks += thoughts_of(subject, scene) }
+  if watched is some(subject) { marks += thoughts_of(subject, rocks, scene) }
   pass.draw_quads(
     gpu.Buffer.of(marks),
     :alpha,
@@ -33,7 +34,7 @@ fn ring(at: Vec2, radius: F32, width: F32, color: Rgba) -> Mark {
 }
 
 // Each hole that the fish knows of is ringed by what it believes, and a line shows its sprint home.
-fn thoughts_of(subject: Fish, scene: Scene) -> List<Mark> {
+fn thoughts_of(subject: Fish, rocks: Rocks, scene: Scene) -> List<Mark> {
   var marks = subject.mind.beliefs.map(belief => {
     ring(
       floor.from_spot(belief.at),
@@ -44,7 +45,7 @@ fn thoughts_of(subject: Fish, scene: Scene) -> List<Mark> {
   })
 
   at = subject.body.earlier(scene.lag).at
-  if subject.refuge() is some(refuge) and subject.errand is not :hiding {
+  if subject.refuge(rocks) is some(refuge) and subject.errand is not :hiding {
     end = floor.from_spot(refuge.at)
     start = at + (end - at).normalize_or_zero() * min((end - at).length(), 0.6)
     marks.push(Mark { start, end, width: 1.8, color: watched_color })

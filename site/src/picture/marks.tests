@@ -12,7 +12,7 @@ test "a hole that the watched fish believes is full is ringed in red, and its li
   fill(edit reef, HoleId { head: 0, slot: 0 }, edit rng)
   head = reef.heads[0]
   var one = Fish(0, :convict, head.mouth(0), edit rng)
-  one.be_turned_away(reef, edit rng)
+  one.be_turned_away(reef, Rocks(), edit rng)
 
   scene = Scene {
     camera: Lens().camera(),
@@ -26,7 +26,7 @@ test "a hole that the watched fish believes is full is ringed in red, and its li
     splash: Splash {},
   }
 
-  marks = thoughts_of(one, scene)
+  marks = thoughts_of(one, Rocks(), scene)
   expect marks[..4].map(mark => mark.color) == [full_color, free_color, free_color, free_color]
   expect (marks[0].start - head.mouth(0)).length() < 0.02
   expect (marks[4].end - head.mouth(3)).length() < 0.02

@@ -33,7 +33,7 @@ pub fn paint(canvas: HTMLCanvasElement, toy: Toy) {
   overlay = frame.render_to_texture(width, height, transparent, (edit pass) => {
     pass.camera = scene.camera
     if toy.chart is some(chart) { contours.draw(edit pass, scene, chart, toy.shows_map) }
-    marks.draw(edit pass, scene, toy.lagoon.shark, toy.watched())
+    marks.draw(edit pass, scene, toy.lagoon.shark, toy.watched(), toy.lagoon.cover.rocks)
   })
 
   lens = toy.lens

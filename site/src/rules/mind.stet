@@ -1,6 +1,7 @@
 // What a fish believes about the holes around it, and how it chooses where to graze. Nothing here
 // can see the real holes, so a fish can only act on its beliefs, which may be out of date.
 import ./mood { Level, Mood, utmost }
+import ./rock { Rocks }
 
 // A place on the sea floor, in centimeters.
 pub data Spot { x: Int, y: Int }
@@ -14,6 +15,11 @@ pub fn Spot.distance_to(self, other: Spot) -> Size {
 pub data HoleId { head: Int, slot: Int }
 
 pub data Belief { hole: HoleId, at: Spot, has_room: Bool }
+
+// A hole is a refuge if the fish believes that it has room, and the straight dash to it is clear.
+pub fn Belief.is_refuge_from(self, from: Spot, rocks: Rocks) -> Bool {
+  @has_room and rocks.is_clear(from, @at)
+}
 
 // A place to graze: how much of a mouthful it offers, and how well a hunter could hide near it.
 pub data Patch { at: Spot, mouthful: Level, lurking: Level }
@@ -30,7 +36,7 @@ spec fn nearest_of(holes: [Belief], from: Spot) -> Belief? {
 }
 
 // The nearest hole that the fish believes has room. A hole that it believes is full doesn't count.
-pub fn refuge_from(beliefs: [Belief], from: Spot) -> Belief? {
+fn nearest_trusted(beliefs: [Belief], from: Spot) -> Belief? {
   claim result == nearest_of(trusted(beliefs), from)
   claim (result is none) == beliefs.all(belief => not belief.has_room)
   claim if result is some(refuge) {
@@ -59,33 +65,68 @@ pub fn refuge_from(beliefs: [Belief], from: Spot) -> Belief? {
   nearest
 }
 
+// The nearest hole that's a refuge from here.
+pub fn refuge_from(beliefs: [Belief], from: Spot, rocks: Rocks) -> Belief? {
+  claim (result is none) == beliefs.all(belief => not belief.is_refuge_from(from, rocks))
+  claim if result is some(refuge) {
+    refuge.is_refuge_from(from, rocks) and beliefs.has(refuge) and every other in beliefs {
+      not other.is_refuge_from(from, rocks)
+        or from.distance_to(refuge.at) <= from.distance_to(other.at)
+    }
+  }
+
+  // The nearest hole is usually clear, which saves trying the dash to each of the others.
+  nearest = try nearest_trusted(beliefs, from)
+  if rocks.is_clear(from, nearest.at) { return nearest }
+  nearest_trusted(beliefs.filter(belief => belief.is_refuge_from(from, rocks)), from)
+}
+
 // How long the sprint home from here feels, or none if there's nowhere to go. A hunter can't cut
 // off two opposite ways home at once, so on the line between two refuges it feels shorter than it
 // is. That's what opens corridors between halos.
-pub fn exposure_at(beliefs: [Belief], at: Spot) -> Size? {
-  claim match refuge_from(beliefs, at) {
+pub fn exposure_at(beliefs: [Belief], at: Spot, rocks: Rocks) -> Size? {
+  claim match refuge_from(beliefs, at, rocks) {
     some(refuge) => result is some(felt)
       and at.distance_to(refuge.at) * 3 / 5 <= felt <= at.distance_to(refuge.at)
     none => result is none
   }
 
-  // It feels shorter only by the best corridor to a second hole that the fish believes has room.
-  claim if refuge_from(beliefs, at) is some(refuge) and result is some(felt) {
-    ways_home = trusted(beliefs).map(other => along_corridor(at, refuge.at, other.at))
-    ways_home.all(way => felt <= way) and (felt == at.distance_to(refuge.at) or ways_home.has(felt))
+  // It feels shorter only by the best corridor from the nearest hole to a second refuge.
+  claim if nearest_trusted(beliefs, at) is some(near) and result is some(felt) {
+    if rocks.is_clear(at, near.at) {
+      is_best_way(felt, at, near.at, beliefs, rocks)
+    } else {
+      refuge_from(beliefs, at, rocks) is some(refuge) and felt == at.distance_to(refuge.at)
+    }
   }
 
-  refuge = try refuge_from(beliefs, at)
-  sprint = at.distance_to(refuge.at)
+  // If a corridor could start from the next nearest hole, then hiding the nearest behind a boulder
+  // could open ground that the fish didn't dare before.
+  near = try nearest_trusted(beliefs, at)
+  if not rocks.is_clear(at, near.at) {
+    return refuge_from(beliefs, at, rocks).map(refuge => at.distance_to(refuge.at))
+  }
+
+  sprint = at.distance_to(near.at)
   var felt: Size = sprint
   for other in beliefs {
     if not other.has_room { continue }
     both_ways = sprint + at.distance_to(other.at)
-    detour = max(both_ways - refuge.at.distance_to(other.at), 0)
-    felt = min(felt, both_ways * 3 / 10 + detour * 4)
+    detour = max(both_ways - near.at.distance_to(other.at), 0)
+    way = both_ways * 3 / 10 + detour * 4
+    if way < felt and rocks.is_clear(at, other.at) { felt = way }
   }
 
   felt
+}
+
+// Whether `felt` is the least of the sprint to `near`, and the corridors from there to each refuge.
+spec fn is_best_way(felt: Int, at: Spot, near: Spot, beliefs: [Belief], rocks: Rocks) -> Bool {
+  beliefs.all(far => not far.is_refuge_from(at, rocks) or felt <= along_corridor(at, near, far.at))
+    and (felt == at.distance_to(near)
+      or beliefs.any(
+        far => far.is_refuge_from(at, rocks) and felt == along_corridor(at, near, far.at)
+      ))
 }
 
 // How long the sprint from a place would feel, with a refuge at each of these ends.
@@ -96,74 +137,75 @@ spec fn along_corridor(at: Spot, near: Spot, far: Spot) -> Int {
 
 // What a patch is worth to this fish, or none if it doesn't dare to go there. A mouthful counts for
 // more when it's hungry, and the risk counts for more as the patch nears the end of its range.
-pub fn Mind.worth(self, patch: Patch) -> Int? {
-  exposure = try exposure_at(@beliefs, patch.at)
+pub fn Mind.worth(self, patch: Patch, rocks: Rocks) -> Int? {
+  exposure = try exposure_at(@beliefs, patch.at, rocks)
   range = @mood.range(patch.lurking)
   if exposure > range { return none }
   patch.mouthful * (@mood.hunger + 400) / utmost - 110 * exposure / range
 }
 
-pub fn Mind.dares(self, patch: Patch) -> Bool { @worth(patch) is not none }
+pub fn Mind.dares(self, patch: Patch, rocks: Rocks) -> Bool { @worth(patch, rocks) is not none }
 
 // The patch that's worth the most, of those that the fish dares to graze.
-pub fn Mind.choose(self, patches: [Patch]) -> Patch? {
-  claim (result is none) == patches.all(patch => not @dares(patch))
+pub fn Mind.choose(self, patches: [Patch], rocks: Rocks) -> Patch? {
+  claim (result is none) == patches.all(patch => not @dares(patch, rocks))
   claim if result is some(chosen) {
     patches.has(chosen)
-      and @worth(chosen) is some(most)
-      and every other in patches { (@worth(other) else most) <= most }
+      and @worth(chosen, rocks) is some(most)
+      and every other in patches { (@worth(other, rocks) else most) <= most }
   }
 
   var best: Patch? = none, best_worth = 0
   for seen, patch in patches {
-    invariant best is not none or patches[..seen].all(other => not @dares(other))
+    invariant best is not none or patches[..seen].all(other => not @dares(other, rocks))
     invariant if best is some(chosen) {
       patches.has(chosen)
-        and @worth(chosen) == best_worth
-        and patches[..seen].all(other => (@worth(other) else best_worth) <= best_worth)
+        and @worth(chosen, rocks) == best_worth
+        and patches[..seen].all(other => (@worth(other, rocks) else best_worth) <= best_worth)
     }
 
-    worth = @worth(patch) else continue
+    worth = @worth(patch, rocks) else continue
     if best is none or worth > best_worth { (best, best_worth) = (some(patch), worth) }
   }
 
   best
 }
 
-// Wherever a fish dares to graze, it believes that there's room in a hole that's at most about two
-// thirds farther than its range. Only a corridor stretches it that far.
-pub proof fn never_strays_from_refuge(mind: Mind, patch: Patch) {
-  claim if mind.dares(patch) {
+// Wherever a fish dares to graze, it has a clear dash to a hole that it believes has room, and
+// that's at most about two thirds farther than its range. Only a corridor stretches it that far.
+pub proof fn never_strays_from_refuge(mind: Mind, patch: Patch, rocks: Rocks) {
+  claim if mind.dares(patch, rocks) {
     any belief in mind.beliefs {
-      belief.has_room and patch.at.distance_to(belief.at) * 3 / 5 <= mind.mood.range(patch.lurking)
+      belief.is_refuge_from(patch.at, rocks)
+        and patch.at.distance_to(belief.at) * 3 / 5 <= mind.mood.range(patch.lurking)
     }
   }
 }
 
 // It isn't needlessly timid either.
-pub proof fn dares_all_within_range(mind: Mind, patch: Patch, belief: Belief) {
+pub proof fn dares_all_within_range(mind: Mind, patch: Patch, belief: Belief, rocks: Rocks) {
   claim if mind.beliefs.has(belief)
-      and belief.has_room
+      and belief.is_refuge_from(patch.at, rocks)
       and patch.at.distance_to(belief.at) <= mind.mood.range(patch.lurking) {
-    mind.dares(patch)
+    mind.dares(patch, rocks)
   }
 }
 
 // At equal hunger, a scare never opens up a patch that the fish wouldn't have dared without it.
-pub proof fn scare_opens_no_patch(calmer: Mind, warier: Mind, patch: Patch) {
+pub proof fn scare_opens_no_patch(calmer: Mind, warier: Mind, patch: Patch, rocks: Rocks) {
   claim if warier.beliefs == calmer.beliefs
       and warier.mood.hunger == calmer.mood.hunger
       and warier.mood.scare >= calmer.mood.scare
-      and warier.dares(patch) {
-    calmer.dares(patch)
+      and warier.dares(patch, rocks) {
+    calmer.dares(patch, rocks)
   }
 }
 
 // A hole that a fish believes is full counts for nothing, even as the far end of a corridor. The
 // fish weighs every patch just as it would if it had never seen that hole.
-pub proof fn full_holes_count_for_nothing(mind: Mind, unaware: Mind, patch: Patch) {
+pub proof fn full_holes_count_for_nothing(mind: Mind, unaware: Mind, patch: Patch, rocks: Rocks) {
   claim if unaware.mood == mind.mood and unaware.beliefs == trusted(mind.beliefs) {
-    unaware.worth(patch) == mind.worth(patch)
+    unaware.worth(patch, rocks) == mind.worth(patch, rocks)
   }
 
   if unaware.beliefs == trusted(mind.beliefs) {
@@ -174,12 +216,12 @@ pub proof fn full_holes_count_for_nothing(mind: Mind, unaware: Mind, patch: Patc
 
 // Beyond its range, a fish dares only what lies between two refuges. Going from one to the other by
 // way of the patch is at most a nineteenth farther than going straight.
-pub proof fn only_a_corridor_stretches_range(mind: Mind, patch: Patch) {
-  claim if mind.dares(patch)
-      and refuge_from(mind.beliefs, patch.at) is some(near)
+pub proof fn only_a_corridor_stretches_range(mind: Mind, patch: Patch, rocks: Rocks) {
+  claim if mind.dares(patch, rocks)
+      and refuge_from(mind.beliefs, patch.at, rocks) is some(near)
       and patch.at.distance_to(near.at) > mind.mood.range(patch.lurking) {
     any far in mind.beliefs {
-      far.has_room
+      far.is_refuge_from(patch.at, rocks)
         and (patch.at.distance_to(near.at) + patch.at.distance_to(far.at)) * 19
           <= near.at.distance_to(far.at) * 20
     }

@@ -1,13 +1,4 @@
-fn rocks_at(places: [Spot]) -> Rocks {
-  var rocks = Rocks()
-  for piece, at in places {
-    rocks.set(Boulder { at, piece }) catch _ { panic("there are few") }
-  }
-
-  rocks
-}
-
-fn spot(x: Int, y: Int) -> Spot { Spot { x, y } }
+import ./helpers { rocks_at, spot }
 
 test "a boulder is 2 m across, and blocks only the lines that cross it" {
   rocks = rocks_at([spot(0, 0)])
