@@ -1,6 +1,7 @@
 // Keeps the number of fish near the room that there is for them. Young fish settle on a head that's
 // short of them, and a fish with no home, or too many neighbors, moves on to another lagoon.
 import random { Rng }
+import ../rules/rock { Rocks }
 import ./fish { Fish, Species, are_exposed }
 import ./reef { Head, Reef }
 
@@ -13,17 +14,17 @@ pub type Census { next_id: Size = 0 }
 
 pub fn Census.new() -> Census { Census {} }
 
-pub fn Census.hold(edit self, reef: Reef, edit swimmers: List<Fish>, edit rng: Rng) {
+pub fn Census.hold(edit self, reef: Reef, rocks: Rocks, edit swimmers: List<Fish>, edit rng: Rng) {
   claim if are_exposed(old swimmers) { are_exposed(swimmers) }
 
   swimmers.retain(swimmer => not swimmer.is_gone())
   for edit swimmer in swimmers {
     invariant if are_exposed(old swimmers) { are_exposed(swimmers) }
 
-    if swimmer.is_homeless() and rng.chance(chance_to_give_up) { swimmer.leave() }
+    if swimmer.is_homeless(rocks) and rng.chance(chance_to_give_up) { swimmer.leave() }
   }
 
-  counts = residents(reef, swimmers)
+  counts = residents(reef, rocks, swimmers)
   spare_room = reef.capacity() - counts.sum()
 
   // A crowd thins slowly, so refugees have to compete for holes for a while.
@@ -40,10 +41,10 @@ pub fn Census.hold(edit self, reef: Reef, edit swimmers: List<Fish>, edit rng: R
 }
 
 // How many fish each head has, counting a swimmer toward the one that it's nearest to.
-fn residents(reef: Reef, swimmers: [Fish]) -> List<Int> {
+fn residents(reef: Reef, rocks: Rocks, swimmers: [Fish]) -> List<Int> {
   var counts = reef.heads.map(head => head.guest_count())
   for swimmer in swimmers {
-    if swimmer.is_homeless() or swimmer.errand is :leaving(_) { continue }
+    if swimmer.is_homeless(rocks) or swimmer.errand is :leaving(_) { continue }
     if reef.nearest(swimmer.body.at) is some(place) { counts[place] += 1 }
   }
 

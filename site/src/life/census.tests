@@ -1,5 +1,5 @@
 import shading { vec2 }
-import ./helpers { all_fish, at_peace, height_around, run_for }
+import ./helpers { all_fish, at_peace, height_around, lay, pen_round, run_for }
 
 test "a head gains fish as it grows, until they match its room" {
   var lagoon = at_peace()
@@ -39,4 +39,20 @@ test "refugees crowd a neighboring head for a while, and then thin out" {
 
   run_for(edit lagoon, 80)
   expect 0 <= all_fish(lagoon).size - lagoon.reef.capacity() <= 1
+}
+
+test "fish that are walled off from their head search and leave, and others take their places" {
+  var lagoon = at_peace()
+  home = vec2(20, 20)
+  lagoon.plant(home, :medium)
+  run_for(edit lagoon, 60)
+  lay(edit lagoon, pen_round(home))
+  run_for(edit lagoon, 1)
+  outside = lagoon.swimmers.filter(one => not one.body.is_within(4, home))
+  expect outside.size > 3 and outside.all(one => one.errand is :searching(_) | :leaving(_))
+  expect outside.any(one => one.is_homeless(lagoon.cover.rocks) and one.mind.beliefs.size == 6)
+
+  run_for(edit lagoon, 70)
+  expect all_fish(lagoon).all(one => one.body.is_within(4, home))
+  expect all_fish(lagoon).size == lagoon.reef.capacity()
 }

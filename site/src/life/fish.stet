@@ -12,6 +12,7 @@ import ./floor
 import ./pasture
 import ./reef { Reef }
 import ./senses { Alarm }
+import ./solid
 
 const amble = Gait { speed: 2.1, agility: 7, response: 0.3 }
 const sprint = Gait { speed: 7.5, slowest: 1.5, agility: 16, response: 0.45 }
@@ -137,6 +138,21 @@ fn Fish.check_way(edit self, rocks: Rocks) {
   if @is_fleeing() { @flee(direction(@body.heading), rocks) } else { @begin(:chewing, 0) }
 }
 
+// Rock has been set or lifted, so it gets out of the way, and drops an errand that no longer holds.
+pub fn Fish.heed(edit self, before: Rocks, rocks: Rocks) {
+  claim not solid.is_in(rocks, @body.at)
+  claim solid.is_in(rocks, old @body.at) or identical(@body, old @body)
+  claim if (old self).is_sensible(before) { @is_sensible(rocks) }
+  claim old @errand is :hiding or @errand is not :hiding
+
+  if solid.is_in(rocks, @body.at) {
+    @body = Body { ..@body, at: solid.way_out(@body.at, before, rocks), speed: 0 }
+  }
+
+  if @errand is :foraging(patch) and not @mind.dares(patch, rocks) { @begin(:chewing, 0) }
+  @check_way(rocks)
+}
+
 // ## Grazing
 
 pub fn Fish.is_grazing(self) -> Bool { @errand is :foraging(_) | :chewing }
@@ -148,6 +164,11 @@ pub fn Fish.swim(edit self, reef: Reef, edit grass: Meadow, cover: Cover, edit r
   claim @eaten >= old @eaten
   claim old @errand is :hiding or @errand is not :hiding
   claim if (old self).is_sensible(cover.rocks) { @is_sensible(cover.rocks) }
+
+  // It neither enters rock nor passes through it.
+  claim if not solid.is_in(cover.rocks, old @body.at) {
+    solid.is_clear(cover.rocks, old @body.at, @body.at) and not solid.is_in(cover.rocks, @body.at)
+  }
 
   // Once it has reached its patch, it tries a bite.
   claim if old @errand is :foraging(patch)
@@ -162,6 +183,7 @@ pub fn Fish.swim(edit self, reef: Reef, edit grass: Meadow, cover: Cover, edit r
 
   @grow_older()
   @tucked *= 0.8
+  from = @body.at
   match @errand {
     :foraging(patch) => {
       goal = floor.from_spot(patch.at)
@@ -178,6 +200,8 @@ pub fn Fish.swim(edit self, reef: Reef, edit grass: Meadow, cover: Cover, edit r
     :chewing | :hiding => @body.coast()
   }
 
+  // A search that runs into rock goes on from the new heading, so that it doesn't nose at a wall.
+  if solid.fend_off(edit @body, from, cover.rocks) and @errand is :searching(_) { @patience = 0 }
   @check_way(cover.rocks)
   if @patience <= 0 and @errand is not :leaving(_) { @think(reef, grass, cover, edit rng) }
 }
@@ -201,12 +225,16 @@ fn Fish.bite(edit self, edit grass: Meadow, cover: Cover, edit rng: Rng) {
     (old @mind).dares(senses.patch_at(at, old grass, cover), cover.rocks)
   }
 
-  claim if (old @mind).dares(senses.patch_at((old self).mouth(), old grass, cover), cover.rocks) {
+  claim before pasture.crop(_) { (old self).refuge(cover.rocks) is not none }
+  claim if (old self).refuge(cover.rocks) is not none
+      and (old @mind).dares(senses.patch_at((old self).mouth(), old grass, cover), cover.rocks) {
     pasture.crop called
   }
 
+  // Its mouth may be out of a boulder's shadow while the rest of it has no dash home.
   mouth = @mouth()
-  if not @mind.dares(senses.patch_at(mouth, grass, cover), cover.rocks) {
+  if @refuge(cover.rocks) is none
+      or not @mind.dares(senses.patch_at(mouth, grass, cover), cover.rocks) {
     return @begin(:chewing, 0)
   }
 
@@ -339,7 +367,11 @@ pub fn Fish.come_out(edit self) { @begin(:chewing, 0) }
 
 // ## Arriving and leaving
 
-pub fn Fish.is_homeless(self) -> Bool { @errand is :searching(_) and @mind.beliefs.is_empty() }
+// It knows of no hole, full or not, that it isn't walled off from.
+pub fn Fish.is_homeless(self, rocks: Rocks) -> Bool {
+  @errand is :searching(_)
+    and @mind.beliefs.all(belief => not rocks.is_clear(floor.to_spot(@body.at), belief.at))
+}
 
 pub fn Fish.leave(edit self) {
   @begin(:leaving(@body.at + direction(@body.heading) * 10), ticks_to_appear)

@@ -1,5 +1,6 @@
 import shading { vec2 }
-import ./helpers { fill }
+import ../rules/helpers as rule_helpers { rocks_at, spot }
+import ./helpers { fill, lawn, wall_at }
 
 const home = vec2(20, 20)
 
@@ -155,4 +156,69 @@ test "a fish at the end of its range crops the near side of its bite, and leaves
   one.swim(lone_head(), edit grass, Cover(), edit rng)
   expect pasture.height_at(grass, home + vec2(4.6, 0)) < 1
   expect pasture.height_at(grass, home + vec2(5.3, 0)) == 1
+}
+
+// A hungry fish at (28, 20), which believes in a hole 5 m to its right, and one 6 m to its left.
+pub fn between_holes() -> Fish {
+  var one = fish_at(vec2(28, 20), Mood { hunger: utmost })
+  for head, x in [3300, 2200] {
+    one.mind.beliefs.push(Belief {
+      hole: HoleId { head, slot: 0 },
+      at: spot(x, 2000),
+      has_room: true,
+    })
+  }
+
+  one
+}
+
+const bang = Alarm { at: vec2(28, 21), radius: 3, fright: utmost }
+
+test "a frightened fish dashes for the farther hole, if rock hides the nearer" {
+  (rocks, x) = each((Rocks(), 3300), (rocks_at([spot(3000, 2000)]), 2200))
+  var one = between_holes(), grass = Meadow(), rng = random.new(1), cover = Cover()
+  cover.rocks = rocks
+  expect one.notice(bang, rocks) and one.errand is :dashing(refuge) and refuge.at.x == x
+
+  while one.hole_reached() is none and one.age < 60 {
+    one.swim(Reef(), edit grass, cover, edit rng)
+  }
+
+  expect one.body.is_within(0.4, floor.from_spot(spot(x, 2000)))
+}
+
+test "a fleeing fish chooses again as soon as rock is set or lifted" {
+  (one_side, both_sides) =
+    (rocks_at([spot(3000, 2000)]), rocks_at([spot(3000, 2000), spot(2600, 2000)]))
+  var one = between_holes()
+  expect one.notice(bang, Rocks())
+  one.heed(Rocks(), one_side)
+  expect one.errand is :dashing(refuge) and refuge.at.x == 2200
+  one.heed(one_side, both_sides)
+  expect one.errand is :stranded(_)
+  one.heed(both_sides, Rocks())
+  expect one.errand is :dashing(refuge) and refuge.at.x == 3300
+}
+
+test "a fish in a boulder's shadow doesn't bite, though its mouth is out of it" {
+  (y, eats) = each((1905, false), (1895, true))
+  var one = arriving(3), grass = lawn(50), rng = random.new(1), cover = Cover()
+  cover.rocks = rocks_at([spot(2100, y)])
+  one.body.heading = tau / 4
+  expect one.mind.dares(senses.patch_at(one.mouth(), grass, cover), cover.rocks)
+  one.swim(lone_head(), edit grass, cover, edit rng)
+  expect (one.eaten > 0) == eats
+}
+
+test "a fish that searches head on into a wall doesn't stay stuck there" {
+  var rng = random.new(each(1..=10)), grass = Meadow(), cover = Cover()
+  cover.rocks = rocks_at(wall_at(30).map(floor.to_spot))
+  var one = fish_at(vec2(28, 20.5), Mood { hunger: 500 })
+  for _ in 0..5 {
+    (start, age) = (one.body.at, one.age)
+    while one.body.is_within(1, start) {
+      one.swim(Reef(), edit grass, cover, edit rng)
+      expect one.age - age < 3 * body.ticks_per_second
+    }
+  }
 }

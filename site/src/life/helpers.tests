@@ -1,6 +1,6 @@
 import math { tau }
 import random { Rng }
-import shading { Vec2, direction }
+import shading { Vec2, direction, vec2 }
 import ../rules/meadow { Grams, Meadow, cell_count, tallest }
 import ../rules/mind { HoleId }
 import ./body { ticks_per_second }
@@ -59,4 +59,18 @@ pub fn lawn(height: Grams) -> Meadow {
 // A whole bite, such as a fish takes when it dares all of it.
 pub fn mow(edit grass: Meadow, at: Vec2) -> Size {
   pasture.crop(edit grass, at, pasture.cells_in_reach(at))
+}
+
+// Sets boulders as one piece of rock.
+pub fn lay(edit lagoon: Lagoon, places: [Vec2]) {
+  piece = lagoon.new_piece()
+  for at in places { lagoon.set_boulder(at, piece) }
+}
+
+// The places of a wall that runs from 14 m to 26 m down.
+pub fn wall_at(x: F32) -> List<Vec2> { List.filled_by(13, k => vec2(x, F32(14 + k))) }
+
+// The places of a closed ring, 4 m from its center.
+pub fn pen_round(center: Vec2) -> List<Vec2> {
+  List.filled_by(25, k => center + direction(F32(k) * tau / 25) * 4)
 }

@@ -2,19 +2,25 @@
 import random { Rng }
 import shading { Vec2 }
 import ../rules/meadow { Meadow }
+import ../rules/rock { Boulder, Rocks }
 import ./body { tick_seconds, ticks_per_second }
 import ./census { Census, ticks_per_census }
 import ./cover { Cover }
 import ./day
 import ./fish { Fish, are_exposed, are_sensible }
+import ./floor
 import ./layouts { Layout }
 import ./pasture
-import ./reef { Reef, Stage }
+import ./reef { Reef, Refusal, Stage, site_for }
 import ./senses { Alarm }
 import ./shark { Shark }
+import ./solid
 
 // How often the fish's memory of the shark is brought up to date.
 const ticks_per_memory = 6
+
+// The least distance between the middles of a boulder and a head, which keeps every hole open.
+const clearance: F32 = 3
 
 // `swimmers` are the fish in open water. The others are inside the reef's holes.
 pub type Lagoon {
@@ -25,6 +31,7 @@ pub type Lagoon {
   pub shark: Shark = Shark(),
   pub readonly ticks: Size = 0,
   census: Census = Census(),
+  next_piece: Size = 0,
   rng: Rng,
 }
   // A fish can hide only in a hole, where it takes up room.
@@ -53,12 +60,54 @@ pub fn Lagoon.settled(seed: Int) -> Lagoon {
   lagoon
 }
 
-pub fn Lagoon.plant(edit self, at: Vec2, stage: Stage) { @reef.plant(at, stage) }
+fn are_too_close(head: Vec2, boulder: Boulder) -> Bool {
+  (head - floor.from_spot(boulder.at)).length() < clearance
+}
+
+pub fn Lagoon.plant(edit self, at: Vec2, stage: Stage) {
+  claim if fails { identical(self, old self) }
+
+  if @cover.rocks.boulders.any(boulder => are_too_close(site_for(at), boulder)) {
+    fail Refusal.too_close_to_rock
+  }
+
+  @reef.plant(at, stage)
+}
 
 // `head` is a position in the reef's heads, here and in `lift`.
 pub fn Lagoon.enlarge(edit self, head: Int) { @reef.enlarge(head) }
 
 pub fn Lagoon.lift(edit self, head: Int) { @swimmers.append(@reef.lift(head)) }
+
+// A number for a lone boulder, or for all those of one ridge.
+pub fn Lagoon.new_piece(edit self) -> Size {
+  @next_piece += 1
+  @next_piece - 1
+}
+
+pub fn Lagoon.set_boulder(edit self, at: Vec2, piece: Size) {
+  claim if fails { identical(self, old self) }
+
+  // The half centimeter makes it the nearest spot.
+  boulder = Boulder { at: floor.to_spot(at + 0.005), piece }
+  var rocks = @cover.rocks
+  rocks.set(boulder) catch _ { fail Refusal.too_much_rock }
+  if @reef.heads.any(head => are_too_close(head.at, boulder)) { fail Refusal.too_close_to_coral }
+  @replace_rocks(rocks)
+}
+
+pub fn Lagoon.lift_rock(edit self, piece: Size) {
+  var rocks = @cover.rocks
+  rocks.lift(piece)
+  @replace_rocks(rocks)
+}
+
+fn Lagoon.replace_rocks(edit self, take rocks: Rocks) {
+  claim @swimmers.all(swimmer => not solid.is_in(@cover.rocks, swimmer.body.at))
+
+  for edit swimmer in @swimmers { swimmer.heed(@cover.rocks, rocks) }
+  @cover.rocks = rocks
+}
 
 // Only the coral changes, so the old halos grow over as the new ones open.
 pub fn Lagoon.arrange(edit self, layout: Layout) {
@@ -111,7 +160,7 @@ pub fn Lagoon.tick(edit self) {
   @swimmers.append(@reef.tick(threat, @cover.rocks))
   @spread_fear(threat)
   if @ticks % ticks_per_memory == 0 { @remember(threat) }
-  if @ticks % ticks_per_census == 0 { @census.hold(@reef, edit @swimmers, edit @rng) }
+  if @ticks % ticks_per_census == 0 { @census.hold(@reef, @cover.rocks, edit @swimmers, edit @rng) }
   @let_swim()
   @take_shelter()
 }

@@ -1,6 +1,6 @@
 import shading { direction, vec2 }
 import ../rules/mind { Mind }
-import ./helpers { all_fish, at_peace, halo_radius, height_around, run_for }
+import ./helpers { all_fish, at_peace, halo_radius, height_around, lay, pen_round, run_for }
 import ./reef { Refusal }
 
 const middle = vec2(26, 18)
@@ -183,7 +183,14 @@ test "as the shark roams and night falls, every bite lands where its fish dares 
   expect bites > 5000 and lagoon.cover.gloom == 1
 }
 
-type Meddling = plant(u8, u8) | enlarge(u8) | lift(u8) | lead(u8, u8) | let_go
+type Meddling =
+  | plant(u8, u8)
+  | enlarge(u8)
+  | lift(u8)
+  | lead(u8, u8)
+  | let_go
+  | wall(u8, u8, u8)
+  | lift_rock(u8)
 
 // Places are drawn from one corner of the lagoon and a little beyond it, so that things often meet.
 fn place_of(x: u8, y: u8) -> Vec2 { vec2(F32(x % 24), F32(y % 24)) - 2 }
@@ -191,12 +198,20 @@ fn place_of(x: u8, y: u8) -> Vec2 { vec2(F32(x % 24), F32(y % 24)) - 2 }
 fn meddle(edit lagoon: Lagoon, meddling: Meddling) {
   heads = lagoon.reef.heads.size
   match meddling {
-    :plant(x, y) => lagoon.plant(place_of(x, y), :small) catch :too_close {}
+    :plant(x, y) => lagoon.plant(place_of(x, y), :small) catch :too_close | :too_close_to_rock {}
     :enlarge(head) if heads > 0 => lagoon.enlarge(Int(head) % heads) catch :fully_grown {}
     :lift(head) if heads > 0 => lagoon.lift(Int(head) % heads)
     :enlarge(_) | :lift(_) => {}
     :lead(x, y) => lagoon.shark.lead(place_of(x, y))
     :let_go => lagoon.shark.let_go()
+    :wall(x, y, angle) => {
+      piece = lagoon.new_piece()
+      for k in -8..=8 {
+        at = place_of(x, y) + direction(F32(angle)) * F32(k)
+        lagoon.set_boulder(at, piece) catch :too_close_to_coral {}
+      }
+    }
+    :lift_rock(piece) => lagoon.lift_rock(piece % 3)
   }
 }
 
@@ -226,9 +241,15 @@ fn expect_sound(lagoon: Lagoon, before: Map<Size, Fish>, eaten_before: Int) {
   expect lagoon.swimmers.all(
     swimmer => swimmer.errand is not :hiding and swimmer.body.at.is_finite()
   )
+  for one in everyone {
+    from = before.get(one.id)?.body.at else one.body.at
+    expect solid.is_clear(lagoon.cover.rocks, from, one.body.at)
+  }
+
   for swimmer in lagoon.swimmers {
     if swimmer.errand is :dashing(refuge) {
       expect refuge.has_room and swimmer.mind.beliefs.has(refuge)
+      expect lagoon.cover.rocks.is_clear(floor.to_spot(swimmer.body.at), refuge.at)
     }
   }
 }
@@ -252,4 +273,54 @@ test "whatever the viewer does, no fish is lost or doubled, and all that's eaten
   }
 
   expect lagoon.grass.grown == lagoon.grass.standing() + lagoon.grass.eaten
+}
+
+// ## Rock
+
+const center = vec2(28, 20)
+
+test "rock and coral keep their middles 3 m apart" {
+  var lagoon = at_peace()
+  lagoon.plant(center, :small)
+  expect lagoon.set_boulder(vec2(30.9, 20), 0) fails Refusal.too_close_to_coral
+  expect lagoon.cover.rocks.boulders.is_empty()
+  lay(edit lagoon, [vec2(31.1, 20), vec2(25, 20), vec2(10, 10), vec2(3.5, 30)])
+
+  expect lagoon.plant(vec2(12.9, 10), :small) fails Refusal.too_close_to_rock
+
+  // A head that's planted at the very edge stands a meter in from it.
+  expect lagoon.plant(vec2(0, 30), :small) fails Refusal.too_close_to_rock
+  expect lagoon.reef.heads.size == 1
+  lagoon.plant(vec2(13.1, 10), :small)
+}
+
+test "no rock can reach a fish that's in a hole, or about to go in" {
+  var lagoon = Lagoon(1)
+  lagoon.plant(center, :large)
+  for slot in 0..9 {
+    expect (lagoon.reef.heads[0].mouth(slot) - center).length() + 0.5 < clearance - 1
+  }
+}
+
+test "a pen that's laid over fish loses none, and none crosses it as the shark comes and goes" {
+  set_time_limit(2m)
+  var lagoon = at_peace(each(1..=3))
+  lagoon.plant(center, :medium)
+  run_for(edit lagoon, 60)
+  (present, grass) = (roll_call(lagoon), copy lagoon.grass)
+  expect lagoon.swimmers.count(one => 3.2 < (one.body.at - center).length() < 4.8) > 5
+
+  lay(edit lagoon, pen_round(center))
+  expect roll_call(lagoon) == present and lagoon.grass == grass
+  for tick in 0..40 * ticks_per_second {
+    lagoon.shark.lead(center + direction(F32(tick / 60) * if tick < 600 { 1 } else { 3 }) * 7)
+    (before, eaten_before) = (Map.of(all_fish(lagoon), one => (one.id, one)), lagoon.grass.eaten)
+    expect before.all((_, one) => pen_round(center).all(at => not one.body.is_within(0.97, at)))
+    lagoon.tick()
+    expect_sound(lagoon, before, eaten_before)
+    for one in all_fish(lagoon) {
+      earlier = before.get(one.id) else continue
+      expect one.body.is_within(4, center) == earlier.body.is_within(4, center)
+    }
+  }
 }

@@ -43,7 +43,13 @@ fn Head.grow_to(edit self, stage: Stage) {
   }
 }
 
-pub type Refusal = too_close | too_many | fully_grown
+pub type Refusal =
+  | too_close
+  | too_many
+  | fully_grown
+  | too_close_to_rock
+  | too_close_to_coral
+  | too_much_rock
 
 pub type Reef { pub readonly heads: List<Head> = [], next_id: Size = 0 }
 
@@ -53,10 +59,13 @@ pub spec fn Reef.guest_count(self) -> Int {
   @heads.sum(head => head.holes.sum(hole => hole.guests.size))
 }
 
+// Where a head stands, if it's planted at this place.
+pub fn site_for(wanted: Vec2) -> Vec2 { floor.keep_inside(wanted, 1) }
+
 pub fn Reef.plant(edit self, wanted: Vec2, stage: Stage) {
   claim @guest_count() == (old self).guest_count()
 
-  at = floor.keep_inside(wanted, 1)
+  at = site_for(wanted)
   if @heads.size >= most_heads { fail Refusal.too_many }
   if @heads.any(head => (head.at - at).length() < spacing) { fail Refusal.too_close }
   var head = Head { id: @next_id, at }

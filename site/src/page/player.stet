@@ -9,6 +9,7 @@ import ../life/lagoon { Lagoon }
 import ../life/reef { Refusal, most_heads }
 import ../picture/painter
 import ../report { Report }
+import ../rules/rock { most_boulders }
 import ../toy { Input, Pace, SharkOutOfSight, Tool, Toy }
 
 // Figures that changed on every frame would be too quick to read.
@@ -90,5 +91,8 @@ fn excuse_for(refusal: Refusal) -> Text {
     :too_close => "That's too close to another coral head."
     :too_many => "The lagoon has room for {most_heads} heads. Lift one to plant another."
     :fully_grown => "That head is fully grown."
+    :too_close_to_rock => "That's too close to rock."
+    :too_close_to_coral => "Rock can't lie that close to a coral head."
+    :too_much_rock => "The lagoon has room for {most_boulders} boulders. Lift some to lay more."
   }
 }
