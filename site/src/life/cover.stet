@@ -1,5 +1,5 @@
-// The places where a hunter could lurk unseen: tall grass, murky water, the dark, and wherever it
-// was last seen.
+// The places where a hunter could lurk unseen: tall grass, murky water, the dark, beside rock, and
+// wherever it was last seen.
 import shading { Vec2, mix, smoothstep, vec2 }
 import ../rules/meadow { Meadow }
 import ../rules/mood { Level, utmost }
@@ -28,7 +28,8 @@ pub fn Cover.new() -> Cover { Cover { dread: List.filled(posts_across * posts_do
 
 // Mowing clears the view, so a halo's own edge makes the next mouthful a little safer.
 pub fn Cover.lurking_at(self, at: Vec2, grass: Meadow) -> Level {
-  to_level(@concealment_at(at, grass) + @dread_at(at))
+  without_rock = to_level(@concealment_at(at, grass) + @dread_at(at))
+  min(without_rock + @rocks.lurking_at(floor.to_spot(at)), utmost)
 }
 
 // How well a hunter that's really there is hidden, from 0 on bare sand to 1.

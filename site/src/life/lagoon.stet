@@ -154,7 +154,7 @@ pub fn Lagoon.tick(edit self) {
 
   @ticks += 1
   @cover.gloom = day.gloom_at(@ticks)
-  pasture.grow(edit @grass, @ticks)
+  pasture.grow(edit @grass, @ticks, @cover.rocks)
   @shark.tick(@reef, edit @rng)
   threat = senses.alarm_of(@shark.body, @grass, @cover)
   @swimmers.append(@reef.tick(threat, @cover.rocks))

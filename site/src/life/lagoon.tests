@@ -1,6 +1,9 @@
 import shading { direction, vec2 }
+import ../rules/meadow { cell_count }
 import ../rules/mind { Mind }
-import ./helpers { all_fish, at_peace, halo_radius, height_around, lay, pen_round, run_for }
+import ./helpers {
+  all_fish, at_peace, halo_radius, height_around, lay, pen_round, run_for, wall_at,
+}
 import ./reef { Refusal }
 
 const middle = vec2(26, 18)
@@ -323,4 +326,85 @@ test "a pen that's laid over fish loses none, and none crosses it as the shark c
       expect one.body.is_within(4, center) == earlier.body.is_within(4, center)
     }
   }
+}
+
+test "grass under rock is as it was when the rock is lifted" {
+  var lagoon = at_peace()
+  lagoon.plant(center, :medium)
+  run_for(edit lagoon, 60)
+  under = List
+    .filled_by(cell_count, cell => cell)
+    .filter(cell => pen_round(center).any(at => (pasture.center_of(cell) - at).length() < 0.985))
+  pressed = under.map(cell => lagoon.grass.cells[cell])
+  expect pressed.count(grams => 0 < grams < 250) > 100
+
+  lay(edit lagoon, pen_round(center))
+  run_for(edit lagoon, 60)
+  (present, grass) = (roll_call(lagoon), copy lagoon.grass)
+  lagoon.lift_rock(0)
+  expect roll_call(lagoon) == present and lagoon.grass == grass
+  expect under.map(cell => lagoon.grass.cells[cell]) == pressed
+}
+
+test "a wedge of grass stays standing behind a boulder, and is mown once that's lifted" {
+  set_time_limit(2m)
+  var lagoon = at_peace(each(1..=3))
+  (behind, opposite) = (vec2(32.5, 20), vec2(23.5, 20))
+  lagoon.plant(center, :large)
+  var bare = copy lagoon
+  run_for(edit bare, 90)
+  expect height_around(bare, behind, 0.2) < 0.2 and height_around(bare, opposite, 0.2) < 0.2
+
+  lay(edit lagoon, [vec2(31, 20)])
+  for _ in 0..90 * ticks_per_second {
+    lagoon.tick()
+    expect pasture.height_at(lagoon.grass, behind) == 1
+  }
+
+  expect height_around(lagoon, opposite, 0.2) < 0.2
+  lagoon.lift_rock(0)
+  run_for(edit lagoon, 90)
+  expect height_around(lagoon, behind, 0.2) < 0.2
+}
+
+test "a wall cuts a corridor, which grows over on both sides until the wall is lifted" {
+  set_time_limit(2m)
+  var lagoon = at_peace(each(1..=3))
+  for x in [F32(22), 34] { lagoon.plant(vec2(x, 20), :medium) }
+  corridor = [vec2(26.6, 20), vec2(29.4, 20), center]
+  run_for(edit lagoon, 90)
+  expect corridor.all(at => height_around(lagoon, at, 0.2) < 0.2)
+
+  lay(edit lagoon, wall_at(28))
+  for _ in 0..60 * ticks_per_second {
+    (before, eaten_before) = (Map.of(all_fish(lagoon), one => (one.id, one)), lagoon.grass.eaten)
+    lagoon.tick()
+    expect_sound(lagoon, before, eaten_before)
+  }
+
+  expect corridor[..2].all(at => height_around(lagoon, at, 0.2) > 0.9)
+  lagoon.lift_rock(0)
+  run_for(edit lagoon, 45)
+  expect corridor.all(at => height_around(lagoon, at, 0.2) < 0.2)
+}
+
+// How far across the mown ground ends, going this way along a row from the center's column.
+fn brink_of(lagoon: Lagoon, y: F32, way: F32) -> F32 {
+  var x = center.x
+  while height_around(lagoon, vec2(x, y), 0.2) < 0.5 { x += way * 0.05 }
+  x
+}
+
+test "a halo is flat beside a wall, and leaves a fringe of grass there" {
+  set_time_limit(2m)
+  var lagoon = at_peace(each(1..=3))
+  lagoon.plant(center, :medium)
+  lay(edit lagoon, wall_at(33))
+  run_for(edit lagoon, 90)
+  for y in 18..=22 {
+    expect 30.6 < brink_of(lagoon, F32(y), 1) < 31.2
+    expect height_around(lagoon, vec2(31.6, F32(y)), 0.2) == 1
+  }
+
+  expect 4.5 < center.x - brink_of(lagoon, 20, -1) < 5.5
 }

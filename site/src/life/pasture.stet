@@ -1,7 +1,9 @@
 // Lays the meadow's cells over the sea floor, and says how the grass grows and is cropped.
 import shading { Vec2, vec2 }
 import ../rules/meadow { Cell, Grams, Meadow, cell_count, columns, rows, tallest }
+import ../rules/rock { Rocks }
 import ./floor
+import ./solid
 
 const cells_per_meter: F32 = columns / floor.width
 
@@ -11,11 +13,21 @@ const ticks_per_growth = 30
 const bite_radius: F32 = 0.6
 const deepest_bite: F32 = 105
 
-// Stubble recovers slowly and long leaves quickly, which keeps a halo's edge sharp.
-pub fn grow(edit grass: Meadow, tick: Size) {
+// Whether each cell that's under rock holds the same grass in both meadows.
+pub spec fn is_same_under(rocks: Rocks, grass: Meadow, before: Meadow) -> Bool {
+  every cell in 0..cell_count {
+    grass.cells[cell] == before.cells[cell] or not solid.is_in(rocks, center_of(cell))
+  }
+}
+
+// Stubble recovers slowly and long leaves quickly, which keeps a halo's edge sharp. Grass that's
+// under rock stays as it is.
+pub fn grow(edit grass: Meadow, tick: Size, rocks: Rocks) {
   claim grass.eaten == old grass.eaten
+  claim is_same_under(rocks, grass, old grass)
 
   for cell in tick % ticks_per_growth..cell_count by ticks_per_growth {
+    if solid.is_in(rocks, center_of(cell)) { continue }
     grass.grow(cell, 3 + grass.cells[cell] / 28)
   }
 }

@@ -9,9 +9,9 @@ test "cropped grass is bare just where it was bitten, and grows back within a mi
   expect height_at(grass, at) == 0
   expect height_at(grass, vec2(21, 10)) == 1 and height_at(grass, vec2(10, 20)) == 1
 
-  for tick in 0..600 { grow(edit grass, tick) }
+  for tick in 0..600 { grow(edit grass, tick, Rocks()) }
   expect 0.2 < height_at(grass, at) < 0.4
-  for tick in 600..1800 { grow(edit grass, tick) }
+  for tick in 600..1800 { grow(edit grass, tick, Rocks()) }
   expect grass.standing() == Meadow().standing()
 }
 
