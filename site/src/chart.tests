@@ -1,4 +1,4 @@
-import ./life/helpers { at_peace, run_for }
+import ./life/helpers { at_peace, lay, run_for }
 
 fn Chart.at(self, x: Int, y: Int) -> F32 { @strains[y * 3 / 2 * columns + x * 3 / 2] }
 
@@ -52,4 +52,25 @@ test "a fish's own map opens no ground round the holes that it believes are full
   for cell, strain in Chart(lagoon, mind).strains {
     expect (chart.strains[cell] - strain).abs() < 0.01
   }
+}
+
+test "the map leaves out a boulder's shadow and its fringe, for any fish" {
+  var lagoon = at_peace()
+  lagoon.plant(vec2(28, 20), :large)
+  run_for(edit lagoon, 90)
+  hungry = Mind {
+    mood: Mood { hunger: 700 },
+    beliefs: senses.first_impressions(vec2(28, 20), lagoon.reef),
+  }
+
+  subject = each(none, some(hungry))
+  (behind, beside, opposite) = (vec2(32.5, 20), vec2(31.5, 21.5), vec2(23.5, 20))
+  expect [behind, beside, opposite].all(at => strain_at(at, lagoon, subject) < 1)
+
+  lay(edit lagoon, [vec2(31, 20)])
+  expect strain_at(behind, lagoon, subject) == worst_strain
+  expect strain_at(opposite, lagoon, subject)
+    < 1
+    < strain_at(beside, lagoon, subject)
+    < worst_strain
 }

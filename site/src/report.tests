@@ -1,6 +1,7 @@
 import random
 import shading { vec2 }
-import ./life/helpers { at_peace, fill, run_for }
+import ./life/fish { between_holes }
+import ./life/helpers { at_peace, fill, lay, run_for }
 import ./life/senses { Alarm }
 import ./rules/mind { HoleId }
 import ./rules/rock { Rocks }
@@ -44,4 +45,18 @@ test "with 221 places in the holes and 40 fish inside, there's room left for 181
 
   while Report.of(lagoon, none).hiding != 40 { lagoon.tick() }
   expect Report.of(lagoon, none).room_left == 181
+}
+
+test "a portrait gives the sprint to the nearest hole that rock doesn't hide, if there's any" {
+  var lagoon = at_peace()
+  in_the_open = Portrait.of(between_holes(), lagoon)
+  expect in_the_open.sprint == 500
+
+  lay(edit lagoon, [vec2(30, 20)])
+  by_rock = Portrait.of(between_holes(), lagoon)
+  expect by_rock.sprint == 600 and by_rock.range < in_the_open.range
+
+  lay(edit lagoon, [vec2(26, 20)])
+  walled_off = Portrait.of(between_holes(), lagoon)
+  expect walled_off.sprint is none and walled_off.holes_trusted == 2
 }

@@ -280,7 +280,7 @@ pub fn Fish.is_fleeing(self) -> Bool { @errand is :dashing(_) | :stranded(_) }
 // Returns whether the fish took fright.
 pub fn Fish.notice(edit self, alarm: Alarm, rocks: Rocks) -> Bool {
   // However hungry it is, it ignores only a faint fright, unless it's leaving the lagoon.
-  claim if alarm.fright_at(old @body.at) is some(fright) and fright >= least_fright {
+  claim if alarm.fright_at(old @body.at, rocks) is some(fright) and fright >= least_fright {
     result or @errand is :leaving(_)
   }
 
@@ -291,12 +291,12 @@ pub fn Fish.notice(edit self, alarm: Alarm, rocks: Rocks) -> Bool {
 
   claim if result { @is_fleeing() or @errand is :hiding } else { identical(self, old self) }
   claim if result {
-    alarm.fright_at(@body.at) is some(fright) and @mind.mood.scare >= fright
+    alarm.fright_at(@body.at, rocks) is some(fright) and @mind.mood.scare >= fright
   }
 
   claim if (old self).is_sensible(rocks) { @is_sensible(rocks) }
 
-  fright = alarm.fright_at(@body.at) else return false
+  fright = alarm.fright_at(@body.at, rocks) else return false
   if fright < least_fright or @errand is :leaving(_) { return false }
   if @errand is not :hiding and not @is_fleeing() {
     @bolted_at = @age

@@ -191,7 +191,10 @@ fn Lagoon.spread_fear(edit self, threat: Alarm) {
 
 fn Lagoon.remember(edit self, threat: Alarm) {
   var sighting: Vec2? = none
-  @each_fish(watcher => if threat.is_seen_from(watcher.body.at) { sighting = threat.at })
+  @each_fish(watcher => if threat.is_seen_from(watcher.body.at, @cover.rocks) {
+    sighting = threat.at
+  })
+
   @cover.remember(sighting, ticks_per_memory * tick_seconds)
 }
 

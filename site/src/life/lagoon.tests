@@ -1,6 +1,7 @@
 import shading { direction, vec2 }
 import ../rules/meadow { cell_count }
-import ../rules/mind { Mind }
+import ../rules/mind { HoleId, Mind }
+import ./body { Body }
 import ./helpers {
   all_fish, at_peace, halo_radius, height_around, lay, pen_round, run_for, wall_at,
 }
@@ -407,4 +408,59 @@ test "a halo is flat beside a wall, and leaves a fringe of grass there" {
   }
 
   expect 4.5 < center.x - brink_of(lagoon, 20, -1) < 5.5
+}
+
+// A lagoon with no coral, and a calm fish at each of these places.
+fn with_fish_at(places: [Vec2]) -> Lagoon {
+  var lagoon = at_peace()
+  for id, at in places {
+    lagoon.swimmers.push(Fish(id, :convict, at, edit lagoon.rng))
+  }
+
+  lagoon
+}
+
+// The shark's head is 80 cm ahead of its middle, at (32, 20).
+fn ambush_in(lagoon: Lagoon) -> Alarm {
+  senses.alarm_of(Body { at: vec2(31.2, 20), heading: 0 }, lagoon.grass, lagoon.cover)
+}
+
+test "a fish neither fears nor remembers a shark that's behind rock, or over it" {
+  (boulder, is_seen) = each(
+    (vec2(30, 20), false),
+    (vec2(32.9, 20), false),
+    (vec2(30, 21.1), true),
+    (vec2(33.1, 20), true),
+  )
+  var lagoon = with_fish_at([center])
+  lay(edit lagoon, [boulder])
+  before = lagoon.cover.lurking_at(vec2(32, 16.5), lagoon.grass)
+  lagoon.spread_fear(ambush_in(lagoon))
+  lagoon.remember(ambush_in(lagoon))
+  expect lagoon.swimmers[0].is_fleeing() == is_seen
+  expect (lagoon.cover.lurking_at(vec2(32, 16.5), lagoon.grass) > before) == is_seen
+}
+
+test "a fish in a hole can't see the shark through rock either" {
+  is_walled = each(true, false)
+  var lagoon = at_peace()
+  lagoon.plant(center, :small)
+  if is_walled { lay(edit lagoon, wall_at(31)) }
+  _ = lagoon.reef.admit(HoleId { head: 0, slot: 0 }, Fish(0, :convict, center, edit lagoon.rng))
+  lagoon.shark.lead(vec2(33, 20))
+  while not lagoon.shark.body.is_within(0.3, vec2(33, 20)) {
+    lagoon.shark.tick(lagoon.reef, edit lagoon.rng)
+  }
+
+  lagoon.tick()
+  expect (lagoon.reef.heads[0].holes[0].guests[0].mind.mood.scare == 0) == is_walled
+}
+
+test "a panic doesn't spread through rock" {
+  is_walled = each(true, false)
+  var lagoon = with_fish_at([center, center + vec2(2.2, 0)])
+  if is_walled { lay(edit lagoon, wall_at(29.1)) }
+  lagoon.spread_fear(Alarm { at: center - vec2(0, 0.1), radius: 1, fright: 1000 })
+  run_for(edit lagoon, 1)
+  expect lagoon.swimmers.count(one => one.mind.mood.scare > 0) == if is_walled { 1 } else { 2 }
 }

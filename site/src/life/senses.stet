@@ -4,11 +4,13 @@ import shading { Vec2, direction }
 import ../rules/meadow { Meadow }
 import ../rules/mind { Belief, HoleId, Patch }
 import ../rules/mood { Level, utmost }
+import ../rules/rock { Rocks }
 import ./body { Body }
 import ./cover { Cover, to_level }
 import ./floor
 import ./pasture
 import ./reef { Reef }
+import ./solid
 
 // A fish sees a coral head from far away, but has to be close to see into a hole.
 pub const sight: F32 = 12
@@ -84,12 +86,17 @@ pub fn alarm_of(shark: Body, grass: Meadow, cover: Cover) -> Alarm {
   Alarm { at: head, radius, fright: utmost }
 }
 
-// How much it frightens a fish at this place, if it's noticed there at all.
-pub fn Alarm.fright_at(self, place: Vec2) -> Level? {
+// How much it frightens a fish at this place, if it's noticed there at all. No line to a place
+// that's over rock is clear, so the shark is hidden there.
+pub fn Alarm.fright_at(self, place: Vec2, rocks: Rocks) -> Level? {
+  claim result is none or solid.is_clear(rocks, place, @at)
+
   nearness = 1 - (place - @at).length_squared() / (@radius * @radius)
-  if nearness <= 0 { return none }
+  if nearness <= 0 or not solid.is_clear(rocks, place, @at) { return none }
   to_level(F32(@fright) / utmost * (0.55 + nearness * 0.45))
 }
 
 // A fish can watch something from well beyond the distance at which it takes fright.
-pub fn Alarm.is_seen_from(self, place: Vec2) -> Bool { (place - @at).length() < @radius * 1.8 }
+pub fn Alarm.is_seen_from(self, place: Vec2, rocks: Rocks) -> Bool {
+  (place - @at).length() < @radius * 1.8 and solid.is_clear(rocks, place, @at)
+}

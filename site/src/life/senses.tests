@@ -38,15 +38,15 @@ test "a full hole isn't taken for the same hole of another head" {
 test "the shark gets closer unseen in the channel than on the flats" {
   on_flats = alarm_of(Body { at: vec2(20, 10), heading: 0 }, Meadow(), Cover())
   in_channel = alarm_of(Body { at: vec2(54, 28), heading: 0 }, Meadow(), Cover())
-  expect on_flats.fright_at(on_flats.at + vec2(4, 0)) is not none
-  expect in_channel.fright_at(in_channel.at + vec2(4, 0)) is none
+  expect on_flats.fright_at(on_flats.at + vec2(4, 0), Rocks()) is not none
+  expect in_channel.fright_at(in_channel.at + vec2(4, 0), Rocks()) is none
 }
 
 test "the shark gets closer unseen in tall grass than over sand" {
   shark = Body { at: vec2(20, 10), heading: 0 }
   (over_sand, in_grass) = (alarm_of(shark, lawn(0), Cover()), alarm_of(shark, Meadow(), Cover()))
-  expect over_sand.fright_at(over_sand.at + vec2(6, 0)) is not none
-  expect in_grass.fright_at(in_grass.at + vec2(6, 0)) is none
+  expect over_sand.fright_at(over_sand.at + vec2(6, 0), Rocks()) is not none
+  expect in_grass.fright_at(in_grass.at + vec2(6, 0), Rocks()) is none
 }
 
 test "a patch offers the grass that's on it, and has all the cover that's round it" {
