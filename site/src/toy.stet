@@ -1,14 +1,15 @@
 // The lagoon in the viewer's hands: what each touch does to it, and how its time passes.
-import shading { Vec2 }
+import shading { Vec2, saturate }
 import ./chart { Chart }
 import ./life/body { tick_seconds }
 import ./life/fish { Fish }
 import ./life/lagoon { Lagoon }
 import ./life/layouts { Layout }
+import ./life/ridge { Ridge, boulder_spacing }
 import ./picture/lens { Lens }
 
-// What a tap does. A drag steers the shark whichever is chosen.
-pub type Tool = plant | lift | watch
+// What a tap does. A drag leads the shark, except that with `rock` it lays a ridge.
+pub type Tool = plant | lift | watch | rock
 
 pub table Pace | speed: F32 {
   paused       | 0
@@ -21,8 +22,12 @@ pub type Input =
   | tap(Tool, Vec2)
   | drag(Vec2)
   | let_go
+  | start_ridge(Vec2)
+  | extend_ridge(Vec2)
+  | end_ridge
+  | take_back_ridge
   | steer(Vec2)
-  | toggle_route
+  | toggle_route(Tool)
   | tap_shark(Tool)
   | set_free
   | send_away
@@ -42,6 +47,7 @@ pub type Toy {
   pub readonly chart: Chart? = none,
   pub readonly shows_map: Bool = false,
   watched_id: Size? = none,
+  ridge: Ridge? = none,  // The one that's being drawn.
   pub readonly splash: Splash = Splash {},
   // The seconds that the waves have rolled for. They ignore a time-lapse.
   pub readonly time: F64 = 0,
@@ -55,15 +61,20 @@ pub fn Toy.apply(edit self, input: Input) {
     :tap(tool, point) => @tap(tool, @lens.place_under(point))
     :drag(point) => @lagoon.shark.lead(@lens.place_under(point))
     :let_go => @lagoon.shark.let_go()
-    :steer(way) => @lagoon.shark.steer(@lens.turn(way))
-    :toggle_route => @lagoon.shark.toggle_route()
-    :tap_shark(tool) => {
-      if not @lens.shows(@lagoon.shark.body.at) { fail SharkOutOfSight {} }
-      @tap(tool, @lagoon.shark.body.at)
-    }
+    :start_ridge(point) => @start_ridge(@lens.place_under(point))
+    // A drag goes on outside the window, but its ridge stays in view.
+    :extend_ridge(point) => @extend_ridge(@lens.place_under(point.map(saturate)))
+    :end_ridge => @ridge = none
+    :take_back_ridge => if @ridge.take() is some(drawn) { @lagoon.lift_rock(drawn.piece) }
+    :steer(way) => @steer(@lens.turn(way))
+    :toggle_route(tool) => @toggle_route(tool)
+    :tap_shark(tool) => @tap(tool, @shark_in_view())
     :set_free => @lagoon.shark.set_free()
     :send_away => @lagoon.shark.send_away()
-    :arrange(layout) => @lagoon.arrange(layout)
+    :arrange(layout) => {
+      @ridge = none
+      @lagoon.arrange(layout)
+    }
     :stop_watching => @watch(none)
     :pinch(point, shift, scale) => @lens.pinch(point, shift, scale)
   }
@@ -73,12 +84,46 @@ fn Toy.tap(edit self, tool: Tool, at: Vec2) {
   match (tool, @lagoon.reef.head_at(at)) {
     (:plant, none) => @lagoon.plant(at, :small)
     (:plant, some(head)) => @lagoon.enlarge(head)
-    (:lift, some(head)) => @lagoon.lift(head)
-    (:lift, none) => return
+    // A tap that's right on rock lifts that, and one that's a fingertip off goes to coral first.
+    (:lift, some(head)) if @lagoon.rock_near(at, 1) is none => @lagoon.lift(head)
+    (:lift, _) => @lagoon.lift_rock(@lagoon.rock_near(at, 1.7) else return)
+    (:rock, _) => @lagoon.set_boulder(at, @lagoon.new_piece())
     (:watch, _) => return @watch(@lagoon.fish_near(at, 4))
   }
 
   @splash = Splash { at, time: F32(@time) }
+}
+
+fn Toy.shark_in_view(self) -> Vec2 {
+  if not @lens.shows(@lagoon.shark.body.at) { fail SharkOutOfSight {} }
+  @lagoon.shark.body.at
+}
+
+fn Toy.start_ridge(edit self, at: Vec2) {
+  @ridge = Ridge(@lagoon.new_piece(), at)
+  @extend_ridge(at)
+}
+
+fn Toy.extend_ridge(edit self, to: Vec2) {
+  if edit @ridge is some(drawn) { drawn.extend(to, edit @lagoon) }
+}
+
+// Ends the ridge or the route that the keys are drawing, or else starts the one that suits the
+// tool.
+fn Toy.toggle_route(edit self, tool: Tool) {
+  if @ridge is not none {
+    @ridge = none
+  } else if tool == :rock and @lagoon.shark.orders != :follow {
+    @start_ridge(@shark_in_view())
+  } else {
+    @lagoon.shark.toggle_route()
+  }
+}
+
+fn Toy.steer(edit self, way: Vec2) {
+  tip = @ridge?.tip else return @lagoon.shark.steer(way)
+  to = tip + way * boulder_spacing
+  if @lens.shows(to) { @extend_ridge(to) }
 }
 
 // The chart starts afresh, since the last one was of another fish's fears.

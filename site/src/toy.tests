@@ -94,3 +94,69 @@ test "in any window, a tap where the shark is plants there just if that place is
     expect toy.lagoon.reef.heads.is_empty()
   }
 }
+
+fn point_of(x: F32, y: F32) -> Vec2 { vec2(x, y) / floor.size }
+
+fn Toy.boulder_count(self) -> Size { @lagoon.cover.rocks.boulders.size }
+
+test "a tap lifts a lone boulder, or all that one drag laid, though they touch" {
+  var toy = Toy(Lagoon(1))
+  toy.apply(:tap(:rock, point_of(29.5, 20)))
+  for input in [Input.start_ridge(point_of(28, 14)), :extend_ridge(point_of(28, 26)), :end_ridge] {
+    toy.apply(input)
+  }
+
+  toy.apply(:tap(:rock, point_of(28, 27)))
+  expect toy.boulder_count() == 15 and toy.lagoon.shark == Lagoon(1).shark
+  for (x, y, left) in [(F32(26), F32(20), 15), (28, 16, 2), (29.5, 21.5, 1), (28, 27, 0)] {
+    toy.apply(:tap(:lift, point_of(x, y)))
+    expect toy.boulder_count() == left
+  }
+}
+
+test "between a head and a boulder, a tap lifts the one that it's on" {
+  (x, heads, boulders) = each((F32(29.7), 0, 1), (F32(30.2), 1, 0))
+  var toy = Toy(Lagoon(1))
+  toy.lagoon.plant(vec2(28, 20), :large)
+  toy.apply(:tap(:rock, point_of(31, 20)))
+  toy.apply(:tap(:lift, point_of(x, 20)))
+  expect (toy.lagoon.reef.heads.size, toy.boulder_count()) == (heads, boulders)
+}
+
+test "the lagoon takes only so many boulders" {
+  var toy = Toy(Lagoon(1))
+  for k in 0..200 {
+    toy.apply(:tap(:rock, point_of(F32(k % 20 * 3), F32(k / 20 * 3))))
+  }
+
+  expect toy.apply(:tap(:rock, point_of(30, 35))) fails Refusal.too_much_rock
+  expect toy.boulder_count() == 200
+}
+
+test "the keys draw a ridge from the shark to the edge of the view, and leave its orders alone" {
+  var toy = Toy(Lagoon(1))
+  toy.apply(:toggle_route(:rock))
+  for _ in 0..30 { toy.apply(:steer(vec2(0, -1))) }
+  expect toy.boulder_count() == 20 and toy.lagoon.shark == Lagoon(1).shark
+
+  // Once it has ended, the arrows steer the shark again.
+  toy.apply(each(Input.toggle_route(:rock), :end_ridge, :arrange(:lattice)))
+  toy.apply(:steer(vec2(1, 0)))
+  expect toy.lagoon.shark.orders == :patrol
+}
+
+test "the keys start no ridge out of sight, or before the shark's route has been ended" {
+  var toy = Toy(at_peace())
+  expect toy.apply(:toggle_route(:rock)) fails SharkOutOfSight {}
+  toy.apply(:toggle_route(:plant))
+  toy.apply(:toggle_route(:rock))
+  expect toy.boulder_count() == 0 and toy.lagoon.shark.orders == :patrol
+}
+
+test "a drag that leaves the window lays no rock out of sight" {
+  var toy = Toy(Lagoon(1))
+  toy.apply(:pinch(vec2(0.5, 0.5), Vec2.zero(), 2))
+  toy.apply(:start_ridge(vec2(0.5, 0.5)))
+  toy.apply(:extend_ridge(vec2(0.5, 3)))
+  expect toy.boulder_count() == 11
+}

@@ -96,6 +96,12 @@ pub fn Lagoon.set_boulder(edit self, at: Vec2, piece: Size) {
   @replace_rocks(rocks)
 }
 
+// The piece of rock that has the nearest boulder to a place, unless no middle is within `reach`.
+pub fn Lagoon.rock_near(self, at: Vec2, reach: F32) -> Size? {
+  nearest = try @cover.rocks.boulders.min_by(boulder => floor.to_spot(at).distance_to(boulder.at))
+  if (floor.from_spot(nearest.at) - at).length() < reach { nearest.piece } else { none }
+}
+
 pub fn Lagoon.lift_rock(edit self, piece: Size) {
   var rocks = @cover.rocks
   rocks.lift(piece)

@@ -45,7 +45,7 @@ pub fn run(command: Command) {
     :swim_right => player.send(:steer(vec2(1, 0)))
     :swim_up => player.send(:steer(vec2(0, -1)))
     :swim_down => player.send(:steer(vec2(0, 1)))
-    :route => player.send(:toggle_route)
+    :route => player.send(:toggle_route(player.tool))
     :tap_shark => player.send(:tap_shark(player.tool))
     :zoom_in => zoom(zoom_step)
     :zoom_out => zoom(1 / zoom_step)

@@ -87,7 +87,9 @@ test "the keys draw a route with a corner in it" {
 fn keys_for(input: Input) -> List<Text> {
   match input {
     :tap(_, _) | :tap_shark(_) => ["t"]
-    :drag(_) | :let_go | :toggle_route => ["d", "left", "right", "up", "down"]
+    :drag(_) | :let_go | :toggle_route(_) => ["d", "left", "right", "up", "down"]
+    :start_ridge(_) | :extend_ridge(_) | :end_ridge => ["d", "left", "right", "up", "down"]
+    :take_back_ridge => []  // Only a finger can start one by mistake.
     :steer(_) => ["left", "right", "up", "down"]
     :pinch(_, _, _) => ["i", "o", "shift+left", "shift+right", "shift+up", "shift+down"]
     :set_free => ["r"]

@@ -12,6 +12,7 @@ table hint_for(tool: Tool) -> Str {
   :plant => "Tap to plant a coral head, and again to grow it."
   :lift  => "Tap a coral head to lift it out."
   :watch => "Tap a fish to see what it's thinking."
+  :rock  => "Tap to set a boulder."
 }
 
 pub view Heading() {
