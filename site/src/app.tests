@@ -2,7 +2,7 @@ import test_tabs { css, open_blank_tab, open_tab, wait }
 import ./page/helpers {
   capacity, color_at, count_around, count_differences, greens_below, count_on_ring, find_right_of,
   is_blue_tang, is_coral, is_deep_water, is_gold, is_hole, is_white, is_grass, is_sand, is_shadow,
-  is_tinted, open_lagoon, point_at, tally, tap_at, watch_for, watched_range,
+  is_stone, is_tinted, open_lagoon, point_at, tally, tap_at, watch_for, watched_range,
 }
 
 with test_tabs
@@ -242,6 +242,27 @@ test "the menu rearranges the coral" {
   watch_for(tab, 1s)
   expect count_around(tab, 5.5, 9.4, 0.3, is_coral) >= 8
   expect count_around(tab, 22, 28, 0.45, is_sand) >= 12
+}
+
+test "the rock garden's ridges show as unbroken stone, by day and by night, until they're replaced" {
+  set_time_limit(8m)
+  tab = open_lagoon()
+  tab.click("Send the shark away")
+  tab.click("Rearrange the coral")
+  tab.click("Rock garden")
+  watch_for(tab, 100ms)
+  expect find_right_of(tab, 30, 33.5, is_stone).size == 60
+  expect find_right_of(tab, 30, 35, is_stone).is_empty()
+
+  tab.click("Time-lapse")
+  watch_for(tab, 36s)
+  expect find_right_of(tab, 30, 33.5, color => color.r > 30 and color.b > color.g).size == 60
+  expect find_right_of(tab, 30, 35, color => color.r > 30 and color.b > color.g).is_empty()
+
+  tab.click("Rearrange the coral")
+  tab.click("Open meadow")
+  watch_for(tab, 100ms)
+  expect find_right_of(tab, 30, 33.5, color => color.r > 30 and color.b > color.g).is_empty()
 }
 
 test "night falls, and the coral glows in it" {

@@ -115,11 +115,19 @@ fn Lagoon.replace_rocks(edit self, take rocks: Rocks) {
   @cover.rocks = rocks
 }
 
-// Only the coral changes, so the old halos grow over as the new ones open.
+// Only the coral and the rock change, so the old halos grow over as the new ones open.
 pub fn Lagoon.arrange(edit self, layout: Layout) {
   while not @reef.heads.is_empty() { @lift(0) }
+  @replace_rocks(Rocks())
   for planting in layout.plantings() {
     @plant(planting.at, planting.stage) catch _ { panic("a layout's heads all fit") }
+  }
+
+  for places in layout.rocks() {
+    piece = @new_piece()
+    for at in places {
+      @set_boulder(at, piece) catch _ { panic("a layout's boulders all fit") }
+    }
   }
 }
 

@@ -1,4 +1,4 @@
-// Arrangements of coral heads to start from.
+// Arrangements of coral heads and rock to start from.
 import math { tau }
 import shading { Vec2, direction, vec2 }
 import ./reef { Stage }
@@ -8,6 +8,7 @@ pub table Layout | title: Str {
   necklace       | "Necklace"
   lattice        | "Lattice"
   serpent        | "Serpent"
+  rock_garden    | "Rock garden"
   open_meadow    | "Open meadow"
 }
 
@@ -19,8 +20,14 @@ pub fn Layout.plantings(self) -> List<Planting> {
     :necklace => necklace()
     :lattice => lattice()
     :serpent => serpent()
+    :rock_garden => garden_heads()
     :open_meadow => []
   }
+}
+
+// The middles of the boulders in each piece of rock.
+pub fn Layout.rocks(self) -> List<List<Vec2>> {
+  if self == :rock_garden { garden_rocks() } else { [] }
 }
 
 // It has some of everything: lone halos, merged ones, corridors, and one that the channel stunts.
@@ -64,3 +71,31 @@ fn serpent() -> List<Planting> {
   ]
   places.map(at => Planting { at, stage: :small })
 }
+
+// The rock garden has a star between five boulders, a crescent round a curved ridge, and a square
+// in a pen.
+const star = vec2(31, 9)
+const crescent = vec2(17, 18.5)
+const square = vec2(36.5, 26.5)
+
+fn garden_heads() -> List<Planting> {
+  places = arc(crescent, 7.3, 5, 3.7) + List.filled_by(4, k => square + turned(vec2(2, 2), k))
+  places.map(at => Planting { at, stage: :small }) + [Planting { at: star, stage: :large }]
+}
+
+fn garden_rocks() -> List<List<Vec2>> {
+  pen = List.filled_by(56, k => square + turned(vec2(F32(k % 14) - 7, 7), k / 14))
+  var pieces: List<List<Vec2>> = [pen, arc(crescent + vec2(3, 0), 6, 17, 1)]
+  for k in 0..5 {
+    pieces.push([star + direction(F32(k) * tau / 5 + tau / 4) * 4.7])
+  }
+
+  pieces
+}
+
+// Places that are `step` apart, round the left side of a circle.
+fn arc(center: Vec2, radius: F32, count: Size, step: F32) -> List<Vec2> {
+  List.filled_by(count, k => center - direction(F32(k - count / 2) * step / radius) * radius)
+}
+
+fn turned(way: Vec2, quarters: Int) -> Vec2 { way.rotate(direction(F32(quarters) * tau / 4)) }

@@ -119,6 +119,11 @@ pub fn is_sand(color: TestColor) -> Bool { color.r > 120 and color.g > 180 and c
 
 pub fn is_coral(color: TestColor) -> Bool { Int(color.r) > Int(color.g) + 10 }
 
+// Stone is grayer than grass or water, and darker than sand.
+pub fn is_stone(color: TestColor) -> Bool {
+  color.r < color.g < 200 and color.r * 10 > color.g * 6 and color.b * 10 > color.g * 8
+}
+
 // No coral, sand or water is as blue as a blue tang.
 pub fn is_blue_tang(color: TestColor) -> Bool {
   color.r < 90 and color.b > 150 and Int(color.b) > Int(color.g) + 35

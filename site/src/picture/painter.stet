@@ -12,6 +12,7 @@ import ./marks
 import ./scene { Scene }
 import ./school
 import ./seabed
+import ./stone
 import ./water
 
 const low_sun = rgb(2.1, 0.98, 0.68)
@@ -22,12 +23,14 @@ pub fn paint(canvas: HTMLCanvasElement, toy: Toy) {
   (width, height) = (max(frame.width, frame.height), min(frame.width, frame.height))
   scene = scene_of(toy, width)
   survey = ground.survey_of(edit frame, toy.lagoon.grass)
+  outcrops = stone.survey_of(edit frame, toy.lagoon.cover.rocks)
   below = frame.render_to_texture(width, height, transparent, (edit pass) => {
     pass.camera = scene.camera
     seabed.draw(edit pass, scene, survey)
     blades.draw(edit pass, scene, survey)
     coral.draw(edit pass, scene, toy.lagoon.reef)
     school.draw(edit pass, scene, toy.lagoon)
+    if outcrops is some(shape) { stone.draw(edit pass, scene, shape) }
   })
 
   overlay = frame.render_to_texture(width, height, transparent, (edit pass) => {
