@@ -73,7 +73,10 @@ fn strain_of(mind: Mind, at: Vec2, lagoon: Lagoon) -> F32 {
 
   exposure =
     exposure_at(mind.beliefs, floor.to_spot(at), lagoon.cover.rocks) else return worst_strain
-  share_of(exposure, mind.mood.range(lagoon.cover.lurking_at(at, lagoon.grass)))
+  share_of(
+    exposure,
+    mind.range_at(senses.patch_at(at, lagoon.grass, lagoon.cover), lagoon.cover.rocks),
+  )
 }
 
 fn share_of(exposure: Size, range: Range) -> F32 {

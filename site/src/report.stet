@@ -69,7 +69,7 @@ fn Portrait.of(subject: Fish, lagoon: Lagoon) -> Portrait {
     species: subject.species,
     doing: describe(subject.errand),
     mood: mind.mood,
-    range: mind.mood.range(lagoon.cover.lurking_at(at, lagoon.grass)),
+    range: mind.range_at(senses.patch_at(at, lagoon.grass, lagoon.cover), lagoon.cover.rocks),
     sprint: subject.refuge(lagoon.cover.rocks)
       .map(refuge => floor.to_spot(at).distance_to(refuge.at)),
     holes_known: mind.beliefs.size,

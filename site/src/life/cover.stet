@@ -26,10 +26,10 @@ pub type Cover { dread: List<F32>, pub gloom: F32 = 0, pub rocks: Rocks = Rocks(
 
 pub fn Cover.new() -> Cover { Cover { dread: List.filled(posts_across * posts_down, 0) } }
 
-// Mowing clears the view, so a halo's own edge makes the next mouthful a little safer.
+// Mowing clears the view, so a halo's own edge makes the next mouthful a little safer. This leaves
+// out the rocks, which a fish's mind weighs for itself.
 pub fn Cover.lurking_at(self, at: Vec2, grass: Meadow) -> Level {
-  without_rock = to_level(@concealment_at(at, grass) + @dread_at(at))
-  min(without_rock + @rocks.lurking_at(floor.to_spot(at)), utmost)
+  to_level(@concealment_at(at, grass) + @dread_at(at))
 }
 
 // How well a hunter that's really there is hidden, from 0 on bare sand to 1.

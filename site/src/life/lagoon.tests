@@ -403,7 +403,7 @@ test "a halo is flat beside a wall, and leaves a fringe of grass there" {
   lay(edit lagoon, wall_at(33))
   run_for(edit lagoon, 90)
   for y in 18..=22 {
-    expect 30.6 < brink_of(lagoon, F32(y), 1) < 31.2
+    expect 30.5 < brink_of(lagoon, F32(y), 1) < 31
     expect height_around(lagoon, vec2(31.6, F32(y)), 0.2) == 1
   }
 
@@ -463,4 +463,14 @@ test "a panic doesn't spread through rock" {
   lagoon.spread_fear(Alarm { at: center - vec2(0, 0.1), radius: 1, fright: 1000 })
   run_for(edit lagoon, 1)
   expect lagoon.swimmers.count(one => one.mind.mood.scare > 0) == if is_walled { 1 } else { 2 }
+}
+
+test "a wall has a fringe even when it's as close to a head as it can be" {
+  var lagoon = at_peace()
+  lagoon.plant(center, each(Stage.small, :large))
+  lay(edit lagoon, wall_at(31))
+  run_for(edit lagoon, 90)
+  for y in 17..=23 {
+    expect pasture.height_at(lagoon.grass, vec2(29.9, F32(y))) == 1
+  }
 }

@@ -1,6 +1,6 @@
 // What a fish believes about the holes around it, and how it chooses where to graze. Nothing here
 // can see the real holes, so a fish can only act on its beliefs, which may be out of date.
-import ./mood { Level, Mood, utmost }
+import ./mood { Level, Mood, Range, beside_rock, utmost }
 import ./rock { Rocks }
 
 // A place on the sea floor, in centimeters.
@@ -135,11 +135,19 @@ spec fn along_corridor(at: Spot, near: Spot, far: Spot) -> Int {
   both_ways * 3 / 10 + max(both_ways - near.distance_to(far), 0) * 4
 }
 
+// The longest sprint home that this fish will risk from a patch.
+pub fn Mind.range_at(self, patch: Patch, rocks: Rocks) -> Range {
+  claim result <= @mood.range(patch.lurking)
+  claim if rocks.lurking_at(patch.at) == 0 { result == @mood.range(patch.lurking) }
+
+  beside_rock(@mood.range(patch.lurking), rocks.lurking_at(patch.at))
+}
+
 // What a patch is worth to this fish, or none if it doesn't dare to go there. A mouthful counts for
 // more when it's hungry, and the risk counts for more as the patch nears the end of its range.
 pub fn Mind.worth(self, patch: Patch, rocks: Rocks) -> Int? {
   exposure = try exposure_at(@beliefs, patch.at, rocks)
-  range = @mood.range(patch.lurking)
+  range = @range_at(patch, rocks)
   if exposure > range { return none }
   patch.mouthful * (@mood.hunger + 400) / utmost - 110 * exposure / range
 }
@@ -177,7 +185,7 @@ pub proof fn never_strays_from_refuge(mind: Mind, patch: Patch, rocks: Rocks) {
   claim if mind.dares(patch, rocks) {
     any belief in mind.beliefs {
       belief.is_refuge_from(patch.at, rocks)
-        and patch.at.distance_to(belief.at) * 3 / 5 <= mind.mood.range(patch.lurking)
+        and patch.at.distance_to(belief.at) * 3 / 5 <= mind.range_at(patch, rocks)
     }
   }
 }
@@ -186,7 +194,7 @@ pub proof fn never_strays_from_refuge(mind: Mind, patch: Patch, rocks: Rocks) {
 pub proof fn dares_all_within_range(mind: Mind, patch: Patch, belief: Belief, rocks: Rocks) {
   claim if mind.beliefs.has(belief)
       and belief.is_refuge_from(patch.at, rocks)
-      and patch.at.distance_to(belief.at) <= mind.mood.range(patch.lurking) {
+      and patch.at.distance_to(belief.at) <= mind.range_at(patch, rocks) {
     mind.dares(patch, rocks)
   }
 }
@@ -219,7 +227,7 @@ pub proof fn full_holes_count_for_nothing(mind: Mind, unaware: Mind, patch: Patc
 pub proof fn only_a_corridor_stretches_range(mind: Mind, patch: Patch, rocks: Rocks) {
   claim if mind.dares(patch, rocks)
       and refuge_from(mind.beliefs, patch.at, rocks) is some(near)
-      and patch.at.distance_to(near.at) > mind.mood.range(patch.lurking) {
+      and patch.at.distance_to(near.at) > mind.range_at(patch, rocks) {
     any far in mind.beliefs {
       far.is_refuge_from(patch.at, rocks)
         and (patch.at.distance_to(near.at) + patch.at.distance_to(far.at)) * 19

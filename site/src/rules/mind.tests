@@ -61,7 +61,7 @@ test "a narrow corridor opens between two refuges, if both have room" {
 
 test "a fish passes over a nearer hole that's behind rock, and dares nothing if they all are" {
   mind = Mind { mood: Mood { hunger: utmost }, beliefs: [hole_at(500), hole_at(-600)] }
-  (one_side, both_sides) = (rocks_at([spot(200, 0)]), rocks_at([spot(200, 0), spot(-200, 0)]))
+  (one_side, both_sides) = (rocks_at([spot(300, 0)]), rocks_at([spot(300, 0), spot(-300, 0)]))
   expect refuge_from(mind.beliefs, spot(0, 0), Rocks()) == hole_at(500)
   expect refuge_from(mind.beliefs, spot(0, 0), one_side) == hole_at(-600)
   expect refuge_from(mind.beliefs, spot(0, 0), both_sides) is none

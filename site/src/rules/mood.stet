@@ -18,6 +18,12 @@ pub fn Mood.range(self, lurking: Level) -> Range {
   shortest_range + lessened(lessened(appetite, lurking * 7 / 10), @scare * 8 / 10)
 }
 
+// What's left of a range where a hunter could lurk by rock. Unlike other cover, that can take
+// nearly all of it, so rock keeps a fringe of grass however near it is to home.
+pub fn beside_rock(range: Range, lurking: Level) -> Range {
+  shortest_range + lessened(range - shortest_range, lurking)
+}
+
 // Takes away this many thousandths of a length.
 fn lessened(length: Level, share: Level) -> Level {
   claim result <= length
