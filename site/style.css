@@ -75,7 +75,7 @@ dialog, [role=menu], .toast {
 .help h2 { font-size: 1.4rem; outline: none; }
 .help dl.shortcuts { display: grid; grid-template-columns: repeat(auto-fit, minmax(15rem, 1fr)); gap: 0 2rem; }
 
-@media (max-width: 820px) {
+@media (max-width: 900px) {
   .toolbar .word { display: none; }
 }
 
@@ -86,7 +86,7 @@ dialog, [role=menu], .toast {
   .heading p { font-size: 0.75rem; }
   .tally { gap: 0 8px; padding: 6px 10px; font-size: 0.66rem; }
   .toolbar [role=group] { gap: 0; padding: 0 2px; }
-  .toolbar .ghost { width: 8.8vw; min-width: 0; padding: 0; }
+  .toolbar .ghost { width: 8vw; min-width: 0; padding: 0; }
 }
 
 /* A low window has room above a fish's card for only the legend. */

@@ -154,8 +154,8 @@ test "the lift tool takes a head away" {
   set_time_limit(8m)
   tab = open_lagoon()
   room = capacity(tab)
-  tab.click("Lift coral")
-  expect tab.is_visible("Tap a coral head to lift it out.")
+  tab.click("Lift coral or rock")
+  expect tab.is_visible("Tap coral or rock to lift it out.")
   tap_at(tab, 22, 28)
   watch_for(tab, 100ms)
   expect 27 <= room - capacity(tab) <= 54
@@ -206,6 +206,27 @@ test "the fear map outlines a halo, and tints the meadow that no fish dares" {
   expect count_around(tab, 4, 4, 0.3, is_tinted) == 0
 }
 
+test "the gold line leaves out a boulder's shadow, and a walled-off fish has nowhere to sprint" {
+  set_time_limit(8m)
+  tab = open_lagoon()
+  for key in ["p", "4"] { tab.press(key) }
+  tap_at(tab, 14, 16.5)
+  tab.press("m")
+  watch_for(tab, 100ms)
+  expect find_right_of(tab, 12, 16.5, is_gold).max() is some(x) and x < 13
+
+  tab.press("3")
+  tap_at(tab, 11, 22)
+  wait(100ms)
+  expect tab.texts(css(".fish-card dd"))[3].ends_with(" m")
+  tab.press("4")
+  point_at(tab, 6, 19.6)
+  tab.pointer_down()
+  point_at(tab, 16, 19.6)
+  wait(100ms)
+  expect tab.texts(css(".fish-card dd"))[3] == "nowhere"
+}
+
 test "a watched fish shows its range and its holes, and its card follows it through a scare" {
   set_time_limit(8m)
   tab = open_lagoon()
@@ -237,7 +258,7 @@ test "a watched fish shows its range and its holes, and its card follows it thro
 test "the menu rearranges the coral" {
   set_time_limit(8m)
   tab = open_lagoon()
-  tab.click("Rearrange the coral")
+  tab.click("Rearrange the reefs")
   tab.click("Lattice")
   watch_for(tab, 1s)
   expect count_around(tab, 5.5, 9.4, 0.3, is_coral) >= 8
@@ -248,7 +269,7 @@ test "the rock garden's ridges show as unbroken stone, by day and by night, unti
   set_time_limit(8m)
   tab = open_lagoon()
   tab.click("Send the shark away")
-  tab.click("Rearrange the coral")
+  tab.click("Rearrange the reefs")
   tab.click("Rock garden")
   watch_for(tab, 100ms)
   expect find_right_of(tab, 30, 33.5, is_stone).size == 60
@@ -259,7 +280,7 @@ test "the rock garden's ridges show as unbroken stone, by day and by night, unti
   expect find_right_of(tab, 30, 33.5, color => color.r > 30 and color.b > color.g).size == 60
   expect find_right_of(tab, 30, 35, color => color.r > 30 and color.b > color.g).is_empty()
 
-  tab.click("Rearrange the coral")
+  tab.click("Rearrange the reefs")
   tab.click("Open meadow")
   watch_for(tab, 100ms)
   expect find_right_of(tab, 30, 33.5, color => color.r > 30 and color.b > color.g).is_empty()

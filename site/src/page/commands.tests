@@ -1,8 +1,8 @@
 import test_tabs { BrowserTab, css, wait }
 import ../toy { Input }
 import ./helpers {
-  capacity, count_around, count_on_ring, is_coral, is_on, is_route, is_shadow, open_lagoon,
-  watch_for,
+  capacity, count_around, count_on_ring, is_coral, is_on, is_route, is_shadow, is_stone,
+  open_lagoon, watch_for,
 }
 
 with test_tabs
@@ -81,6 +81,21 @@ test "the keys draw a route with a corner in it" {
   watch_for(tab, 100ms)
   expect count_around(tab, 33, 19.5, 0.1, is_route) > 0
   expect count_around(tab, 29.6, 23, 0.1, is_route) > 0
+}
+
+test "the keys set a boulder, and draw a ridge until another tool is chosen" {
+  set_time_limit(8m)
+  tab = open_lagoon()
+  for key in ["p", "4", "d", "up", "up", "up", "right", "right", "1", "left", "p"] {
+    tab.press(key)
+  }
+
+  wait(2s)
+  for key in ["4", "t", "a"] { tab.press(key) }
+  watch_for(tab, 5s)
+  expect count_around(tab, 41.6, 18, 0.15, is_stone) >= 20
+  expect count_around(tab, 43.5, 16.5, 0.15, is_stone) >= 20
+  expect count_on_ring(tab, 35, 19, 0.3, is_stone) >= 20
 }
 
 // A new kind of input doesn't compile until this says how it's given without a pointer.

@@ -119,9 +119,9 @@ pub fn is_sand(color: TestColor) -> Bool { color.r > 120 and color.g > 180 and c
 
 pub fn is_coral(color: TestColor) -> Bool { Int(color.r) > Int(color.g) + 10 }
 
-// Stone is grayer than grass or water, and darker than sand.
+// Stone is grayer than grass or water, even on its shaded side, and darker than sand.
 pub fn is_stone(color: TestColor) -> Bool {
-  color.r < color.g < 200 and color.r * 10 > color.g * 6 and color.b * 10 > color.g * 8
+  color.r < color.g < 200 and color.r * 20 > color.g * 9 and color.b * 10 > color.g * 8
 }
 
 // No coral, sand or water is as blue as a blue tang.

@@ -10,7 +10,7 @@ import ./player
 
 table hint_for(tool: Tool) -> Str {
   :plant => "Tap to plant a coral head, and again to grow it."
-  :lift  => "Tap a coral head to lift it out."
+  :lift  => "Tap coral or rock to lift it out."
   :watch => "Tap a fish to see what it's thinking."
   :rock  => "Tap to set a boulder."
 }
@@ -19,7 +19,9 @@ pub view Heading() {
   <header class="heading">
     <h1>"Circles in the Seagrass"</h1>
     <p>{hint_for(player.tool)}</p>
-    <p>"Drag to lead the shark."</p>
+    <p>
+      if player.tool == :rock { "Drag to lay a ridge." } else { "Drag to lead the shark." }
+    </p>
     if player.report?.portrait is not none {
       <p class="legend">"The gold line is as far as this fish dares to go just now."</p>
     } else if player.shows_map {
@@ -91,13 +93,19 @@ pub view Help() {
       "hunter could lurk: tall grass, murky water, the night, and wherever the shark was last "
       "seen. Nothing else draws the halos."
     </p>
+    <p>
+      "Rock is solid to fish, and blocks their sight. A hole counts only if the dash to it is clear, "
+      "so a wedge of grass stands behind each boulder. A hunter could lurk within 2 m of rock, so "
+      "halos stop short of it. The shark passes over it unseen."
+    </p>
     <ul>
       <li>"Plant two heads a little more than a halo apart, and a corridor opens between them."</li>
       <li>"Drag a route for the shark, or use D and the arrows. The grass closes in along it."</li>
       <li>
         "Lift one of two neighbors, and then scare the crowd. Some will find their hole full."
       </li>
-      <li>"Scroll or pinch to look closer."</li>
+      <li>"With Rock, tap to set a boulder. Drag to lay a ridge, or use D and the arrows."</li>
+      <li>"Scroll or pinch to look closer, and drag with the right button to pan."</li>
     </ul>
     <shortcuts.Sheet commands={commands.bindings}/>
     <button class="primary" on.click={commands.run(:help)}>"Back to the lagoon"</button>

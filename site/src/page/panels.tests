@@ -20,7 +20,7 @@ test "in a window of any usual size, every panel is in view and none covers anot
   tap_at(tab, 14, 16.5)
   for (width, height) in [
     (320, 480), (390, 660), (521, 400), (568, 280), (667, 320), (740, 360), (821, 340), (844, 390),
-    (1280, 720),
+    (901, 340), (1280, 720),
   ] {
     tab.resize(width, height)
     wait(100ms)

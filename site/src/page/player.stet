@@ -28,7 +28,10 @@ pub fn attach(canvas: HTMLCanvasElement) { @screen = canvas }
 
 pub fn send(input: Input) { @inputs.push(input) }
 
-pub fn choose(tool: Tool) { @tool = tool }
+pub fn choose(tool: Tool) {
+  if @tool == :rock and tool != :rock { send(:end_ridge) }
+  @tool = tool
+}
 
 pub fn toggle_map() { @shows_map = not @shows_map }
 

@@ -10,7 +10,7 @@ test "a layout that's chosen while the GPU is away is there when it comes back" 
   tab = open_lagoon()
   tab.lose_gpu(missing_for: 1s)
   wait(200ms)
-  tab.click("Rearrange the coral")
+  tab.click("Rearrange the reefs")
   tab.click("Open meadow")
   wait(3s)
   expect capacity(tab) == 0

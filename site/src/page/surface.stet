@@ -15,12 +15,12 @@ pub view Surface() {
     role="img"
     aria-label="A seagrass meadow from above, where fish mow pale halos round coral heads and a shark's shadow passes between them"
     on.mount={player.attach(element)}
-    on.pointerdown={@hand.press(event)}
+    on.pointerdown={send(@hand.press(event, player.tool))}
     on.pointermove={send(@hand.move(event))}
     on.pointerup={send(@hand.lift(event, player.tool))}
     on.pointercancel={
       @hand.pointers.cancel(event)
-      player.send(:let_go)
+      player.send(@hand.let_go())
     }
     on.contextmenu={event.prevent_default()}
     on.wheel.prevent={player.send(pinch(event, gestures.wheel(event, always_zooms: true)))}
@@ -33,28 +33,50 @@ fn send(inputs: [Input]) {
 
 // What moving the pointer does. Fingers never lift quite together, so a pinch goes on panning until
 // the last of them has.
-type Grip = lead | pan
+type Grip = lead | about_to_lay | lay | pan
 
 // Turns the pointer's events into the toy's input.
 type Hand { pointers: gestures.Pointers = gestures.Pointers.new(), grip: Grip = :lead }
 
-fn Hand.press(edit self, event: PointerEvent) {
-  if event.button != main_button and event.button != right_button { return }
+// Fingers never land quite together, so a second finger takes back the ridge that the first has
+// begun.
+fn Hand.press(edit self, event: PointerEvent, tool: Tool) -> List<Input> {
+  if event.button != main_button and event.button != right_button { return [] }
   @pointers.press(event)
-  @grip = if @pointers.count() > 1 or event.button == right_button { :pan } else { :lead }
+  is_pinch = @pointers.count() > 1
+  was_laying = is_pinch and @grip == :lay
+  @grip = if is_pinch or event.button == right_button {
+    :pan
+  } else if tool == :rock {
+    :about_to_lay
+  } else {
+    :lead
+  }
+
+  if was_laying { [:take_back_ridge] } else { [] }
 }
 
 fn Hand.move(edit self, event: PointerEvent) -> List<Input> {
   motion = @pointers.move(event) else return []
   match @grip {
     :lead => [:drag(share_of(event, motion.x, motion.y))]
+    :about_to_lay => {
+      @grip = :lay
+      start = share_of(event, motion.x - motion.dx, motion.y - motion.dy)
+      [:start_ridge(start), :extend_ridge(share_of(event, motion.x, motion.y))]
+    }
+    :lay => [:extend_ridge(share_of(event, motion.x, motion.y))]
     :pan => [pinch(event, motion)]
   }
 }
 
 fn Hand.lift(edit self, event: PointerEvent, tool: Tool) -> List<Input> {
   is_tap = @pointers.lift(event) and @grip != :pan
-  [if is_tap { :tap(tool, share_of(event, event.x, event.y)) } else { :let_go }]
+  [if is_tap { :tap(tool, share_of(event, event.x, event.y)) } else { @let_go() }]
+}
+
+fn Hand.let_go(self) -> Input {
+  if @grip == :lay { :end_ridge } else { :let_go }
 }
 
 fn pinch(event: PointerEvent, motion: gestures.Motion) -> Input {

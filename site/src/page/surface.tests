@@ -1,6 +1,8 @@
 import random { Rng }
 import test_tabs { BrowserTab, css, wait }
-import ./helpers { capacity, count_around, is_on, is_route, open_lagoon, watch_for }
+import ./helpers {
+  capacity, count_around, is_on, is_route, is_stone, open_lagoon, point_at, tap_at, watch_for,
+}
 
 with test_tabs
 
@@ -73,7 +75,7 @@ fn mouse_at(x: F64, y: F64, button: Int) -> PointerEvent {
 // right. A test's tab can drag only with the main button, so this goes round it.
 fn drag_with(button: Int, tool: Tool, pixels: F64) -> List<Input> {
   var hand = Hand {}
-  hand.press(mouse_at(320, 200, button))
+  expect hand.press(mouse_at(320, 200, button), tool).is_empty()
   hand.move(mouse_at(320 + pixels, 200, -1)) + hand.lift(mouse_at(320 + pixels, 200, button), tool)
 }
 
@@ -82,4 +84,64 @@ test "the right button pans with any tool, and never taps" (tool: Tool) {
   expect drag_with(2, tool, 0) == [:let_go]
   expect drag_with(1, tool, 160) == [:let_go]
   expect drag_with(0, tool, 0) == [:tap(tool, vec2(0.5, 0.5))]
+}
+
+test "with Rock, a drag lays a ridge from where it began, and one tap lifts it" {
+  set_time_limit(8m)
+  tab = open_lagoon()
+  tab.press("4")
+  expect is_on(tab, "Lay rock") and tab.is_visible("Drag to lay a ridge.")
+  point_at(tab, 29, 15)
+  tab.pointer_down()
+  for y in [15.2, 19.0, 27.0] { point_at(tab, 29, y) }
+  tab.pointer_up()
+  watch_for(tab, 100ms)
+  expect is_on(tab, "Let the shark roam")
+  for y in [14.7, 20.5, 27.3] { expect count_around(tab, 29, y, 0.15, is_stone) >= 20 }
+  expect count_around(tab, 29, 28.7, 0.15, is_stone) == 0
+
+  tab.press("2")
+  tap_at(tab, 29, 17)
+  watch_for(tab, 2s)
+  for y in [14.7, 20.5, 27.3] { expect count_around(tab, 29, y, 0.15, is_stone) == 0 }
+}
+
+test "a ridge through coral says why it has a gap just once, and each refused tap says why" {
+  set_time_limit(8m)
+  tab = open_lagoon()
+  tab.click("Lay rock")
+  point_at(tab, 16, 28)
+  tab.pointer_down()
+  for x in [20.0, 22.0, 24.0, 28.0] { point_at(tab, x, 28) }
+  tab.pointer_up()
+  wait(100ms)
+  expect tab.count(css(".toast")) == 1
+    and tab.is_visible("Rock can't lie that close to a coral head.")
+
+  tap_at(tab, 13.9, 16.5)
+  tab.press("1")
+  tap_at(tab, 13.1, 28)
+  wait(100ms)
+  expect tab.count(css(".toast")) == 3 and tab.is_visible("That's too close to rock.")
+}
+
+test "a pinch lays no rock, though its first finger moves before the second lands" {
+  set_time_limit(8m)
+  tab = open_lagoon(has_touch_screen: true)
+  canvas = css("canvas")
+  tab.press("4")
+  tab.finger_down(canvas, 290, 220)
+  tab.finger_move(canvas, 260, 220)
+  tab.finger_up()
+
+  tab.finger_down(canvas, 290, 180)
+  tab.finger_move(canvas, 260, 180)
+  tab.finger_down(canvas, 100, 180, finger: 2)
+  tab.finger_move(canvas, 230, 180)
+  tab.finger_up(finger: 2)
+  tab.finger_move(canvas, 200, 180)
+  tab.finger_up()
+  watch_for(tab, 100ms)
+  for x in [28.0, 24.5, 21.0] { expect count_around(tab, x, 18, 0.15, is_stone) == 0 }
+  expect count_around(tab, 28, 22, 0.15, is_stone) >= 20
 }

@@ -13,6 +13,7 @@ pub view Toolbar() {
       <Button command={:plant} icon={icons.flower} is_on={player.tool == :plant} word="Plant"/>
       <Button command={:lift} icon={icons.shovel} is_on={player.tool == :lift} word="Lift"/>
       <Button command={:watch} icon={icons.fish} is_on={player.tool == :watch} word="Watch"/>
+      <Button command={:rock} icon={icons.mountain} is_on={player.tool == :rock} word="Rock"/>
     </div>
     <div role="group" aria-label="The shark">
       <Button command={:roam} icon={icons.shuffle} is_on={@orders == :roam} word="Roam"/>
@@ -31,7 +32,7 @@ pub view Toolbar() {
 }
 
 view LayoutMenu() {
-  <menus.Menu class="ghost" aria-label="Rearrange the coral">
+  <menus.Menu class="ghost" aria-label="Rearrange the reefs">
     view label() {
       <Icon name={icons.shapes}/>
       <span class="word">"Reefs"</span>
