@@ -202,7 +202,7 @@ pub fn Fish.swim(edit self, reef: Reef, edit grass: Meadow, cover: Cover, edit r
 
   // A search that runs into rock goes on from the new heading, so that it doesn't nose at a wall.
   if solid.fend_off(edit @body, from, cover.rocks) and @errand is :searching(_) { @patience = 0 }
-  @check_way(cover.rocks)
+  if not cover.rocks.is_empty() { @check_way(cover.rocks) }
   if @patience <= 0 and @errand is not :leaving(_) { @think(reef, grass, cover, edit rng) }
 }
 

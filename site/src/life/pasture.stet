@@ -27,7 +27,7 @@ pub fn grow(edit grass: Meadow, tick: Size, rocks: Rocks) {
   claim is_same_under(rocks, grass, old grass)
 
   for cell in tick % ticks_per_growth..cell_count by ticks_per_growth {
-    if solid.is_in(rocks, center_of(cell)) { continue }
+    if not rocks.is_empty() and solid.is_in(rocks, center_of(cell)) { continue }
     grass.grow(cell, 3 + grass.cells[cell] / 28)
   }
 }

@@ -6,7 +6,7 @@ import ./body { Body, tick_seconds }
 import ./floor
 
 pub fn is_clear(rocks: Rocks, from: Vec2, to: Vec2) -> Bool {
-  rocks.is_clear(floor.to_spot(from), floor.to_spot(to))
+  rocks.is_empty() or rocks.is_clear(floor.to_spot(from), floor.to_spot(to))
 }
 
 pub fn is_in(rocks: Rocks, at: Vec2) -> Bool { rocks.covers(floor.to_spot(at)) }

@@ -19,7 +19,7 @@ const crust = srgb(0xeab8ac)
 
 // A texture of how near each place is to the middle of a boulder, or none if there's no rock.
 pub fn survey_of(edit frame: Frame, rocks: Rocks) -> Texture? {
-  if rocks.boulders.is_empty() { return none }
+  if rocks.is_empty() { return none }
   middles = gpu.Buffer.of(rocks.boulders.map(boulder => floor.from_spot(boulder.at)))
   (width, height) = (floor.width * texels_per_meter, floor.height * texels_per_meter)
   frame.render_to_texture(width, height, transparent, (edit pass) => {

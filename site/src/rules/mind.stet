@@ -140,7 +140,8 @@ pub fn Mind.range_at(self, patch: Patch, rocks: Rocks) -> Range {
   claim result <= @mood.range(patch.lurking)
   claim if rocks.lurking_at(patch.at) == 0 { result == @mood.range(patch.lurking) }
 
-  beside_rock(@mood.range(patch.lurking), rocks.lurking_at(patch.at))
+  range = @mood.range(patch.lurking)
+  if rocks.is_empty() { range } else { beside_rock(range, rocks.lurking_at(patch.at)) }
 }
 
 // What a patch is worth to this fish, or none if it doesn't dare to go there. A mouthful counts for

@@ -47,6 +47,9 @@ pub type Rocks { pub readonly boulders: List<Boulder> = [] }
 
 pub fn Rocks.new() -> Rocks { Rocks {} }
 
+// The busiest loops ask this first, so that a lagoon with no rock pays nothing for it.
+pub fn Rocks.is_empty(self) -> Bool { @boulders.is_empty() }
+
 pub fn Rocks.set(edit self, boulder: Boulder) {
   claim fails == (old @boulders.size == most_boulders)
   claim if fails {
@@ -73,6 +76,7 @@ fn Rocks.count_left_of(self, x: Int) -> Size {
 pub fn Rocks.is_clear(self, from: Spot, to: Spot) -> Bool {
   claim result == @boulders.all(boulder => not boulder.blocks(from, to))
 
+  if @is_empty() { return true }
   for place in @count_left_of(min(from.x, to.x) - boulder_radius)..@boulders.size {
     boulder = @boulders[place]
     if boulder.at.x >= max(from.x, to.x) + boulder_radius { break }
