@@ -2,7 +2,7 @@
 // short of them, and a fish with no home, or too many neighbors, moves on to another lagoon.
 import random { Rng }
 import ../rules/rock { Rocks }
-import ./fish { Fish, Species, are_exposed }
+import ./fish { Fish, Species, are_exposed, are_sensible }
 import ./reef { Head, Reef }
 
 pub const ticks_per_census = 6
@@ -16,6 +16,7 @@ pub fn Census.new() -> Census { Census {} }
 
 pub fn Census.hold(edit self, reef: Reef, rocks: Rocks, edit swimmers: List<Fish>, edit rng: Rng) {
   claim if are_exposed(old swimmers) { are_exposed(swimmers) }
+  claim if are_sensible(old swimmers, rocks) { are_sensible(swimmers, rocks) }
 
   swimmers.retain(swimmer => not swimmer.is_gone())
   for edit swimmer in swimmers {
@@ -32,8 +33,12 @@ pub fn Census.hold(edit self, reef: Reef, rocks: Rocks, edit swimmers: List<Fish
   if is_crowded and rng.chance(0.15 - F64(spare_room) / 250) { thin(edit swimmers) }
 
   for place, head in reef.heads {
+    invariant if are_sensible(old swimmers, rocks) { are_sensible(swimmers, rocks) }
+
     wanted = if spare_room > 0 { head.capacity() } else { head.capacity() * 2 / 3 }
     for _ in 0..min(wanted - counts[place], 3) {
+      invariant if are_sensible(old swimmers, rocks) { are_sensible(swimmers, rocks) }
+
       swimmers.push(Fish(@next_id, species_for(head, edit rng), head.at, edit rng))
       @next_id += 1
     }

@@ -23,6 +23,7 @@ const posts_down = floor.height + 1
 // The fish share one memory of where the shark has been seen. It's kept from 0 to 1, at posts that
 // are a meter apart.
 pub type Cover { dread: List<F32>, pub gloom: F32 = 0, pub rocks: Rocks = Rocks() }
+  where dread.size == posts_across * posts_down
 
 pub fn Cover.new() -> Cover { Cover { dread: List.filled(posts_across * posts_down, 0) } }
 

@@ -3,7 +3,7 @@ import math { tau }
 import random { Rng }
 import shading { Vec2, direction }
 import ../rules/meadow { Cell, Meadow, cell_count }
-import ../rules/mind { Belief, HoleId, Mind, Patch, refuge_from }
+import ../rules/mind { Belief, HoleId, Mind, Patch, longer_range_closes_no_patch, refuge_from }
 import ../rules/mood { Mood, utmost }
 import ../rules/rock { Rocks }
 import ./body { Body, Gait }
@@ -59,6 +59,14 @@ spec fn allows(mind: Mind, errand: Errand, at: Vec2, rocks: Rocks) -> Bool {
   }
 }
 
+// The part of that which holds whatever rock there is.
+spec fn trusts(mind: Mind, errand: Errand) -> Bool {
+  match errand {
+    :retreating(refuge) | :dashing(refuge) => refuge.has_room and mind.beliefs.has(refuge)
+    else => true
+  }
+}
+
 pub type Fish {
   pub readonly id: Size,
   pub readonly species: Species,
@@ -71,6 +79,7 @@ pub type Fish {
   patience: Int = 0,             // The ticks until it thinks again.
   bolted_at: Int? = none,        // Its age when it last bolted.
 }
+  claim trusts(@mind, @errand)
   // Only a tick of its life calms it, feeds it or makes it hungry. Its beliefs change only as it
   // swims or is turned away.
   claim every pub method except [swim, hide] {
@@ -92,6 +101,8 @@ pub spec fn are_sensible(school: [Fish], rocks: Rocks) -> Bool {
 }
 
 fn Fish.begin(edit self, errand: Errand, patience: Int) {
+  proved require trusts(@mind, errand)
+
   (@errand, @patience) = (errand, patience)
 }
 
@@ -126,6 +137,8 @@ pub fn Fish.refuge(self, rocks: Rocks) -> Belief? {
 
 // It chooses again as soon as rock cuts off its way, or a refuge comes out from behind some.
 fn Fish.check_way(edit self, rocks: Rocks) {
+  claim @is_sensible(rocks) or (@errand is :foraging(_) and identical(self, old self))
+
   here = floor.to_spot(@body.at)
   must_choose = match @errand {
     :foraging(patch) => not rocks.is_clear(here, patch.at)
@@ -162,6 +175,7 @@ pub fn Fish.swim(edit self, reef: Reef, edit grass: Meadow, cover: Cover, edit r
   // All the grass that goes missing goes into this fish.
   claim @eaten - old @eaten == grass.eaten - old grass.eaten and grass.grown == old grass.grown
   claim @eaten >= old @eaten
+  claim pasture.is_same_under(cover.rocks, grass, old grass)
   claim old @errand is :hiding or @errand is not :hiding
   claim if (old self).is_sensible(cover.rocks) { @is_sensible(cover.rocks) }
 
@@ -182,6 +196,12 @@ pub fn Fish.swim(edit self, reef: Reef, edit grass: Meadow, cover: Cover, edit r
   }
 
   @grow_older()
+  prove if (old self).is_sensible(cover.rocks) { @is_sensible(cover.rocks) } by {
+    if @errand is :foraging(patch) {
+      longer_range_closes_no_patch(old @mind, @mind, patch, cover.rocks)
+    }
+  }
+
   @tucked *= 0.8
   from = @body.at
   match @errand {
@@ -221,6 +241,7 @@ fn Fish.bite(edit self, edit grass: Meadow, cover: Cover, edit rng: Rng) {
     grass.cells[cell] == (old grass).cells[cell] or dares_cell(old @mind, cell, old grass, cover)
   }
 
+  claim pasture.is_same_under(cover.rocks, grass, old grass)
   claim before pasture.crop(_, at) {
     (old @mind).dares(senses.patch_at(at, old grass, cover), cover.rocks)
   }

@@ -1,6 +1,6 @@
 // The shape of the sea floor. Places are in meters from the top left corner, with y running down.
 import shading { Vec2, noise, sin, smoothstep, vec2 }
-import ../rules/mind { Spot }
+import ../rules/mind { Spot, farthest }
 
 pub const width = 64
 pub const height = 40
@@ -8,7 +8,10 @@ pub const size: Vec2 = vec2(width, height)
 
 // The rules work in whole centimeters.
 pub fn to_spot(at: Vec2) -> Spot {
-  Spot { x: (at.x * 100).to_int_clamped(), y: (at.y * 100).to_int_clamped() }
+  Spot {
+    x: (at.x * 100).to_int_clamped(-farthest, farthest),
+    y: (at.y * 100).to_int_clamped(-farthest, farthest),
+  }
 }
 
 pub fn from_spot(spot: Spot) -> Vec2 { vec2(F32(spot.x), F32(spot.y)) / 100 }

@@ -2,7 +2,7 @@
 import random { Rng }
 import shading { Vec2 }
 import ../rules/meadow { Meadow }
-import ../rules/rock { Boulder, Rocks }
+import ../rules/rock { Boulder, Rocks, most_boulders }
 import ./body { tick_seconds, ticks_per_second }
 import ./census { Census, ticks_per_census }
 import ./cover { Cover }
@@ -66,6 +66,10 @@ fn are_too_close(head: Vec2, boulder: Boulder) -> Bool {
 
 pub fn Lagoon.plant(edit self, at: Vec2, stage: Stage) {
   claim if fails { identical(self, old self) }
+  claim if succeeds {
+    @reef.heads.last() is some(head)
+      and @cover.rocks.boulders.all(boulder => not are_too_close(head.at, boulder))
+  }
 
   if @cover.rocks.boulders.any(boulder => are_too_close(site_for(at), boulder)) {
     fail Refusal.too_close_to_rock
@@ -85,11 +89,20 @@ pub fn Lagoon.new_piece(edit self) -> Size {
   @next_piece - 1
 }
 
-pub fn Lagoon.set_boulder(edit self, at: Vec2, piece: Size) {
-  claim if fails { identical(self, old self) }
+// The half centimeter makes it the nearest spot.
+fn boulder_at(at: Vec2, piece: Size) -> Boulder { Boulder { at: floor.to_spot(at + 0.005), piece } }
 
-  // The half centimeter makes it the nearest spot.
-  boulder = Boulder { at: floor.to_spot(at + 0.005), piece }
+pub fn Lagoon.set_boulder(edit self, at: Vec2, piece: Size) {
+  spec wanted = boulder_at(at, piece)
+  claim fails
+    == (old @cover.rocks.boulders.size == most_boulders
+      or @reef.heads.any(head => are_too_close(head.at, wanted)))
+  claim if fails { identical(self, old self) }
+  claim if succeeds {
+    is_permutation(@cover.rocks.boulders, old @cover.rocks.boulders + [wanted])
+  }
+
+  boulder = boulder_at(at, piece)
   var rocks = @cover.rocks
   rocks.set(boulder) catch _ { fail Refusal.too_much_rock }
   if @reef.heads.any(head => are_too_close(head.at, boulder)) { fail Refusal.too_close_to_coral }
@@ -103,6 +116,8 @@ pub fn Lagoon.rock_near(self, at: Vec2, reach: F32) -> Size? {
 }
 
 pub fn Lagoon.lift_rock(edit self, piece: Size) {
+  claim @cover.rocks.boulders == (old @cover.rocks.boulders).filter(kept => kept.piece != piece)
+
   var rocks = @cover.rocks
   rocks.lift(piece)
   @replace_rocks(rocks)
@@ -111,7 +126,18 @@ pub fn Lagoon.lift_rock(edit self, piece: Size) {
 fn Lagoon.replace_rocks(edit self, take rocks: Rocks) {
   claim @swimmers.all(swimmer => not solid.is_in(@cover.rocks, swimmer.body.at))
 
-  for edit swimmer in @swimmers { swimmer.heed(@cover.rocks, rocks) }
+  for done, edit swimmer in @swimmers {
+    invariant every place, one in @swimmers {
+      if place < done {
+        one.is_sensible(rocks) and not solid.is_in(rocks, one.body.at)
+      } else {
+        one.is_sensible(@cover.rocks)
+      }
+    }
+
+    swimmer.heed(@cover.rocks, rocks)
+  }
+
   @cover.rocks = rocks
 }
 
@@ -165,6 +191,7 @@ pub fn Lagoon.tick(edit self) {
   }
 
   claim @grass.eaten >= old @grass.eaten
+  claim pasture.is_same_under(old @cover.rocks, @grass, old @grass)
 
   @ticks += 1
   @cover.gloom = day.gloom_at(@ticks)
@@ -184,8 +211,13 @@ fn Lagoon.let_swim(edit self) {
   claim @swimmers.sum(one => one.eaten) - (old @swimmers).sum(one => one.eaten)
     == @grass.eaten - old @grass.eaten
   claim @grass.eaten >= old @grass.eaten
+  claim pasture.is_same_under(@cover.rocks, @grass, old @grass)
 
-  for edit swimmer in @swimmers { swimmer.swim(@reef, edit @grass, @cover, edit @rng) }
+  for edit swimmer in @swimmers {
+    invariant are_sensible(@swimmers, @cover.rocks)
+
+    swimmer.swim(@reef, edit @grass, @cover, edit @rng)
+  }
 }
 
 // A fish takes fright at the shark itself, or else at a neighbor that has just bolted.

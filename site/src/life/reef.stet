@@ -4,7 +4,7 @@ import shading { Vec2, direction, random, sqrt }
 import ../rules/hole { Hole }
 import ../rules/mind { HoleId }
 import ../rules/rock { Rocks }
-import ./fish { Fish, are_exposed }
+import ./fish { Fish }
 import ./floor
 import ./senses { Alarm }
 
@@ -86,7 +86,7 @@ pub fn Reef.enlarge(edit self, place: Int) {
 // Takes a head away, and returns the fish that were hiding in it.
 pub fn Reef.lift(edit self, place: Int) -> List<Fish> {
   claim @guest_count() + result.size == (old self).guest_count()
-  claim are_exposed(result)
+  claim result.all(one => one.errand is :chewing)
 
   var evicted = @heads.remove(place).holes.flat_map(hole => hole.guests)
   prove evicted.size == (old @heads)[place].holes.sum(hole => hole.guests.size)
@@ -139,7 +139,7 @@ pub fn Reef.admit(edit self, hole: HoleId, take guest: Fish) -> Fish? {
 // Returns the fish that come out of their holes in this tick.
 pub fn Reef.tick(edit self, shark: Alarm, rocks: Rocks) -> List<Fish> {
   claim @guest_count() + result.size == (old self).guest_count()
-  claim are_exposed(result)
+  claim result.all(one => one.errand is :chewing)
 
   var emerging = List<Fish>()
   for edit head in @heads {
@@ -157,7 +157,7 @@ pub fn Reef.tick(edit self, shark: Alarm, rocks: Rocks) -> List<Fish> {
 // The guests of a hole sit in a ring and watch the shark, until one of them dares to come out.
 fn shelter(edit hole: Hole<Fish>, mouth: Vec2, shark: Alarm, rocks: Rocks) -> Fish? {
   claim hole.guests.size == old hole.guests.size - if result is none { 0 } else { 1 }
-  claim if result is some(guest) { guest.errand is not :hiding }
+  claim if result is some(guest) { guest.errand is :chewing }
 
   var facing: F32 = 0
   between_seats = tau / F32(hole.capacity)

@@ -1,14 +1,18 @@
 // What a fish believes about the holes around it, and how it chooses where to graze. Nothing here
 // can see the real holes, so a fish can only act on its beliefs, which may be out of date.
-import ./mood { Level, Mood, Range, beside_rock, utmost }
+import ./mood { Level, Mood, Range, beside_rock, scare_never_lengthens_range, utmost }
 import ./rock { Rocks }
 
+// Ten kilometers is far beyond the lagoon, and near enough that no sum on places can overflow.
+pub const farthest = 1_000_000
+pub type Coordinate = Int where -farthest <= it <= farthest
+
 // A place on the sea floor, in centimeters.
-pub data Spot { x: Int, y: Int }
+pub data Spot { x: Coordinate, y: Coordinate }
 
 pub fn Spot.distance_to(self, other: Spot) -> Size {
   (across, down) = (F64(@x) - F64(other.x), F64(@y) - F64(other.y))
-  (across * across + down * down).sqrt().to_int_clamped(0, 1_000_000)
+  (across * across + down * down).sqrt().to_int_clamped(0, farthest)
 }
 
 // Which coral head a hole is in, and which of that head's holes it is.
@@ -200,6 +204,15 @@ pub proof fn dares_all_within_range(mind: Mind, patch: Patch, belief: Belief, ro
   }
 }
 
+// With the same beliefs, a fish whose mood gives it the longer range dares all that the other does.
+pub proof fn longer_range_closes_no_patch(timid: Mind, bold: Mind, patch: Patch, rocks: Rocks) {
+  claim if bold.beliefs == timid.beliefs
+      and bold.mood.range(patch.lurking) >= timid.mood.range(patch.lurking)
+      and timid.dares(patch, rocks) {
+    bold.dares(patch, rocks)
+  }
+}
+
 // At equal hunger, a scare never opens up a patch that the fish wouldn't have dared without it.
 pub proof fn scare_opens_no_patch(calmer: Mind, warier: Mind, patch: Patch, rocks: Rocks) {
   claim if warier.beliefs == calmer.beliefs
@@ -207,6 +220,31 @@ pub proof fn scare_opens_no_patch(calmer: Mind, warier: Mind, patch: Patch, rock
       and warier.mood.scare >= calmer.mood.scare
       and warier.dares(patch, rocks) {
     calmer.dares(patch, rocks)
+  }
+
+  scare_never_lengthens_range(calmer.mood, warier.mood, patch.lurking)
+  longer_range_closes_no_patch(warier, calmer, patch, rocks)
+}
+
+// All else being equal, setting rock never opens up a patch that the fish didn't dare before.
+pub proof fn rock_opens_no_patch(mind: Mind, patch: Patch, fewer: Rocks, more: Rocks) {
+  claim if more.includes(fewer) and mind.dares(patch, more) { mind.dares(patch, fewer) }
+
+  if more.includes(fewer) {
+    rock_shortens_no_sprint(mind.beliefs, patch.at, fewer, more)
+    prove fewer.lurking_at(patch.at) <= more.lurking_at(patch.at)
+    prove mind.range_at(patch, more) <= mind.range_at(patch, fewer)
+  }
+}
+
+proof fn rock_shortens_no_sprint(beliefs: [Belief], at: Spot, fewer: Rocks, more: Rocks) {
+  require more.includes(fewer)
+  claim if exposure_at(beliefs, at, more) is some(after) {
+    exposure_at(beliefs, at, fewer) is some(before) and before <= after
+  }
+
+  prove every hole in beliefs {
+    not more.is_clear(at, hole.at) or fewer.is_clear(at, hole.at)
   }
 }
 
@@ -220,6 +258,11 @@ pub proof fn full_holes_count_for_nothing(mind: Mind, unaware: Mind, patch: Patc
   if unaware.beliefs == trusted(mind.beliefs) {
     // Leaving out the full holes a second time changes nothing, so both have the same refuge.
     prove trusted(unaware.beliefs) == unaware.beliefs
+    prove nearest_trusted(unaware.beliefs, patch.at) == nearest_trusted(mind.beliefs, patch.at)
+    prove every hole in mind.beliefs { not hole.has_room or unaware.beliefs.has(hole) }
+    prove every hole in unaware.beliefs { mind.beliefs.has(hole) }
+    prove exposure_at(unaware.beliefs, patch.at, rocks)
+      == exposure_at(mind.beliefs, patch.at, rocks)
   }
 }
 

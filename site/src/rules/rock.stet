@@ -33,7 +33,8 @@ fn Boulder.blocks(self, from: Spot, to: Spot) -> Bool {
   ahead = (@at.x - from.x) * across + (@at.y - from.y) * down
   aside = (@at.x - from.x) * down - (@at.y - from.y) * across
   length_squared = across * across + down * down
-  0 < ahead < length_squared and aside * aside < boulder_radius * boulder_radius * length_squared
+  0 < ahead < length_squared
+    and F64(aside) * F64(aside) < F64(boulder_radius * boulder_radius * length_squared)
 }
 
 pub type TooMuchRock {}
@@ -75,6 +76,9 @@ fn Rocks.count_left_of(self, x: Int) -> Size {
 // Whether a straight line is clear of rock, from end to end.
 pub fn Rocks.is_clear(self, from: Spot, to: Spot) -> Bool {
   claim result == @boulders.all(boulder => not boulder.blocks(from, to))
+  claim if result {
+    @boulders.all(boulder => not boulder.covers(from) and not boulder.covers(to))
+  }
 
   if @is_empty() { return true }
   for place in @count_left_of(min(from.x, to.x) - boulder_radius)..@boulders.size {
@@ -95,6 +99,9 @@ pub fn Rocks.covers(self, spot: Spot) -> Bool {
 // How well a hunter could hide here. Only the nearest boulder counts, so a straight ridge has a
 // straight fringe.
 pub fn Rocks.lurking_at(self, spot: Spot) -> Level {
+  claim @boulders.all(boulder => boulder.lurking_at(spot) <= result)
+  claim result == 0 or @boulders.any(boulder => boulder.lurking_at(spot) == result)
+
   reach = boulder_radius + ambush_reach
   var most: Level = 0
   for place in @count_left_of(spot.x - reach)..@boulders.size {
@@ -113,4 +120,8 @@ fn Boulder.lurking_at(self, spot: Spot) -> Level {
   nearness = reach * reach - across * across - down * down
   if nearness <= 0 { return 0 }
   min(nearness * utmost / (reach * reach - boulder_radius * boulder_radius), utmost)
+}
+
+pub spec fn Rocks.includes(self, fewer: Rocks) -> Bool {
+  fewer.boulders.all(boulder => @boulders.has(boulder))
 }
