@@ -213,11 +213,7 @@ fn Lagoon.let_swim(edit self) {
   claim @grass.eaten >= old @grass.eaten
   claim pasture.is_same_under(@cover.rocks, @grass, old @grass)
 
-  for edit swimmer in @swimmers {
-    invariant are_sensible(@swimmers, @cover.rocks)
-
-    swimmer.swim(@reef, edit @grass, @cover, edit @rng)
-  }
+  for edit swimmer in @swimmers { swimmer.swim(@reef, edit @grass, @cover, edit @rng) }
 }
 
 // A fish takes fright at the shark itself, or else at a neighbor that has just bolted.

@@ -1,6 +1,6 @@
 // What a fish believes about the holes around it, and how it chooses where to graze. Nothing here
 // can see the real holes, so a fish can only act on its beliefs, which may be out of date.
-import ./mood { Level, Mood, Range, beside_rock, scare_never_lengthens_range, utmost }
+import ./mood { Level, Mood, Range, beside_rock, utmost }
 import ./rock { Rocks }
 
 // Ten kilometers is far beyond the lagoon, and near enough that no sum on places can overflow.
@@ -222,7 +222,6 @@ pub proof fn scare_opens_no_patch(calmer: Mind, warier: Mind, patch: Patch, rock
     calmer.dares(patch, rocks)
   }
 
-  scare_never_lengthens_range(calmer.mood, warier.mood, patch.lurking)
   longer_range_closes_no_patch(warier, calmer, patch, rocks)
 }
 
