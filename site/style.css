@@ -71,7 +71,7 @@ dialog, [role=menu], .toast {
 }
 .toasts { --toasts-inset: auto var(--edge) 5rem auto; }
 
-.help { width: min(40rem, 92vw); max-width: none; }
+.help { width: min(54rem, 92vw); max-width: none; }
 .help h2 { font-size: 1.4rem; outline: none; }
 .help dl.shortcuts { display: grid; grid-template-columns: repeat(auto-fit, minmax(15rem, 1fr)); gap: 0 2rem; }
 

@@ -188,6 +188,7 @@ test "the help opens and closes" {
   tab = open_tab("/")
   tab.press("?")
   expect tab.is_visible("A map of fear") and tab.is_visible("Send the shark away")
+  expect tab.has_text(css(".help"), "Rock is solid to fish") and tab.is_visible("Lay rock")
   tab.click("Back to the lagoon")
   expect not tab.is_visible("A map of fear")
 }

@@ -90,8 +90,8 @@ pub view Help() {
     <p>
       "Reef fish graze only as far as they can safely dash home. Each one weighs a mouthful "
       "against its sprint to a hole that it believes has room, and against the places where a "
-      "hunter could lurk: tall grass, murky water, the night, and wherever the shark was last "
-      "seen. Nothing else draws the halos."
+      "hunter could lurk: tall grass, murky water, the night, rock, and wherever the shark was "
+      "last seen. Nothing else draws the halos."
     </p>
     <p>
       "Rock is solid to fish, and blocks their sight. A hole counts only if the dash to it is clear, "
