@@ -4,7 +4,7 @@ import ./life/floor
 import ./life/lagoon { Lagoon }
 import ./life/senses
 import ./rules/mind { Mind, exposure_at }
-import ./rules/mood { Mood, Range }
+import ./rules/mood { Mood, Reach }
 
 pub const columns = 96
 pub const rows = 60
@@ -79,8 +79,12 @@ fn strain_of(mind: Mind, at: Vec2, lagoon: Lagoon) -> F32 {
   )
 }
 
-fn share_of(exposure: Size, range: Range) -> F32 {
+fn share_of(exposure: Size, range: Reach) -> F32 {
   claim (result <= 1) == (exposure <= range)
+
+  if range == 0 {
+    return if exposure == 0 { 0 } else { worst_strain }
+  }
 
   // The prover follows the rounding of a small exposure by itself, but not of a huge one.
   prove if exposure > range * 3 { F32(exposure) / F32(range) > 1.001 }

@@ -69,8 +69,6 @@ test "the map leaves out a boulder's shadow and its fringe, for any fish" {
 
   lay(edit lagoon, [vec2(31, 20)])
   expect strain_at(behind, lagoon, subject) == worst_strain
-  expect strain_at(opposite, lagoon, subject)
-    < 1
-    < strain_at(beside, lagoon, subject)
-    < worst_strain
+  expect strain_at(opposite, lagoon, subject) < 1 < strain_at(beside, lagoon, subject)
+  expect exposure_at(hungry.beliefs, floor.to_spot(beside), lagoon.cover.rocks) is not none
 }

@@ -1,6 +1,6 @@
 // What a fish believes about the holes around it, and how it chooses where to graze. Nothing here
 // can see the real holes, so a fish can only act on its beliefs, which may be out of date.
-import ./mood { Level, Mood, Range, beside_rock, utmost }
+import ./mood { Level, Mood, Reach, beside_rock, terror_halves_range, utmost }
 import ./rock { Rocks }
 
 // Ten kilometers is far beyond the lagoon, and near enough that no sum on places can overflow.
@@ -79,6 +79,10 @@ pub fn refuge_from(beliefs: [Belief], from: Spot, rocks: Rocks) -> Belief? {
     }
   }
 
+  claim if nearest_of(trusted(beliefs), from) is some(first) and rocks.is_clear(from, first.at) {
+    result == first
+  }
+
   // The nearest hole is usually clear, which saves trying the dash to each of the others.
   nearest = try nearest_trusted(beliefs, from)
   if rocks.is_clear(from, nearest.at) { return nearest }
@@ -140,7 +144,7 @@ spec fn along_corridor(at: Spot, near: Spot, far: Spot) -> Int {
 }
 
 // The longest sprint home that this fish will risk from a patch.
-pub fn Mind.range_at(self, patch: Patch, rocks: Rocks) -> Range {
+pub fn Mind.range_at(self, patch: Patch, rocks: Rocks) -> Reach {
   claim result <= @mood.range(patch.lurking)
   claim if rocks.lurking_at(patch.at) == 0 { result == @mood.range(patch.lurking) }
 
@@ -154,7 +158,7 @@ pub fn Mind.worth(self, patch: Patch, rocks: Rocks) -> Int? {
   exposure = try exposure_at(@beliefs, patch.at, rocks)
   range = @range_at(patch, rocks)
   if exposure > range { return none }
-  patch.mouthful * (@mood.hunger + 400) / utmost - 110 * exposure / range
+  patch.mouthful * (@mood.hunger + 400) / utmost - 110 * exposure / max(range, 1)
 }
 
 pub fn Mind.dares(self, patch: Patch, rocks: Rocks) -> Bool { @worth(patch, rocks) is not none }
@@ -202,6 +206,16 @@ pub proof fn dares_all_within_range(mind: Mind, patch: Patch, belief: Belief, ro
       and patch.at.distance_to(belief.at) <= mind.range_at(patch, rocks) {
     mind.dares(patch, rocks)
   }
+}
+
+// The worst scare at least halves a range, however near to rock the patch is.
+pub proof fn terror_halves_range_by_rock(calm: Mind, scared: Mind, patch: Patch, rocks: Rocks) {
+  claim if calm.mood.scare == 0
+      and scared.mood == Mood { hunger: calm.mood.hunger, scare: utmost } {
+    scared.range_at(patch, rocks) * 2 <= calm.range_at(patch, rocks)
+  }
+
+  terror_halves_range(calm.mood.hunger, patch.lurking)
 }
 
 // With the same beliefs, a fish whose mood gives it the longer range dares all that the other does.

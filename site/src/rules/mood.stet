@@ -10,6 +10,9 @@ pub const shortest_range = 20
 pub const longest_range = 660
 pub type Range = Int where shortest_range <= it <= longest_range
 
+// A range that rock may have cut to nothing.
+pub type Reach = Int where 0 <= it <= longest_range
+
 pub data Mood { hunger: Level, scare: Level = 0 }
 
 // The longest sprint home that a fish will risk, from a place with this much cover for a hunter.
@@ -18,11 +21,9 @@ pub fn Mood.range(self, lurking: Level) -> Range {
   shortest_range + lessened(lessened(appetite, lurking * 7 / 10), @scare * 8 / 10)
 }
 
-// What's left of a range where a hunter could lurk by rock. Unlike other cover, that can take
-// nearly all of it, so rock keeps a fringe of grass however near it is to home.
-pub fn beside_rock(range: Range, lurking: Level) -> Range {
-  shortest_range + lessened(range - shortest_range, lurking)
-}
+// What's left of a range where a hunter could lurk by rock. Unlike other cover, that can take all
+// of it, so rock keeps a fringe of grass however near it is to home.
+pub fn beside_rock(range: Range, lurking: Level) -> Reach { lessened(range, lurking) }
 
 // Takes away this many thousandths of a length.
 fn lessened(length: Level, share: Level) -> Level {
