@@ -3,7 +3,9 @@ import math { tau }
 import random { Rng }
 import shading { Vec2, direction }
 import ../rules/meadow { Cell, Meadow, cell_count }
-import ../rules/mind { Belief, HoleId, Mind, Patch, longer_range_closes_no_patch, refuge_from }
+import ../rules/mind {
+  Belief, HoleId, Mind, Patch, Spot, longer_range_closes_no_patch, refuge_from,
+}
 import ../rules/mood { Mood, utmost }
 import ../rules/rock { Rocks }
 import ./body { Body, Gait }
@@ -353,7 +355,9 @@ pub fn Fish.alarm(self) -> Alarm? {
 
 pub spec fn are_exposed(school: [Fish]) -> Bool { school.all(one => one.errand is not :hiding) }
 
-// The hole that it has dashed to the mouth of.
+pub fn Fish.has_reached(self, mouth: Spot) -> Bool { @body.is_within(0.35, floor.from_spot(mouth)) }
+
+// The hole that it believes it has dashed to the mouth of.
 pub fn Fish.hole_reached(self) -> HoleId? {
   claim if result is some(hole) {
     any belief in @mind.beliefs {
@@ -362,7 +366,7 @@ pub fn Fish.hole_reached(self) -> HoleId? {
   }
 
   :dashing(refuge) = @errand else return none
-  if @body.is_within(0.35, floor.from_spot(refuge.at)) { refuge.hole } else { none }
+  if @has_reached(refuge.at) { refuge.hole } else { none }
 }
 
 // It was wrong about this hole. It can see that now, so it looks round and tries another.

@@ -46,7 +46,8 @@ pub fn at_peace(seed: Int = 1) -> Lagoon {
 
 // Fills a hole with fish, which stay there for as long as the reef isn't ticked.
 pub fn fill(edit reef: Reef, hole: HoleId, edit rng: Rng) {
-  while reef.admit(hole, Fish(0, :convict, Vec2.zero(), edit rng)) is none {}
+  mouth = reef.heads[hole.head].mouth(hole.slot)
+  while reef.admit(hole, Fish(0, :convict, mouth, edit rng)) is none {}
 }
 
 // A meadow that's cropped to the same height everywhere.

@@ -446,7 +446,8 @@ test "a fish in a hole can't see the shark through rock either" {
   var lagoon = at_peace()
   lagoon.plant(center, :small)
   if is_walled { lay(edit lagoon, wall_at(31)) }
-  _ = lagoon.reef.admit(HoleId { head: 0, slot: 0 }, Fish(0, :convict, center, edit lagoon.rng))
+  guest = Fish(0, :convict, lagoon.reef.heads[0].mouth(0), edit lagoon.rng)
+  expect lagoon.reef.admit(HoleId { head: 0, slot: 0 }, guest) is none
   lagoon.shark.lead(vec2(33, 20))
   while not lagoon.shark.body.is_within(0.3, vec2(33, 20)) {
     lagoon.shark.tick(lagoon.reef, edit lagoon.rng)

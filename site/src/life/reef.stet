@@ -117,22 +117,27 @@ pub fn Reef.has_room(self, hole: HoleId) -> Bool {
   @heads.any(head => head.id == hole.head and head.holes[hole.slot].has_room())
 }
 
-// Hands the fish back if the hole is full, or is no longer there.
+// Hands the fish back if the hole is full, or isn't where the fish is.
 pub fn Reef.admit(edit self, hole: HoleId, take guest: Fish) -> Fish? {
   claim match result {
     some(refused) => identical(refused, guest) and identical(self, old self)
     none => @guest_count() == (old self).guest_count() + 1
   }
 
-  // It gets in whenever that hole has room, and then it's in that hole and no other.
+  // It gets in just if that hole has room and it's at the mouth, and then it's in that hole and no
+  // other.
   claim if (old @heads).find_where(head => head.id == hole.head) is some(place) {
     wanted = (old @heads)[place].holes[hole.slot]
-    if wanted.guests.size < wanted.capacity {
+    mouth = floor.to_spot((old @heads)[place].mouth(hole.slot))
+    if wanted.guests.size < wanted.capacity and guest.has_reached(mouth) {
       result is none and identical(@heads[place].holes[hole.slot].guests, wanted.guests + [guest])
+    } else {
+      result is not none
     }
   }
 
   head = @heads.find_where(other => other.id == hole.head) else return guest
+  if not guest.has_reached(floor.to_spot(@heads[head].mouth(hole.slot))) { return guest }
   @heads[head].holes[hole.slot].admit(guest)
 }
 
