@@ -12,7 +12,7 @@ import ./body { Body, Gait }
 import ./cover { Cover }
 import ./floor
 import ./pasture
-import ./reef { Reef }
+import ./reef { Head, Reef }
 import ./senses { Alarm }
 import ./solid
 
@@ -83,11 +83,11 @@ pub type Fish {
 }
   claim trusts(@mind, @errand)
   // Only a tick of its life calms it, feeds it or makes it hungry. Its beliefs change only as it
-  // swims or is turned away.
+  // swims, is turned away or rides in a head.
   claim every pub method except [swim, hide] {
     @mind.mood.scare >= old @mind.mood.scare and @mind.mood.hunger == old @mind.mood.hunger
   }
-  claim every pub method except [swim, be_turned_away] { @mind.beliefs == old @mind.beliefs }
+  claim every pub method except [swim, be_turned_away, ride] { @mind.beliefs == old @mind.beliefs }
   claim every pub method except [swim] { @eaten == old @eaten }
 
 pub fn Fish.new(id: Size, species: Species, at: Vec2, edit rng: Rng) -> Fish {
@@ -378,12 +378,27 @@ pub fn Fish.be_turned_away(edit self, reef: Reef, rocks: Rocks, edit rng: Rng) {
 // The fish of one hole come out one at a time, since each has a nerve of its own.
 fn Fish.time_to_hide(self) -> Int { 30 + @mind.mood.scare / 12 + @id * 37 % 90 }
 
+// A fish that has only just got into a hole is still dashing.
+fn Fish.settle_in(edit self) {
+  if @errand is not :hiding { @begin(:hiding, @time_to_hide()) }
+}
+
 // One tick of life in a hole, where it turns to face out from its seat.
 pub fn Fish.hide(edit self, mouth: Vec2, facing: F32) {
-  if @errand is not :hiding { @begin(:hiding, @time_to_hide()) }
+  @settle_in()
   @grow_older()
   @tucked += (1 - @tucked) * 0.25
   @body.settle(mouth, facing)
+}
+
+// The head that it's hiding in has moved by `shift`. It knows where that head's holes are now, or
+// else a fright as it came out would send it dashing to the old place.
+pub fn Fish.ride(edit self, head: Head, shift: Vec2) {
+  @settle_in()
+  @body.at += shift
+  for edit belief in @mind.beliefs {
+    if belief.hole.head == head.id { belief.at = floor.to_spot(head.mouth(belief.hole.slot)) }
+  }
 }
 
 pub fn Fish.dares_come_out(self) -> Bool { @errand is :hiding and @patience <= 0 }

@@ -71,15 +71,21 @@ pub fn Lagoon.plant(edit self, at: Vec2, stage: Stage) {
       and @cover.rocks.boulders.all(boulder => not are_too_close(head.at, boulder))
   }
 
-  if @cover.rocks.boulders.any(boulder => are_too_close(site_for(at), boulder)) {
-    fail Refusal.too_close_to_rock
-  }
-
+  if @is_rocky(site_for(at)) { fail Refusal.too_close_to_rock }
   @reef.plant(at, stage)
 }
 
-// `head` is a position in the reef's heads, here and in `lift`.
+fn Lagoon.is_rocky(self, site: Vec2) -> Bool {
+  @cover.rocks.boulders.any(boulder => are_too_close(site, boulder))
+}
+
+// `head` is a position in the reef's heads, here and in `move` and `lift`.
 pub fn Lagoon.enlarge(edit self, head: Int) { @reef.enlarge(head) }
+
+pub fn Lagoon.move(edit self, head: Int, to: Vec2) {
+  if @is_rocky(site_for(to)) { fail Refusal.too_close_to_rock }
+  @reef.move(head, to)
+}
 
 pub fn Lagoon.lift(edit self, head: Int) { @swimmers.append(@reef.lift(head)) }
 

@@ -190,6 +190,7 @@ test "as the shark roams and night falls, every bite lands where its fish dares 
 type Meddling =
   | plant(u8, u8)
   | enlarge(u8)
+  | move(u8, u8, u8)
   | lift(u8)
   | lead(u8, u8)
   | let_go
@@ -205,7 +206,11 @@ fn meddle(edit lagoon: Lagoon, meddling: Meddling) {
     :plant(x, y) => lagoon.plant(place_of(x, y), :small) catch :too_close | :too_close_to_rock {}
     :enlarge(head) if heads > 0 => lagoon.enlarge(Int(head) % heads) catch :fully_grown {}
     :lift(head) if heads > 0 => lagoon.lift(Int(head) % heads)
-    :enlarge(_) | :lift(_) => {}
+    :move(head, x, y) if heads > 0 => lagoon.move(
+      Int(head) % heads,
+      place_of(x, y),
+    ) catch :too_close | :too_close_to_rock {}
+    :enlarge(_) | :move(_, _, _) | :lift(_) => {}
     :lead(x, y) => lagoon.shark.lead(place_of(x, y))
     :let_go => lagoon.shark.let_go()
     :wall(x, y, angle) => {
@@ -474,4 +479,118 @@ test "a wall has a fringe even when it's as close to a head as it can be" {
   for y in 17..=23 {
     expect pasture.height_at(lagoon.grass, vec2(29.9, F32(y))) == 1
   }
+}
+
+// ## Moving a head
+
+test "a move closes the gap between two halos, and the old halo grows over" {
+  set_time_limit(2m)
+  var lagoon = at_peace(each(1..=3))
+  for x in [F32(20), 36] { lagoon.plant(vec2(x, 20), :medium) }
+  (gap, far_side) = ([vec2(26, 20), vec2(28, 20)], vec2(39.5, 20))
+  run_for(edit lagoon, 60)
+  expect gap.all(at => height_around(lagoon, at, 0.2) == 1)
+  expect height_around(lagoon, far_side, 0.2) < 0.2
+
+  lagoon.move(1, vec2(32, 20))
+  run_for(edit lagoon, 75)
+  expect gap.all(at => height_around(lagoon, at, 0.2) < 0.2)
+  expect height_around(lagoon, far_side, 0.2) > 0.9
+}
+
+test "a move keeps 3.6 m from other heads and 3 m from rock, and a refused one changes nothing" {
+  var lagoon = at_peace()
+  for x in [F32(22), 34] { lagoon.plant(vec2(x, 20), :medium) }
+  lay(edit lagoon, [vec2(40, 20), vec2(3.5, 30)])
+  run_for(edit lagoon, 5)
+  before = copy lagoon
+  expect lagoon.move(1, vec2(25.5, 20)) fails Refusal.too_close
+  expect lagoon.move(1, vec2(37.1, 20)) fails Refusal.too_close_to_rock
+
+  // It would stand a meter in from the edge.
+  expect lagoon.move(1, vec2(0, 30)) fails Refusal.too_close_to_rock
+  expect (lagoon.reef, lagoon.swimmers, lagoon.grass)
+    == (before.reef, before.swimmers, before.grass)
+
+  for x in [F32(36.9), 43.1, 25.7] {
+    lagoon.move(1, vec2(x, 20))
+    expect lagoon.reef.heads.map(head => head.at) == [vec2(22, 20), vec2(x, 20)]
+  }
+}
+
+// The ids of the fish in each hole of the first head.
+fn lodgers(lagoon: Lagoon) -> List<List<Size>> {
+  lagoon.reef.heads[0].holes.map(hole => hole.guests.map(guest => guest.id))
+}
+
+test "hidden fish go along in the same holes, and come out at the new place in their own time" {
+  var lagoon = at_peace()
+  (from, to) = (vec2(22, 20), vec2(36, 12))
+  lagoon.plant(from, :medium)
+  run_for(edit lagoon, 20)
+  lagoon.shark.lead(from)
+  run_for(edit lagoon, 12)
+  lagoon.shark.send_away()
+  (present, lodged, grass) = (roll_call(lagoon), lodgers(lagoon), copy lagoon.grass)
+  expect lagoon.swimmers.is_empty() and present.size > 20
+
+  lagoon.move(0, to)
+  expect lagoon.swimmers.is_empty() and lodgers(lagoon) == lodged and lagoon.grass == grass
+  for one in all_fish(lagoon) {
+    expect one.body.is_within(1.3, to)
+    expect one.refuge(Rocks()) is some(refuge) and one.has_reached(refuge.at)
+  }
+
+  run_for(edit lagoon, 1)
+  expect lagoon.swimmers.is_empty()
+  for _ in 0..12 * ticks_per_second {
+    lagoon.tick()
+    expect all_fish(lagoon).all(one => one.body.is_within(6, to))
+  }
+
+  expect lagoon.swimmers.size == present.size and roll_call(lagoon) == present
+}
+
+test "a fish that has only just dashed into a hole goes along too" {
+  var lagoon = with_halo()
+  lagoon.shark.lead(middle)
+  while lagoon.reef.heads[0].guest_count() == 0 { lagoon.tick() }
+  newcomer = all_fish(lagoon)[0]
+  expect newcomer.errand is :dashing(_)
+
+  lagoon.move(0, middle - vec2(15, 0))
+  lagoon.tick()
+  expect lagoon.find_fish(newcomer.id) is some(one)
+    and one.errand is :hiding
+    and one.body.is_within(0.2, newcomer.body.at - vec2(15, 0))
+}
+
+test "fish in the open stay where they are, and learn of a move when they next look round" {
+  var lagoon = with_halo()
+  swimmers = copy lagoon.swimmers
+  lagoon.move(0, middle + vec2(2, 0))
+  expect lagoon.swimmers == swimmers
+
+  run_for(edit lagoon, 5)
+  mouth = floor.to_spot(lagoon.reef.heads[0].mouth(0))
+  expect lagoon.swimmers.size == swimmers.size > 20
+  expect lagoon.swimmers.all(one => one.mind.beliefs[0].at == mouth)
+}
+
+test "a fish that dashes to where its hole was has to swim on to the new place to get in" {
+  var lagoon = with_halo()
+  present = roll_call(lagoon)
+  lagoon.spread_fear(Alarm { at: middle, radius: 20, fright: 1000 })
+  lagoon.move(0, middle + vec2(each(F32(0.2), 1, 8), 0))
+  var hidden = Set<Size>()
+  for _ in 0..5 * ticks_per_second {
+    before = Map.of(all_fish(lagoon), one => (one.id, one.body.at))
+    lagoon.tick()
+    expect all_fish(lagoon).all(one => one.body.is_within(0.3, before.get(one.id) else one.body.at))
+    for ids in lodgers(lagoon) {
+      for id in ids { hidden.add(id) }
+    }
+  }
+
+  expect present.all(id => hidden.has(id))
 }

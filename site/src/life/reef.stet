@@ -59,15 +59,17 @@ pub spec fn Reef.guest_count(self) -> Int {
   @heads.sum(head => head.holes.sum(hole => hole.guests.size))
 }
 
-// Where a head stands, if it's planted at this place.
+// Where a head stands, if it's planted at this place or moved to it.
 pub fn site_for(wanted: Vec2) -> Vec2 { floor.keep_inside(wanted, 1) }
+
+pub fn Head.crowds(self, site: Vec2) -> Bool { (@at - site).length() < spacing }
 
 pub fn Reef.plant(edit self, wanted: Vec2, stage: Stage) {
   claim @guest_count() == (old self).guest_count()
 
   at = site_for(wanted)
   if @heads.size >= most_heads { fail Refusal.too_many }
-  if @heads.any(head => (head.at - at).length() < spacing) { fail Refusal.too_close }
+  if @heads.any(head => head.crowds(at)) { fail Refusal.too_close }
   var head = Head { id: @next_id, at }
   head.grow_to(stage)
   @heads.push(head)
@@ -81,6 +83,22 @@ pub fn Reef.enlarge(edit self, place: Int) {
   next =
     Stage.all.first_where(stage => stage.hole_count > head.holes.size) else fail Refusal.fully_grown
   head.grow_to(next)
+}
+
+// The fish that are hiding in it go along.
+pub fn Reef.move(edit self, place: Int, wanted: Vec2) {
+  claim @guest_count() == (old self).guest_count()
+
+  at = site_for(wanted)
+  for other, neighbor in @heads {
+    if other != place and neighbor.crowds(at) { fail Refusal.too_close }
+  }
+
+  edit head = @heads[place]
+  shift = at - head.at
+  head.at = at
+  moved = copy head
+  for edit hole in head.holes { hole.tend((edit guest) => guest.ride(moved, shift)) }
 }
 
 // Takes a head away, and returns the fish that were hiding in it.
