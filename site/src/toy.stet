@@ -5,10 +5,12 @@ import ./life/body { tick_seconds }
 import ./life/fish { Fish }
 import ./life/lagoon { Lagoon }
 import ./life/layouts { Layout }
+import ./life/reef { site_for }
 import ./life/ridge { Ridge, boulder_spacing }
 import ./picture/lens { Lens }
 
-// What a tap does. A drag leads the shark, except that with `rock` it lays a ridge.
+// What a tap does. A drag leads the shark, except that with `rock` it lays a ridge, and with `lift`
+// it carries any head that it starts on.
 pub type Tool = plant | lift | watch | rock
 
 pub table Pace | speed: F32 {
@@ -22,6 +24,8 @@ pub type Input =
   | tap(Tool, Vec2)
   | drag(Vec2)
   | let_go
+  | pick_up(Vec2)  // The drag that's starting here carries a head, if it's on one.
+  | put_back
   | start_ridge(Vec2)
   | extend_ridge(Vec2)
   | end_ridge
@@ -41,6 +45,12 @@ pub type SharkOutOfSight {}
 // The ring that spreads over the water from the latest tap.
 pub data Splash { at: Vec2 = Vec2.zero(), time: F32 = -100 }
 
+// The head with this id was picked up at `from`. It stays put until it's set down.
+data Carry { id: Size, from: Vec2, to: Vec2 }
+
+// Where the head that's being carried will stand. `head` is its position in the reef's heads.
+pub data Outline { head: Int, at: Vec2, radius: F32 }
+
 pub type Toy {
   pub readonly lagoon: Lagoon,
   pub lens: Lens = Lens(),
@@ -48,6 +58,9 @@ pub type Toy {
   pub readonly shows_map: Bool = false,
   watched_id: Size? = none,
   ridge: Ridge? = none,  // The one that's being drawn.
+  carry: Carry? = none,
+  // A drag that picked up a head never leads the shark, even once that head has been put back.
+  drag_carries: Bool = false,
   pub readonly splash: Splash = Splash {},
   // The seconds that the waves have rolled for. They ignore a time-lapse.
   pub readonly time: F64 = 0,
@@ -59,8 +72,10 @@ pub fn Toy.new(take lagoon: Lagoon) -> Toy { Toy { lagoon } }
 pub fn Toy.apply(edit self, input: Input) {
   match input {
     :tap(tool, point) => @tap(tool, @lens.place_under(point))
-    :drag(point) => @lagoon.shark.lead(@lens.place_under(point))
-    :let_go => @lagoon.shark.let_go()
+    :drag(point) => @drag(@lens.place_under(point))
+    :let_go => if replace(edit @drag_carries, false) { @set_down() } else { @lagoon.shark.let_go() }
+    :pick_up(point) => @pick_up(@lens.place_under(point))
+    :put_back => @carry = none
     :start_ridge(point) => @start_ridge(@lens.place_under(point))
     // A drag goes on outside the window, but its ridge stays in view.
     :extend_ridge(point) => @extend_ridge(@lens.place_under(point.map(saturate)))
@@ -84,14 +99,46 @@ fn Toy.tap(edit self, tool: Tool, at: Vec2) {
   match (tool, @lagoon.reef.head_at(at)) {
     (:plant, none) => @lagoon.plant(at, :small)
     (:plant, some(head)) => @lagoon.enlarge(head)
-    // A tap that's right on rock lifts that, and one that's a fingertip off goes to coral first.
-    (:lift, some(head)) if @lagoon.rock_near(at, 1) is none => @lagoon.lift(head)
-    (:lift, _) => @lagoon.lift_rock(@lagoon.rock_near(at, 1.7) else return)
+    (:lift, _) => match @head_to_lift(at) {
+      some(head) => @lagoon.lift(head)
+      none => @lagoon.lift_rock(@lagoon.rock_near(at, 1.7) else return)
+    }
     (:rock, _) => @lagoon.set_boulder(at, @lagoon.new_piece())
     (:watch, _) => return @watch(@lagoon.fish_near(at, 4))
   }
 
   @splash = Splash { at, time: F32(@time) }
+}
+
+// A touch that's right on rock is meant for that, and one that's a fingertip off goes to coral
+// first.
+fn Toy.head_to_lift(self, at: Vec2) -> Int? {
+  if @lagoon.rock_near(at, 1) is none { @lagoon.reef.head_at(at) } else { none }
+}
+
+fn Toy.pick_up(edit self, at: Vec2) {
+  @carry =
+    @head_to_lift(at).map(head => Carry { id: @lagoon.reef.heads[head].id, from: at, to: at })
+  @drag_carries = @carry is not none
+}
+
+fn Toy.drag(edit self, to: Vec2) {
+  if not @drag_carries { return @lagoon.shark.lead(to) }
+  if edit @carry is some(carry) { carry.to = to }
+}
+
+// It's none too if the head has been taken away since it was picked up.
+pub fn Toy.outline(self) -> Outline? {
+  carry = try @carry
+  place = try @lagoon.reef.heads.find_where(head => head.id == carry.id)
+  head = @lagoon.reef.heads[place]
+  Outline { head: place, at: site_for(head.at + (carry.to - carry.from)), radius: head.radius() }
+}
+
+fn Toy.set_down(edit self) {
+  outline = @outline() else return
+  @carry = none
+  @lagoon.move(outline.head, outline.at)
 }
 
 fn Toy.shark_in_view(self) -> Vec2 {

@@ -2,8 +2,8 @@ import random
 import shading { vec2 }
 import ./chart
 import ./life/floor
-import ./life/helpers { at_peace }
-import ./life/reef { Refusal }
+import ./life/helpers { at_peace, lay }
+import ./life/reef { Head, Refusal, Stage }
 
 test "taps plant a head, grow it twice, and lift it" {
   var toy = Toy(Lagoon(1))
@@ -159,4 +159,98 @@ test "a drag that leaves the window lays no rock out of sight" {
   toy.apply(:start_ridge(vec2(0.5, 0.5)))
   toy.apply(:extend_ridge(vec2(0.5, 3)))
   expect toy.boulder_count() == 11
+}
+
+// ## Carrying a head
+
+// The Open meadow with the shark away, and a head at each of these places.
+fn with_heads(places: [Vec2], stage: Stage = :medium) -> Toy {
+  var toy = Toy(at_peace())
+  for at in places { toy.lagoon.plant(at, stage) }
+  toy
+}
+
+// A drag with Lift, which hasn't been let go yet.
+fn Toy.hold(edit self, from: Vec2, to: Vec2) {
+  @apply(:pick_up(from / floor.size))
+  @apply(:drag(to / floor.size))
+}
+
+fn Toy.has_heads_at(self, places: [Vec2]) -> Bool {
+  @lagoon.reef.heads.map(head => floor.to_spot(head.at + 0.005))
+    == places.map(at => floor.to_spot(at + 0.005))
+}
+
+test "a head stays put while its outline is carried, and then shifts by as much as the pointer did" {
+  var toy = with_heads([vec2(28, 20)], stage: :large)
+  (before, shark) = (copy toy.lagoon.reef.heads[0], copy toy.lagoon.shark)
+  toy.hold(vec2(29, 20), vec2(30, 20.5))
+  expect toy.lagoon.reef.heads == [before]
+  expect toy.outline() == Outline { head: 0, at: vec2(29, 20.5), radius: before.radius() }
+
+  toy.apply(:let_go)
+  expect toy.lagoon.reef.heads == [Head { ..before, at: vec2(29, 20.5) }]
+  expect toy.outline() is none and toy.lagoon.shark == shark
+}
+
+test "a head that's carried too close to another stays where it was" {
+  var toy = with_heads([vec2(22, 20), vec2(34, 20)])
+  toy.hold(vec2(34, 20), vec2(25.5, 20))
+  expect toy.apply(:let_go) fails Refusal.too_close
+  expect toy.has_heads_at([vec2(22, 20), vec2(34, 20)]) and toy.outline() is none
+
+  toy.hold(vec2(34, 20), vec2(25.7, 20))
+  toy.apply(:let_go)
+  expect toy.has_heads_at([vec2(22, 20), vec2(25.7, 20)])
+}
+
+test "a head and its outline keep a meter inside the edge" {
+  (to, site) = each((vec2(0.2, 20), vec2(1, 20)), (vec2(90, 55), vec2(63, 39)))
+  var toy = with_heads([vec2(20, 20)])
+  toy.hold(vec2(20, 20), to)
+  expect toy.outline()?.at == site
+  toy.apply(:let_go)
+  expect toy.has_heads_at([site])
+}
+
+test "a head can be moved in a full lagoon" {
+  places = List.filled_by(32, k => vec2(F32(k % 8 + 1), F32(k / 8 + 1)) * 5)
+  var toy = with_heads(places)
+  toy.hold(places[0], vec2(50, 30))
+  toy.apply(:let_go)
+  expect toy.has_heads_at([vec2(50, 30)] + places[1..])
+}
+
+test "a drag that starts in open water or right on rock leads the shark, and moves no head" {
+  var toy = with_heads([vec2(28, 20)], stage: :large)
+  lay(edit toy.lagoon, [vec2(31, 20)])
+  toy.hold(each(vec2(20, 20), vec2(30.2, 20)), vec2(28, 20))
+  toy.apply(:drag(point_of(36, 20)))
+  expect toy.outline() is none
+  toy.apply(:let_go)
+  expect toy.has_heads_at([vec2(28, 20)]) and toy.lagoon.shark.orders == :patrol
+}
+
+test "a drag whose head is put back or taken away moves no head, and doesn't lead the shark" {
+  var toy = with_heads([vec2(28, 20), vec2(10, 10)])
+  toy.hold(vec2(28, 20), vec2(32, 20))
+  toy.apply(each(Input.put_back, :tap(:lift, point_of(28, 20)), :arrange(:lattice)))
+  heads = copy toy.lagoon.reef.heads
+  toy.apply(:drag(point_of(33, 20)))
+  expect toy.outline() is none
+  toy.apply(:let_go)
+  expect toy.lagoon.reef.heads == heads and toy.lagoon.shark.orders == :stay_away
+
+  toy.apply(:drag(point_of(33, 20)))
+  expect toy.lagoon.shark.orders == :follow
+}
+
+test "a drag keeps hold of its head as another is lifted, and as the view zooms" {
+  var toy = with_heads([vec2(10, 10), vec2(28, 20), vec2(50, 10)])
+  toy.hold(vec2(28, 20), vec2(32, 20))
+  toy.apply(:tap(:lift, point_of(10, 10)))
+  toy.apply(:pinch(vec2(0.5, 0.5), Vec2.zero(), 2))
+  toy.apply(:drag(vec2(0.75, 0.5)))
+  toy.apply(:let_go)
+  expect toy.has_heads_at([vec2(40, 20), vec2(50, 10)])
 }

@@ -104,6 +104,8 @@ fn keys_for(input: Input) -> List<Text> {
     :tap(_, _) | :tap_shark(_) => ["t"]
     :drag(_) | :let_go | :toggle_route(_) => ["d", "left", "right", "up", "down"]
     :start_ridge(_) | :extend_ridge(_) | :end_ridge => ["d", "left", "right", "up", "down"]
+    :pick_up(_) => ["d"]
+    :put_back => ["1", "3", "4"]
     :take_back_ridge => []  // Only a finger can start one by mistake.
     :steer(_) => ["left", "right", "up", "down"]
     :pinch(_, _, _) => ["i", "o", "shift+left", "shift+right", "shift+up", "shift+down"]
