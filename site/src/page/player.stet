@@ -30,6 +30,7 @@ pub fn send(input: Input) { @inputs.push(input) }
 
 pub fn choose(tool: Tool) {
   if @tool == :rock and tool != :rock { send(:end_ridge) }
+  if @tool == :lift and tool != :lift { send(:put_back) }
   @tool = tool
 }
 

@@ -18,10 +18,7 @@ pub view Surface() {
     on.pointerdown={send(@hand.press(event, player.tool))}
     on.pointermove={send(@hand.move(event))}
     on.pointerup={send(@hand.lift(event, player.tool))}
-    on.pointercancel={
-      @hand.pointers.cancel(event)
-      player.send(@hand.let_go())
-    }
+    on.pointercancel={send(@hand.cancel(event))}
     on.contextmenu={event.prevent_default()}
     on.wheel.prevent={player.send(pinch(event, gestures.wheel(event, always_zooms: true)))}
   ></canvas>
@@ -32,40 +29,52 @@ fn send(inputs: [Input]) {
 }
 
 // What moving the pointer does. Fingers never lift quite together, so a pinch goes on panning until
-// the last of them has.
-type Grip = lead | about_to_lay | lay | pan
+// the last of them has. Only the toy knows whether `carry` has hold of a head, or leads the shark.
+type Grip = lead | about_to_lay | lay | about_to_carry | carry | pan
 
 // Turns the pointer's events into the toy's input.
 type Hand { pointers: gestures.Pointers = gestures.Pointers.new(), grip: Grip = :lead }
 
 // Fingers never land quite together, so a second finger takes back the ridge that the first has
-// begun.
+// begun, or puts back its head.
 fn Hand.press(edit self, event: PointerEvent, tool: Tool) -> List<Input> {
   if event.button != main_button and event.button != right_button { return [] }
   @pointers.press(event)
   is_pinch = @pointers.count() > 1
-  was_laying = is_pinch and @grip == :lay
+  undoing: List<Input> = match @grip {
+    :lay if is_pinch => [:take_back_ridge]
+    :carry if is_pinch => [:put_back]
+    else => []
+  }
+
   @grip = if is_pinch or event.button == right_button {
     :pan
   } else if tool == :rock {
     :about_to_lay
+  } else if tool == :lift {
+    :about_to_carry
   } else {
     :lead
   }
 
-  if was_laying { [:take_back_ridge] } else { [] }
+  undoing
 }
 
 fn Hand.move(edit self, event: PointerEvent) -> List<Input> {
   motion = @pointers.move(event) else return []
+  from = share_of(event, motion.x - motion.dx, motion.y - motion.dy)
+  to = share_of(event, motion.x, motion.y)
   match @grip {
-    :lead => [:drag(share_of(event, motion.x, motion.y))]
+    :lead | :carry => [:drag(to)]
     :about_to_lay => {
       @grip = :lay
-      start = share_of(event, motion.x - motion.dx, motion.y - motion.dy)
-      [:start_ridge(start), :extend_ridge(share_of(event, motion.x, motion.y))]
+      [:start_ridge(from), :extend_ridge(to)]
     }
-    :lay => [:extend_ridge(share_of(event, motion.x, motion.y))]
+    :lay => [:extend_ridge(to)]
+    :about_to_carry => {
+      @grip = :carry
+      [:pick_up(from), :drag(to)]
+    }
     :pan => [pinch(event, motion)]
   }
 }
@@ -73,6 +82,11 @@ fn Hand.move(edit self, event: PointerEvent) -> List<Input> {
 fn Hand.lift(edit self, event: PointerEvent, tool: Tool) -> List<Input> {
   is_tap = @pointers.lift(event) and @grip != :pan
   [if is_tap { :tap(tool, share_of(event, event.x, event.y)) } else { @let_go() }]
+}
+
+fn Hand.cancel(edit self, event: PointerEvent) -> List<Input> {
+  @pointers.cancel(event)
+  if @grip == :carry { [:put_back, :let_go] } else { [@let_go()] }
 }
 
 fn Hand.let_go(self) -> Input {

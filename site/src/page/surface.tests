@@ -1,7 +1,8 @@
 import random { Rng }
 import test_tabs { BrowserTab, css, wait }
 import ./helpers {
-  capacity, count_around, is_on, is_route, is_stone, open_lagoon, point_at, tap_at, watch_for,
+  capacity, color_at, count_around, is_coral, is_on, is_route, is_sand, is_stone, is_white,
+  open_lagoon, point_at, tally, tap_at, watch_for,
 }
 
 with test_tabs
@@ -144,4 +145,109 @@ test "a pinch lays no rock, though its first finger moves before the second land
   watch_for(tab, 100ms)
   for x in [28.0, 24.5, 21.0] { expect count_around(tab, x, 18, 0.15, is_stone) == 0 }
   expect count_around(tab, 28, 22, 0.15, is_stone) >= 20
+}
+
+// ## Carrying a head
+
+// How many of 12 points round a circle are white, as an outline is.
+fn count_on_outline(tab: BrowserTab, x: F64, y: F64, radius: F64) -> Int {
+  List
+    .filled_by(12, k => F64(k) * 0.5236)
+    .count(angle => is_white(color_at(tab, x + angle.cos() * radius, y + angle.sin() * radius)))
+}
+
+// The first screen has a large head at (22, 28), which is 1.8 m in radius.
+test "with Lift, an outline follows a drag, and the head moves there when it's let go in a pause" {
+  set_time_limit(8m)
+  tab = open_lagoon()
+  for key in ["p", "2"] { tab.press(key) }
+  watch_for(tab, 400ms)
+  figures = tally(tab)
+  point_at(tab, 23, 28)
+  tab.pointer_down()
+  point_at(tab, 26, 26)
+  point_at(tab, 30, 20)
+  watch_for(tab, 100ms)
+  expect count_on_outline(tab, 29, 20, 1.8) == 12
+  expect count_around(tab, 22, 28, 0.45, is_coral) >= 8
+  expect count_around(tab, 29, 20, 0.45, is_coral) == 0
+
+  tab.pointer_up()
+  watch_for(tab, 100ms)
+  expect count_on_outline(tab, 29, 20, 1.8) == 0
+  expect count_around(tab, 22, 28, 0.45, is_sand) >= 12  // The fish in the open are still there.
+  expect count_around(tab, 29, 20, 0.45, is_coral) >= 8
+  expect tally(tab) == figures and is_on(tab, "Let the shark roam")
+}
+
+fn drag(tab: BrowserTab, from: (F64, F64), to: (F64, F64)) {
+  point_at(tab, from.0, from.1)
+  tab.pointer_down()
+  point_at(tab, to.0, to.1)
+  tab.pointer_up()
+  wait(100ms)
+}
+
+test "a refused move says why, and other drags lead the shark and move no head" {
+  set_time_limit(8m)
+  tab = open_lagoon()
+  for key in ["p", "4"] { tab.press(key) }
+  tap_at(tab, 29, 20)
+  tab.press("2")
+  drag(tab, (22, 28), (33, 25))
+  expect tab.is_visible("That's too close to another coral head.")
+  drag(tab, (22, 28), (29, 22.5))
+  expect tab.is_visible("That's too close to rock.") and is_on(tab, "Let the shark roam")
+
+  for (key, from) in [("2", 14.0), ("1", 22.0), ("3", 22.0)] {
+    for pressed in ["r", key] { tab.press(pressed) }
+    drag(tab, (from, 28), (30, 28))
+    expect not is_on(tab, "Let the shark roam")
+  }
+
+  watch_for(tab, 100ms)
+  expect count_around(tab, 22, 28, 0.45, is_coral) >= 8
+}
+
+type Interruption = second_finger | canceled_touch | other_tool
+
+test "a second finger, a canceled touch or another tool leaves the head where it was" {
+  set_time_limit(8m)
+  tab = open_lagoon(has_touch_screen: true)
+  canvas = css("canvas")
+  tab.press("p")
+  for interruption in Interruption.all {
+    tab.press("2")
+    tab.finger_down(canvas, 220, 280)
+    tab.finger_move(canvas, 260, 280)
+    match interruption {
+      :second_finger => {
+        tab.finger_down(canvas, 100, 180, finger: 2)
+        tab.finger_up(finger: 2)
+        tab.finger_up()
+      }
+      :canceled_touch => tab.cancel_touch()
+      :other_tool => {
+        tab.press("1")
+        tab.finger_move(canvas, 270, 280)
+        tab.finger_up()
+      }
+    }
+
+    watch_for(tab, 100ms)
+    expect count_around(tab, 22, 28, 0.45, is_coral) >= 8
+      and count_on_outline(tab, 26, 28, 1.8) == 0
+    expect is_on(tab, "Let the shark roam")
+  }
+
+  // Left alone, one finger does carry it, and a nudge of a meter is no tap.
+  tab.press("2")
+  tab.finger_down(canvas, 230, 280)
+  tab.finger_move(canvas, 240, 285)
+  watch_for(tab, 100ms)
+  expect count_on_outline(tab, 23, 28.5, 1.8) == 12
+  tab.finger_move(canvas, 300, 200)
+  tab.finger_up()
+  watch_for(tab, 100ms)
+  expect count_around(tab, 29, 20, 0.45, is_coral) >= 8
 }

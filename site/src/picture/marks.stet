@@ -6,6 +6,7 @@ import ../life/fish { Fish }
 import ../life/floor
 import ../life/shark { Shark }
 import ../rules/rock { Rocks }
+import ../toy { Outline }
 import ./scene { Scene, share_along }
 
 // A stroke that keeps `radius` meters from a line. So it's the line itself if that's 0, and a ring
@@ -15,12 +16,28 @@ data Mark { start: Vec2, end: Vec2, radius: F32 = 0, width: F32, color: Rgba }
 const route_color = srgb(0xd8f4ff).with_alpha(0.5)
 const watched_color = srgb(0x0a2a66).opaque()
 const watched_rim = srgb(0xffffff).opaque()
+const outline_color = srgb(0xffffff).opaque()
+const outline_rim = srgb(0x0a2a66).opaque()
 const free_color = srgb(0xffffff).with_alpha(0.9)
 const full_color = srgb(0xff2a2a).opaque()
 
-pub fn draw(edit pass: RenderPass, scene: Scene, shark: Shark, watched: Fish?, rocks: Rocks) {
+pub fn draw(
+  edit pass: RenderPass,
+  scene: Scene,
+  shark: Shark,
+  watched: Fish?,
+  rocks: Rocks,
+  outline: Outline?,
+) {
   var marks = shark.route.map(stop => ring(stop, 0, 3.4, route_color))
   if watched is some(subject) { marks += thoughts_of(subject, rocks, scene) }
+  if outline is some(site) {
+    marks += [
+      ring(site.at, site.radius, 5.4, outline_rim),
+      ring(site.at, site.radius, 3, outline_color),
+    ]
+  }
+
   pass.draw_quads(
     gpu.Buffer.of(marks),
     :alpha,
