@@ -189,6 +189,7 @@ test "the help opens and closes" {
   tab.press("?")
   expect tab.is_visible("A map of fear") and tab.is_visible("Send the shark away")
   expect tab.has_text(css(".help"), "Rock is solid to fish") and tab.is_visible("Lay rock")
+  expect tab.has_text(css(".help"), "With Lift, drag a head to move it. Or press D")
   tab.click("Back to the lagoon")
   expect not tab.is_visible("A map of fear")
 }

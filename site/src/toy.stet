@@ -116,9 +116,12 @@ fn Toy.head_to_lift(self, at: Vec2) -> Int? {
   if @lagoon.rock_near(at, 1) is none { @lagoon.reef.head_at(at) } else { none }
 }
 
+fn Toy.carry_from(self, at: Vec2) -> Carry? {
+  Carry { id: @lagoon.reef.heads[try @head_to_lift(at)].id, from: at, to: at }
+}
+
 fn Toy.pick_up(edit self, at: Vec2) {
-  @carry =
-    @head_to_lift(at).map(head => Carry { id: @lagoon.reef.heads[head].id, from: at, to: at })
+  @carry = @carry_from(at)
   @drag_carries = @carry is not none
 }
 
@@ -155,22 +158,37 @@ fn Toy.extend_ridge(edit self, to: Vec2) {
   if edit @ridge is some(drawn) { drawn.extend(to, edit @lagoon) }
 }
 
-// Ends the ridge or the route that the keys are drawing, or else starts the one that suits the
-// tool.
+// Ends the move, the ridge or the route that the keys have begun, or else starts the one that suits
+// the tool.
 fn Toy.toggle_route(edit self, tool: Tool) {
-  if @ridge is not none {
+  at = @lagoon.shark.body.at
+  if @outline() is not none {
+    @set_down()
+  } else if @ridge is not none {
     @ridge = none
-  } else if tool == :rock and @lagoon.shark.orders != :follow {
+  } else if @lagoon.shark.orders == :follow {
+    @lagoon.shark.toggle_route()
+  } else if tool == :rock {
     @start_ridge(@shark_in_view())
+  } else if tool == :lift and @lens.shows(at) and @carry_from(at) is some(carry) {
+    @carry = carry
   } else {
     @lagoon.shark.toggle_route()
   }
 }
 
 fn Toy.steer(edit self, way: Vec2) {
+  if @outline() is some(outline) { return @nudge(outline.at, way) }
   tip = @ridge?.tip else return @lagoon.shark.steer(way)
   to = tip + way * boulder_spacing
   if @lens.shows(to) { @extend_ridge(to) }
+}
+
+// An outline stops at the edge of the view, but one that's already beyond it can be brought back.
+fn Toy.nudge(edit self, from: Vec2, way: Vec2) {
+  to = site_for(from + way)
+  if @lens.shows(from) and not @lens.shows(to) { return }
+  if edit @carry is some(carry) { carry.to += to - from }
 }
 
 // The chart starts afresh, since the last one was of another fish's fears.

@@ -254,3 +254,55 @@ test "a drag keeps hold of its head as another is lifted, and as the view zooms"
   toy.apply(:let_go)
   expect toy.has_heads_at([vec2(40, 20), vec2(50, 10)])
 }
+
+// The shark starts at (42, 19.5), over the edge of this head.
+fn with_shark_over_head() -> Toy {
+  var toy = Toy(Lagoon(1))
+  toy.lagoon.plant(vec2(41, 20), :medium)
+  toy
+}
+
+fn Toy.press(edit self, way: Vec2, times: Int) {
+  for _ in 0..times { @apply(:steer(way)) }
+}
+
+test "the keys carry the head that the shark is over, a meter at a time, and leave its orders alone" {
+  var toy = with_shark_over_head()
+  toy.apply(:toggle_route(:lift))
+  toy.press(vec2(-1, 0), 3)
+
+  // It stops a meter from the edge, and the first step back takes effect.
+  toy.press(vec2(0, -1), 30)
+  toy.press(vec2(0, 1), 1)
+  expect toy.outline()?.at == vec2(38, 2) and toy.has_heads_at([vec2(41, 20)])
+
+  toy.apply(:toggle_route(:lift))
+  expect toy.has_heads_at([vec2(38, 2)]) and toy.lagoon.shark == Lagoon(1).shark
+}
+
+test "once the keys' head is set down, put back or taken away, the arrows steer the shark again" {
+  var toy = with_shark_over_head()
+  toy.apply(:toggle_route(:lift))
+  toy.apply(each(Input.toggle_route(:lift), :put_back, :tap_shark(:lift), :arrange(:lattice)))
+  toy.press(vec2(1, 0), 1)
+  expect toy.outline() is none and toy.lagoon.shark.orders == :patrol
+}
+
+test "the keys carry no outline out of view, but can bring one back" {
+  var toy = with_shark_over_head()
+  toy.apply(:toggle_route(:lift))
+  toy.press(vec2(1, 0), 10)
+  toy.apply(:pinch(vec2(0.5, 0.5), Vec2.zero(), 2))
+  toy.press(vec2(-1, 0), 50)
+  expect toy.outline()?.at == vec2(16, 20)
+}
+
+test "D is for the shark's route unless, with Lift, it's in view over a head and has none begun" {
+  var toy = with_shark_over_head()
+  for input in [Input.toggle_route(:plant), :toggle_route(:lift)] { toy.apply(input) }
+  expect toy.outline() is none and toy.lagoon.shark.orders == :patrol
+
+  toy.apply(each(Input.pinch(Vec2.zero(), Vec2.zero(), 2), :tap_shark(:lift)))
+  toy.apply(:toggle_route(:lift))
+  expect toy.outline() is none and toy.lagoon.shark.orders == :follow
+}

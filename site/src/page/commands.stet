@@ -4,30 +4,30 @@ import widgets/shortcuts
 import ./player
 
 // `repeats` is whether it runs again and again while its key is held.
-pub table Command | label: Str                      | keys: shortcuts.Keys | repeats: Bool {
-  plant           | "Plant coral"                   | "1"                  | false
-  lift            | "Lift coral or rock"            | "2"                  | false
-  watch           | "Watch a fish"                  | "3"                  | false
-  rock            | "Lay rock"                      | "4"                  | false
-  stop_watching   | "Stop watching"                 | "escape"             | false
-  roam            | "Let the shark roam"            | "r"                  | false
-  send_away       | "Send the shark away"           | "a"                  | false
-  swim_left       | "Steer left"                    | "left"               | true
-  swim_right      | "Steer right"                   | "right"              | true
-  swim_up         | "Steer up"                      | "up"                 | true
-  swim_down       | "Steer down"                    | "down"               | true
-  route           | "Start or end a route or ridge" | "d"                  | false
-  tap_shark       | "Tap where the shark is"        | "t"                  | false
-  zoom_in         | "Zoom in"                       | "i"                  | true
-  zoom_out        | "Zoom out"                      | "o"                  | true
-  look_left       | "Look left"                     | "shift+left"         | true
-  look_right      | "Look right"                    | "shift+right"        | true
-  look_up         | "Look up"                       | "shift+up"           | true
-  look_down       | "Look down"                     | "shift+down"         | true
-  map             | "Fear map"                      | "m"                  | false
-  pause           | "Pause"                         | "p"                  | false
-  time_lapse      | "Time-lapse"                    | "f"                  | false
-  help            | "How it works"                  | "?"                  | false
+pub table Command | label: Str                            | keys: shortcuts.Keys | repeats: Bool {
+  plant           | "Plant coral"                         | "1"                  | false
+  lift            | "Lift coral or rock"                  | "2"                  | false
+  watch           | "Watch a fish"                        | "3"                  | false
+  rock            | "Lay rock"                            | "4"                  | false
+  stop_watching   | "Stop watching"                       | "escape"             | false
+  roam            | "Let the shark roam"                  | "r"                  | false
+  send_away       | "Send the shark away"                 | "a"                  | false
+  swim_left       | "Steer left"                          | "left"               | true
+  swim_right      | "Steer right"                         | "right"              | true
+  swim_up         | "Steer up"                            | "up"                 | true
+  swim_down       | "Steer down"                          | "down"               | true
+  route           | "Start or end a route, ridge or move" | "d"                  | false
+  tap_shark       | "Tap where the shark is"              | "t"                  | false
+  zoom_in         | "Zoom in"                             | "i"                  | true
+  zoom_out        | "Zoom out"                            | "o"                  | true
+  look_left       | "Look left"                           | "shift+left"         | true
+  look_right      | "Look right"                          | "shift+right"        | true
+  look_up         | "Look up"                             | "shift+up"           | true
+  look_down       | "Look down"                           | "shift+down"         | true
+  map             | "Fear map"                            | "m"                  | false
+  pause           | "Pause"                               | "p"                  | false
+  time_lapse      | "Time-lapse"                          | "f"                  | false
+  help            | "How it works"                        | "?"                  | false
 }
 
 pub live bindings = Command.all.map(id => shortcuts.Command { id, label: id.label, keys: id.keys })

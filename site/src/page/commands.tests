@@ -98,6 +98,20 @@ test "the keys set a boulder, and draw a ridge until another tool is chosen" {
   expect count_on_ring(tab, 35, 19, 0.3, is_stone) >= 20
 }
 
+test "the keys carry a head, as Lift's hint says" {
+  set_time_limit(8m)
+  tab = open_lagoon()
+  for key in ["t", "p", "2"] { tab.press(key) }
+  expect tab.is_visible(
+    "Drag a head to move it, or use D and the arrows when the shark is over it."
+  )
+  for key in ["d", "up", "up", "up", "right", "d"] { tab.press(key) }
+  tab.press("p")
+  watch_for(tab, 2s)
+  expect count_around(tab, 42.5, 16.4, 0.3, is_coral) >= 8
+  expect is_on(tab, "Let the shark roam")
+}
+
 // A new kind of input doesn't compile until this says how it's given without a pointer.
 fn keys_for(input: Input) -> List<Text> {
   match input {

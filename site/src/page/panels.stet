@@ -15,13 +15,17 @@ table hint_for(tool: Tool) -> Str {
   :rock  => "Tap to set a boulder."
 }
 
+table drag_hint_for(tool: Tool) -> Str {
+  :plant or :watch => "Drag to lead the shark."
+  :lift            => "Drag a head to move it, or use D and the arrows when the shark is over it."
+  :rock            => "Drag to lay a ridge."
+}
+
 pub view Heading() {
   <header class="heading">
     <h1>"Circles in the Seagrass"</h1>
     <p>{hint_for(player.tool)}</p>
-    <p>
-      if player.tool == :rock { "Drag to lay a ridge." } else { "Drag to lead the shark." }
-    </p>
+    <p>{drag_hint_for(player.tool)}</p>
     if player.report?.portrait is not none {
       <p class="legend">"The gold line is as far as this fish dares to go just now."</p>
     } else if player.shows_map {
@@ -103,6 +107,10 @@ pub view Help() {
       <li>"Drag a route for the shark, or use D and the arrows. The grass closes in along it."</li>
       <li>
         "Lift one of two neighbors, and then scare the crowd. Some will find their hole full."
+      </li>
+      <li>
+        "With Lift, drag a head to move it. Or press D when the shark is over it, move its outline "
+        "with the arrows, and press D again."
       </li>
       <li>"With Rock, tap to set a boulder. Drag to lay a ridge, or use D and the arrows."</li>
       <li>"Scroll or pinch to look closer, and drag with the right button to pan."</li>

@@ -18,6 +18,7 @@ test "in a window of any usual size, every panel is in view and none covers anot
   tab = open_lagoon()
   tab.click("Watch a fish")
   tap_at(tab, 14, 16.5)
+  tab.click(each("Watch a fish", "Lift coral or rock"))  // Lift has the longest hint.
   for (width, height) in [
     (320, 480), (390, 660), (521, 400), (568, 280), (667, 320), (740, 360), (821, 340), (844, 390),
     (901, 340), (1280, 720),

@@ -36,7 +36,14 @@ pub fn paint(canvas: HTMLCanvasElement, toy: Toy) {
   overlay = frame.render_to_texture(width, height, transparent, (edit pass) => {
     pass.camera = scene.camera
     if toy.chart is some(chart) { contours.draw(edit pass, scene, chart, toy.shows_map) }
-    marks.draw(edit pass, scene, toy.lagoon.shark, toy.watched(), toy.lagoon.cover.rocks, toy.outline())
+    marks.draw(
+      edit pass,
+      scene,
+      toy.lagoon.shark,
+      toy.watched(),
+      toy.lagoon.cover.rocks,
+      toy.outline(),
+    )
   })
 
   lens = toy.lens
