@@ -394,6 +394,15 @@ pub fn Fish.hide(edit self, mouth: Vec2, facing: F32) {
 // The head that it's hiding in has moved by `shift`. It knows where that head's holes are now, or
 // else a fright as it came out would send it dashing to the old place.
 pub fn Fish.ride(edit self, head: Head, shift: Vec2) {
+  claim @id == old @id and @errand is :hiding and identical(@body.at, old @body.at + shift)
+
+  // It learns nothing else: not which holes have room, nor where any other head is.
+  claim @mind.beliefs.size == old @mind.beliefs.size
+  claim every k, belief in @mind.beliefs {
+    belief == Belief { ..(old @mind.beliefs)[k], at: belief.at }
+      and (belief.hole.head == head.id or belief.at == (old @mind.beliefs)[k].at)
+  }
+
   @settle_in()
   @body.at += shift
   for edit belief in @mind.beliefs {

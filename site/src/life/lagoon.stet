@@ -83,6 +83,31 @@ fn Lagoon.is_rocky(self, site: Vec2) -> Bool {
 pub fn Lagoon.enlarge(edit self, head: Int) { @reef.enlarge(head) }
 
 pub fn Lagoon.move(edit self, head: Int, to: Vec2) {
+  spec site = site_for(to)
+  claim fails == ((old self).is_rocky(site) or (old @reef).is_crowded(site, head))
+  claim if fails { identical(self, old self) }
+
+  // It changes nothing about that head but its place, and nothing else in the lagoon.
+  claim if succeeds {
+    identical(@reef.heads[head].at, site) and @reef.heads[head].is_same_as(old @reef.heads[head])
+  }
+
+  claim @reef.heads.size == old @reef.heads.size
+  claim every place, other in @reef.heads {
+    place == head or identical(other, (old @reef.heads)[place])
+  }
+
+  claim identical(self, Lagoon { ..old self, reef: @reef })
+
+  // No move leaves a head on another, on rock, or over the edge.
+  claim if succeeds {
+    not @reef.is_crowded(@reef.heads[head].at, head) and not @is_rocky(@reef.heads[head].at)
+  }
+
+  claim if succeeds and to.is_finite() {
+    1 <= @reef.heads[head].at.x <= 63 and 1 <= @reef.heads[head].at.y <= 39
+  }
+
   if @is_rocky(site_for(to)) { fail Refusal.too_close_to_rock }
   @reef.move(head, to)
 }

@@ -85,9 +85,35 @@ pub fn Reef.enlarge(edit self, place: Int) {
   head.grow_to(next)
 }
 
+// Whether it's the same head, with the same fish in the same holes, wherever it stands. Its id sets
+// its colors.
+pub spec fn Head.is_same_as(self, before: Head) -> Bool {
+  identical(self, Head { ..before, at: @at, holes: @holes })
+    and @holes.size == before.holes.size
+    and every slot, hole in @holes { is_same_hole(hole, before.holes[slot]) }
+}
+
+spec fn is_same_hole(hole: Hole<Fish>, before: Hole<Fish>) -> Bool {
+  hole.capacity == before.capacity
+    and hole.guests.size == before.guests.size
+    and every seat, guest in hole.guests { guest.id == before.guests[seat].id }
+}
+
+pub spec fn Reef.is_crowded(self, site: Vec2, leaving_out: Int) -> Bool {
+  any place, head in @heads { place != leaving_out and head.crowds(site) }
+}
+
 // The fish that are hiding in it go along.
 pub fn Reef.move(edit self, place: Int, wanted: Vec2) {
   claim @guest_count() == (old self).guest_count()
+  claim fails == (old self).is_crowded(site_for(wanted), place)
+  claim if fails { identical(self, old self) }
+  claim if succeeds {
+    identical(@heads[place].at, site_for(wanted)) and @heads[place].is_same_as(old @heads[place])
+  }
+
+  claim @heads.size == old @heads.size
+  claim every other, head in @heads { other == place or identical(head, (old @heads)[other]) }
 
   at = site_for(wanted)
   for other, neighbor in @heads {
@@ -145,10 +171,11 @@ pub fn Reef.admit(edit self, hole: HoleId, take guest: Fish) -> Fish? {
   // It gets in just if that hole has room and it's at the mouth, and then it's in that hole and no
   // other.
   claim if (old @heads).find_where(head => head.id == hole.head) is some(place) {
-    wanted = (old @heads)[place].holes[hole.slot]
-    mouth = floor.to_spot((old @heads)[place].mouth(hole.slot))
-    if wanted.guests.size < wanted.capacity and guest.has_reached(mouth) {
-      result is none and identical(@heads[place].holes[hole.slot].guests, wanted.guests + [guest])
+    home = (old @heads)[place]
+    if guest.has_reached(floor.to_spot(home.mouth(hole.slot)))
+        and home.holes[hole.slot].guests.size < home.holes[hole.slot].capacity {
+      result is none
+        and identical(@heads[place].holes[hole.slot].guests, home.holes[hole.slot].guests + [guest])
     } else {
       result is not none
     }
