@@ -1,0 +1,59 @@
+# Reviews
+
+## 2027-01-09, of 63f49a5
+
+Places are in meters from the lagoon's top left corner.
+
+### Bugs, worst first
+
+1. **On a phone, nudging a head by a meter destroys it.**
+   - Input: a touch screen of 375 × 553, the first screen, and Lift. Put a finger on the large head
+     at (22, 28), slide it to (23, 28) over a second, and let go.
+   - Right: the head stands at (23, 28). The README says that a drag that starts on a head carries
+     it, and the ticket asks for this because "a meter decides whether two halos join".
+   - Seen: the head is taken away with no message, and Room left falls from 221 to 181. Nothing
+     brings it back, and a new one looks different. A meter does the same at 360 × 560 and
+     640 × 400, and so does 0.9 m at 390 × 664. The ticket's own nudge, of (1, 0.5) in case 2,
+     destroys the head at 320 × 480 and 568 × 280, which the page's tests list as usual sizes.
+2. **A pinch wipes out the shark's route if one finger moves before the other lands.**
+   - Input: a touch screen of 640 × 400, and Plant. Draw a route. Then put a finger down on open
+     water, move it 12 pixels, put down a second, pinch, and lift both.
+   - Right: the view zooms and the route stays. The README says that the shark patrols it until you
+     choose Roam or Away, and the same pinch is taken back when it has begun a ridge or a move.
+   - Seen: the route is gone for good, and one dot is left where the first finger was. If the shark
+     had been sent away, the same pinch turns Away off.
+3. **Where heads stand close together, there are far more fish than places, for good.**
+   - Input: the Open meadow, with the shark away. Plant 32 large heads 4.4 m apart, in 4 rows of 8
+     from (4, 8), and set a boulder in the middle of each square of four.
+   - Right: the README says that the number of fish follows the room for them. On the first screen
+     it stays within 5% of it.
+   - Seen: the tally showed 1,849 fish for 1,298 places after a minute, and 1,949 after a time-lapse.
+     Over 20 minutes it stays about half as many again, as new fish keep arriving. It needs no rock:
+     nine large heads 4 m apart, in a square from (24, 16), keep 384 to 433 fish for 356 places.
+
+### For the owner to decide
+
+- **Should a head grow in a pause?** Small, medium and large heads that are planted in one are all
+  drawn the same tiny size until it ends. So a second tap seems to do nothing, and a fourth says
+  "That head is fully grown."
+- **Does a long move lose fish?** The README lets those in the open leave. A large head was moved
+  20 m, and 40 seconds later only 4 of its 41 fish were still in the lagoon. Newcomers had taken
+  their places.
+- **Is the gold line close enough beside rock?** It's a smoothed curve, and in the Rock garden's star
+  it leaves out 11 to 14% of the ground that a watched fish dares. The legend says that it's as far
+  as the fish dares to go.
+- **Should a boulder be set on top of another?** Two taps with Rock at one place set two that look
+  like one, so the first tap with Lift seems to do nothing.
+- **Should a change of tool count between a press and its drag?** Press on a head with Lift, press
+  `1`, and then drag: the head moves, though Plant is on.
+
+### What else was tried, and held
+
+- The built page in Chromium, by mouse, touch and keys: a pan with the right button, a head let go
+  over the toolbar or outside the window, and the keys while the help or the Reefs menu is open.
+- 24 lagoons with 50 random changes each, to coral, rock and the shark. No change lost a fish, no
+  hole overflowed, no fish was in rock or stayed stuck, and the grass always added up.
+- Pens thickened from inside, and 6,600 pens filled by random taps. A fish was put outside its pen
+  only where a boulder had filled the last of its own water, as the README allows.
+- The lagoon of bug 3 keeps up at normal speed, with the Fear map on too. A time-lapse there falls
+  to 6 frames a second. That's with the drawing skipped, since there was no real GPU to try.
