@@ -57,3 +57,64 @@ Places are in meters from the lagoon's top left corner.
   only where a boulder had filled the last of its own water, as the README allows.
 - The lagoon of bug 3 keeps up at normal speed, with the Fear map on too. A time-lapse there falls
   to 6 frames a second. That's with the drawing skipped, since there was no real GPU to try.
+
+## 2027-01-09, a second look, of 4d44da6
+
+The code is the same as above, so those three bugs still stand. These are new, and each was seen in
+the page in Chromium.
+
+### Bugs, worst first
+
+1. **After a choice from Reefs, the up and down arrows open that menu again, and do nothing else.**
+   - Input: choose Open meadow from Reefs, as each of the ticket's cases begins. Press `T` to plant
+     under the shark, `P`, `2`, and `D` to pick the head up. Then press up three times, and `D`.
+   - Right: the head moves 3 m up. The README, the help and Lift's hint all say that the arrows
+     carry it, and the ticket asks that the keys can.
+   - Seen: the first up opens the Reefs menu, which takes the other keys too, and the head isn't
+     moved. After Escape, the next up opens it again. Steering the shark up or down fails in the same
+     way, though left works, and even when the choice was made with the mouse. A click on the lagoon
+     ends it, but with Plant that plants a head.
+2. **A right click or a pinch ends the route that the keys are drawing, and the next arrow wipes it
+   out.**
+   - Input: the first screen, and Plant. Press `P`, `D`, left four times, and down. Press and release
+     the right button on the lagoon, as for a pan, or pinch with two fingers that land together.
+     Then press down, and `D`.
+   - Right: the route runs 12 m left and 6 m down, as it does without that touch. The README says
+     that `D` ends a route, and that those gestures pan and zoom. A ridge that the keys are drawing
+     does outlast the right click.
+   - Seen: the route still shows after the pinch, with no sign that it has ended. The next arrow
+     takes all of it away, for good. The right click loses it too. Unlike the first review's bug 2,
+     this needs no finger to move early.
+3. **A double click on a Reefs item, or on "Back to the lagoon", also taps the lagoon behind it.**
+   - Input: a window of 1280 × 720, paused. With Lift, double-click Patch reefs in the Reefs menu.
+     Or with Plant, double-click Open meadow, or the help's "Back to the lagoon".
+   - Right: the same as one click, since the viewer aimed at no coral. A second click that lands on
+     a toolbar button is already ignored.
+   - Seen: Patch reefs comes with a head missing, and Room left is 203 where one click gives 223.
+     The Open meadow comes with a head in it. Closing the help plants one, and the places in the
+     holes go from 221 to 242.
+
+### For the owner to decide
+
+- **Should the memory of the shark pass through rock?** The README says that a fish remembers it
+  only along a clear line, but all the fish share what any one saw. Lay a wall from (30, 0) to
+  (30, 40), plant a large head at (25, 20), and have the shark patrol from (32, 26) to (32, 14).
+  No fish on the left ever sees it. With a medium head at (40, 20) too, the cover at (27, 20) is over
+  420 of 1,000 after two minutes, and without it 67. That takes about a quarter off a range there.
+- **Should the shark keep to just the route that was drawn?** It closes any route whose ends are
+  within 9 m, so it swims across the open end of a U that's 8.5 m wide. And only the last 350 m are
+  kept, so seven sweeps across the lagoon lose the first. The README gives neither limit.
+- **Should a head's holes all be inside the lagoon?** A large head that's planted in the bottom right
+  corner has two of its nine holes over the edge. When its fish hid, 10 of the 41 were outside the
+  lagoon, where no pan can show them. They all came back.
+
+### What else was tried, and held
+
+- The proved ledger in the page itself, over 1,800 random steps: keys, taps, drags with keys pressed
+  during them, resizing, a hidden tab and a lost GPU. The tally always added up, Room left was never
+  negative, and the browser reported no error.
+- An hour of Patch reefs, Serpent and Necklace, with the shark roaming. The grass added up, and the
+  fish stayed within 8% of the room for them.
+- Fish that were made homeless beside a wall from edge to edge. None got round its end, and all left.
+- Patrols of a line and a figure of eight, the help at 320 × 480, the menu at 568 × 280, and pictures
+  of the Rock garden's map and of a watched fish, at night and on an upright phone.
