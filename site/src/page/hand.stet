@@ -1,0 +1,83 @@
+// Turns the pointer's events into the toy's input.
+import shading { Vec2, vec2 }
+import extra/gestures
+import ../toy { Input, Tool }
+
+const main_button = 0
+const right_button = 2
+
+// What moving the pointer does. Fingers never lift quite together, so a pinch goes on panning until
+// the last of them has. Only the toy knows whether `carry` has hold of a head, or leads the shark.
+type Grip = lead | about_to_lay | lay | about_to_carry | carry | pan
+
+pub type Hand { pointers: gestures.Pointers = gestures.Pointers.new(), grip: Grip = :lead }
+
+pub fn Hand.new() -> Hand { Hand {} }
+
+// Fingers never land quite together, so a second finger takes back the ridge that the first has
+// begun, or puts back its head.
+pub fn Hand.press(edit self, event: PointerEvent, tool: Tool) -> List<Input> {
+  if event.button != main_button and event.button != right_button { return [] }
+  @pointers.press(event)
+  is_pinch = @pointers.count() > 1
+  undoing: List<Input> = match @grip {
+    :lay if is_pinch => [:take_back_ridge]
+    :carry if is_pinch => [:put_back]
+    else => []
+  }
+
+  @grip = if is_pinch or event.button == right_button {
+    :pan
+  } else if tool == :rock {
+    :about_to_lay
+  } else if tool == :lift {
+    :about_to_carry
+  } else {
+    :lead
+  }
+
+  undoing
+}
+
+pub fn Hand.move(edit self, event: PointerEvent) -> List<Input> {
+  motion = @pointers.move(event) else return []
+  from = share_of(event, motion.x - motion.dx, motion.y - motion.dy)
+  to = share_of(event, motion.x, motion.y)
+  match @grip {
+    :lead | :carry => [:drag(to)]
+    :about_to_lay => {
+      @grip = :lay
+      [:start_ridge(from), :extend_ridge(to)]
+    }
+    :lay => [:extend_ridge(to)]
+    :about_to_carry => {
+      @grip = :carry
+      [:pick_up(from), :drag(to)]
+    }
+    :pan => [pinch(event, motion)]
+  }
+}
+
+pub fn Hand.lift(edit self, event: PointerEvent, tool: Tool) -> List<Input> {
+  is_tap = @pointers.lift(event) and @grip != :pan
+  [if is_tap { :tap(tool, share_of(event, event.x, event.y)) } else { @let_go() }]
+}
+
+pub fn Hand.cancel(edit self, event: PointerEvent) -> List<Input> {
+  @pointers.cancel(event)
+  if @grip == :carry { [:put_back, :let_go] } else { [@let_go()] }
+}
+
+fn Hand.let_go(self) -> Input {
+  if @grip == :lay { :end_ridge } else { :let_go }
+}
+
+pub fn pinch(event: PointerEvent, motion: gestures.Motion) -> Input {
+  (point, shift) = (share_of(event, motion.x, motion.y), share_of(event, motion.dx, motion.dy))
+  :pinch(point, shift, F32(motion.scale))
+}
+
+// Turns pixels into shares of the canvas's width and height.
+fn share_of(event: PointerEvent, x: F64, y: F64) -> Vec2 {
+  vec2(F32(x / max(event.width, 1)), F32(y / max(event.height, 1)))
+}
