@@ -1,3 +1,6 @@
+import ../life/lagoon { Lagoon }
+import ../toy { Toy }
+
 fn mouse_at(x: F64, y: F64, button: Int) -> PointerEvent {
   PointerEvent { x, y, width: 640, height: 400, button }
 }
@@ -15,4 +18,102 @@ test "the right button pans with any tool, and never taps" (tool: Tool) {
   expect drag_with(2, tool, 0) == [:let_go]
   expect drag_with(1, tool, 160) == [:let_go]
   expect drag_with(0, tool, 0) == [:tap(tool, vec2(0.5, 0.5))]
+}
+
+// ## A hand and a toy together
+
+// Pixels are from the window's top left corner, and places are in the lagoon's meters.
+type Viewer { toy: Toy, window: Vec2, has_fingers: Bool, tool: Tool, hand: Hand = Hand() }
+
+// The first screen's coral, in a pause.
+fn Viewer.new(window: Vec2, tool: Tool, has_fingers: Bool = true) -> Viewer {
+  var toy = Toy(Lagoon(1))
+  toy.lens.resize(window)
+  toy.apply(:arrange(:patch_reefs)) catch _ { panic("a layout is never refused") }
+  Viewer { toy, window, has_fingers, tool }
+}
+
+fn Viewer.pixel_of(self, place: Vec2) -> Vec2 {
+  camera = @toy.lens.camera()
+  @toy.lens.turn((place - camera.top_left) / camera.size) * @window
+}
+
+fn Viewer.event_at(self, pixel: Vec2, id: Int) -> PointerEvent {
+  PointerEvent {
+    x: pixel.x,
+    y: pixel.y,
+    width: @window.x,
+    height: @window.y,
+    touch: @has_fingers,
+    id,
+  }
+}
+
+// The page only shows a notice for an input that's refused.
+fn Viewer.send(edit self, inputs: [Input]) {
+  for input in inputs {
+    @toy.apply(input) catch _ {}
+  }
+}
+
+fn Viewer.press(edit self, pixel: Vec2, id: Int = 1) {
+  @send(@hand.press(@event_at(pixel, id), @tool))
+}
+
+fn Viewer.move(edit self, pixel: Vec2, id: Int = 1) { @send(@hand.move(@event_at(pixel, id))) }
+
+fn Viewer.lift(edit self, pixel: Vec2, id: Int = 1) {
+  @send(@hand.lift(@event_at(pixel, id), @tool))
+}
+
+// Presses at the first place, goes to each of the others in this many moves, and lets go.
+fn Viewer.slide(edit self, places: [Vec2], moves: Int = 1) {
+  pixels = places.map(place => @pixel_of(place))
+  @press(pixels[0])
+  for leg in 1..pixels.size {
+    for done in 1..=moves {
+      @move(pixels[leg - 1].mix(pixels[leg], F32(done) / F32(moves)))
+    }
+  }
+
+  @lift(pixels[pixels.size - 1])
+}
+
+fn Viewer.places(self) -> Int { @toy.lagoon.reef.capacity() }
+
+fn Viewer.has_head_at(self, place: Vec2) -> Bool {
+  @toy.lagoon.reef.heads.any(head => (head.at - place).length() < 0.001)
+}
+
+// ## Nudging a head
+
+// The first screen has a large head here, with 40 of its 221 places.
+const home = vec2(22, 28)
+
+test "on a phone, a nudge of half a meter or more moves a head, however quick it is" {
+  var viewer = Viewer(each(vec2(375, 553), vec2(320, 480), vec2(568, 280)), :lift)
+  to = vec2(each(F32(23), F32(22.6), F32(22.5)), 28)
+  viewer.slide([home, to], moves: each(60, 1, 0))
+  expect viewer.places() == 221 and viewer.has_head_at(to)
+}
+
+test "a finger that slides a meter and comes back leaves the head where it was" {
+  var viewer = Viewer(each(vec2(375, 553), vec2(320, 480), vec2(568, 280)), :lift)
+  viewer.slide([home, vec2(23, 28), home], moves: each(60, 1))
+  expect viewer.places() == 221 and viewer.has_head_at(home)
+}
+
+test "a finger that slips 2 pixels still lifts a head" {
+  var viewer = Viewer(vec2(375, 553), :lift)
+  from = viewer.pixel_of(home)
+  viewer.press(from)
+  viewer.move(from + vec2(0, 2))
+  viewer.lift(from + vec2(0, 2))
+  expect viewer.places() == 181
+}
+
+test "in a large window, a mouse still moves a head by 30 cm" {
+  var viewer = Viewer(vec2(1280, 800), :lift, has_fingers: false)
+  viewer.slide([home, vec2(22.3, 28)])
+  expect viewer.places() == 221 and viewer.has_head_at(vec2(22.3, 28))
 }

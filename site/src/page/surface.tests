@@ -190,6 +190,29 @@ test "a refused move says why, and other drags lead the shark and move no head" 
   expect count_around(tab, 22, 28, 0.45, is_coral) >= 8
 }
 
+// This window shows the lagoon on its side, at 9.375 pixels to the meter, without its first 2.5 m.
+test "on a phone, a nudge of a meter moves a head, and a tap that slips 2 pixels lifts it" {
+  set_time_limit(8m)
+  tab = open_lagoon(has_touch_screen: true)
+  canvas = css("canvas")
+  tab.resize(375, 553)
+  for key in ["p", "2"] { tab.press(key) }
+  wait(100ms)
+  tab.finger_down(canvas, 262.5, 182.75)
+  tab.finger_move(canvas, 262.5, 192.125)
+  watch_for(tab, 100ms)
+  expect count_on_outline(tab, 26.25, 19.21, 1.69) == 12
+  tab.finger_up()
+  wait(100ms)
+  expect capacity(tab) == 221
+
+  tab.finger_down(canvas, 262.5, 192.125)
+  tab.finger_move(canvas, 262.5, 194.125)
+  tab.finger_up()
+  wait(100ms)
+  expect capacity(tab) == 181
+}
+
 type Interruption = second_finger | canceled_touch | other_tool
 
 test "a second finger, a canceled touch or another tool leaves the head where it was" {
