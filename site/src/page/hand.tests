@@ -117,3 +117,42 @@ test "in a large window, a mouse still moves a head by 30 cm" {
   viewer.slide([home, vec2(22.3, 28)])
   expect viewer.places() == 221 and viewer.has_head_at(vec2(22.3, 28))
 }
+
+// A point that's up to 16 pixels to either side.
+type Offset { x: i8, y: i8 }
+
+fn Offset.pixels(self) -> Vec2 { vec2(F32(@x), F32(@y)) / 8 }
+
+test "on any screen, a press with Lift carries a head if it gets far enough, and else lifts it" (
+  window: (u8, u8),
+  zoom: u8,
+  has_fingers: Bool,
+  landing: Offset,
+  path: List<Offset>,
+) {
+  var viewer = Viewer(vec2(F32(window.0), F32(window.1)) * 4 + 280, :lift, has_fingers: has_fingers)
+  viewer.toy.lens.pinch(vec2(0.5, 0.5), Vec2.zero(), F32(zoom) / 64)
+  from = viewer.pixel_of(home + landing.pixels() / 32)
+  viewer.press(from)
+
+  var to = from, shift = Vec2.zero(), most_meters: F32 = 0, most_pixels: F32 = 0
+  for offset in path {
+    to = from + offset.pixels()
+    viewer.move(to)
+    shift = viewer.toy.lens.turn(offset.pixels() / viewer.window) * viewer.toy.lens.camera().size
+    most_meters = max(most_meters, shift.length())
+    most_pixels = max(most_pixels, offset.pixels().length())
+  }
+
+  viewer.lift(to)
+
+  // Right at a limit, rounding may tip it either way.
+  slack: F32 = if has_fingers { 10 } else { 4 }
+  if most_meters >= 0.5 or most_pixels > slack + 0.01 {
+    expect viewer.places() == 221 and viewer.has_head_at(home + shift)
+  } else if most_meters < 0.498 and most_pixels < slack - 0.01 {
+    expect viewer.places() == 181
+  }
+
+  expect viewer.toy.lagoon.shark == Lagoon(1).shark
+}
