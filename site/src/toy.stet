@@ -24,8 +24,11 @@ pub type Input =
   | tap(Tool, Vec2)
   | drag(Vec2)
   | let_go
-  | pick_up(Vec2)  // The drag that's starting here carries a head, if it's on one.
+  | pick_up(Vec2)               // The drag that's starting here carries a head, if it's on one.
+  | slip(from: Vec2, to: Vec2)  // A press with Lift has moved, by too few pixels to be a drag.
+  | end_slip(Tool, Vec2)        // That was a tap, unless it has picked up a head.
   | put_back
+  | take_back  // What the pointer has begun wasn't meant.
   | start_ridge(Vec2)
   | extend_ridge(Vec2)
   | end_ridge
@@ -47,6 +50,9 @@ pub data Splash { at: Vec2 = Vec2.zero(), time: F32 = -100 }
 
 // The head with this id was picked up at `from`. It stays put until it's set down.
 data Carry { id: Size, from: Vec2, to: Vec2 }
+
+// A slip of half a meter carries a head, however few pixels that is. The rest is for rounding.
+const least_carry: F32 = 0.499
 
 // Where the head that's being carried will stand. `head` is its position in the reef's heads.
 pub data Outline { head: Int, at: Vec2, radius: F32 }
@@ -73,9 +79,16 @@ pub fn Toy.apply(edit self, input: Input) {
   match input {
     :tap(tool, point) => @tap(tool, @lens.place_under(point))
     :drag(point) => @drag(@lens.place_under(point))
-    :let_go => if replace(edit @drag_carries, false) { @set_down() } else { @lagoon.shark.let_go() }
+    :let_go => @let_go()
     :pick_up(point) => @pick_up(@lens.place_under(point))
+    :slip(from, to) => @slip(@lens.place_under(from), @lens.place_under(to))
+    :end_slip(tool, point) => if @drag_carries {
+      @let_go()
+    } else {
+      @tap(tool, @lens.place_under(point))
+    }
     :put_back => @carry = none
+    :take_back => if @drag_carries { @carry = none }
     :start_ridge(point) => @start_ridge(@lens.place_under(point))
     // A drag goes on outside the window, but its ridge stays in view.
     :extend_ridge(point) => @extend_ridge(@lens.place_under(point.map(saturate)))
@@ -121,13 +134,23 @@ fn Toy.carry_from(self, at: Vec2) -> Carry? {
 }
 
 fn Toy.pick_up(edit self, at: Vec2) {
+  if @drag_carries { return }
   @carry = @carry_from(at)
   @drag_carries = @carry is not none
+}
+
+fn Toy.slip(edit self, from: Vec2, to: Vec2) {
+  if (to - from).length() >= least_carry and @head_to_lift(from) is not none { @pick_up(from) }
+  if @drag_carries { @drag(to) }
 }
 
 fn Toy.drag(edit self, to: Vec2) {
   if not @drag_carries { return @lagoon.shark.lead(to) }
   if edit @carry is some(carry) { carry.to = to }
+}
+
+fn Toy.let_go(edit self) {
+  if replace(edit @drag_carries, false) { @set_down() } else { @lagoon.shark.let_go() }
 }
 
 // It's none too if the head has been taken away since it was picked up.

@@ -7,10 +7,11 @@ const main_button = 0
 const right_button = 2
 
 // What moving the pointer does. Fingers never lift quite together, so a pinch goes on panning until
-// the last of them has. Only the toy knows whether `carry` has hold of a head, or leads the shark.
-type Grip = lead | about_to_lay | lay | about_to_carry | carry | pan
+// the last of them has. Only the toy knows whether `carry` has hold of a head, or leads the shark,
+// and whether `about_to_carry` has already slipped far enough to pick one up.
+type Grip = idle | lead | about_to_lay | lay | about_to_carry(id: Int, from: Vec2) | carry | pan
 
-pub type Hand { pointers: gestures.Pointers = gestures.Pointers.new(), grip: Grip = :lead }
+pub type Hand { pointers: gestures.Pointers = gestures.Pointers.new(), grip: Grip = :idle }
 
 pub fn Hand.new() -> Hand { Hand {} }
 
@@ -22,7 +23,7 @@ pub fn Hand.press(edit self, event: PointerEvent, tool: Tool) -> List<Input> {
   is_pinch = @pointers.count() > 1
   undoing: List<Input> = match @grip {
     :lay if is_pinch => [:take_back_ridge]
-    :carry if is_pinch => [:put_back]
+    :about_to_carry(_, _) | :carry if is_pinch => [:take_back]
     else => []
   }
 
@@ -31,7 +32,7 @@ pub fn Hand.press(edit self, event: PointerEvent, tool: Tool) -> List<Input> {
   } else if tool == :rock {
     :about_to_lay
   } else if tool == :lift {
-    :about_to_carry
+    :about_to_carry(event.id, point_of(event))
   } else {
     :lead
   }
@@ -40,7 +41,7 @@ pub fn Hand.press(edit self, event: PointerEvent, tool: Tool) -> List<Input> {
 }
 
 pub fn Hand.move(edit self, event: PointerEvent) -> List<Input> {
-  motion = @pointers.move(event) else return []
+  motion = @pointers.move(event) else return @slip(event)
   from = share_of(event, motion.x - motion.dx, motion.y - motion.dy)
   to = share_of(event, motion.x, motion.y)
   match @grip {
@@ -50,22 +51,45 @@ pub fn Hand.move(edit self, event: PointerEvent) -> List<Input> {
       [:start_ridge(from), :extend_ridge(to)]
     }
     :lay => [:extend_ridge(to)]
-    :about_to_carry => {
+    :about_to_carry(_, _) => {
       @grip = :carry
       [:pick_up(from), :drag(to)]
     }
     :pan => [pinch(event, motion)]
+    :idle => []
+  }
+}
+
+fn Hand.slip(self, event: PointerEvent) -> List<Input> {
+  if @grip is :about_to_carry(id, from) and id == event.id {
+    [:slip(from, point_of(event))]
+  } else {
+    []
   }
 }
 
 pub fn Hand.lift(edit self, event: PointerEvent, tool: Tool) -> List<Input> {
-  is_tap = @pointers.lift(event) and @grip != :pan
-  [if is_tap { :tap(tool, share_of(event, event.x, event.y)) } else { @let_go() }]
+  is_tap = @pointers.lift(event)
+  inputs: List<Input> = match @grip {
+    :about_to_carry(_, _) if is_tap => @slip(event) + [:end_slip(tool, point_of(event))]
+    :lead | :about_to_lay if is_tap => [:tap(tool, point_of(event))]
+    else => [@let_go()]
+  }
+
+  if @pointers.count() == 0 { @grip = :idle }
+  inputs
 }
 
 pub fn Hand.cancel(edit self, event: PointerEvent) -> List<Input> {
   @pointers.cancel(event)
-  if @grip == :carry { [:put_back, :let_go] } else { [@let_go()] }
+  inputs: List<Input> = match @grip {
+    :about_to_carry(_, _) => [:take_back, :let_go]
+    :carry => [:put_back, :let_go]
+    else => [@let_go()]
+  }
+
+  if @pointers.count() == 0 { @grip = :idle }
+  inputs
 }
 
 fn Hand.let_go(self) -> Input {
@@ -76,6 +100,8 @@ pub fn pinch(event: PointerEvent, motion: gestures.Motion) -> Input {
   (point, shift) = (share_of(event, motion.x, motion.y), share_of(event, motion.dx, motion.dy))
   :pinch(point, shift, F32(motion.scale))
 }
+
+fn point_of(event: PointerEvent) -> Vec2 { share_of(event, event.x, event.y) }
 
 // Turns pixels into shares of the canvas's width and height.
 fn share_of(event: PointerEvent, x: F64, y: F64) -> Vec2 {

@@ -17,7 +17,15 @@ test "the right button pans with any tool, and never taps" (tool: Tool) {
   expect drag_with(2, tool, 160) == [:pinch(vec2(0.75, 0.5), vec2(0.25, 0), 1), :let_go]
   expect drag_with(2, tool, 0) == [:let_go]
   expect drag_with(1, tool, 160) == [:let_go]
-  expect drag_with(0, tool, 0) == [:tap(tool, vec2(0.5, 0.5))]
+
+  middle = vec2(0.5, 0.5)
+  tap: List<Input> = if tool == :lift {
+    [:slip(middle, middle), :slip(middle, middle), :end_slip(tool, middle)]
+  } else {
+    [:tap(tool, middle)]
+  }
+
+  expect drag_with(0, tool, 0) == tap
 }
 
 // ## A hand and a toy together
