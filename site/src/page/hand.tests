@@ -164,3 +164,39 @@ test "on any screen, a press with Lift carries a head if it gets far enough, and
 
   expect viewer.toy.lagoon.shark == Lagoon(1).shark
 }
+
+// ## Panning and zooming
+
+// The first finger goes 12 pixels before the second lands.
+fn Viewer.pinch_early(edit self, place: Vec2) {
+  from = @pixel_of(place)
+  @press(from)
+  @move(from + vec2(12, 0))
+  @press(from + vec2(60, 0), id: 2)
+  @move(from + vec2(90, 0), id: 2)
+  @lift(from + vec2(90, 0), id: 2)
+  @lift(from + vec2(12, 0))
+}
+
+test "a pinch with an early finger zooms, and leaves the shark its route, Away or Roam" {
+  var viewer = Viewer(vec2(640, 400), each(Tool.plant, :lift, :watch))
+  viewer.slide([vec2(40, 18), vec2(20, 18)], moves: 20)
+  viewer.send(each(List<Input>(), [:send_away], [:set_free]))
+  before = copy viewer.toy.lagoon.shark
+  viewer.pinch_early(vec2(25, 22))
+  expect viewer.toy.lagoon.shark == before and viewer.toy.lens.camera().size.x < 50
+
+  // One finger alone still draws a new route.
+  viewer.slide([vec2(30, 20), vec2(26, 20)], moves: 4)
+  expect viewer.toy.lagoon.shark.orders == :patrol
+  expect viewer.toy.lagoon.shark.route.all(stop => (stop - vec2(28, 20)).length() < 2)
+}
+
+test "a right click doesn't end the route that the keys are drawing" {
+  var viewer = Viewer(vec2(640, 400), :plant, has_fingers: false)
+  viewer.send([:toggle_route(:plant), :steer(vec2(-1, 0))])
+  before = copy viewer.toy.lagoon.shark
+  click = mouse_at(320, 200, right_button)
+  viewer.send(viewer.hand.press(click, :plant) + viewer.hand.lift(click, :plant))
+  expect viewer.toy.lagoon.shark == before
+}

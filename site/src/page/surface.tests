@@ -28,6 +28,38 @@ test "the shark keeps its route after a pinch, though one finger slips as they l
   expect count_around(tab, 23.5, 18, 0.05, is_route) > 0
 }
 
+fn pinch_early(tab: BrowserTab) {
+  canvas = css("canvas")
+  tab.finger_down(canvas, 250, 220)
+  tab.finger_move(canvas, 262, 220)
+  tab.finger_down(canvas, 310, 220, finger: 2)
+  tab.finger_move(canvas, 400, 220, finger: 2)
+  tab.finger_up(finger: 2)
+  tab.finger_up()
+  watch_for(tab, 100ms)
+}
+
+test "a pinch whose first finger moves early zooms, and leaves the route, Away or Roam as it was" {
+  set_time_limit(8m)
+  tab = open_lagoon(has_touch_screen: true)
+  tab.press("p")
+  tab.finger_down(css("canvas"), 400, 180)
+  tab.finger_move(css("canvas"), 200, 180)
+  tab.finger_up()
+  pinch_early(tab)
+  expect count_around(tab, 22, 28, 0.45, is_coral) == 0
+  for _ in 0..4 { tab.press("o") }
+  watch_for(tab, 100ms)
+  expect count_around(tab, 22, 28, 0.45, is_coral) >= 8
+  for x in [31.0, 36.0] { expect count_around(tab, x, 18, 0.1, is_route) > 0 }
+
+  for button in ["Send the shark away", "Let the shark roam"] {
+    tab.click(button)
+    pinch_early(tab)
+    expect is_on(tab, button)
+  }
+}
+
 // Puts two fingers down, and then moves, lifts and adds fingers at random until none is left.
 fn fumble(tab: BrowserTab, edit rng: Rng) {
   var down = Set<Int>(), steps = 0
