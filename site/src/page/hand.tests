@@ -200,3 +200,76 @@ test "a right click doesn't end the route that the keys are drawing" {
   viewer.send(viewer.hand.press(click, :plant) + viewer.hand.lift(click, :plant))
   expect viewer.toy.lagoon.shark == before
 }
+
+type Deed = toggle_route | steer(Offset) | send_away | set_free | drag(Offset)
+
+fn Viewer.act(edit self, deed: Deed) {
+  match deed {
+    :toggle_route => @send([:toggle_route(@tool)])
+    :steer(way) => @send([:steer(way.pixels().normalize_or_zero())])
+    :send_away => @send([:send_away])
+    :set_free => @send([:set_free])
+    :drag(by) => @slide([vec2(30, 18), vec2(30, 18) + by.pixels()], moves: 4)
+  }
+}
+
+// `early` is where the first finger goes before the second lands.
+type Look =
+  | pinch(early: List<Offset>, spread: Offset, is_canceled: Bool)
+  | right_drag(Offset)
+  | wheel(Offset)
+
+fn Viewer.look(edit self, look: Look, from: Vec2) {
+  match look {
+    :pinch(early, spread, is_canceled) => {
+      @press(from)
+      for offset in early { @move(from + offset.pixels() * 3) }
+      @press(from + 50, id: 2)
+      @move(from + 50 + spread.pixels(), id: 2)
+      for id in [1, 2] {
+        if is_canceled { @send(@hand.cancel(@event_at(from, id))) } else { @lift(from, id: id) }
+        @move(from + 60, id: 2)
+      }
+    }
+    :right_drag(by) => {
+      @send(@hand.press(PointerEvent { ..@event_at(from, 1), button: right_button }, @tool))
+      @move(from + by.pixels())
+      @lift(from + by.pixels())
+    }
+    :wheel(by) => {
+      @send([pinch(@event_at(from, 1), gestures.wheel(PointerEvent { dy: by.pixels().y }))])
+    }
+  }
+}
+
+fn expect_alike(toy: Toy, other: Toy) {
+  expect toy.lagoon.shark == other.lagoon.shark
+  expect toy.lagoon.reef == other.lagoon.reef and toy.outline() == other.outline()
+  expect toy.lagoon.cover.rocks.boulders.map(boulder => boulder.at)
+    == other.lagoon.cover.rocks.boulders.map(boulder => boulder.at)
+}
+
+test "whatever has been begun, panning and zooming change only the view" (
+  tool: Tool,
+  deeds: List<Deed>,
+  looks: [Look; 2],
+  starts_on_head: Bool,
+) {
+  var viewer = Viewer(vec2(640, 400), tool)
+  viewer.send([:tap_shark(:plant)])  // With Lift, the keys can then carry it.
+  for deed in deeds { viewer.act(deed) }
+
+  var undisturbed = copy viewer
+  for look in looks {
+    viewer.look(look, viewer.pixel_of(if starts_on_head { home } else { vec2(29, 22) }))
+    expect_alike(viewer.toy, undisturbed.toy)
+  }
+
+  // Whatever the keys were drawing goes on as it would have.
+  viewer.toy.lens = undisturbed.toy.lens
+  for deed in [Deed.steer(Offset { x: 0, y: -1 }), :toggle_route] {
+    viewer.act(deed)
+    undisturbed.act(deed)
+    expect_alike(viewer.toy, undisturbed.toy)
+  }
+}
