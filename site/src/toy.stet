@@ -7,6 +7,7 @@ import ./life/lagoon { Lagoon }
 import ./life/layouts { Layout }
 import ./life/reef { site_for }
 import ./life/ridge { Ridge, boulder_spacing }
+import ./life/shark { Shark }
 import ./picture/lens { Lens }
 
 // What a tap does. A drag leads the shark, except that with `rock` it lays a ridge, and with `lift`
@@ -51,6 +52,10 @@ pub data Splash { at: Vec2 = Vec2.zero(), time: F32 = -100 }
 // The head with this id was picked up at `from`. It stays put until it's set down.
 data Carry { id: Size, from: Vec2, to: Vec2 }
 
+// What the pointer's drag has taken the place of, until it's let go or taken back: the shark as it
+// was before it was led, or the ridge or the move that the keys had begun.
+data Displaced { shark: Shark? = none, ridge: Ridge? = none, carry: Carry? = none }
+
 // A slip of half a meter carries a head, however few pixels that is. The rest is for rounding.
 const least_carry: F32 = 0.499
 
@@ -67,6 +72,7 @@ pub type Toy {
   carry: Carry? = none,
   // A drag that picked up a head never leads the shark, even once that head has been put back.
   drag_carries: Bool = false,
+  displaced: Displaced = Displaced {},
   pub readonly splash: Splash = Splash {},
   // The seconds that the waves have rolled for. They ignore a time-lapse.
   pub readonly time: F64 = 0,
@@ -76,6 +82,9 @@ pub type Toy {
 pub fn Toy.new(take lagoon: Lagoon) -> Toy { Toy { lagoon } }
 
 pub fn Toy.apply(edit self, input: Input) {
+  // Panning and zooming change only the view.
+  claim if input is :pinch(_, _, _) { identical(self, Toy { ..old self, lens: @lens }) }
+
   match input {
     :tap(tool, point) => @tap(tool, @lens.place_under(point))
     :drag(point) => @drag(@lens.place_under(point))
@@ -87,20 +96,32 @@ pub fn Toy.apply(edit self, input: Input) {
     } else {
       @tap(tool, @lens.place_under(point))
     }
-    :put_back => @carry = none
-    :take_back => if @drag_carries { @carry = none }
-    :start_ridge(point) => @start_ridge(@lens.place_under(point))
+    :put_back => (@carry, @displaced.carry) = (none, none)
+    :take_back => @take_back()
+    :start_ridge(point) => {
+      @displaced.ridge = @ridge.take()
+      @start_ridge(@lens.place_under(point))
+    }
     // A drag goes on outside the window, but its ridge stays in view.
     :extend_ridge(point) => @extend_ridge(@lens.place_under(point.map(saturate)))
-    :end_ridge => @ridge = none
-    :take_back_ridge => if @ridge.take() is some(drawn) { @lagoon.lift_rock(drawn.piece) }
+    :end_ridge => @end_ridge()
+    :take_back_ridge => if replace(edit @ridge, @displaced.ridge.take()) is some(drawn) {
+      @lagoon.lift_rock(drawn.piece)
+    }
     :steer(way) => @steer(@lens.turn(way))
     :toggle_route(tool) => @toggle_route(tool)
     :tap_shark(tool) => @tap(tool, @shark_in_view())
-    :set_free => @lagoon.shark.set_free()
-    :send_away => @lagoon.shark.send_away()
+    // An order that's given during a drag isn't taken back with it.
+    :set_free => {
+      @displaced.shark = none
+      @lagoon.shark.set_free()
+    }
+    :send_away => {
+      @displaced.shark = none
+      @lagoon.shark.send_away()
+    }
     :arrange(layout) => {
-      @ridge = none
+      @end_ridge()
       @lagoon.arrange(layout)
     }
     :stop_watching => @watch(none)
@@ -135,6 +156,7 @@ fn Toy.carry_from(self, at: Vec2) -> Carry? {
 
 fn Toy.pick_up(edit self, at: Vec2) {
   if @drag_carries { return }
+  @displaced.carry = @carry.take()
   @carry = @carry_from(at)
   @drag_carries = @carry is not none
 }
@@ -145,12 +167,26 @@ fn Toy.slip(edit self, from: Vec2, to: Vec2) {
 }
 
 fn Toy.drag(edit self, to: Vec2) {
-  if not @drag_carries { return @lagoon.shark.lead(to) }
+  if not @drag_carries { return @lead(to) }
   if edit @carry is some(carry) { carry.to = to }
 }
 
+fn Toy.lead(edit self, to: Vec2) {
+  if @displaced.shark is none { @displaced.shark = @lagoon.shark }
+  @lagoon.shark.lead(to)
+}
+
+// A pointer that hasn't led the shark doesn't end the route that the keys are drawing.
 fn Toy.let_go(edit self) {
-  if replace(edit @drag_carries, false) { @set_down() } else { @lagoon.shark.let_go() }
+  displaced = replace(edit @displaced, Displaced {})
+  if displaced.shark is not none { @lagoon.shark.let_go() }
+  if replace(edit @drag_carries, false) { @set_down() }
+}
+
+fn Toy.take_back(edit self) {
+  displaced = replace(edit @displaced, Displaced {})
+  if displaced.shark is some(earlier) { @lagoon.shark.resume(earlier) }
+  if replace(edit @drag_carries, false) or displaced.carry is not none { @carry = displaced.carry }
 }
 
 // It's none too if the head has been taken away since it was picked up.
@@ -180,6 +216,8 @@ fn Toy.start_ridge(edit self, at: Vec2) {
 fn Toy.extend_ridge(edit self, to: Vec2) {
   if edit @ridge is some(drawn) { drawn.extend(to, edit @lagoon) }
 }
+
+fn Toy.end_ridge(edit self) { (@ridge, @displaced.ridge) = (none, none) }
 
 // Ends the move, the ridge or the route that the keys have begun, or else starts the one that suits
 // the tool.

@@ -4,6 +4,7 @@ import ./chart
 import ./life/floor
 import ./life/helpers { at_peace, lay }
 import ./life/reef { Head, Refusal, Stage }
+import ./life/shark { Orders }
 
 test "taps plant a head, grow it twice, and lift it" {
   var toy = Toy(Lagoon(1))
@@ -305,4 +306,46 @@ test "D is for the shark's route unless, with Lift, it's in view over a head and
   toy.apply(each(Input.pinch(Vec2.zero(), Vec2.zero(), 2), :tap_shark(:lift)))
   toy.apply(:toggle_route(:lift))
   expect toy.outline() is none and toy.lagoon.shark.orders == :follow
+}
+
+// ## Taking a drag back
+
+test "a shark whose drag is taken back swims back to its patrol from where it was led" {
+  var toy = Toy(Lagoon(1))
+  for input in [Input.drag(point_of(40, 18)), :drag(point_of(20, 18)), :let_go] { toy.apply(input) }
+  route = copy toy.lagoon.shark.route
+  toy.apply(:drag(point_of(25, 34)))
+  for _ in 0..50 { toy.advance(0.1, :live_action) }
+  toy.apply(:take_back)
+  expect toy.lagoon.shark.route == route and toy.lagoon.shark.body.is_within(3, vec2(25, 34))
+
+  var track = List<Vec2>()
+  for _ in 0..250 {
+    toy.advance(0.1, :live_action)
+    track.push(toy.lagoon.shark.body.at)
+  }
+
+  for end in [vec2(40, 18), vec2(20, 18)] { expect track.any(at => (at - end).length() < 3) }
+}
+
+test "an order that's given during a drag isn't taken back with it" {
+  (order, orders) = each((Input.send_away, Orders.stay_away), (Input.set_free, Orders.roam))
+  var toy = Toy(Lagoon(1))
+  for input in [Input.steer(vec2(1, 0)), :drag(point_of(20, 18)), order] { toy.apply(input) }
+  for _ in 0..each(0, 1) { toy.apply(:drag(point_of(25, 18))) }
+  toy.apply(:take_back)
+  expect toy.lagoon.shark.orders == orders
+}
+
+test "a drag that's taken back doesn't revive the keys' ridge or move, once the tool has changed" {
+  var toy = with_shark_over_head()
+  for input in each(
+    [Input.toggle_route(:lift), :pick_up(point_of(41, 20)), :put_back, :take_back],
+    [Input.toggle_route(:rock), :start_ridge(point_of(9, 9)), :end_ridge, :take_back_ridge],
+  ) {
+    toy.apply(input) catch _ {}  // The keys' ridge starts too close to the head.
+  }
+
+  toy.press(vec2(1, 0), 1)
+  expect toy.outline() is none and toy.lagoon.shark.orders == :patrol
 }

@@ -74,6 +74,9 @@ pub fn Shark.set_free(edit self) { (@orders, @route, @goal) = (:roam, [], @body.
 
 pub fn Shark.send_away(edit self) { (@orders, @route, @goal) = (:stay_away, [], open_sea) }
 
+// Takes up the orders and the route that it had earlier, from wherever it is now.
+pub fn Shark.resume(edit self, earlier: Shark) { self = Shark { ..earlier, body: @body } }
+
 pub fn Shark.tick(edit self, reef: Reef, edit rng: Rng) {
   if @body.is_within(near_enough, @goal) {
     match @orders {

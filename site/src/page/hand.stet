@@ -15,15 +15,14 @@ pub type Hand { pointers: gestures.Pointers = gestures.Pointers.new(), grip: Gri
 
 pub fn Hand.new() -> Hand { Hand {} }
 
-// Fingers never land quite together, so a second finger takes back the ridge that the first has
-// begun, or puts back its head.
+// Fingers never land quite together, so a second finger takes back whatever the first has begun.
 pub fn Hand.press(edit self, event: PointerEvent, tool: Tool) -> List<Input> {
   if event.button != main_button and event.button != right_button { return [] }
   @pointers.press(event)
   is_pinch = @pointers.count() > 1
   undoing: List<Input> = match @grip {
     :lay if is_pinch => [:take_back_ridge]
-    :about_to_carry(_, _) | :carry if is_pinch => [:take_back]
+    :lead | :about_to_carry(_, _) | :carry if is_pinch => [:take_back]
     else => []
   }
 
