@@ -287,3 +287,65 @@ test "a second finger, a canceled touch or another tool leaves the head where it
   watch_for(tab, 100ms)
   expect count_around(tab, 29, 20, 0.45, is_coral) >= 8
 }
+
+// ## Clicks that were meant for something else
+
+// It's paused, and shows the lagoon at 20 pixels to the meter, without its top and bottom 2 m.
+fn open_wide(tool_key: Str) -> BrowserTab {
+  tab = open_lagoon()
+  tab.resize(1280, 720)
+  for key in ["p", tool_key] { tab.press(key) }
+  tab
+}
+
+fn click_again(tab: BrowserTab) {
+  tab.pointer_down()
+  tab.pointer_up()
+  wait(100ms)
+}
+
+test "a double click on a Reefs item or on the help's button plants and lifts nothing" {
+  set_time_limit(8m)
+  (key, opener, closer, places) = each(
+    ("2", "Rearrange the reefs", "Patch reefs", 223),
+    ("1", "Rearrange the reefs", "Open meadow", 0),
+    ("1", "How it works", "Back to the lagoon", 221),
+  )
+  tab = open_wide(key)
+  tab.click(opener)
+  tab.double_click(closer)
+  wait(100ms)
+  expect capacity(tab) == places
+}
+
+test "a double click on a Reefs item sets no boulder, so a head can be planted there" {
+  set_time_limit(8m)
+  tab = open_wide("4")
+  tab.click("Rearrange the reefs")
+  tab.double_click("Open meadow")
+  wait(1s)
+  tab.press("1")
+  click_again(tab)
+  expect capacity(tab) > 0 and tab.count(css(".toast")) == 0
+}
+
+test "after a choice from Reefs, a click that's a second later or elsewhere counts" {
+  set_time_limit(8m)
+  tab = open_wide("1")
+  tab.click("Rearrange the reefs")
+  tab.click("Open meadow")
+  wait(1s)
+  click_again(tab)
+  expect capacity(tab) > 0
+
+  tab.click("Rearrange the reefs")
+  tab.click("Open meadow")
+  tab.point_at(css("canvas"), 400, 360)
+  tab.double_click(css("canvas"))
+
+  // A medium head can grow just once more.
+  click_again(tab)
+  expect tab.count(css(".toast")) == 0
+  click_again(tab)
+  expect tab.is_visible("That head is fully grown.")
+}
