@@ -349,3 +349,78 @@ test "after a choice from Reefs, a click that's a second later or elsewhere coun
   click_again(tab)
   expect tab.is_visible("That head is fully grown.")
 }
+
+// Each way to click something that then goes, and leaves the lagoon under the pointer.
+type Closer = reefs_item | beside_reefs | help_button | beside_help | fish_card | notice
+
+// Brings it up, and returns what to click, and which pixel of that.
+fn bring_up(tab: BrowserTab, closer: Closer) -> (Text, F64, F64) {
+  match closer {
+    :reefs_item | :beside_reefs => tab.click("Rearrange the reefs")
+    :help_button | :beside_help => tab.press("?")
+    :fish_card => for key in ["3", "t", "1"] { tab.press(key) }
+    :notice => for _ in 0..4 { tab.press("t") }
+  }
+
+  wait(1s)
+  match closer {
+    :reefs_item => ("Patch reefs", 20, 10)
+    :beside_reefs => (css(".floating-backdrop"), 200, 160)
+    :help_button => ("Back to the lagoon", 20, 10)
+    :beside_help => (css("dialog"), -100, 200)
+    :fish_card => ("Stop watching", 10, 10)
+    :notice => (css(".toast button"), 10, 10)
+  }
+}
+
+fn click_at(tab: BrowserTab, target: Str, x: F64, y: F64, has_fingers: Bool) {
+  if has_fingers {
+    tab.finger_down(target, x, y)
+    tab.finger_up()
+  } else {
+    tab.point_at(target, x, y)
+    tab.pointer_down()
+    tab.pointer_up()
+  }
+
+  wait(200ms)
+}
+
+// With Plant, any tap that reaches the lagoon changes one of these.
+fn places_and_notices(tab: BrowserTab) -> (Int, Int) { (capacity(tab), tab.count(css(".toast"))) }
+
+test "wherever a click or a tap closes something, the lagoon takes none there for half a second" {
+  set_time_limit(8m)
+  has_fingers = each(false, true)
+  tab = open_lagoon()
+  tab.resize(1280, 900)
+  tab.press("p")
+  for closer in Closer.all {
+    (target, x, y) = bring_up(tab, closer)
+    box = tab.bounding_box(target)
+    click_at(tab, target, x, y, has_fingers)
+    before = places_and_notices(tab)
+    for counts in [false, false, true] {
+      click_at(tab, css("canvas"), box.x + x + 2, box.y + y - 2, has_fingers)
+      expect (closer, places_and_notices(tab) != before) == (closer, counts)
+    }
+
+    wait(3s)
+  }
+}
+
+test "a double click beside the menu or the help doesn't press the button that's behind it" {
+  set_time_limit(8m)
+  tab = open_lagoon()
+  tab.resize(1280, 900)
+  tab.press("p")
+  for closer in [Closer.beside_reefs, :beside_help] {
+    for button in tab.bounding_boxes(css("[aria-label=More] button")) {
+      (target, _, _) = bring_up(tab, closer)
+      box = tab.bounding_box(target)
+      tab.point_at(target, button.x + 10 - box.x, button.y + 30 - box.y)
+      tab.double_click(target)
+      expect tab.count(css("[role=menu], dialog")) == 0 and not is_on(tab, "Fear map")
+    }
+  }
+}
