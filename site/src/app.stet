@@ -27,16 +27,18 @@ view Page() {
     }
   >
     <Surface/>
-    <Heading/>
-    if player.has_gpu == false {
-      <p class="panel apology">"This page needs WebGPU."</p>
-    } else if player.report is some(report) {
-      <Tally report={report}/>
-      if report.portrait is some(portrait) { <FishCard portrait={portrait}/> }
-      <Toolbar/>
-    }
-    if commands.shows_help { <Help/> }
-    <toasts.ToastList/>
-    <tooltips.Tooltips/>
+    <div on.pointerup={surface.click_panel(event)}>
+      <Heading/>
+      if player.has_gpu == false {
+        <p class="panel apology">"This page needs WebGPU."</p>
+      } else if player.report is some(report) {
+        <Tally report={report}/>
+        if report.portrait is some(portrait) { <FishCard portrait={portrait}/> }
+        <Toolbar/>
+      }
+      if commands.shows_help { <Help/> }
+      <toasts.ToastList/>
+      <tooltips.Tooltips/>
+    </div>
   </main>
 }

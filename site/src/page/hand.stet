@@ -6,19 +6,42 @@ import ../toy { Input, Tool }
 const main_button = 0
 const right_button = 2
 
+const double_click_ms = 500.0
+
 // What moving the pointer does. Fingers never lift quite together, so a pinch goes on panning until
 // the last of them has. Only the toy knows whether `carry` has hold of a head, or leads the shark,
 // and whether `about_to_carry` has already slipped far enough to pick one up.
 type Grip = idle | lead | about_to_lay | lay | about_to_carry(id: Int, from: Vec2) | carry | pan
 
-pub type Hand { pointers: gestures.Pointers = gestures.Pointers.new(), grip: Grip = :idle }
+// The position is in the window's pixels, and the time in milliseconds.
+data Click { x: F64, y: F64, time: F64 }
+
+// A finger lands less exactly than a mouse does.
+fn Click.is_repeated_by(self, press: PointerEvent) -> Bool {
+  reach = if press.touch or press.pen { 24.0 } else { 8.0 }
+  press.time_stamp - @time < double_click_ms
+    and (press.client_x - @x).hypot(press.client_y - @y) <= reach
+}
+
+pub type Hand {
+  pointers: gestures.Pointers = gestures.Pointers.new(),
+  grip: Grip = :idle,
+  panel_click: Click? = none,
+  is_stray: Bool = false,  // The press repeats that click, so it may be a drag but never a tap.
+}
 
 pub fn Hand.new() -> Hand { Hand {} }
+
+// A click on a panel may close it, and leave the lagoon under the rest of a double click.
+pub fn Hand.click_panel(edit self, event: PointerEvent) {
+  @panel_click = Click { x: event.client_x, y: event.client_y, time: event.time_stamp }
+}
 
 // Fingers never land quite together, so a second finger takes back whatever the first has begun.
 pub fn Hand.press(edit self, event: PointerEvent, tool: Tool) -> List<Input> {
   if event.button != main_button and event.button != right_button { return [] }
   @pointers.press(event)
+  @is_stray = @panel_click is some(click) and click.is_repeated_by(event)
   is_pinch = @pointers.count() > 1
   undoing: List<Input> = match @grip {
     :lay if is_pinch => [:take_back_ridge]
@@ -60,7 +83,7 @@ pub fn Hand.move(edit self, event: PointerEvent) -> List<Input> {
 }
 
 fn Hand.slip(self, event: PointerEvent) -> List<Input> {
-  if @grip is :about_to_carry(id, from) and id == event.id {
+  if @grip is :about_to_carry(id, from) and id == event.id and not @is_stray {
     [:slip(from, point_of(event))]
   } else {
     []
@@ -68,7 +91,7 @@ fn Hand.slip(self, event: PointerEvent) -> List<Input> {
 }
 
 pub fn Hand.lift(edit self, event: PointerEvent, tool: Tool) -> List<Input> {
-  is_tap = @pointers.lift(event)
+  is_tap = @pointers.lift(event) and not @is_stray
   inputs: List<Input> = match @grip {
     :about_to_carry(_, _) if is_tap => @slip(event) + [:end_slip(tool, point_of(event))]
     :lead | :about_to_lay if is_tap => [:tap(tool, point_of(event))]

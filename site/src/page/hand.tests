@@ -31,7 +31,14 @@ test "the right button pans with any tool, and never taps" (tool: Tool) {
 // ## A hand and a toy together
 
 // Pixels are from the window's top left corner, and places are in the lagoon's meters.
-type Viewer { toy: Toy, window: Vec2, has_fingers: Bool, tool: Tool, hand: Hand = Hand() }
+type Viewer {
+  toy: Toy,
+  window: Vec2,
+  has_fingers: Bool,
+  tool: Tool,
+  hand: Hand = Hand(),
+  time: F64 = 0,
+}
 
 // The first screen's coral, in a pause.
 fn Viewer.new(window: Vec2, tool: Tool, has_fingers: Bool = true) -> Viewer {
@@ -50,6 +57,9 @@ fn Viewer.event_at(self, pixel: Vec2, id: Int) -> PointerEvent {
   PointerEvent {
     x: pixel.x,
     y: pixel.y,
+    client_x: pixel.x,
+    client_y: pixel.y,
+    time_stamp: @time,
     width: @window.x,
     height: @window.y,
     touch: @has_fingers,
@@ -272,4 +282,32 @@ test "whatever has been begun, panning and zooming change only the view" (
     undisturbed.act(deed)
     expect_alike(viewer.toy, undisturbed.toy)
   }
+}
+
+// ## Clicks that were meant for a panel
+
+test "a tap counts unless it lands where a panel was clicked, within half a second" {
+  (has_fingers, pixels, is_same_spot) = each(
+    (false, F32(7), true),
+    (false, F32(9), false),
+    (true, F32(23), true),
+    (true, F32(25), false),
+  )
+  (time, is_soon) = each((499.0, true), (501.0, false))
+  var viewer = Viewer(vec2(640, 400), :lift, has_fingers: has_fingers)
+  pixel = viewer.pixel_of(home)
+  viewer.hand.click_panel(viewer.event_at(pixel + vec2(0.6, 0.8) * pixels, 1))
+  viewer.time = time
+  viewer.press(pixel)
+  viewer.time += 100
+  viewer.lift(pixel)
+  expect viewer.places() == if is_same_spot and is_soon { 221 } else { 181 }
+}
+
+test "the rest of a double tap moves no head as it slips, though a real drag from there does" {
+  (to, site) = each((vec2(23, 28), home), (vec2(26, 28), vec2(26, 28)))
+  var viewer = Viewer(vec2(375, 553), :lift)
+  viewer.hand.click_panel(viewer.event_at(viewer.pixel_of(home), 1))
+  viewer.slide([home, to], moves: 8)
+  expect viewer.places() == 221 and viewer.has_head_at(site)
 }

@@ -5,9 +5,11 @@ import ../toy { Input }
 import ./hand { Hand, pinch }
 import ./player
 
-pub view Surface() {
-  var hand = Hand()
+var hand = Hand()
 
+pub fn click_panel(event: PointerEvent) { @hand.click_panel(event) }
+
+pub view Surface() {
   <canvas
     role="img"
     aria-label="A seagrass meadow from above, where fish mow pale halos round coral heads and a shark's shadow passes between them"

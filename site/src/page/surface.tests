@@ -353,13 +353,18 @@ test "after a choice from Reefs, a click that's a second later or elsewhere coun
 // Each way to click something that then goes, and leaves the lagoon under the pointer.
 type Closer = reefs_item | beside_reefs | help_button | beside_help | fish_card | notice
 
-// Brings it up, and returns what to click, and which pixel of that.
+// Brings it up, and returns what to click, and which pixel of that. The window is 1280 by 900, so
+// these taps land on the large head at (22, 28).
 fn bring_up(tab: BrowserTab, closer: Closer) -> (Text, F64, F64) {
   match closer {
     :reefs_item | :beside_reefs => tab.click("Rearrange the reefs")
     :help_button | :beside_help => tab.press("?")
-    :fish_card => for key in ["3", "t", "1"] { tab.press(key) }
-    :notice => for _ in 0..4 { tab.press("t") }
+    :fish_card => {
+      tab.press("3")
+      tap_at(tab, 41.5, 63)
+      tab.press("1")
+    }
+    :notice => tap_at(tab, 41.5, 63)
   }
 
   wait(1s)
