@@ -1,4 +1,4 @@
-import test_tabs { BrowserTab, css, wait }
+import test_tabs { BrowserTab, css, role, wait }
 import ./helpers { capacity, count_around, is_coral, is_on, open_lagoon, watch_for }
 
 with test_tabs
@@ -51,4 +51,31 @@ test "after a choice from Reefs, the arrows carry a head and steer, and the keys
   choose(tab, "Necklace", true)
   wait(100ms)
   expect capacity(tab) >= 120
+}
+
+fn expect_arrows_to_steer(tab: BrowserTab, after: Str) {
+  for arrow in ["up", "down", "left", "right"] {
+    for key in ["r", arrow] { tab.press(key) }
+    wait(100ms)
+    expect (after, arrow, is_on(tab, "Let the shark roam")) == (after, arrow, false)
+  }
+}
+
+test "all four arrows steer the shark after any button or any choice, by mouse or keys" {
+  set_time_limit(8m)
+  by_keys = each(false, true)
+  tab = open_lagoon()
+  tab.press("p")
+  for layout in Layout.all {
+    choose(tab, layout.title, by_keys)
+    expect_arrows_to_steer(tab, layout.title)
+  }
+
+  buttons = Command.all.filter(command => tab.count(role(:button, command.label)) == 1)
+  expect buttons.size + 1 == tab.count(css(".toolbar button"))  // The other is Reefs.
+  for command in buttons {
+    if by_keys { enter(tab, command.label, "tab") } else { tab.click(command.label) }
+    if command == :help { tab.click("Back to the lagoon") }
+    expect_arrows_to_steer(tab, command.label)
+  }
 }
