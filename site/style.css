@@ -4,7 +4,7 @@
 :root { --ink: #eefcf6; --faint-ink: #b2dcd2; --sand: #c9f5e2; --gold: #ffdd70; --edge: 16px; }
 
 html, body { margin: 0; height: 100%; overflow: hidden; background: #0f5a50; }
-canvas { position: fixed; inset: 0; width: 100%; height: 100%; touch-action: none; cursor: crosshair; }
+canvas { position: fixed; inset: 0; width: 100%; height: 100%; touch-action: none; cursor: crosshair; outline: none; }
 h1, h2 { font-family: "Iowan Old Style", Palatino, Georgia, serif; font-weight: 500; }
 
 .panel {

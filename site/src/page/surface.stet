@@ -9,8 +9,12 @@ var hand = Hand()
 
 pub fn click_panel(event: PointerEvent) { @hand.click_panel(event) }
 
+pub fn take_focus() { Window.focus("lagoon") }
+
 pub view Surface() {
   <canvas
+    id="lagoon"
+    tabindex="-1"
     role="img"
     aria-label="A seagrass meadow from above, where fish mow pale halos round coral heads and a shark's shadow passes between them"
     on.mount={player.attach(element)}

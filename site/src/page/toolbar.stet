@@ -4,6 +4,7 @@ import widgets/menus
 import ../life/layouts { Layout }
 import ./commands { Command }
 import ./player
+import ./surface
 
 pub view Toolbar() {
   live orders = player.report?.orders
@@ -38,9 +39,15 @@ view LayoutMenu() {
       <span class="word">"Reefs"</span>
     }
     for layout in Layout.all {
-      <menus.MenuItem on.click={player.send(:arrange(layout))}>{layout.title}</menus.MenuItem>
+      <menus.MenuItem on.click={rearrange(layout)}>{layout.title}</menus.MenuItem>
     }
   </menus.Menu>
+}
+
+// The menu would hand the focus back to its button, where the up and down arrows open it again.
+fn rearrange(layout: Layout) {
+  player.send(:arrange(layout))
+  surface.take_focus()
 }
 
 view Button(command: Command, icon: Drawing, is_on: Bool? = none, word: Str = "") {
