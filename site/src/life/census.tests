@@ -1,5 +1,6 @@
-import shading { vec2 }
+import shading { Vec2, vec2 }
 import ./helpers { all_fish, at_peace, height_around, lay, pen_round, run_for }
+import ./lagoon { Lagoon }
 
 test "a head gains fish as it grows, until they match its room" {
   var lagoon = at_peace()
@@ -55,4 +56,67 @@ test "fish that are walled off from their head search and leave, and others take
   run_for(edit lagoon, 70)
   expect all_fish(lagoon).all(one => one.body.is_within(4, home))
   expect all_fish(lagoon).size == lagoon.reef.capacity()
+}
+
+// ## Heads that stand close together
+
+fn grid(from: Vec2, columns: Size, rows: Size, gap: F32) -> List<Vec2> {
+  List.filled_by(columns * rows, k => from + vec2(F32(k % columns), F32(k / columns)) * gap)
+}
+
+fn with_large_heads(places: [Vec2]) -> Lagoon {
+  var lagoon = at_peace()
+  for at in places { lagoon.plant(at, :large) }
+  lagoon
+}
+
+fn with_nine_heads() -> Lagoon { with_large_heads(grid(vec2(24, 16), 3, 3, 4)) }
+
+// It counts every fish, as the tally does, even one that's on its way out.
+fn expect_fish_to_match_places(lagoon: Lagoon) {
+  places = lagoon.reef.capacity()
+  fish = lagoon.swimmers.size + lagoon.reef.heads.sum(head => head.guest_count())
+  expect places - places / 10 <= fish <= places + places / 10
+}
+
+fn expect_match_for_ten_minutes(take lagoon: Lagoon) {
+  run_for(edit lagoon, 60)
+  for _ in 2..=10 {
+    run_for(edit lagoon, 60)
+    expect_fish_to_match_places(lagoon)
+  }
+}
+
+test "nine close heads have as many fish as places, to within a tenth" {
+  set_time_limit(8m)
+  expect_match_for_ten_minutes(with_nine_heads())
+}
+
+test "32 close heads have as many fish as places, to within a tenth" {
+  set_time_limit(20m)
+  expect_match_for_ten_minutes(with_large_heads(grid(vec2(4, 8), 8, 4, 4.4)))
+}
+
+test "32 close heads with boulders between them have as many fish as places, to within a tenth" {
+  set_time_limit(20m)
+  var lagoon = with_large_heads(grid(vec2(4, 8), 8, 4, 4.4))
+  for at in grid(vec2(6.2, 10.2), 7, 3, 4.4) { lay(edit lagoon, [at]) }
+  expect_match_for_ten_minutes(lagoon)
+}
+
+fn grazers_round(lagoon: Lagoon, at: Vec2) -> Int {
+  lagoon.swimmers.count(one => one.is_grazing() and one.eaten > 0 and one.body.is_within(5, at))
+}
+
+test "beside a crowd, a new head gets fish, and has them again once it's moved" {
+  set_time_limit(8m)
+  var lagoon = with_nine_heads()
+  run_for(edit lagoon, 300)
+  lagoon.plant(vec2(10, 8), :small)
+  run_for(edit lagoon, 30)
+  expect grazers_round(lagoon, vec2(10, 8)) >= 8
+
+  lagoon.move(9, vec2(10, 18))
+  run_for(edit lagoon, 30)
+  expect grazers_round(lagoon, vec2(10, 18)) >= 8
 }
