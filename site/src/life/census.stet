@@ -18,6 +18,13 @@ pub fn Census.hold(edit self, reef: Reef, rocks: Rocks, edit swimmers: List<Fish
   claim if are_exposed(old swimmers) { are_exposed(swimmers) }
   claim if are_sensible(old swimmers, rocks) { are_sensible(swimmers, rocks) }
 
+  // However the heads stand, young fish never make the residents outnumber the places, or add to a
+  // crowd.
+  claim swimmers.count(one => is_resident(one, rocks)) <= max(
+    (old swimmers).count(one => is_resident(one, rocks)),
+    reef.capacity() - reef.guest_count(),
+  )
+
   swimmers.retain(swimmer => not swimmer.is_gone())
   for edit swimmer in swimmers {
     invariant if are_exposed(old swimmers) { are_exposed(swimmers) }
@@ -45,11 +52,15 @@ pub fn Census.hold(edit self, reef: Reef, rocks: Rocks, edit swimmers: List<Fish
   }
 }
 
+fn is_resident(swimmer: Fish, rocks: Rocks) -> Bool {
+  not swimmer.is_homeless(rocks) and swimmer.errand is not :leaving(_)
+}
+
 // How many fish each head has, counting a swimmer toward the one that it's nearest to.
 fn residents(reef: Reef, rocks: Rocks, swimmers: [Fish]) -> List<Int> {
   var counts = reef.heads.map(head => head.guest_count())
   for swimmer in swimmers {
-    if swimmer.is_homeless(rocks) or swimmer.errand is :leaving(_) { continue }
+    if not is_resident(swimmer, rocks) { continue }
     if reef.nearest(swimmer.body.at) is some(place) { counts[place] += 1 }
   }
 

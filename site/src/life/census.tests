@@ -1,6 +1,8 @@
-import shading { Vec2, vec2 }
+import shading { Vec2, direction, vec2 }
+import ./floor
 import ./helpers { all_fish, at_peace, height_around, lay, pen_round, run_for }
 import ./lagoon { Lagoon }
+import ./reef { Stage, site_for }
 
 test "a head gains fish as it grows, until they match its room" {
   var lagoon = at_peace()
@@ -119,4 +121,25 @@ test "beside a crowd, a new head gets fish, and has them again once it's moved" 
   lagoon.move(9, vec2(10, 18))
   run_for(edit lagoon, 30)
   expect grazers_round(lagoon, vec2(10, 18)) >= 8
+}
+
+// Each head is planted as close as it can be to the one before, in this direction, if it fits.
+test "however the heads stand, a lagoon that has settled has about as many fish as places" (
+  start: (u8, u8),
+  heads: [(u8, Stage); 5],
+  has_shark: Bool,
+) {
+  set_time_limit(4m)
+  var lagoon = Lagoon(1), at = vec2(F32(start.0), F32(start.1)) / 255 * floor.size
+  if not has_shark { lagoon.shark.send_away() }
+  for (way, stage) in heads {
+    at = site_for(at + direction(F32(way)) * 3.7)
+    lagoon.plant(at, stage) catch :too_close {}
+  }
+
+  run_for(edit lagoon, 30)
+  for _ in 0..40 {
+    run_for(edit lagoon, 1)
+    expect_fish_to_match_places(lagoon)
+  }
 }
