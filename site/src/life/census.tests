@@ -143,3 +143,15 @@ test "however the heads stand, a lagoon that has settled has about as many fish 
     expect_fish_to_match_places(lagoon)
   }
 }
+
+test "a new head soon gets fish, though refugees fill the lagoon and the shark is among them" {
+  var lagoon = with_large_heads(grid(vec2(24, 16), 2, 2, 4))
+  run_for(edit lagoon, 20)
+  for _ in 0..3 { lagoon.lift(1) }
+  if each(false, true) { lagoon.shark.lead(vec2(24, 16)) }
+  run_for(edit lagoon, 8)
+  lagoon.plant(vec2(6, 6), :small)
+  run_for(edit lagoon, 10)
+  expect all_fish(lagoon).size > lagoon.reef.capacity() * 2
+  expect grazers_round(lagoon, vec2(6, 6)) >= lagoon.reef.heads[1].capacity() / 2
+}
