@@ -3,11 +3,10 @@ import math { tau }
 import random { Rng }
 import shading { Vec2, direction }
 import ../rules/meadow { Cell, Meadow, cell_count }
-import ../rules/mind {
-  Belief, HoleId, Mind, Patch, Spot, longer_range_closes_no_patch, refuge_from,
-}
+import ../rules/mind { Belief, HoleId, Mind, Patch, longer_range_closes_no_patch, refuge_from }
 import ../rules/mood { Mood, utmost }
 import ../rules/rock { Rocks }
+import ../rules/spots { Spot }
 import ./body { Body, Gait }
 import ./cover { Cover }
 import ./floor

@@ -1,6 +1,6 @@
 // The shape of the sea floor. Places are in meters from the top left corner, with y running down.
 import shading { Vec2, noise, sin, smoothstep, vec2 }
-import ../rules/mind { Spot, farthest }
+import ../rules/spots { Spot, farthest }
 
 pub const width = 64
 pub const height = 40

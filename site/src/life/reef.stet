@@ -4,6 +4,7 @@ import shading { Vec2, direction, random, sqrt }
 import ../rules/hole { Hole }
 import ../rules/mind { HoleId }
 import ../rules/rock { Rocks }
+import ../spiral { golden_angle }
 import ./fish { Fish }
 import ./floor
 import ./senses { Alarm }
@@ -12,9 +13,6 @@ pub const most_heads = 32
 
 // Heads stand far enough apart that two fully grown ones don't overlap.
 const spacing: F32 = 3.6
-
-// Turning by this much each time spreads things evenly round a center.
-pub const golden_angle: F32 = 2.39996
 
 pub table Stage | hole_count: Int {
   small         | 4

@@ -1,4 +1,4 @@
-// A coral head is a mound of rock, crowded with colonies, with dark holes between them.
+// A coral head is a mound that's crowded with colonies, with dark holes between them.
 import gpu
 import graphics { RenderPass }
 import math { tau }
@@ -6,13 +6,14 @@ import shading {
   Quad, Rgb, Rgba, Vec2, cos, direction, fract, mix, noise, random, rgb, saturate, sin, smoothstep,
   sqrt, srgb, vec2,
 }
-import ../life/reef { Head, Reef, golden_angle }
+import ../life/reef { Head, Reef }
+import ../spiral { golden_angle }
 import ./scene { Scene }
 import ./water
 
 const colonies_per_hole = 5
 
-const rock = srgb(0x7a5a48)
+const mound_color = srgb(0x7a5a48)
 const hole_dark = srgb(0x1c1220)
 
 const hues = [
@@ -41,7 +42,14 @@ pub fn draw(edit pass: RenderPass, scene: Scene, reef: Reef) {
 // The outer colonies come first, so that those nearer the top of the mound overlap them.
 fn add_lumps(edit lumps: List<Lump>, head: Head) {
   radius = 0.5 * sqrt(head.spread) + 0.1
-  lumps.push(Lump { form: :mound, at: head.at, radius, color: rock, seed: F32(head.id % 97) })
+  lumps.push(Lump {
+    form: :mound,
+    at: head.at,
+    radius,
+    color: mound_color,
+    seed: F32(head.id % 97),
+  })
+
   for k in reverse 0..head.holes.size * colonies_per_hole {
     growth = saturate((head.spread * colonies_per_hole - F32(k)) / 3 + 0.6)
     if growth > 0 { lumps.push(colony(head, k, growth)) }

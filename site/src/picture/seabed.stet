@@ -1,7 +1,7 @@
 // The floor under the grass: rippled sand where it's bare, and leaf litter where it's thick.
 import graphics { RenderPass, Texture }
 import shading { Rgb, Vec2, direction, noise, sin, smoothstep, srgb, vec2 }
-import ../life/reef { golden_angle }
+import ../spiral { golden_angle }
 import ./ground { ground_at }
 import ./scene { Scene }
 

@@ -1,5 +1,5 @@
-import ./mind { Spot }
 import ./rock { Boulder, Rocks }
+import ./spots { Spot }
 
 pub fn spot(x: Int, y: Int) -> Spot { Spot { x, y } }
 

@@ -2,18 +2,7 @@
 // can see the real holes, so a fish can only act on its beliefs, which may be out of date.
 import ./mood { Level, Mood, Reach, beside_rock, terror_halves_range, utmost }
 import ./rock { Rocks }
-
-// Ten kilometers is far beyond the lagoon, and near enough that no sum on places can overflow.
-pub const farthest = 1_000_000
-pub type Coordinate = Int where -farthest <= it <= farthest
-
-// A place on the sea floor, in centimeters.
-pub data Spot { x: Coordinate, y: Coordinate }
-
-pub fn Spot.distance_to(self, other: Spot) -> Size {
-  (across, down) = (F64(@x) - F64(other.x), F64(@y) - F64(other.y))
-  (across * across + down * down).sqrt().to_int_clamped(0, farthest)
-}
+import ./spots { Spot }
 
 // Which coral head a hole is in, and which of that head's holes it is.
 pub data HoleId { head: Int, slot: Int }

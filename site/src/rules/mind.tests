@@ -11,18 +11,6 @@ fn patch_at(x: Int, y: Int = 0, mouthful: Level = 1000, lurking: Level = 0) -> P
 // In the open, this fish has a range of 430 cm.
 fn peckish(beliefs: [Belief]) -> Mind { Mind { mood: Mood { hunger: 500 }, beliefs } }
 
-expect Spot { x: 100, y: -100 }.distance_to(Spot { x: -200, y: 300 }) == 500
-
-// The claims measure with `distance_to` too, so they'd share any mistake in it.
-test "a distance is the straight line, rounded down to a centimeter" (
-  from: (i16, i16),
-  to: (i16, i16),
-) {
-  distance = Spot { x: from.0, y: from.1 }.distance_to(Spot { x: to.0, y: to.1 })
-  square = (Int(from.0) - to.0).pow(2) + (Int(from.1) - to.1).pow(2)
-  expect distance.pow(2) <= square < (distance + 1).pow(2)
-}
-
 test "a fish passes over a nearer hole that it believes is full" {
   beliefs = [hole_at(900), hole_at(50, has_room: false), hole_at(-300)]
   expect refuge_from(beliefs, Spot { x: 0, y: 0 }, Rocks()) == hole_at(-300)

@@ -1,7 +1,7 @@
 // The boulders: which places they cover, which straight lines they cut, and where a hunter could
 // lurk beside them. Lengths are in centimeters.
-import ./mind { Spot }
 import ./mood { Level, utmost }
+import ./spots { Spot }
 
 pub const most_boulders = 200
 pub const boulder_radius = 100
