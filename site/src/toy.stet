@@ -9,6 +9,7 @@ import ./life/reef { site_for }
 import ./life/ridge { Ridge, boulder_spacing }
 import ./life/shark { Shark }
 import ./picture/lens { Lens }
+import ./rules/refusal { Refusal }
 
 // What a tap does. A drag leads the shark, except that with `rock` it lays a ridge, and with `lift`
 // it carries any head that it starts on.
@@ -42,9 +43,6 @@ pub type Input =
   | stop_watching
   | arrange(Layout)
   | pinch(point: Vec2, shift: Vec2, scale: F32)
-
-// A key can tap only where a finger could, so that nothing is planted or lifted unseen.
-pub type SharkOutOfSight {}
 
 // The ring that spreads over the water from the latest tap.
 pub data Splash { at: Vec2 = Vec2.zero(), time: F32 = -100 }
@@ -203,8 +201,9 @@ fn Toy.set_down(edit self) {
   @lagoon.move(outline.head, outline.at)
 }
 
+// A key can tap only where a finger could, so that nothing is planted or lifted unseen.
 fn Toy.shark_in_view(self) -> Vec2 {
-  if not @lens.shows(@lagoon.shark.body.at) { fail SharkOutOfSight {} }
+  if not @lens.shows(@lagoon.shark.body.at) { fail Refusal.shark_out_of_sight }
   @lagoon.shark.body.at
 }
 

@@ -3,7 +3,7 @@ import shading { vec2 }
 import ./chart
 import ./life/floor
 import ./life/helpers { at_peace, lay }
-import ./life/reef { Head, Refusal, Stage }
+import ./life/reef { Head, Stage }
 import ./life/shark { Orders }
 
 test "taps plant a head, grow it twice, and lift it" {
@@ -28,7 +28,7 @@ test "the lagoon takes only so many heads" {
     toy.apply(:tap(:plant, vec2(F32(k % 8 + 1), F32(k / 8 + 1)) / 9))
   }
 
-  expect toy.apply(:tap(:plant, vec2(0.5, 0.9))) fails Refusal.too_many
+  expect toy.apply(:tap(:plant, vec2(0.5, 0.9))) fails Refusal.too_many_heads
 }
 
 test "the lagoon ticks 30 times a second at any frame rate, times its pace" {
@@ -70,7 +70,7 @@ test "the chart is of the watched fish's fears, from the first frame on" {
 
 test "a tap where the shark is plants nothing while it's out at sea" {
   var toy = Toy(at_peace())
-  expect toy.apply(:tap_shark(:plant)) fails SharkOutOfSight {}
+  expect toy.apply(:tap_shark(:plant)) fails Refusal.shark_out_of_sight
   expect toy.lagoon.reef.heads.is_empty()
 }
 
@@ -91,7 +91,7 @@ test "in any window, a tap where the shark is plants there just if that place is
     toy.apply(:tap_shark(:plant))
     expect toy.lagoon.reef.heads is [head] and (head.at - at).length() < 1.5
   } else {
-    expect toy.apply(:tap_shark(:plant)) fails SharkOutOfSight {}
+    expect toy.apply(:tap_shark(:plant)) fails Refusal.shark_out_of_sight
     expect toy.lagoon.reef.heads.is_empty()
   }
 }
@@ -130,7 +130,7 @@ test "the lagoon takes only so many boulders" {
     toy.apply(:tap(:rock, point_of(F32(k % 20 * 3), F32(k / 20 * 3))))
   }
 
-  expect toy.apply(:tap(:rock, point_of(30, 35))) fails Refusal.too_much_rock
+  expect toy.apply(:tap(:rock, point_of(30, 35))) fails Refusal.too_many_boulders
   expect toy.boulder_count() == 200
 }
 
@@ -148,7 +148,7 @@ test "the keys draw a ridge from the shark to the edge of the view, and leave it
 
 test "the keys start no ridge out of sight, or before the shark's route has been ended" {
   var toy = Toy(at_peace())
-  expect toy.apply(:toggle_route(:rock)) fails SharkOutOfSight {}
+  expect toy.apply(:toggle_route(:rock)) fails Refusal.shark_out_of_sight
   toy.apply(:toggle_route(:plant))
   toy.apply(:toggle_route(:rock))
   expect toy.boulder_count() == 0 and toy.lagoon.shark.orders == :patrol
@@ -197,7 +197,7 @@ test "a head stays put while its outline is carried, and then shifts by as much 
 test "a head that's carried too close to another stays where it was" {
   var toy = with_heads([vec2(22, 20), vec2(34, 20)])
   toy.hold(vec2(34, 20), vec2(25.5, 20))
-  expect toy.apply(:let_go) fails Refusal.too_close
+  expect toy.apply(:let_go) fails Refusal.head_near_head
   expect toy.has_heads_at([vec2(22, 20), vec2(34, 20)]) and toy.outline() is none
 
   toy.hold(vec2(34, 20), vec2(25.7, 20))

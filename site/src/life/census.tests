@@ -134,7 +134,7 @@ test "however the heads stand, a lagoon that has settled has about as many fish 
   if not has_shark { lagoon.shark.send_away() }
   for (way, stage) in heads {
     at = site_for(at + direction(F32(way)) * 3.7)
-    lagoon.plant(at, stage) catch :too_close {}
+    lagoon.plant(at, stage) catch :head_near_head {}
   }
 
   run_for(edit lagoon, 30)

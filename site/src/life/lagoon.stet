@@ -2,6 +2,7 @@
 import random { Rng }
 import shading { Vec2 }
 import ../rules/meadow { Meadow }
+import ../rules/refusal { Refusal }
 import ../rules/rock { Boulder, Rocks, most_boulders }
 import ./body { tick_seconds, ticks_per_second }
 import ./census { Census, ticks_per_census }
@@ -11,7 +12,7 @@ import ./fish { Fish, are_exposed, are_sensible }
 import ./floor
 import ./layouts { Layout }
 import ./pasture
-import ./reef { Reef, Refusal, Stage, site_for }
+import ./reef { Reef, Stage, site_for }
 import ./senses { Alarm }
 import ./shark { Shark }
 import ./solid
@@ -71,7 +72,7 @@ pub fn Lagoon.plant(edit self, at: Vec2, stage: Stage) {
       and @cover.rocks.boulders.all(boulder => not are_too_close(head.at, boulder))
   }
 
-  if @is_rocky(site_for(at)) { fail Refusal.too_close_to_rock }
+  if @is_rocky(site_for(at)) { fail Refusal.head_near_rock }
   @reef.plant(at, stage)
 }
 
@@ -108,7 +109,7 @@ pub fn Lagoon.move(edit self, head: Int, to: Vec2) {
     1 <= @reef.heads[head].at.x <= 63 and 1 <= @reef.heads[head].at.y <= 39
   }
 
-  if @is_rocky(site_for(to)) { fail Refusal.too_close_to_rock }
+  if @is_rocky(site_for(to)) { fail Refusal.head_near_rock }
   @reef.move(head, to)
 }
 
@@ -135,8 +136,8 @@ pub fn Lagoon.set_boulder(edit self, at: Vec2, piece: Size) {
 
   boulder = boulder_at(at, piece)
   var rocks = @cover.rocks
-  rocks.set(boulder) catch _ { fail Refusal.too_much_rock }
-  if @reef.heads.any(head => are_too_close(head.at, boulder)) { fail Refusal.too_close_to_coral }
+  rocks.set(boulder) catch _ { fail Refusal.too_many_boulders }
+  if @reef.heads.any(head => are_too_close(head.at, boulder)) { fail Refusal.boulder_near_head }
   @replace_rocks(rocks)
 }
 

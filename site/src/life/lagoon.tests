@@ -5,7 +5,6 @@ import ./body { Body }
 import ./helpers {
   all_fish, at_peace, halo_radius, height_around, lay, pen_round, run_for, wall_at,
 }
-import ./reef { Refusal }
 
 const middle = vec2(26, 18)
 
@@ -42,7 +41,7 @@ test "a halo is stunted on the side that faces murky water" {
 test "a head can't be planted on another" {
   var lagoon = at_peace()
   lagoon.plant(middle, :small)
-  expect lagoon.plant(middle + vec2(3, 0), :small) fails Refusal.too_close
+  expect lagoon.plant(middle + vec2(3, 0), :small) fails Refusal.head_near_head
   expect lagoon.reef.heads.size == 1
 }
 
@@ -203,13 +202,13 @@ fn place_of(x: u8, y: u8) -> Vec2 { vec2(F32(x % 24), F32(y % 24)) - 2 }
 fn meddle(edit lagoon: Lagoon, meddling: Meddling) {
   heads = lagoon.reef.heads.size
   match meddling {
-    :plant(x, y) => lagoon.plant(place_of(x, y), :small) catch :too_close | :too_close_to_rock {}
+    :plant(x, y) => lagoon.plant(place_of(x, y), :small) catch :head_near_head | :head_near_rock {}
     :enlarge(head) if heads > 0 => lagoon.enlarge(Int(head) % heads) catch :fully_grown {}
     :lift(head) if heads > 0 => lagoon.lift(Int(head) % heads)
     :move(head, x, y) if heads > 0 => lagoon.move(
       Int(head) % heads,
       place_of(x, y),
-    ) catch :too_close | :too_close_to_rock {}
+    ) catch :head_near_head | :head_near_rock {}
     :enlarge(_) | :move(_, _, _) | :lift(_) => {}
     :lead(x, y) => lagoon.shark.lead(place_of(x, y))
     :let_go => lagoon.shark.let_go()
@@ -217,7 +216,7 @@ fn meddle(edit lagoon: Lagoon, meddling: Meddling) {
       piece = lagoon.new_piece()
       for k in -8..=8 {
         at = place_of(x, y) + direction(F32(angle)) * F32(k)
-        lagoon.set_boulder(at, piece) catch :too_close_to_coral {}
+        lagoon.set_boulder(at, piece) catch :boulder_near_head {}
       }
     }
     :lift_rock(piece) => lagoon.lift_rock(piece % 3)
@@ -291,14 +290,14 @@ const center = vec2(28, 20)
 test "rock and coral keep their middles 3 m apart" {
   var lagoon = at_peace()
   lagoon.plant(center, :small)
-  expect lagoon.set_boulder(vec2(30.9, 20), 0) fails Refusal.too_close_to_coral
+  expect lagoon.set_boulder(vec2(30.9, 20), 0) fails Refusal.boulder_near_head
   expect lagoon.cover.rocks.boulders.is_empty()
   lay(edit lagoon, [vec2(31.1, 20), vec2(25, 20), vec2(10, 10), vec2(3.5, 30)])
 
-  expect lagoon.plant(vec2(12.9, 10), :small) fails Refusal.too_close_to_rock
+  expect lagoon.plant(vec2(12.9, 10), :small) fails Refusal.head_near_rock
 
   // A head that's planted at the very edge stands a meter in from it.
-  expect lagoon.plant(vec2(0, 30), :small) fails Refusal.too_close_to_rock
+  expect lagoon.plant(vec2(0, 30), :small) fails Refusal.head_near_rock
   expect lagoon.reef.heads.size == 1
   lagoon.plant(vec2(13.1, 10), :small)
 }
@@ -504,11 +503,11 @@ test "a move keeps 3.6 m from other heads and 3 m from rock, and a refused one c
   lay(edit lagoon, [vec2(40, 20), vec2(3.5, 30)])
   run_for(edit lagoon, 5)
   before = copy lagoon
-  expect lagoon.move(1, vec2(25.5, 20)) fails Refusal.too_close
-  expect lagoon.move(1, vec2(37.1, 20)) fails Refusal.too_close_to_rock
+  expect lagoon.move(1, vec2(25.5, 20)) fails Refusal.head_near_head
+  expect lagoon.move(1, vec2(37.1, 20)) fails Refusal.head_near_rock
 
   // It would stand a meter in from the edge.
-  expect lagoon.move(1, vec2(0, 30)) fails Refusal.too_close_to_rock
+  expect lagoon.move(1, vec2(0, 30)) fails Refusal.head_near_rock
   expect (lagoon.reef, lagoon.swimmers, lagoon.grass)
     == (before.reef, before.swimmers, before.grass)
 

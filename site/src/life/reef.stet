@@ -3,6 +3,7 @@ import math { tau }
 import shading { Vec2, direction, random, sqrt }
 import ../rules/hole { Hole }
 import ../rules/mind { HoleId }
+import ../rules/refusal { Refusal }
 import ../rules/rock { Rocks }
 import ../spiral { golden_angle }
 import ./fish { Fish }
@@ -41,14 +42,6 @@ fn Head.grow_to(edit self, stage: Stage) {
   }
 }
 
-pub type Refusal =
-  | too_close
-  | too_many
-  | fully_grown
-  | too_close_to_rock
-  | too_close_to_coral
-  | too_much_rock
-
 pub type Reef { pub readonly heads: List<Head> = [], next_id: Size = 0 }
 
 pub fn Reef.new() -> Reef { Reef {} }
@@ -66,8 +59,8 @@ pub fn Reef.plant(edit self, wanted: Vec2, stage: Stage) {
   claim @guest_count() == (old self).guest_count()
 
   at = site_for(wanted)
-  if @heads.size >= most_heads { fail Refusal.too_many }
-  if @heads.any(head => head.crowds(at)) { fail Refusal.too_close }
+  if @heads.size >= most_heads { fail Refusal.too_many_heads }
+  if @heads.any(head => head.crowds(at)) { fail Refusal.head_near_head }
   var head = Head { id: @next_id, at }
   head.grow_to(stage)
   @heads.push(head)
@@ -115,7 +108,7 @@ pub fn Reef.move(edit self, place: Int, wanted: Vec2) {
 
   at = site_for(wanted)
   for other, neighbor in @heads {
-    if other != place and neighbor.crowds(at) { fail Refusal.too_close }
+    if other != place and neighbor.crowds(at) { fail Refusal.head_near_head }
   }
 
   edit head = @heads[place]

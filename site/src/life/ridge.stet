@@ -1,7 +1,7 @@
 // A ridge that's being drawn: a row of boulders along a path, which make one piece of rock.
 import shading { Vec2 }
+import ../rules/refusal { Refusal }
 import ./lagoon { Lagoon }
-import ./reef { Refusal }
 
 pub const boulder_spacing: F32 = 1
 

@@ -39,11 +39,11 @@ test "a ridge leaves out the boulders that don't fit, and gives each reason once
     ridge.extend(vec2(F32(x), 20), edit lagoon) catch why { reasons.push(why) }
   }
 
-  expect places_in(lagoon).size == 51 and reasons == [:too_close_to_coral]
+  expect places_in(lagoon).size == 51 and reasons == [:boulder_near_head]
 
   for k in 0..9 {
     ridge.extend(vec2(F32(62 - k % 2 * 60), 5), edit lagoon) catch why { reasons.push(why) }
   }
 
-  expect places_in(lagoon).size == 200 and reasons == [:too_close_to_coral, :too_much_rock]
+  expect places_in(lagoon).size == 200 and reasons == [:boulder_near_head, :too_many_boulders]
 }

@@ -6,11 +6,12 @@ import graphics
 import shading { vec2 }
 import widgets/toasts
 import ../life/lagoon { Lagoon }
-import ../life/reef { Refusal, most_heads }
+import ../life/reef { most_heads }
 import ../picture/painter
 import ../report { Report }
+import ../rules/refusal { Refusal }
 import ../rules/rock { most_boulders }
-import ../toy { Input, Pace, SharkOutOfSight, Tool, Toy }
+import ../toy { Input, Pace, Tool, Toy }
 
 // Figures that changed on every frame would be too quick to read.
 const ms_between_reports = 250.0
@@ -70,14 +71,7 @@ task play {
     graphics.resize_to_display(canvas, most_pixels: 3_000_000)
     toy.lens.resize(vec2(F32(canvas.width), F32(canvas.height)))
     for input in waiting {
-      toy.apply(input) catch failure {
-        excuse = match failure {
-          Refusal(refusal) => excuse_for(refusal)
-          SharkOutOfSight(_) => "The shark is out of sight. Steer it back to tap where it is."
-        }
-
-        toasts.show(excuse, duration: 3s)
-      }
+      toy.apply(input) catch refusal { toasts.show(notice_for(refusal), duration: 3s) }
     }
 
     toy.advance(gap, @pace)
@@ -90,13 +84,14 @@ task play {
   }
 }
 
-fn excuse_for(refusal: Refusal) -> Text {
+fn notice_for(refusal: Refusal) -> Text {
   match refusal {
-    :too_close => "That's too close to another coral head."
-    :too_many => "The lagoon has room for {most_heads} heads. Lift one to plant another."
+    :head_near_head => "That's too close to another coral head."
+    :head_near_rock => "That's too close to rock."
+    :too_many_heads => "The lagoon has room for {most_heads} heads. Lift one to plant another."
     :fully_grown => "That head is fully grown."
-    :too_close_to_rock => "That's too close to rock."
-    :too_close_to_coral => "Rock can't lie that close to a coral head."
-    :too_much_rock => "The lagoon has room for {most_boulders} boulders. Lift some to lay more."
+    :boulder_near_head => "Rock can't lie that close to a coral head."
+    :too_many_boulders => "The lagoon has room for {most_boulders} boulders. Lift some to lay more."
+    :shark_out_of_sight => "The shark is out of sight. Steer it back to tap where it is."
   }
 }
