@@ -80,7 +80,7 @@ fn Lagoon.is_rocky(self, site: Vec2) -> Bool {
   @cover.rocks.boulders.any(boulder => are_too_close(site, boulder))
 }
 
-// `head` is a position in the reef's heads, here and in `move` and `lift`.
+// `head` is an index in the reef's heads, here and in `move` and `lift`.
 pub fn Lagoon.enlarge(edit self, head: Int) { @reef.enlarge(head) }
 
 pub fn Lagoon.move(edit self, head: Int, to: Vec2) {
@@ -94,8 +94,8 @@ pub fn Lagoon.move(edit self, head: Int, to: Vec2) {
   }
 
   claim @reef.heads.size == old @reef.heads.size
-  claim every place, other in @reef.heads {
-    place == head or identical(other, (old @reef.heads)[place])
+  claim every index, other in @reef.heads {
+    index == head or identical(other, (old @reef.heads)[index])
   }
 
   claim identical(self, Lagoon { ..old self, reef: @reef })
@@ -159,8 +159,8 @@ fn Lagoon.replace_rocks(edit self, take rocks: Rocks) {
   claim @swimmers.all(swimmer => not solid.is_in(@cover.rocks, swimmer.body.at))
 
   for done, edit swimmer in @swimmers {
-    invariant every place, one in @swimmers {
-      if place < done {
+    invariant every index, one in @swimmers {
+      if index < done {
         one.is_sensible(rocks) and not solid.is_in(rocks, one.body.at)
       } else {
         one.is_sensible(@cover.rocks)
@@ -276,9 +276,9 @@ fn Lagoon.remember(edit self, threat: Alarm) {
 fn Lagoon.take_shelter(edit self) {
   claim before Reef.admit(_, hole, guest) { guest.hole_reached() == hole }
 
-  for place in reverse 0..@swimmers.size {
-    hole = @swimmers[place].hole_reached() else continue
-    var refused = @reef.admit(hole, @swimmers.swap_remove(place)) else continue
+  for index in reverse 0..@swimmers.size {
+    hole = @swimmers[index].hole_reached() else continue
+    var refused = @reef.admit(hole, @swimmers.swap_remove(index)) else continue
     refused.be_turned_away(@reef, @cover.rocks, edit @rng)
     @swimmers.push(refused)
   }

@@ -67,10 +67,10 @@ pub fn Reef.plant(edit self, wanted: Vec2, stage: Stage) {
   @next_id += 1
 }
 
-pub fn Reef.enlarge(edit self, place: Int) {
+pub fn Reef.enlarge(edit self, index: Int) {
   claim @guest_count() == (old self).guest_count()
 
-  edit head = @heads[place]
+  edit head = @heads[index]
   next =
     Stage.all.first_where(stage => stage.hole_count > head.holes.size) else fail Refusal.fully_grown
   head.grow_to(next)
@@ -91,27 +91,27 @@ spec fn is_same_hole(hole: Hole<Fish>, before: Hole<Fish>) -> Bool {
 }
 
 pub spec fn Reef.is_crowded(self, site: Vec2, leaving_out: Int) -> Bool {
-  any place, head in @heads { place != leaving_out and head.crowds(site) }
+  any index, head in @heads { index != leaving_out and head.crowds(site) }
 }
 
 // The fish that are hiding in it go along.
-pub fn Reef.move(edit self, place: Int, wanted: Vec2) {
+pub fn Reef.move(edit self, index: Int, wanted: Vec2) {
   claim @guest_count() == (old self).guest_count()
-  claim fails == (old self).is_crowded(site_for(wanted), place)
+  claim fails == (old self).is_crowded(site_for(wanted), index)
   claim if fails { identical(self, old self) }
   claim if succeeds {
-    identical(@heads[place].at, site_for(wanted)) and @heads[place].is_same_as(old @heads[place])
+    identical(@heads[index].at, site_for(wanted)) and @heads[index].is_same_as(old @heads[index])
   }
 
   claim @heads.size == old @heads.size
-  claim every other, head in @heads { other == place or identical(head, (old @heads)[other]) }
+  claim every other, head in @heads { other == index or identical(head, (old @heads)[other]) }
 
   at = site_for(wanted)
   for other, neighbor in @heads {
-    if other != place and neighbor.crowds(at) { fail Refusal.head_near_head }
+    if other != index and neighbor.crowds(at) { fail Refusal.head_near_head }
   }
 
-  edit head = @heads[place]
+  edit head = @heads[index]
   shift = at - head.at
   head.at = at
   moved = copy head
@@ -119,30 +119,30 @@ pub fn Reef.move(edit self, place: Int, wanted: Vec2) {
 }
 
 // Takes a head away, and returns the fish that were hiding in it.
-pub fn Reef.lift(edit self, place: Int) -> List<Fish> {
+pub fn Reef.lift(edit self, index: Int) -> List<Fish> {
   claim @guest_count() + result.size == (old self).guest_count()
   claim result.all(one => one.errand is :chewing)
 
-  var evicted = @heads.remove(place).holes.flat_map(hole => hole.guests)
-  prove evicted.size == (old @heads)[place].holes.sum(hole => hole.guests.size)
+  var evicted = @heads.remove(index).holes.flat_map(hole => hole.guests)
+  prove evicted.size == (old @heads)[index].holes.sum(hole => hole.guests.size)
   for edit guest in evicted { guest.come_out() }
   evicted
 }
 
 pub fn Reef.capacity(self) -> Int { @heads.sum(head => head.capacity()) }
 
-// The position in `heads` of the one that's at a place, give or take a fingertip.
+// The index in `heads` of the one that's at a place, give or take a fingertip.
 pub fn Reef.head_at(self, at: Vec2) -> Int? {
-  place = try @nearest(at)
-  if (@heads[place].at - at).length() < @heads[place].radius() + 0.7 { place } else { none }
+  index = try @nearest(at)
+  if (@heads[index].at - at).length() < @heads[index].radius() + 0.7 { index } else { none }
 }
 
-// The position in `heads` of the one that's nearest to a place.
+// The index in `heads` of the one that's nearest to a place.
 pub fn Reef.nearest(self, at: Vec2) -> Int? {
   var nearest: Int? = none, least = F32.infinity()
-  for place, head in @heads {
+  for index, head in @heads {
     distance = (head.at - at).length_squared()
-    if distance < least { (nearest, least) = (some(place), distance) }
+    if distance < least { (nearest, least) = (some(index), distance) }
   }
 
   nearest
@@ -161,12 +161,12 @@ pub fn Reef.admit(edit self, hole: HoleId, take guest: Fish) -> Fish? {
 
   // It gets in just if that hole has room and it's at the mouth, and then it's in that hole and no
   // other.
-  claim if (old @heads).find_where(head => head.id == hole.head) is some(place) {
-    home = (old @heads)[place]
+  claim if (old @heads).find_where(head => head.id == hole.head) is some(index) {
+    home = (old @heads)[index]
     if guest.has_reached(floor.to_spot(home.mouth(hole.slot)))
         and home.holes[hole.slot].guests.size < home.holes[hole.slot].capacity {
       result is none
-        and identical(@heads[place].holes[hole.slot].guests, home.holes[hole.slot].guests + [guest])
+        and identical(@heads[index].holes[hole.slot].guests, home.holes[hole.slot].guests + [guest])
     } else {
       result is not none
     }

@@ -27,10 +27,10 @@ test "in a window of any usual size, every panel is in view and none covers anot
     wait(100ms)
     boxes = tab.bounding_boxes(css(".heading, .tally, .fish-card, .toolbar"))
     expect boxes.size == 4
-    for place, box in boxes {
+    for index, box in boxes {
       expect box.x >= 0 and box.x + box.width <= F64(width)
       expect box.y >= 0 and box.y + box.height <= F64(height)
-      expect (width, boxes[..place].count(other => other.overlaps(box))) == (width, 0)
+      expect (width, boxes[..index].count(other => other.overlaps(box))) == (width, 0)
     }
   }
 }

@@ -26,14 +26,14 @@ pub fn Hole.admit<Guest>(edit self, take guest: Guest) -> Guest? {
   none
 }
 
-// Hands back the guest at this place in the hole.
-pub fn Hole.release<Guest>(edit self, place: Int) -> Guest {
-  require 0 <= place < @guests.size
-  claim identical(result, old @guests[place])
-  claim identical(@guests, old @guests[..place] + old @guests[place + 1..])
+// Hands back the guest at this index in `guests`.
+pub fn Hole.release<Guest>(edit self, index: Int) -> Guest {
+  require 0 <= index < @guests.size
+  claim identical(result, old @guests[index])
+  claim identical(@guests, old @guests[..index] + old @guests[index + 1..])
   claim @capacity == old @capacity
 
-  @guests.remove(place)
+  @guests.remove(index)
 }
 
 // Changes each guest where it is.

@@ -81,8 +81,8 @@ pub fn Rocks.is_clear(self, from: Spot, to: Spot) -> Bool {
   }
 
   if @is_empty() { return true }
-  for place in @count_left_of(min(from.x, to.x) - boulder_radius)..@boulders.size {
-    boulder = @boulders[place]
+  for index in @count_left_of(min(from.x, to.x) - boulder_radius)..@boulders.size {
+    boulder = @boulders[index]
     if boulder.at.x >= max(from.x, to.x) + boulder_radius { break }
     if boulder.blocks(from, to) { return false }
   }
@@ -104,8 +104,8 @@ pub fn Rocks.lurking_at(self, spot: Spot) -> Level {
 
   reach = boulder_radius + ambush_reach
   var most: Level = 0
-  for place in @count_left_of(spot.x - reach)..@boulders.size {
-    boulder = @boulders[place]
+  for index in @count_left_of(spot.x - reach)..@boulders.size {
+    boulder = @boulders[index]
     if boulder.at.x >= spot.x + reach { break }
     most = max(most, boulder.lurking_at(spot))
   }
