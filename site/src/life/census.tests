@@ -75,31 +75,31 @@ fn with_large_heads(places: [Vec2]) -> Lagoon {
 fn with_nine_heads() -> Lagoon { with_large_heads(grid(vec2(24, 16), 3, 3, 4)) }
 
 // It counts every fish, as the tally does, even one that's on its way out.
-fn expect_fish_to_match_places(lagoon: Lagoon) {
-  places = lagoon.reef.capacity()
+fn expect_fish_to_match_room(lagoon: Lagoon) {
+  room = lagoon.reef.capacity()
   fish = lagoon.swimmers.size + lagoon.reef.heads.sum(head => head.guest_count())
-  expect places - places / 10 <= fish <= places + places / 10
+  expect room - room / 10 <= fish <= room + room / 10
 }
 
 fn expect_match_for_ten_minutes(take lagoon: Lagoon) {
   run_for(edit lagoon, 60)
   for _ in 2..=10 {
     run_for(edit lagoon, 60)
-    expect_fish_to_match_places(lagoon)
+    expect_fish_to_match_room(lagoon)
   }
 }
 
-test "nine close heads have as many fish as places, to within a tenth" {
+test "nine close heads have as many fish as they can hold, to within a tenth" {
   set_time_limit(8m)
   expect_match_for_ten_minutes(with_nine_heads())
 }
 
-test "32 close heads have as many fish as places, to within a tenth" {
+test "32 close heads have as many fish as they can hold, to within a tenth" {
   set_time_limit(20m)
   expect_match_for_ten_minutes(with_large_heads(grid(vec2(4, 8), 8, 4, 4.4)))
 }
 
-test "32 close heads with boulders between them have as many fish as places, to within a tenth" {
+test "32 close heads with boulders between them have as many fish as they can hold, to within a tenth" {
   set_time_limit(20m)
   var lagoon = with_large_heads(grid(vec2(4, 8), 8, 4, 4.4))
   for at in grid(vec2(6.2, 10.2), 7, 3, 4.4) { lay(edit lagoon, [at]) }
@@ -124,7 +124,7 @@ test "beside a crowd, a new head gets fish, and has them again once it's moved" 
 }
 
 // Each head is planted as close as it can be to the one before, in this direction, if it fits.
-test "however the heads stand, a lagoon that has settled has about as many fish as places" (
+test "however the heads stand, a lagoon that has settled has about as many fish as it can hold" (
   start: (u8, u8),
   heads: [(u8, Stage); 5],
   has_shark: Bool,
@@ -140,7 +140,7 @@ test "however the heads stand, a lagoon that has settled has about as many fish 
   run_for(edit lagoon, 30)
   for _ in 0..40 {
     run_for(edit lagoon, 1)
-    expect_fish_to_match_places(lagoon)
+    expect_fish_to_match_room(lagoon)
   }
 }
 
