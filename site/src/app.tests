@@ -1,8 +1,9 @@
-import test_tabs { css, open_blank_tab, open_tab, wait }
+import test_tabs { BrowserTab, TestColor, css, open_tab, wait }
 import ./page/helpers {
-  capacity, color_at, count_around, count_differences, greens_below, count_on_ring, find_right_of,
-  is_blue_tang, is_coral, is_deep_water, is_gold, is_hole, is_white, is_grass, is_sand, is_shadow,
-  is_stone, is_tinted, open_lagoon, point_at, tally, tap_at, watch_for, watched_range,
+  capacity, color_at, count_around, count_differences, count_on_ring, drag, find_right_of,
+  greens_below, hold, is_blue_tang, is_coral, is_deep_water, is_gold, is_grass, is_hole, is_sand,
+  is_shadow, is_stone, is_tinted, is_white, let_go, move_to, open_lagoon, tally, tap_at, watch_for,
+  watched_range,
 }
 
 with test_tabs
@@ -55,7 +56,7 @@ test "a right click plants nothing" {
   set_time_limit(8m)
   tab = open_lagoon()
   room = capacity(tab)
-  point_at(tab, 8, 7)
+  move_to(tab, 8, 7)
   tab.right_click(css("canvas"))
   wait(400ms)
   expect capacity(tab) == room
@@ -68,11 +69,7 @@ test "a right click plants nothing" {
 test "a drag draws a route, which the shark comes to patrol" {
   set_time_limit(8m)
   tab = open_lagoon()
-  point_at(tab, 29, 18)
-  tab.pointer_down()
-  point_at(tab, 27, 18)
-  point_at(tab, 20, 18)
-  tab.pointer_up()
+  drag(tab, [(29, 18), (27, 18), (20, 18)])
   watch_for(tab, 100ms)
   expect count_around(tab, 23.5, 18, 0.05, color => color.r > 110) > 0
   expect count_around(tab, 23.5, 19, 0.05, color => color.r > 110) == 0
@@ -86,10 +83,10 @@ test "a drag draws a route, which the shark comes to patrol" {
 test "the wheel zooms in" {
   set_time_limit(8m)
   tab = open_lagoon()
-  expect count_around(tab, 43.5, 35.5, 0.5, is_coral) == 0
+  expect count_around(tab, 435, 355, 5, is_coral, unit: :pixels) == 0
   for _ in 0..4 { tab.scroll_by(css("canvas"), 0, -400) }
   watch_for(tab, 100ms)
-  expect count_around(tab, 43.5, 35.5, 0.5, is_coral) >= 8
+  expect count_around(tab, 435, 355, 5, is_coral, unit: :pixels) >= 8
 }
 
 test "the lagoon is drawn again as it was, after the browser takes its GPU away" {
@@ -128,9 +125,7 @@ test "the room that's left falls as fish hide" {
   set_time_limit(8m)
   tab = open_lagoon()
   expect tab.texts(css(".tally dt"))[5] == "Room left"
-  point_at(tab, 25, 28)
-  tab.pointer_down()
-  point_at(tab, 22, 28)
+  hold(tab, [(25, 28), (22, 28)])
   wait(6s)
   [_, _, _, _, in_holes, room_left] = tally(tab) else panic("there are six figures")
   expect in_holes >= 40 and room_left == 221 - in_holes
@@ -222,9 +217,7 @@ test "the gold line leaves out a boulder's shadow, and a walled-off fish has now
   wait(100ms)
   expect tab.texts(css(".fish-card dd"))[3].ends_with(" m")
   tab.press("4")
-  point_at(tab, 6, 19.6)
-  tab.pointer_down()
-  point_at(tab, 16, 19.6)
+  hold(tab, [(6, 19.6), (16, 19.6)])
   wait(100ms)
   expect tab.texts(css(".fish-card dd"))[3] == "nowhere"
 }
@@ -245,13 +238,11 @@ test "a watched fish shows its range and its holes, and its card follows it thro
   calm_range = watched_range(tab)
   expect 2 < calm_range < 6
 
-  point_at(tab, 14, 16.5)
-  tab.pointer_down()
-  point_at(tab, 11, 16.5)
+  hold(tab, [(14, 16.5), (11, 16.5)])
   wait(7s)
   expect tab.texts(css(".fish-card p")) == ["Hiding"] and watched_range(tab) < calm_range / 2
 
-  tab.pointer_up()
+  let_go(tab)
   tab.click("Stop watching")
   wait(100ms)
   expect tab.count(css(".fish-card")) == 0
@@ -305,28 +296,31 @@ test "the meadow is made of separate blades, which sway" {
   tab = open_lagoon()
   for _ in 0..4 { tab.scroll_by(css("canvas"), 0, -400) }
   watch_for(tab, 100ms)
-  before = greens_below(tab, 10, 15)
+  before = greens_below(tab, (100, 150))
   expect count_differences(before[1..], before[..before.size - 1]) >= 10
 
   watch_for(tab, 1s)
-  expect count_differences(greens_below(tab, 10, 15), before) >= 10
+  expect count_differences(greens_below(tab, (100, 150)), before) >= 10
 }
 
 test "frightened fish leave the sand for their holes" {
   set_time_limit(8m)
   tab = open_lagoon()
-  point_at(tab, 16, 16.5)
-  tab.pointer_down()
-  point_at(tab, 11, 16.5)
+  hold(tab, [(16, 16.5), (11, 16.5)])
   wait(8s)
-  point_at(tab, 22, 17)
+  move_to(tab, 22, 17)
   watch_for(tab, 1500ms)
   expect tally(tab)[4] >= 20
   expect count_on_ring(tab, 11, 16.5, 2.8, is_blue_tang) == 0
 }
 
-// This head's fish are blue tangs. It's seen at five times its size, so its holes lie on these
-// rings.
+// A small head's holes lie on these rings, if it's seen at five times its size in the window's
+// middle.
+fn count_on_holes(tab: BrowserTab, kind: fn(TestColor) -> Bool) -> Int {
+  [14.0, 26].sum(radius => count_on_ring(tab, 320, 200, radius, kind, unit: :pixels))
+}
+
+// This head's fish are blue tangs.
 test "up close, a head has dark holes, and hidden fish peer out of them" {
   set_time_limit(8m)
   tab = open_lagoon()
@@ -334,34 +328,22 @@ test "up close, a head has dark holes, and hidden fish peer out of them" {
   tap_at(tab, 32, 20)
   for _ in 0..7 { tab.scroll_by(css("canvas"), 0, -400) }
   watch_for(tab, 12s)
-  expect count_on_ring(tab, 32, 20, 1.4, is_hole) + count_on_ring(tab, 32, 20, 2.6, is_hole) >= 6
+  expect count_on_holes(tab, is_hole) >= 6
 
-  point_at(tab, 40, 20)
-  tab.pointer_down()
-  point_at(tab, 32, 20)
+  hold(tab, [(400, 200), (320, 200)], unit: :pixels)
   wait(10s)
-  point_at(tab, 2, 20)
+  move_to(tab, 20, 200, unit: :pixels)
   watch_for(tab, 2s)
-  expect count_on_ring(tab, 32, 20, 1.4, is_blue_tang)
-      + count_on_ring(tab, 32, 20, 2.6, is_blue_tang)
-    >= 2
+  expect count_on_holes(tab, is_blue_tang) >= 2
 }
 
 test "a phone shows the lagoon on its side, takes a finger's tap, and fits the toolbar" {
   set_time_limit(8m)
-  tab = open_blank_tab()
-  tab.add_gpu()
-  tab.add_touch_screen()
-  tab.resize(400, 640)
-  tab.set_frame_rate(10)
-  tab.set_gpu_drawing(false)
-  tab.visit("/")
-  wait(200ms)
-  tab.finger_down(css("canvas"), 340, 440)
-  tab.finger_up()
+  tab = open_lagoon(window: (400, 640), has_touch_screen: true)
+  tap_at(tab, 44, 34, by: :finger)
   watch_for(tab, 1s)
-  expect count_around(tab, 28, 22, 0.45, is_coral) >= 8
-  expect count_on_ring(tab, 34, 44, 0.4, is_coral) >= 20
+  expect count_around(tab, 22, 28, 0.45, is_coral) >= 8
+  expect count_on_ring(tab, 44, 34, 0.4, is_coral) >= 20
 
   toolbar = tab.bounding_box(css(".toolbar"))
   expect toolbar.x >= 0 and toolbar.x + toolbar.width <= 400

@@ -56,14 +56,14 @@ test "the keys zoom in, look around and zoom out" {
   tab = open_lagoon()
   for _ in 0..2 { tab.press("i") }
   watch_for(tab, 100ms)
-  expect count_around(tab, 41, 31.2, 0.5, is_coral) >= 8
+  expect count_around(tab, 410, 312, 5, is_coral, unit: :pixels) >= 8
 
   for key in ["shift+right", "shift+right", "shift+down", "shift+down", "shift+down"] {
     tab.press(key)
   }
 
   watch_for(tab, 100ms)
-  expect count_around(tab, 28.2, 19.2, 0.5, is_coral) >= 8
+  expect count_around(tab, 282, 192, 5, is_coral, unit: :pixels) >= 8
   expect is_on(tab, "Let the shark roam")
 
   for _ in 0..2 { tab.press("o") }

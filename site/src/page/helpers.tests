@@ -1,14 +1,14 @@
-// Helpers for the tests that open the page. Places are in the lagoon's meters.
+// Helpers for the tests that open the page.
 import test_tabs { BrowserTab, TestColor, css, open_blank_tab, wait }
 
-// ## Using the page
+// ## Opening the page
 
-// The window shows the whole lagoon, at ten pixels to the meter.
-pub fn open_lagoon(has_touch_screen: Bool = false) -> BrowserTab {
+// The usual window shows the whole lagoon, at ten pixels to the meter.
+pub fn open_lagoon(window: (Int, Int) = (640, 400), has_touch_screen: Bool = false) -> BrowserTab {
   tab = open_blank_tab()
   tab.add_gpu()
   if has_touch_screen { tab.add_touch_screen() }
-  tab.resize(640, 400)
+  tab.resize(window.0, window.1)
   tab.set_frame_rate(10)
   tab.set_gpu_drawing(false)
   tab.visit("/")
@@ -24,13 +24,76 @@ pub fn watch_for(tab: BrowserTab, time: Duration) {
   tab.set_gpu_drawing(false)
 }
 
-pub fn point_at(tab: BrowserTab, x: F64, y: F64) { tab.point_at(css("canvas"), x * 10, y * 10) }
+// ## Places and pixels
 
-pub fn tap_at(tab: BrowserTab, x: F64, y: F64) {
-  point_at(tab, x, y)
-  tab.pointer_down()
-  tab.pointer_up()
+// Meters are from the lagoon's top left corner, in a window of any size. They can't follow a pan or
+// a zoom, so after one a test gives pixels, from the window's top left corner.
+pub type Unit = meters | pixels
+
+// `scale` is the pixels to a unit, and `origin` is the pixel that they're counted from.
+type Ruler { scale: F64 = 1, origin: (F64, F64) = (0, 0), is_sideways: Bool = false }
+
+// The lagoon fills the window and is centered in it, on its side if the window is tall. This
+// doesn't ask the page's own Lens, so that it would show a slip there.
+fn Ruler.new(tab: BrowserTab, unit: Unit) -> Ruler {
+  if unit == :pixels { return Ruler {} }
+  box = tab.bounding_box(css("canvas"))
+  is_sideways = box.height > box.width
+  (across, down) = if is_sideways { (40.0, 64.0) } else { (64.0, 40.0) }
+  scale = max(box.width / across, box.height / down)
+  origin = ((box.width - across * scale) / 2, (box.height - down * scale) / 2)
+  Ruler { scale, origin, is_sideways }
 }
+
+fn Ruler.pixel_of(self, x: F64, y: F64) -> (F64, F64) {
+  (across, down) = if @is_sideways { (y, x) } else { (x, y) }
+  (@origin.0 + across * @scale, @origin.1 + down * @scale)
+}
+
+// ## Tapping and dragging
+
+pub type Pointer = mouse | finger
+
+fn press_on(tab: BrowserTab, target: Str, pixel: (F64, F64), by: Pointer) {
+  if by == :finger { return tab.finger_down(target, pixel.0, pixel.1) }
+  tab.point_at(target, pixel.0, pixel.1)
+  tab.pointer_down()
+}
+
+pub fn move_to(tab: BrowserTab, x: F64, y: F64, by: Pointer = :mouse, unit: Unit = :meters) {
+  (across, down) = Ruler(tab, unit).pixel_of(x, y)
+  match by {
+    :mouse => tab.point_at(css("canvas"), across, down)
+    :finger => tab.finger_move(css("canvas"), across, down)
+  }
+}
+
+pub fn let_go(tab: BrowserTab, by: Pointer = :mouse) {
+  if by == :finger { tab.finger_up() } else { tab.pointer_up() }
+}
+
+// The pixel is from the target's top left corner.
+pub fn tap_on(tab: BrowserTab, target: Str, pixel: (F64, F64), by: Pointer = :mouse) {
+  press_on(tab, target, pixel, by)
+  let_go(tab, by: by)
+}
+
+pub fn tap_at(tab: BrowserTab, x: F64, y: F64, by: Pointer = :mouse, unit: Unit = :meters) {
+  tap_on(tab, css("canvas"), Ruler(tab, unit).pixel_of(x, y), by: by)
+}
+
+// Presses at the start of a path, and goes along it without letting go.
+pub fn hold(tab: BrowserTab, path: [(F64, F64)], by: Pointer = :mouse, unit: Unit = :meters) {
+  press_on(tab, css("canvas"), Ruler(tab, unit).pixel_of(path[0].0, path[0].1), by)
+  for (x, y) in path[1..] { move_to(tab, x, y, by: by, unit: unit) }
+}
+
+pub fn drag(tab: BrowserTab, path: [(F64, F64)], by: Pointer = :mouse, unit: Unit = :meters) {
+  hold(tab, path, by: by, unit: unit)
+  let_go(tab, by: by)
+}
+
+// ## Reading the panels
 
 pub fn is_on(tab: BrowserTab, button: Str) -> Bool {
   tab.attribute(button, "aria-pressed") == "true"
@@ -56,52 +119,69 @@ pub fn watched_range(tab: BrowserTab) -> F64 {
 
 // ## Looking at the picture
 
-pub fn color_at(tab: BrowserTab, x: F64, y: F64) -> TestColor {
-  tab.color_at(css("canvas"), x * 10, y * 10)
+fn Ruler.color_at(self, tab: BrowserTab, x: F64, y: F64) -> TestColor {
+  (across, down) = @pixel_of(x, y)
+  tab.color_at(css("canvas"), across, down)
 }
 
-// How many of the 25 points of a square, `step` meters apart, have a color of this kind.
+pub fn color_at(tab: BrowserTab, x: F64, y: F64) -> TestColor {
+  Ruler(tab, :meters).color_at(tab, x, y)
+}
+
+// How many of the 25 points of a square, `step` apart, have a color of this kind.
 pub fn count_around(
   tab: BrowserTab,
   x: F64,
   y: F64,
   step: F64,
   kind: fn(TestColor) -> Bool,
+  unit: Unit = :meters,
 ) -> Int {
-  var found = 0
-  for k in 0..25 {
-    if kind(color_at(tab, x + F64(k % 5 - 2) * step, y + F64(k / 5 - 2) * step)) { found += 1 }
-  }
-
-  found
+  ruler = Ruler(tab, unit)
+  List
+    .filled_by(25, k => ruler.color_at(tab, x + F64(k % 5 - 2) * step, y + F64(k / 5 - 2) * step))
+    .count(kind)
 }
 
-// How many of 120 points round a ring have a color of this kind.
+// How many of 120 points round a ring, which is 7.5 pixels wide, have a color of this kind.
 pub fn count_on_ring(
   tab: BrowserTab,
   x: F64,
   y: F64,
   radius: F64,
   kind: fn(TestColor) -> Bool,
+  unit: Unit = :meters,
 ) -> Int {
+  ruler = Ruler(tab, unit)
   var found = 0
   for k in 0..120 {
-    (angle, distance) = (F64(k) * 2.4, radius + F64(k % 4) * 0.25)
-    if kind(color_at(tab, x + angle.cos() * distance, y + angle.sin() * distance)) { found += 1 }
+    (angle, distance) = (F64(k) * 2.4, radius + F64(k % 4) * 2.5 / ruler.scale)
+    color = ruler.color_at(tab, x + angle.cos() * distance, y + angle.sin() * distance)
+    if kind(color) { found += 1 }
   }
 
   found
 }
 
-// The places along a line, going right from a point, that have a color of this kind.
-pub fn find_right_of(tab: BrowserTab, x: F64, y: F64, kind: fn(TestColor) -> Bool) -> List<F64> {
-  List.filled_by(60, k => x + F64(k) / 10).filter(along => kind(color_at(tab, along, y)))
+// How many of 12 points round a circle are white, as the outline of a carried head is.
+pub fn count_on_outline(tab: BrowserTab, x: F64, y: F64, radius: F64) -> Int {
+  ruler = Ruler(tab, :meters)
+  List
+    .filled_by(12, k => F64(k) * 0.5236)
+    .map(angle => ruler.color_at(tab, x + angle.cos() * radius, y + angle.sin() * radius))
+    .count(is_white)
 }
 
-// The green of each of 60 pixels, going down from a point, which is across the way that most blades
-// lie.
-pub fn greens_below(tab: BrowserTab, x: F64, y: F64) -> List<Int> {
-  List.filled_by(60, k => Int(color_at(tab, x, y + F64(k) / 10).g))
+// The places along a line, going 6 m right from a place, that have a color of this kind.
+pub fn find_right_of(tab: BrowserTab, x: F64, y: F64, kind: fn(TestColor) -> Bool) -> List<F64> {
+  ruler = Ruler(tab, :meters)
+  List.filled_by(60, k => x + F64(k) / 10).filter(along => kind(ruler.color_at(tab, along, y)))
+}
+
+// The green of each of 60 pixels, going down from this one, which is across the way that most
+// blades lie.
+pub fn greens_below(tab: BrowserTab, pixel: (F64, F64)) -> List<Int> {
+  List.filled_by(60, k => Int(tab.color_at(css("canvas"), pixel.0, pixel.1 + F64(k)).g))
 }
 
 // How many pixels are plainly different from one row to the other.

@@ -1,6 +1,6 @@
 import test_tabs { wait }
 import ./helpers {
-  capacity, count_around, is_coral, is_route, is_sand, open_lagoon, point_at, tap_at, watch_for,
+  capacity, count_around, drag, is_coral, is_route, is_sand, open_lagoon, tap_at, watch_for,
 }
 
 with test_tabs
@@ -28,12 +28,7 @@ test "taps, drags and keys all take effect in order, however long the GPU is awa
   tab.press("t")
 
   // The second route takes the first one's place only if the first was let go.
-  for y in [25.0, 23.0] {
-    point_at(tab, 14, y)
-    tab.pointer_down()
-    for x in [12.0, 5.0] { point_at(tab, x, y) }
-    tab.pointer_up()
-  }
+  for y in [25.0, 23.0] { drag(tab, [(14, y), (12, y), (5, y)]) }
 
   watch_for(tab, 5s)
   expect count_around(tab, 8, 7, 0.3, is_coral) >= 8

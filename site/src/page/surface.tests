@@ -1,8 +1,8 @@
 import random { Rng }
 import test_tabs { BrowserTab, css, wait }
 import ./helpers {
-  capacity, color_at, count_around, is_coral, is_on, is_route, is_sand, is_stone, is_white,
-  open_lagoon, point_at, tally, tap_at, watch_for,
+  Pointer, capacity, count_around, count_on_outline, drag, hold, is_coral, is_on, is_route, is_sand,
+  is_stone, let_go, move_to, open_lagoon, tally, tap_at, tap_on, watch_for,
 }
 
 with test_tabs
@@ -11,9 +11,7 @@ test "the shark keeps its route after a pinch, though one finger slips as they l
   set_time_limit(8m)
   tab = open_lagoon(has_touch_screen: true)
   canvas = css("canvas")
-  tab.finger_down(canvas, 290, 180)
-  for x in [270.0, 200.0] { tab.finger_move(canvas, x, 180) }
-  tab.finger_up()
+  drag(tab, [(29, 18), (27, 18), (20, 18)], by: :finger)
   watch_for(tab, 100ms)
   expect count_around(tab, 23.5, 18, 0.05, is_route) > 0
 
@@ -43,11 +41,9 @@ test "a pinch whose first finger moves early zooms, and leaves the route, Away o
   set_time_limit(8m)
   tab = open_lagoon(has_touch_screen: true)
   tab.press("p")
-  tab.finger_down(css("canvas"), 400, 180)
-  tab.finger_move(css("canvas"), 200, 180)
-  tab.finger_up()
+  drag(tab, [(40, 18), (20, 18)], by: :finger)
   pinch_early(tab)
-  expect count_around(tab, 22, 28, 0.45, is_coral) == 0
+  expect count_around(tab, 220, 280, 4.5, is_coral, unit: :pixels) == 0
   for _ in 0..4 { tab.press("o") }
   watch_for(tab, 100ms)
   expect count_around(tab, 22, 28, 0.45, is_coral) >= 8
@@ -91,9 +87,8 @@ test "a touch of several fingers never leads the shark or plants coral, and one 
     wait(200ms)
     expect is_on(tab, "Let the shark roam") and capacity(tab) == room
 
-    tab.finger_down(css("canvas"), 290, 180)
-    tab.finger_move(css("canvas"), 200, 180)
-    if rng.chance(0.5) { tab.finger_up() } else { tab.cancel_touch() }
+    hold(tab, [(290, 180), (200, 180)], by: :finger, unit: :pixels)
+    if rng.chance(0.5) { let_go(tab, by: :finger) } else { tab.cancel_touch() }
     wait(200ms)
     expect not is_on(tab, "Let the shark roam")
     tab.press("r")
@@ -105,10 +100,7 @@ test "with Rock, a drag lays a ridge from where it began, and one tap lifts it" 
   tab = open_lagoon()
   tab.press("4")
   expect is_on(tab, "Lay rock") and tab.is_visible("Drag to lay a ridge.")
-  point_at(tab, 29, 15)
-  tab.pointer_down()
-  for y in [15.2, 19.0, 27.0] { point_at(tab, 29, y) }
-  tab.pointer_up()
+  drag(tab, [(29, 15), (29, 15.2), (29, 19), (29, 27)])
   watch_for(tab, 100ms)
   expect is_on(tab, "Let the shark roam")
   for y in [14.7, 20.5, 27.3] { expect count_around(tab, 29, y, 0.15, is_stone) >= 20 }
@@ -124,10 +116,7 @@ test "a ridge through coral says why it has a gap just once, and each refused ta
   set_time_limit(8m)
   tab = open_lagoon()
   tab.click("Lay rock")
-  point_at(tab, 16, 28)
-  tab.pointer_down()
-  for x in [20.0, 22.0, 24.0, 28.0] { point_at(tab, x, 28) }
-  tab.pointer_up()
+  drag(tab, [(16, 28), (20, 28), (22, 28), (24, 28), (28, 28)])
   wait(100ms)
   expect tab.count(css(".toast")) == 1
     and tab.is_visible("Rock can't lie that close to a coral head.")
@@ -144,12 +133,9 @@ test "a pinch lays no rock, though its first finger moves before the second land
   tab = open_lagoon(has_touch_screen: true)
   canvas = css("canvas")
   tab.press("4")
-  tab.finger_down(canvas, 290, 220)
-  tab.finger_move(canvas, 260, 220)
-  tab.finger_up()
+  drag(tab, [(29, 22), (26, 22)], by: :finger)
 
-  tab.finger_down(canvas, 290, 180)
-  tab.finger_move(canvas, 260, 180)
+  hold(tab, [(29, 18), (26, 18)], by: :finger)
   tab.finger_down(canvas, 100, 180, finger: 2)
   tab.finger_move(canvas, 230, 180)
   tab.finger_up(finger: 2)
@@ -162,13 +148,6 @@ test "a pinch lays no rock, though its first finger moves before the second land
 
 // ## Carrying a head
 
-// How many of 12 points round a circle are white, as an outline is.
-fn count_on_outline(tab: BrowserTab, x: F64, y: F64, radius: F64) -> Int {
-  List
-    .filled_by(12, k => F64(k) * 0.5236)
-    .count(angle => is_white(color_at(tab, x + angle.cos() * radius, y + angle.sin() * radius)))
-}
-
 // The first screen has a large head at (22, 28), which is 1.8 m in radius.
 test "with Lift, an outline follows a drag, and the head moves there when it's let go in a pause" {
   set_time_limit(8m)
@@ -176,29 +155,18 @@ test "with Lift, an outline follows a drag, and the head moves there when it's l
   for key in ["p", "2"] { tab.press(key) }
   watch_for(tab, 400ms)
   figures = tally(tab)
-  point_at(tab, 23, 28)
-  tab.pointer_down()
-  point_at(tab, 26, 26)
-  point_at(tab, 30, 20)
+  hold(tab, [(23, 28), (26, 26), (30, 20)])
   watch_for(tab, 100ms)
   expect count_on_outline(tab, 29, 20, 1.8) == 12
   expect count_around(tab, 22, 28, 0.45, is_coral) >= 8
   expect count_around(tab, 29, 20, 0.45, is_coral) == 0
 
-  tab.pointer_up()
+  let_go(tab)
   watch_for(tab, 100ms)
   expect count_on_outline(tab, 29, 20, 1.8) == 0
   expect count_around(tab, 22, 28, 0.45, is_sand) >= 12  // The fish in the open are still there.
   expect count_around(tab, 29, 20, 0.45, is_coral) >= 8
   expect tally(tab) == figures and is_on(tab, "Let the shark roam")
-}
-
-fn drag(tab: BrowserTab, from: (F64, F64), to: (F64, F64)) {
-  point_at(tab, from.0, from.1)
-  tab.pointer_down()
-  point_at(tab, to.0, to.1)
-  tab.pointer_up()
-  wait(100ms)
 }
 
 test "a refused move says why, and other drags lead the shark and move no head" {
@@ -207,14 +175,17 @@ test "a refused move says why, and other drags lead the shark and move no head" 
   for key in ["p", "4"] { tab.press(key) }
   tap_at(tab, 29, 20)
   tab.press("2")
-  drag(tab, (22, 28), (33, 25))
+  drag(tab, [(22, 28), (33, 25)])
+  wait(100ms)
   expect tab.is_visible("That's too close to another coral head.")
-  drag(tab, (22, 28), (29, 22.5))
+  drag(tab, [(22, 28), (29, 22.5)])
+  wait(100ms)
   expect tab.is_visible("That's too close to rock.") and is_on(tab, "Let the shark roam")
 
   for (key, from) in [("2", 14.0), ("1", 22.0), ("3", 22.0)] {
     for pressed in ["r", key] { tab.press(pressed) }
-    drag(tab, (from, 28), (30, 28))
+    drag(tab, [(from, 28), (30, 28)])
+    wait(100ms)
     expect not is_on(tab, "Let the shark roam")
   }
 
@@ -222,25 +193,21 @@ test "a refused move says why, and other drags lead the shark and move no head" 
   expect count_around(tab, 22, 28, 0.45, is_coral) >= 8
 }
 
-// This window shows the lagoon on its side, at 9.375 pixels to the meter, without its first 2.5 m.
+// This window shows the lagoon on its side, at 9.375 pixels to the meter.
 test "on a phone, a nudge of a meter moves a head, and a tap that slips 2 pixels lifts it" {
   set_time_limit(8m)
   tab = open_lagoon(has_touch_screen: true)
-  canvas = css("canvas")
   tab.resize(375, 553)
   for key in ["p", "2"] { tab.press(key) }
   wait(100ms)
-  tab.finger_down(canvas, 262.5, 182.75)
-  tab.finger_move(canvas, 262.5, 192.125)
+  hold(tab, [(22, 28), (23, 28)], by: :finger)
   watch_for(tab, 100ms)
-  expect count_on_outline(tab, 26.25, 19.21, 1.69) == 12
-  tab.finger_up()
+  expect count_on_outline(tab, 23, 28, 1.8) == 12
+  let_go(tab, by: :finger)
   wait(100ms)
   expect capacity(tab) == 221
 
-  tab.finger_down(canvas, 262.5, 192.125)
-  tab.finger_move(canvas, 262.5, 194.125)
-  tab.finger_up()
+  drag(tab, [(23, 28), (23 + 2 / 9.375, 28)], by: :finger)
   wait(100ms)
   expect capacity(tab) == 181
 }
@@ -250,23 +217,21 @@ type Interruption = second_finger | canceled_touch | other_tool
 test "a second finger, a canceled touch or another tool leaves the head where it was" {
   set_time_limit(8m)
   tab = open_lagoon(has_touch_screen: true)
-  canvas = css("canvas")
   tab.press("p")
   for interruption in Interruption.all {
     tab.press("2")
-    tab.finger_down(canvas, 220, 280)
-    tab.finger_move(canvas, 260, 280)
+    hold(tab, [(22, 28), (26, 28)], by: :finger)
     match interruption {
       :second_finger => {
-        tab.finger_down(canvas, 100, 180, finger: 2)
+        tab.finger_down(css("canvas"), 100, 180, finger: 2)
         tab.finger_up(finger: 2)
-        tab.finger_up()
+        let_go(tab, by: :finger)
       }
       :canceled_touch => tab.cancel_touch()
       :other_tool => {
         tab.press("1")
-        tab.finger_move(canvas, 270, 280)
-        tab.finger_up()
+        move_to(tab, 27, 28, by: :finger)
+        let_go(tab, by: :finger)
       }
     }
 
@@ -278,19 +243,18 @@ test "a second finger, a canceled touch or another tool leaves the head where it
 
   // Left alone, one finger does carry it, and a nudge of a meter is no tap.
   tab.press("2")
-  tab.finger_down(canvas, 230, 280)
-  tab.finger_move(canvas, 240, 285)
+  hold(tab, [(23, 28), (24, 28.5)], by: :finger)
   watch_for(tab, 100ms)
   expect count_on_outline(tab, 23, 28.5, 1.8) == 12
-  tab.finger_move(canvas, 300, 200)
-  tab.finger_up()
+  move_to(tab, 30, 20, by: :finger)
+  let_go(tab, by: :finger)
   watch_for(tab, 100ms)
   expect count_around(tab, 29, 20, 0.45, is_coral) >= 8
 }
 
 // ## Clicks that were meant for something else
 
-// It's paused, and shows the lagoon at 20 pixels to the meter, without its top and bottom 2 m.
+// It's paused, with this tool on.
 fn open_wide(tool_key: Str) -> BrowserTab {
   tab = open_lagoon()
   tab.resize(1280, 720)
@@ -298,15 +262,15 @@ fn open_wide(tool_key: Str) -> BrowserTab {
   tab
 }
 
-fn click_again(tab: BrowserTab) {
-  tab.pointer_down()
-  tab.pointer_up()
-  wait(100ms)
+// The pixel of the window that a click on it lands on.
+fn middle_of(tab: BrowserTab, target: Str) -> (F64, F64) {
+  box = tab.bounding_box(target)
+  (box.x + box.width / 2, box.y + box.height / 2)
 }
 
 test "a double click on a Reefs item or on the help's button plants and lifts nothing" {
   set_time_limit(8m)
-  (key, opener, closer, places) = each(
+  (key, opener, closer, room) = each(
     ("2", "Rearrange the reefs", "Patch reefs", 223),
     ("1", "Rearrange the reefs", "Open meadow", 0),
     ("1", "How it works", "Back to the lagoon", 221),
@@ -315,17 +279,19 @@ test "a double click on a Reefs item or on the help's button plants and lifts no
   tab.click(opener)
   tab.double_click(closer)
   wait(100ms)
-  expect capacity(tab) == places
+  expect capacity(tab) == room
 }
 
 test "a double click on a Reefs item sets no boulder, so a head can be planted there" {
   set_time_limit(8m)
   tab = open_wide("4")
   tab.click("Rearrange the reefs")
+  (x, y) = middle_of(tab, "Open meadow")
   tab.double_click("Open meadow")
   wait(1s)
   tab.press("1")
-  click_again(tab)
+  tap_at(tab, x, y, unit: :pixels)
+  wait(100ms)
   expect capacity(tab) > 0 and tab.count(css(".toast")) == 0
 }
 
@@ -333,38 +299,41 @@ test "after a choice from Reefs, a click that's a second later or elsewhere coun
   set_time_limit(8m)
   tab = open_wide("1")
   tab.click("Rearrange the reefs")
+  (x, y) = middle_of(tab, "Open meadow")
   tab.click("Open meadow")
   wait(1s)
-  click_again(tab)
+  tap_at(tab, x, y, unit: :pixels)
+  wait(100ms)
   expect capacity(tab) > 0
 
   tab.click("Rearrange the reefs")
   tab.click("Open meadow")
-  tab.point_at(css("canvas"), 400, 360)
+  move_to(tab, 20, 20)
   tab.double_click(css("canvas"))
 
   // A medium head can grow just once more.
-  click_again(tab)
+  tap_at(tab, 20, 20)
+  wait(100ms)
   expect tab.count(css(".toast")) == 0
-  click_again(tab)
+  tap_at(tab, 20, 20)
+  wait(100ms)
   expect tab.is_visible("That head is fully grown.")
 }
 
 // Each way to click something that then goes, and leaves the lagoon under the pointer.
 type Closer = reefs_item | beside_reefs | help_button | beside_help | fish_card | notice
 
-// Brings it up, and returns what to click, and which pixel of that. The window is 1280 by 900, so
-// these taps land on the large head at (22, 28).
+// Brings it up, and returns what to click, and which pixel of that. The taps land on a large head.
 fn bring_up(tab: BrowserTab, closer: Closer) -> (Text, F64, F64) {
   match closer {
     :reefs_item | :beside_reefs => tab.click("Rearrange the reefs")
     :help_button | :beside_help => tab.press("?")
     :fish_card => {
       tab.press("3")
-      tap_at(tab, 41.5, 63)
+      tap_at(tab, 22, 28)
       tab.press("1")
     }
-    :notice => tap_at(tab, 41.5, 63)
+    :notice => tap_at(tab, 22, 28)
   }
 
   wait(1s)
@@ -378,36 +347,25 @@ fn bring_up(tab: BrowserTab, closer: Closer) -> (Text, F64, F64) {
   }
 }
 
-fn click_at(tab: BrowserTab, target: Str, x: F64, y: F64, has_fingers: Bool) {
-  if has_fingers {
-    tab.finger_down(target, x, y)
-    tab.finger_up()
-  } else {
-    tab.point_at(target, x, y)
-    tab.pointer_down()
-    tab.pointer_up()
-  }
-
-  wait(200ms)
-}
-
 // With Plant, any tap that reaches the lagoon changes one of these.
-fn places_and_notices(tab: BrowserTab) -> (Int, Int) { (capacity(tab), tab.count(css(".toast"))) }
+fn capacity_and_notices(tab: BrowserTab) -> (Int, Int) { (capacity(tab), tab.count(css(".toast"))) }
 
 test "wherever a click or a tap closes something, the lagoon takes none there for half a second" {
   set_time_limit(8m)
-  has_fingers = each(false, true)
+  by = each(Pointer.mouse, :finger)
   tab = open_lagoon()
   tab.resize(1280, 900)
   tab.press("p")
   for closer in Closer.all {
     (target, x, y) = bring_up(tab, closer)
     box = tab.bounding_box(target)
-    click_at(tab, target, x, y, has_fingers)
-    before = places_and_notices(tab)
+    tap_on(tab, target, (x, y), by: by)
+    wait(200ms)
+    before = capacity_and_notices(tab)
     for counts in [false, false, true] {
-      click_at(tab, css("canvas"), box.x + x + 2, box.y + y - 2, has_fingers)
-      expect (closer, places_and_notices(tab) != before) == (closer, counts)
+      tap_at(tab, box.x + x + 2, box.y + y - 2, by: by, unit: :pixels)
+      wait(200ms)
+      expect (closer, capacity_and_notices(tab) != before) == (closer, counts)
     }
 
     wait(3s)
