@@ -1,9 +1,9 @@
 import test_tabs { BrowserTab, TestColor, css, open_tab, wait }
 import ./page/helpers {
   capacity, color_at, count_around, count_differences, count_on_ring, drag, find_right_of,
-  greens_below, hold, is_blue_tang, is_coral, is_deep_water, is_gold, is_grass, is_hole, is_sand,
-  is_shadow, is_stone, is_tinted, is_white, let_go, move_to, open_lagoon, tally, tap_at, watch_for,
-  watched_range,
+  greens_below, hold, is_blue_tang, is_coral, is_deep_water, is_gold, is_grass, is_hole,
+  is_moonlit_stone, is_on, is_route, is_sand, is_shadow, is_stone, is_tinted, is_white, let_go,
+  move_to, open_lagoon, tally, tap_at, time_of_day, watch_for, watched_range, watched_sprint,
 }
 
 with test_tabs
@@ -71,8 +71,8 @@ test "a drag draws a route, which the shark comes to patrol" {
   tab = open_lagoon()
   drag(tab, [(29, 18), (27, 18), (20, 18)])
   watch_for(tab, 100ms)
-  expect count_around(tab, 23.5, 18, 0.05, color => color.r > 110) > 0
-  expect count_around(tab, 23.5, 19, 0.05, color => color.r > 110) == 0
+  expect count_around(tab, 23.5, 18, 0.05, is_route) > 0
+  expect count_around(tab, 23.5, 19, 0.05, is_route) == 0
 
   watch_for(tab, 15s)
   expect count_on_ring(tab, 23.5, 18, 1.5, is_shadow) > 0
@@ -105,30 +105,31 @@ test "the tally adds up, stands still in a pause, and races in a time-lapse" {
   tab.click("Pause")
   wait(400ms)
   before = tally(tab)
-  [standing, eaten, grown, in_open, in_holes, room_left] =
-    before else panic("there are six figures")
-  expect standing + eaten == grown and standing > eaten > 0
-  expect in_holes < in_open and (in_open - room_left).abs() < 15
+  expect tab.texts(css(".tally dt")) == [
+    "Grass standing", "+ eaten", "= grown", "Fish in the open", "Fish in holes", "Room left",
+    "Time of day",
+  ]
+  expect before.standing + before.eaten == before.grown and before.standing > before.eaten > 0
+  expect before.in_holes < before.in_open and (before.in_open - before.room_left).abs() < 15
   wait(1s)
   expect tally(tab) == before
 
   tab.click("Pause")
   wait(1500ms)
-  eaten_live = tally(tab)[1] - eaten
+  eaten_live = tally(tab).eaten - before.eaten
   tab.press("f")
   wait(1500ms)
-  expect tab.attribute("Time-lapse", "aria-pressed") == "true"
-  expect tally(tab)[1] - eaten - eaten_live > 4 * eaten_live > 0
+  expect is_on(tab, "Time-lapse")
+  expect tally(tab).eaten - before.eaten - eaten_live > 4 * eaten_live > 0
 }
 
 test "the room that's left falls as fish hide" {
   set_time_limit(8m)
   tab = open_lagoon()
-  expect tab.texts(css(".tally dt"))[5] == "Room left"
   hold(tab, [(25, 28), (22, 28)])
   wait(6s)
-  [_, _, _, _, in_holes, room_left] = tally(tab) else panic("there are six figures")
-  expect in_holes >= 40 and room_left == 221 - in_holes
+  figures = tally(tab)
+  expect figures.in_holes >= 40 and figures.room_left == 221 - figures.in_holes
 }
 
 test "the tally says day, dusk, night, dawn, and day again" {
@@ -137,7 +138,7 @@ test "the tally says day, dusk, night, dawn, and day again" {
   tab.click("Time-lapse")
   var phases = List<Text>()
   for _ in 0..45 {
-    phase = tab.texts(css(".tally dd"))[6]
+    phase = time_of_day(tab)
     if phases.last() != phase { phases.push(phase) }
     wait(1s)
   }
@@ -161,17 +162,17 @@ test "the keys steer the shark, plant under it, and send it away" {
   set_time_limit(8m)
   tab = open_lagoon()
   room = capacity(tab)
-  expect tab.attribute("Let the shark roam", "aria-pressed") == "true"
+  expect is_on(tab, "Let the shark roam")
   tab.press("t")
   tab.press("left")
   watch_for(tab, 2s)
   expect capacity(tab) > room and count_around(tab, 41.5, 19.4, 0.3, is_coral) >= 5
   expect count_on_ring(tab, 35, 19, 0.3, is_shadow) > 0
-  expect tab.attribute("Let the shark roam", "aria-pressed") == "false"
+  expect not is_on(tab, "Let the shark roam")
 
   tab.press("a")
   wait(100ms)
-  expect tab.attribute("Send the shark away", "aria-pressed") == "true"
+  expect is_on(tab, "Send the shark away")
 
   wait(10s)
   tab.press("t")
@@ -215,11 +216,11 @@ test "the gold line leaves out a boulder's shadow, and a walled-off fish has now
   tab.press("3")
   tap_at(tab, 11, 22)
   wait(100ms)
-  expect tab.texts(css(".fish-card dd"))[3].ends_with(" m")
+  expect watched_sprint(tab).ends_with(" m")
   tab.press("4")
   hold(tab, [(6, 19.6), (16, 19.6)])
   wait(100ms)
-  expect tab.texts(css(".fish-card dd"))[3] == "nowhere"
+  expect watched_sprint(tab) == "nowhere"
 }
 
 test "a watched fish shows its range and its holes, and its card follows it through a scare" {
@@ -270,13 +271,13 @@ test "the rock garden's ridges show as unbroken stone, by day and by night, unti
 
   tab.click("Time-lapse")
   watch_for(tab, 36s)
-  expect find_right_of(tab, 30, 33.5, color => color.r > 30 and color.b > color.g).size == 60
-  expect find_right_of(tab, 30, 35, color => color.r > 30 and color.b > color.g).is_empty()
+  expect find_right_of(tab, 30, 33.5, is_moonlit_stone).size == 60
+  expect find_right_of(tab, 30, 35, is_moonlit_stone).is_empty()
 
   tab.click("Rearrange the reefs")
   tab.click("Open meadow")
   watch_for(tab, 100ms)
-  expect find_right_of(tab, 30, 33.5, color => color.r > 30 and color.b > color.g).is_empty()
+  expect find_right_of(tab, 30, 33.5, is_moonlit_stone).is_empty()
 }
 
 test "night falls, and the coral glows in it" {
@@ -310,7 +311,7 @@ test "frightened fish leave the sand for their holes" {
   wait(8s)
   move_to(tab, 22, 17)
   watch_for(tab, 1500ms)
-  expect tally(tab)[4] >= 20
+  expect tally(tab).in_holes >= 20
   expect count_on_ring(tab, 11, 16.5, 2.8, is_blue_tang) == 0
 }
 

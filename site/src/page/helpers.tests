@@ -96,26 +96,56 @@ pub fn drag(tab: BrowserTab, path: [(F64, F64)], by: Pointer = :mouse, unit: Uni
 // ## Reading the panels
 
 pub fn is_on(tab: BrowserTab, button: Str) -> Bool {
-  tab.attribute(button, "aria-pressed") == "true"
+  pressed = tab.attribute(button, "aria-pressed")
+  expect pressed == "true" or pressed == "false"
+  pressed == "true"
 }
 
-// The numbers in the tally, in order: standing, eaten, grown, in the open, in holes, room left.
-pub fn tally(tab: BrowserTab) -> List<Int> {
-  tab.texts(css(".tally dd"))
-    .join(" ")
-    .replace(",", "")
-    .words()
-    .list()
-    .filter_map(word => word.to_int())
+// What a panel says beside one of its labels.
+fn reading_of(tab: BrowserTab, panel: Str, label: Str) -> Text {
+  row = tab.texts(css("{panel} dt")).find_where(text => text == label) else panic("no {label}")
+  tab.texts(css("{panel} dd"))[row]
 }
+
+// Grass is in grams.
+pub data Figures {
+  standing: Int,
+  eaten: Int,
+  grown: Int,
+  in_open: Int,
+  in_holes: Int,
+  room_left: Int,
+}
+
+fn figure_of(tab: BrowserTab, label: Str) -> Int {
+  reading_of(tab, ".tally", label).replace(",", "").cut(' ').0.to_int()
+    else panic("a figure is a whole number")
+}
+
+pub fn tally(tab: BrowserTab) -> Figures {
+  Figures {
+    standing: figure_of(tab, "Grass standing"),
+    eaten: figure_of(tab, "+ eaten"),
+    grown: figure_of(tab, "= grown"),
+    in_open: figure_of(tab, "Fish in the open"),
+    in_holes: figure_of(tab, "Fish in holes"),
+    room_left: figure_of(tab, "Room left"),
+  }
+}
+
+pub fn time_of_day(tab: BrowserTab) -> Text { reading_of(tab, ".tally", "Time of day") }
 
 // How many fish the holes can hold, which tells how much coral there is.
-pub fn capacity(tab: BrowserTab) -> Int { tally(tab)[4..].sum() }
+pub fn capacity(tab: BrowserTab) -> Int {
+  figure_of(tab, "Fish in holes") + figure_of(tab, "Room left")
+}
 
 pub fn watched_range(tab: BrowserTab) -> F64 {
-  tab.texts(css(".fish-card dd"))[2].strip_suffix(" m")?.to_float()
+  reading_of(tab, ".fish-card", "Range from here").strip_suffix(" m")?.to_float()
     else panic("a range is in meters")
 }
+
+pub fn watched_sprint(tab: BrowserTab) -> Text { reading_of(tab, ".fish-card", "Sprint home") }
 
 // ## Looking at the picture
 
@@ -203,6 +233,8 @@ pub fn is_coral(color: TestColor) -> Bool { Int(color.r) > Int(color.g) + 10 }
 pub fn is_stone(color: TestColor) -> Bool {
   color.r < color.g < 200 and color.r * 20 > color.g * 9 and color.b * 10 > color.g * 8
 }
+
+pub fn is_moonlit_stone(color: TestColor) -> Bool { color.r > 30 and color.b > color.g }
 
 // No coral, sand or water is as blue as a blue tang.
 pub fn is_blue_tang(color: TestColor) -> Bool {
