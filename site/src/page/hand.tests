@@ -1,33 +1,6 @@
 import ../life/lagoon { Lagoon }
 import ../toy { Toy }
 
-fn mouse_at(x: F64, y: F64, button: Int) -> PointerEvent {
-  PointerEvent { x, y, width: 640, height: 400, button }
-}
-
-// All that a press at the middle of the window asks for, if it's let go this many pixels farther
-// right. A test's tab can drag only with the main button, so this goes round it.
-fn drag_with(button: Int, tool: Tool, pixels: F64) -> List<Input> {
-  var hand = Hand {}
-  expect hand.press(mouse_at(320, 200, button), tool).is_empty()
-  hand.move(mouse_at(320 + pixels, 200, -1)) + hand.lift(mouse_at(320 + pixels, 200, button), tool)
-}
-
-test "the right button pans with any tool, and never taps" (tool: Tool) {
-  expect drag_with(2, tool, 160) == [:pinch(vec2(0.75, 0.5), vec2(0.25, 0), 1), :let_go]
-  expect drag_with(2, tool, 0) == [:let_go]
-  expect drag_with(1, tool, 160) == [:let_go]
-
-  middle = vec2(0.5, 0.5)
-  tap: List<Input> = if tool == :lift {
-    [:slip(middle, middle), :slip(middle, middle), :end_slip(tool, middle)]
-  } else {
-    [:tap(tool, middle)]
-  }
-
-  expect drag_with(0, tool, 0) == tap
-}
-
 // ## A hand and a toy together
 
 // Pixels are from the window's top left corner, and places are in the lagoon's meters.
@@ -53,7 +26,7 @@ fn Viewer.pixel_of(self, place: Vec2) -> Vec2 {
   @toy.lens.turn((place - camera.top_left) / camera.size) * @window
 }
 
-fn Viewer.event_at(self, pixel: Vec2, id: Int) -> PointerEvent {
+fn Viewer.event_at(self, pixel: Vec2, id: Int = 1, button: Int = main_button) -> PointerEvent {
   PointerEvent {
     x: pixel.x,
     y: pixel.y,
@@ -64,6 +37,7 @@ fn Viewer.event_at(self, pixel: Vec2, id: Int) -> PointerEvent {
     height: @window.y,
     touch: @has_fingers,
     id,
+    button,
   }
 }
 
@@ -74,14 +48,14 @@ fn Viewer.send(edit self, inputs: [Input]) {
   }
 }
 
-fn Viewer.press(edit self, pixel: Vec2, id: Int = 1) {
-  @send(@hand.press(@event_at(pixel, id), @tool))
+fn Viewer.press(edit self, pixel: Vec2, id: Int = 1, button: Int = main_button) {
+  @send(@hand.press(@event_at(pixel, id: id, button: button), @tool))
 }
 
-fn Viewer.move(edit self, pixel: Vec2, id: Int = 1) { @send(@hand.move(@event_at(pixel, id))) }
+fn Viewer.move(edit self, pixel: Vec2, id: Int = 1) { @send(@hand.move(@event_at(pixel, id: id))) }
 
-fn Viewer.lift(edit self, pixel: Vec2, id: Int = 1) {
-  @send(@hand.lift(@event_at(pixel, id), @tool))
+fn Viewer.lift(edit self, pixel: Vec2, id: Int = 1, button: Int = main_button) {
+  @send(@hand.lift(@event_at(pixel, id: id, button: button), @tool))
 }
 
 // Presses at the first place, goes to each of the others in this many moves, and lets go.
@@ -97,7 +71,7 @@ fn Viewer.slide(edit self, places: [Vec2], moves: Int = 1) {
   @lift(pixels[pixels.size - 1])
 }
 
-fn Viewer.places(self) -> Int { @toy.lagoon.reef.capacity() }
+fn Viewer.capacity(self) -> Int { @toy.lagoon.reef.capacity() }
 
 fn Viewer.has_head_at(self, place: Vec2) -> Bool {
   @toy.lagoon.reef.heads.any(head => (head.at - place).length() < 0.001)
@@ -105,20 +79,20 @@ fn Viewer.has_head_at(self, place: Vec2) -> Bool {
 
 // ## Nudging a head
 
-// The first screen has a large head here, with 40 of its 221 places.
+// The first screen has a large head here, which holds 40 of its 221 fish.
 const home = vec2(22, 28)
 
 test "on a phone, a nudge of half a meter or more moves a head, however quick it is" {
   var viewer = Viewer(each(vec2(375, 553), vec2(320, 480), vec2(568, 280)), :lift)
   to = vec2(each(F32(23), F32(22.6), F32(22.5)), 28)
   viewer.slide([home, to], moves: each(60, 1, 0))
-  expect viewer.places() == 221 and viewer.has_head_at(to)
+  expect viewer.capacity() == 221 and viewer.has_head_at(to)
 }
 
 test "a finger that slides a meter and comes back leaves the head where it was" {
   var viewer = Viewer(each(vec2(375, 553), vec2(320, 480), vec2(568, 280)), :lift)
   viewer.slide([home, vec2(23, 28), home], moves: each(60, 1))
-  expect viewer.places() == 221 and viewer.has_head_at(home)
+  expect viewer.capacity() == 221 and viewer.has_head_at(home)
 }
 
 test "a finger that slips 2 pixels still lifts a head" {
@@ -127,13 +101,13 @@ test "a finger that slips 2 pixels still lifts a head" {
   viewer.press(from)
   viewer.move(from + vec2(0, 2))
   viewer.lift(from + vec2(0, 2))
-  expect viewer.places() == 181
+  expect viewer.capacity() == 181
 }
 
 test "in a large window, a mouse still moves a head by 30 cm" {
   var viewer = Viewer(vec2(1280, 800), :lift, has_fingers: false)
   viewer.slide([home, vec2(22.3, 28)])
-  expect viewer.places() == 221 and viewer.has_head_at(vec2(22.3, 28))
+  expect viewer.capacity() == 221 and viewer.has_head_at(vec2(22.3, 28))
 }
 
 // A point that's up to 16 pixels to either side.
@@ -167,15 +141,40 @@ test "on any screen, a press with Lift carries a head if it gets far enough, and
   // Right at a limit, rounding may tip it either way.
   slack: F32 = if has_fingers { 10 } else { 4 }
   if most_meters >= 0.5 or most_pixels > slack + 0.01 {
-    expect viewer.places() == 221 and viewer.has_head_at(home + shift)
+    expect viewer.capacity() == 221 and viewer.has_head_at(home + shift)
   } else if most_meters < 0.498 and most_pixels < slack - 0.01 {
-    expect viewer.places() == 181
+    expect viewer.capacity() == 181
   }
 
   expect viewer.toy.lagoon.shark == Lagoon(1).shark
 }
 
 // ## Panning and zooming
+
+// All that a press at the middle of the window asks for, if it's let go this many pixels farther
+// right. A test's tab can drag only with the main button, so this goes round it.
+fn drag_with(button: Int, tool: Tool, pixels: F32) -> List<Input> {
+  var viewer = Viewer(vec2(640, 400), tool, has_fingers: false)
+  (from, to) = (vec2(320, 200), vec2(320 + pixels, 200))
+  expect viewer.hand.press(viewer.event_at(from, button: button), tool).is_empty()
+  viewer.hand.move(viewer.event_at(to, button: -1))
+    + viewer.hand.lift(viewer.event_at(to, button: button), tool)
+}
+
+test "the right button pans with any tool, and never taps" (tool: Tool) {
+  expect drag_with(2, tool, 160) == [:pinch(vec2(0.75, 0.5), vec2(0.25, 0), 1), :let_go]
+  expect drag_with(2, tool, 0) == [:let_go]
+  expect drag_with(1, tool, 160) == [:let_go]
+
+  middle = vec2(0.5, 0.5)
+  tap: List<Input> = if tool == :lift {
+    [:slip(middle, middle), :slip(middle, middle), :end_slip(tool, middle)]
+  } else {
+    [:tap(tool, middle)]
+  }
+
+  expect drag_with(0, tool, 0) == tap
+}
 
 // The first finger goes 12 pixels before the second lands.
 fn Viewer.pinch_early(edit self, place: Vec2) {
@@ -206,8 +205,8 @@ test "a right click doesn't end the route that the keys are drawing" {
   var viewer = Viewer(vec2(640, 400), :plant, has_fingers: false)
   viewer.send([:toggle_route(:plant), :steer(vec2(-1, 0))])
   before = copy viewer.toy.lagoon.shark
-  click = mouse_at(320, 200, right_button)
-  viewer.send(viewer.hand.press(click, :plant) + viewer.hand.lift(click, :plant))
+  viewer.press(vec2(320, 200), button: right_button)
+  viewer.lift(vec2(320, 200), button: right_button)
   expect viewer.toy.lagoon.shark == before
 }
 
@@ -237,17 +236,17 @@ fn Viewer.look(edit self, look: Look, from: Vec2) {
       @press(from + 50, id: 2)
       @move(from + 50 + spread.pixels(), id: 2)
       for id in [1, 2] {
-        if is_canceled { @send(@hand.cancel(@event_at(from, id))) } else { @lift(from, id: id) }
+        if is_canceled { @send(@hand.cancel(@event_at(from, id: id))) } else { @lift(from, id: id) }
         @move(from + 60, id: 2)
       }
     }
     :right_drag(by) => {
-      @send(@hand.press(PointerEvent { ..@event_at(from, 1), button: right_button }, @tool))
+      @press(from, button: right_button)
       @move(from + by.pixels())
       @lift(from + by.pixels())
     }
     :wheel(by) => {
-      @send([pinch(@event_at(from, 1), gestures.wheel(PointerEvent { dy: by.pixels().y }))])
+      @send([pinch(@event_at(from), gestures.wheel(PointerEvent { dy: by.pixels().y }))])
     }
   }
 }
@@ -296,18 +295,18 @@ test "a tap counts unless it lands where a panel was clicked, within half a seco
   (time, is_soon) = each((499.0, true), (501.0, false))
   var viewer = Viewer(vec2(640, 400), :lift, has_fingers: has_fingers)
   pixel = viewer.pixel_of(home)
-  viewer.hand.click_panel(viewer.event_at(pixel + vec2(0.6, 0.8) * pixels, 1))
+  viewer.hand.click_panel(viewer.event_at(pixel + vec2(0.6, 0.8) * pixels))
   viewer.time = time
   viewer.press(pixel)
   viewer.time += 100
   viewer.lift(pixel)
-  expect viewer.places() == if is_same_spot and is_soon { 221 } else { 181 }
+  expect viewer.capacity() == if is_same_spot and is_soon { 221 } else { 181 }
 }
 
 test "the rest of a double tap moves no head as it slips, though a real drag from there does" {
   (to, site) = each((vec2(23, 28), home), (vec2(26, 28), vec2(26, 28)))
   var viewer = Viewer(vec2(375, 553), :lift)
-  viewer.hand.click_panel(viewer.event_at(viewer.pixel_of(home), 1))
+  viewer.hand.click_panel(viewer.event_at(viewer.pixel_of(home)))
   viewer.slide([home, to], moves: 8)
-  expect viewer.places() == 221 and viewer.has_head_at(site)
+  expect viewer.capacity() == 221 and viewer.has_head_at(site)
 }
