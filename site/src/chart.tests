@@ -1,4 +1,5 @@
 import ./life/helpers { at_peace, lay, run_for }
+import ./toy { Toy }
 
 fn Chart.at(self, x: Int, y: Int) -> F32 { @strains[y * 3 / 2 * columns + x * 3 / 2] }
 
@@ -71,4 +72,26 @@ test "the map leaves out a boulder's shadow and its fringe, for any fish" {
   expect strain_at(behind, lagoon, subject) == worst_strain
   expect strain_at(opposite, lagoon, subject) < 1 < strain_at(beside, lagoon, subject)
   expect exposure_at(hungry.beliefs, floor.to_spot(beside), lagoon.cover.rocks) is not none
+}
+
+test "the chart is of the watched fish's fears, from the first frame on" {
+  var lagoon = Lagoon(1)
+  lagoon.shark.send_away()
+  lagoon.plant(vec2(16, 8), :small)
+  lagoon.plant(vec2(16, 32), :small)
+  run_for(edit lagoon, 3)
+  var toy = Toy(lagoon)
+
+  // A fish knows only of its own head, since the other is out of sight.
+  for (own, other) in [(8, 32), (32, 8)] {
+    toy.apply(:tap(:watch, vec2(16, F32(own)) / floor.size))
+    for _ in 0..30 {
+      toy.survey(false)
+      expect toy.chart is some(chart) and chart.at(16, own) < 1 < chart.at(16, other)
+    }
+  }
+
+  toy.apply(:stop_watching)
+  toy.survey(false)
+  expect toy.chart is none
 }

@@ -1,7 +1,6 @@
 import random
 import shading { vec2 }
-import ./life/fish { between_holes }
-import ./life/helpers { at_peace, fill, lay, run_for }
+import ./life/helpers { at_peace, fill, lay, run_for, with_heads }
 import ./life/senses { Alarm }
 import ./rules/mind { HoleId }
 import ./rules/rock { Rocks }
@@ -47,16 +46,19 @@ test "with 221 places in the holes and 40 fish inside, there's room left for 181
   expect Report.of(lagoon, none).room_left == 181
 }
 
+// The heads' nearest holes are at (33.57, 20.39) and (21.65, 19.65).
 test "a portrait gives the sprint to the nearest hole that rock doesn't hide, if there's any" {
-  var lagoon = at_peace()
-  in_the_open = Portrait.of(between_holes(), lagoon)
-  expect in_the_open.sprint == 500
+  var lagoon = with_heads([vec2(34, 20), vec2(21, 20)], stage: :small), rng = random.new(1)
+  var one = Fish(0, :convict, vec2(28, 20), edit rng)
+  one.be_turned_away(lagoon.reef, Rocks(), edit rng)  // That has it look round.
+  in_the_open = Portrait.of(one, lagoon)
+  expect in_the_open.sprint == 558
 
   lay(edit lagoon, [vec2(30, 20)])
-  by_rock = Portrait.of(between_holes(), lagoon)
-  expect by_rock.sprint == 600 and by_rock.range < in_the_open.range
+  by_rock = Portrait.of(one, lagoon)
+  expect by_rock.sprint == 635 and by_rock.range < in_the_open.range
 
   lay(edit lagoon, [vec2(26, 20)])
-  walled_off = Portrait.of(between_holes(), lagoon)
-  expect walled_off.sprint is none and walled_off.holes_trusted == 2
+  walled_off = Portrait.of(one, lagoon)
+  expect walled_off.sprint is none and walled_off.holes_trusted == 8
 }

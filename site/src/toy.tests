@@ -1,9 +1,8 @@
 import random
 import shading { vec2 }
-import ./chart
 import ./life/floor
-import ./life/helpers { at_peace, lay }
-import ./life/reef { Head, Stage }
+import ./life/helpers { at_peace, lay, with_heads }
+import ./life/reef { Head }
 import ./life/shark { Orders }
 
 test "taps plant a head, grow it twice, and lift it" {
@@ -38,34 +37,6 @@ test "the lagoon ticks 30 times a second at any frame rate, times its pace" {
   toy.advance(0.001, :live_action)
   for _ in 0..frame_rate { toy.advance(1 / F32(frame_rate), pace) }
   expect toy.lagoon.ticks == 1 + ticks
-}
-
-// The strain that the chart shows at a place.
-fn Toy.strain_at(self, x: Int, y: Int) -> F32? {
-  @chart?.strains[y * 3 / 2 * chart.columns + x * 3 / 2]
-}
-
-test "the chart is of the watched fish's fears, from the first frame on" {
-  var toy = Toy(Lagoon(1))
-  toy.lagoon.shark.send_away()
-  toy.lagoon.plant(vec2(16, 8), :small)
-  toy.lagoon.plant(vec2(16, 32), :small)
-  for _ in 0..90 { toy.lagoon.tick() }
-
-  // A fish knows only of its own head, since the other is out of sight.
-  for (own, other) in [(8, 32), (32, 8)] {
-    toy.tap(:watch, vec2(16, F32(own)))
-    for _ in 0..30 {
-      toy.survey(false)
-      expect toy.strain_at(16, own) is some(near)
-        and toy.strain_at(16, other) is some(far)
-        and near < 1 < far
-    }
-  }
-
-  toy.apply(:stop_watching)
-  toy.survey(false)
-  expect toy.chart is none
 }
 
 test "a tap where the shark is plants nothing while it's out at sea" {
@@ -164,13 +135,6 @@ test "a drag that leaves the window lays no rock out of sight" {
 
 // ## Carrying a head
 
-// The Open meadow with the shark away, and a head at each of these places.
-fn with_heads(places: [Vec2], stage: Stage = :medium) -> Toy {
-  var toy = Toy(at_peace())
-  for at in places { toy.lagoon.plant(at, stage) }
-  toy
-}
-
 // A drag with Lift, which hasn't been let go yet.
 fn Toy.hold(edit self, from: Vec2, to: Vec2) {
   @apply(:pick_up(from / floor.size))
@@ -183,7 +147,7 @@ fn Toy.has_heads_at(self, places: [Vec2]) -> Bool {
 }
 
 test "a head stays put while its outline is carried, and then shifts by as much as the pointer did" {
-  var toy = with_heads([vec2(28, 20)], stage: :large)
+  var toy = Toy(with_heads([vec2(28, 20)], stage: :large))
   (before, shark) = (copy toy.lagoon.reef.heads[0], copy toy.lagoon.shark)
   toy.hold(vec2(29, 20), vec2(30, 20.5))
   expect toy.lagoon.reef.heads == [before]
@@ -195,7 +159,7 @@ test "a head stays put while its outline is carried, and then shifts by as much 
 }
 
 test "a head that's carried too close to another stays where it was" {
-  var toy = with_heads([vec2(22, 20), vec2(34, 20)])
+  var toy = Toy(with_heads([vec2(22, 20), vec2(34, 20)]))
   toy.hold(vec2(34, 20), vec2(25.5, 20))
   expect toy.apply(:let_go) fails Refusal.head_near_head
   expect toy.has_heads_at([vec2(22, 20), vec2(34, 20)]) and toy.outline() is none
@@ -207,7 +171,7 @@ test "a head that's carried too close to another stays where it was" {
 
 test "a head and its outline keep a meter inside the edge" {
   (to, site) = each((vec2(0.2, 20), vec2(1, 20)), (vec2(90, 55), vec2(63, 39)))
-  var toy = with_heads([vec2(20, 20)])
+  var toy = Toy(with_heads([vec2(20, 20)]))
   toy.hold(vec2(20, 20), to)
   expect toy.outline()?.at == site
   toy.apply(:let_go)
@@ -216,14 +180,14 @@ test "a head and its outline keep a meter inside the edge" {
 
 test "a head can be moved in a full lagoon" {
   places = List.filled_by(32, k => vec2(F32(k % 8 + 1), F32(k / 8 + 1)) * 5)
-  var toy = with_heads(places)
+  var toy = Toy(with_heads(places))
   toy.hold(places[0], vec2(50, 30))
   toy.apply(:let_go)
   expect toy.has_heads_at([vec2(50, 30)] + places[1..])
 }
 
 test "a drag that starts in open water or right on rock leads the shark, and moves no head" {
-  var toy = with_heads([vec2(28, 20)], stage: :large)
+  var toy = Toy(with_heads([vec2(28, 20)], stage: :large))
   lay(edit toy.lagoon, [vec2(31, 20)])
   toy.hold(each(vec2(20, 20), vec2(30.2, 20)), vec2(28, 20))
   toy.apply(:drag(point_of(36, 20)))
@@ -233,7 +197,7 @@ test "a drag that starts in open water or right on rock leads the shark, and mov
 }
 
 test "a drag whose head is put back or taken away moves no head, and doesn't lead the shark" {
-  var toy = with_heads([vec2(28, 20), vec2(10, 10)])
+  var toy = Toy(with_heads([vec2(28, 20), vec2(10, 10)]))
   toy.hold(vec2(28, 20), vec2(32, 20))
   toy.apply(each(Input.put_back, :tap(:lift, point_of(28, 20)), :arrange(:lattice)))
   heads = copy toy.lagoon.reef.heads
@@ -247,7 +211,7 @@ test "a drag whose head is put back or taken away moves no head, and doesn't lea
 }
 
 test "a drag keeps hold of its head as another is lifted, and as the view zooms" {
-  var toy = with_heads([vec2(10, 10), vec2(28, 20), vec2(50, 10)])
+  var toy = Toy(with_heads([vec2(10, 10), vec2(28, 20), vec2(50, 10)]))
   toy.hold(vec2(28, 20), vec2(32, 20))
   toy.apply(:tap(:lift, point_of(10, 10)))
   toy.apply(:pinch(vec2(0.5, 0.5), Vec2.zero(), 2))

@@ -1,6 +1,6 @@
 import shading { Vec2, direction, vec2 }
 import ./floor
-import ./helpers { all_fish, at_peace, height_around, lay, pen_round, run_for }
+import ./helpers { all_fish, at_peace, height_around, lay, pen_round, run_for, with_heads }
 import ./lagoon { Lagoon }
 import ./reef { Stage, site_for }
 
@@ -66,13 +66,7 @@ fn grid(from: Vec2, columns: Size, rows: Size, gap: F32) -> List<Vec2> {
   List.filled_by(columns * rows, k => from + vec2(F32(k % columns), F32(k / columns)) * gap)
 }
 
-fn with_large_heads(places: [Vec2]) -> Lagoon {
-  var lagoon = at_peace()
-  for at in places { lagoon.plant(at, :large) }
-  lagoon
-}
-
-fn with_nine_heads() -> Lagoon { with_large_heads(grid(vec2(24, 16), 3, 3, 4)) }
+fn with_nine_heads() -> Lagoon { with_heads(grid(vec2(24, 16), 3, 3, 4), stage: :large) }
 
 // It counts every fish, as the tally does, even one that's on its way out.
 fn expect_fish_to_match_room(lagoon: Lagoon) {
@@ -96,12 +90,12 @@ test "nine close heads have as many fish as they can hold, to within a tenth" {
 
 test "32 close heads have as many fish as they can hold, to within a tenth" {
   set_time_limit(20m)
-  expect_match_for_ten_minutes(with_large_heads(grid(vec2(4, 8), 8, 4, 4.4)))
+  expect_match_for_ten_minutes(with_heads(grid(vec2(4, 8), 8, 4, 4.4), stage: :large))
 }
 
 test "32 close heads with boulders between them have as many fish as they can hold, to within a tenth" {
   set_time_limit(20m)
-  var lagoon = with_large_heads(grid(vec2(4, 8), 8, 4, 4.4))
+  var lagoon = with_heads(grid(vec2(4, 8), 8, 4, 4.4), stage: :large)
   for at in grid(vec2(6.2, 10.2), 7, 3, 4.4) { lay(edit lagoon, [at]) }
   expect_match_for_ten_minutes(lagoon)
 }
@@ -145,7 +139,7 @@ test "however the heads stand, a lagoon that has settled has about as many fish 
 }
 
 test "a new head soon gets fish, though refugees fill the lagoon and the shark is among them" {
-  var lagoon = with_large_heads(grid(vec2(24, 16), 2, 2, 4))
+  var lagoon = with_heads(grid(vec2(24, 16), 2, 2, 4), stage: :large)
   run_for(edit lagoon, 20)
   for _ in 0..3 { lagoon.lift(1) }
   if each(false, true) { lagoon.shark.lead(vec2(24, 16)) }

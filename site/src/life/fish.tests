@@ -159,7 +159,7 @@ test "a fish at the end of its range crops the near side of its bite, and leaves
 }
 
 // A hungry fish at (28, 20), which believes in a hole 5 m to its right, and one 6 m to its left.
-pub fn between_holes() -> Fish {
+fn between_holes() -> Fish {
   var one = fish_at(vec2(28, 20), Mood { hunger: utmost })
   for head, x in [3300, 2200] {
     one.mind.beliefs.push(Belief {

@@ -5,9 +5,11 @@ import ../rules/meadow { Grams, Meadow, cell_count, tallest }
 import ../rules/mind { HoleId }
 import ./body { ticks_per_second }
 import ./fish { Fish }
+import ./floor
 import ./lagoon { Lagoon }
 import ./pasture
-import ./reef { Reef }
+import ./reef { Reef, Stage }
+import ./solid
 
 pub fn run_for(edit lagoon: Lagoon, seconds: Int) {
   for _ in 0..seconds * ticks_per_second { lagoon.tick() }
@@ -36,11 +38,62 @@ pub fn all_fish(lagoon: Lagoon) -> List<Fish> {
   found
 }
 
+pub fn fish_by_id(lagoon: Lagoon) -> Map<Size, Fish> {
+  Map.of(all_fish(lagoon), one => (one.id, one))
+}
+
+pub fn roll_call(lagoon: Lagoon) -> List<Size> { all_fish(lagoon).map(one => one.id).sorted() }
+
+// Runs one tick, and expects that no fish is lost, doubled or sent through rock, and that all
+// that's eaten goes into a fish.
+pub fn tick_soundly(edit lagoon: Lagoon) {
+  (before, eaten_before) = (fish_by_id(lagoon), lagoon.grass.eaten)
+  lagoon.tick()
+  everyone = all_fish(lagoon)
+  ids = Set.of(everyone.map(one => one.id))
+  expect ids.size == everyone.size
+  expect before.all((id, one) => ids.has(id) or one.is_gone())
+  expect everyone.sum(one => one.eaten - (before.get(one.id)?.eaten else 0))
+    == lagoon.grass.eaten - eaten_before
+  expect lagoon.swimmers.all(
+    swimmer => swimmer.errand is not :hiding and swimmer.body.at.is_finite()
+  )
+  for one in everyone {
+    from = before.get(one.id)?.body.at else one.body.at
+    expect solid.is_clear(lagoon.cover.rocks, from, one.body.at)
+  }
+
+  for swimmer in lagoon.swimmers {
+    if swimmer.errand is :dashing(refuge) {
+      expect refuge.has_room and swimmer.mind.beliefs.has(refuge)
+      expect lagoon.cover.rocks.is_clear(floor.to_spot(swimmer.body.at), refuge.at)
+    }
+  }
+}
+
 // An empty lagoon, which the shark has left.
 pub fn at_peace(seed: Int = 1) -> Lagoon {
   var lagoon = Lagoon(seed)
   lagoon.shark.send_away()
   run_for(edit lagoon, 15)
+  lagoon
+}
+
+// The same, with a head at each of these places.
+pub fn with_heads(places: [Vec2], stage: Stage = :medium) -> Lagoon {
+  var lagoon = at_peace()
+  for at in places { lagoon.plant(at, stage) }
+  lagoon
+}
+
+// Clear water, far from the edges and the channel, where a test puts its only head.
+pub const middle = vec2(28, 20)
+
+// A lone head, with a halo that has had time to open.
+pub fn with_halo(seed: Int = 1) -> Lagoon {
+  var lagoon = at_peace(seed)
+  lagoon.plant(middle, :medium)
+  run_for(edit lagoon, 60)
   lagoon
 }
 

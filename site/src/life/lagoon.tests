@@ -3,10 +3,9 @@ import ../rules/meadow { cell_count }
 import ../rules/mind { HoleId, Mind }
 import ./body { Body }
 import ./helpers {
-  all_fish, at_peace, halo_radius, height_around, lay, pen_round, run_for, wall_at,
+  all_fish, at_peace, fish_by_id, halo_radius, height_around, lay, middle, pen_round, roll_call,
+  run_for, tick_soundly, wall_at, with_halo,
 }
-
-const middle = vec2(26, 18)
 
 test "fish mow a halo that widens as they get hungry, and leave the far meadow alone" {
   var lagoon = at_peace()
@@ -43,14 +42,6 @@ test "a head can't be planted on another" {
   lagoon.plant(middle, :small)
   expect lagoon.plant(middle + vec2(3, 0), :small) fails Refusal.head_near_head
   expect lagoon.reef.heads.size == 1
-}
-
-// A lone head, with a halo that has had time to open.
-fn with_halo(seed: Int = 1) -> Lagoon {
-  var lagoon = at_peace(seed)
-  lagoon.plant(middle, :medium)
-  run_for(edit lagoon, 60)
-  lagoon
 }
 
 test "the fish hide from the shark, and come out again when it has gone" {
@@ -223,8 +214,6 @@ fn meddle(edit lagoon: Lagoon, meddling: Meddling) {
   }
 }
 
-fn roll_call(lagoon: Lagoon) -> List<Size> { all_fish(lagoon).map(one => one.id).sorted() }
-
 test "hidden fish stay in a head that grows, and come out when the coral is rearranged" {
   var lagoon = with_halo()
   lagoon.shark.lead(middle)
@@ -238,30 +227,6 @@ test "hidden fish stay in a head that grows, and come out when the coral is rear
   expect lagoon.grass.eaten == eaten
 }
 
-// Compares the lagoon with how it was one tick before.
-fn expect_sound(lagoon: Lagoon, before: Map<Size, Fish>, eaten_before: Int) {
-  everyone = all_fish(lagoon)
-  ids = Set.of(everyone.map(one => one.id))
-  expect ids.size == everyone.size
-  expect before.all((id, one) => ids.has(id) or one.is_gone())
-  expect everyone.sum(one => one.eaten - (before.get(one.id)?.eaten else 0))
-    == lagoon.grass.eaten - eaten_before
-  expect lagoon.swimmers.all(
-    swimmer => swimmer.errand is not :hiding and swimmer.body.at.is_finite()
-  )
-  for one in everyone {
-    from = before.get(one.id)?.body.at else one.body.at
-    expect solid.is_clear(lagoon.cover.rocks, from, one.body.at)
-  }
-
-  for swimmer in lagoon.swimmers {
-    if swimmer.errand is :dashing(refuge) {
-      expect refuge.has_room and swimmer.mind.beliefs.has(refuge)
-      expect lagoon.cover.rocks.is_clear(floor.to_spot(swimmer.body.at), refuge.at)
-    }
-  }
-}
-
 test "whatever the viewer does, no fish is lost or doubled, and all that's eaten goes into a fish" (
   meddlings: [Meddling; 6],
 ) {
@@ -273,11 +238,7 @@ test "whatever the viewer does, no fish is lost or doubled, and all that's eaten
     present = roll_call(lagoon)
     meddle(edit lagoon, meddling)
     expect roll_call(lagoon) == present
-    for _ in 0..45 {
-      (before, eaten_before) = (Map.of(all_fish(lagoon), one => (one.id, one)), lagoon.grass.eaten)
-      lagoon.tick()
-      expect_sound(lagoon, before, eaten_before)
-    }
+    for _ in 0..45 { tick_soundly(edit lagoon) }
   }
 
   expect lagoon.grass.grown == lagoon.grass.standing() + lagoon.grass.eaten
@@ -285,11 +246,9 @@ test "whatever the viewer does, no fish is lost or doubled, and all that's eaten
 
 // ## Rock
 
-const center = vec2(28, 20)
-
 test "rock and coral keep their middles 3 m apart" {
   var lagoon = at_peace()
-  lagoon.plant(center, :small)
+  lagoon.plant(middle, :small)
   expect lagoon.set_boulder(vec2(30.9, 20), 0) fails Refusal.boulder_near_head
   expect lagoon.cover.rocks.boulders.is_empty()
   lay(edit lagoon, [vec2(31.1, 20), vec2(25, 20), vec2(10, 10), vec2(3.5, 30)])
@@ -304,46 +263,41 @@ test "rock and coral keep their middles 3 m apart" {
 
 test "no rock can reach a fish that's in a hole, or about to go in" {
   var lagoon = Lagoon(1)
-  lagoon.plant(center, :large)
+  lagoon.plant(middle, :large)
   for slot in 0..9 {
-    expect (lagoon.reef.heads[0].mouth(slot) - center).length() + 0.5 < clearance - 1
+    expect (lagoon.reef.heads[0].mouth(slot) - middle).length() + 0.5 < clearance - 1
   }
 }
 
 test "a pen that's laid over fish loses none, and none crosses it as the shark comes and goes" {
   set_time_limit(2m)
-  var lagoon = at_peace(each(1..=3))
-  lagoon.plant(center, :medium)
-  run_for(edit lagoon, 60)
+  var lagoon = with_halo(each(1..=3))
   (present, grass) = (roll_call(lagoon), copy lagoon.grass)
-  expect lagoon.swimmers.count(one => 3.2 < (one.body.at - center).length() < 4.8) > 5
+  expect lagoon.swimmers.count(one => 3.2 < (one.body.at - middle).length() < 4.8) > 5
 
-  lay(edit lagoon, pen_round(center))
+  lay(edit lagoon, pen_round(middle))
   expect roll_call(lagoon) == present and lagoon.grass == grass
   for tick in 0..40 * ticks_per_second {
-    lagoon.shark.lead(center + direction(F32(tick / 60) * if tick < 600 { 1 } else { 3 }) * 7)
-    (before, eaten_before) = (Map.of(all_fish(lagoon), one => (one.id, one)), lagoon.grass.eaten)
-    expect before.all((_, one) => pen_round(center).all(at => not one.body.is_within(0.97, at)))
-    lagoon.tick()
-    expect_sound(lagoon, before, eaten_before)
+    lagoon.shark.lead(middle + direction(F32(tick / 60) * if tick < 600 { 1 } else { 3 }) * 7)
+    before = fish_by_id(lagoon)
+    expect before.all((_, one) => pen_round(middle).all(at => not one.body.is_within(0.97, at)))
+    tick_soundly(edit lagoon)
     for one in all_fish(lagoon) {
       earlier = before.get(one.id) else continue
-      expect one.body.is_within(4, center) == earlier.body.is_within(4, center)
+      expect one.body.is_within(4, middle) == earlier.body.is_within(4, middle)
     }
   }
 }
 
 test "grass under rock is as it was when the rock is lifted" {
-  var lagoon = at_peace()
-  lagoon.plant(center, :medium)
-  run_for(edit lagoon, 60)
+  var lagoon = with_halo()
   under = List
     .filled_by(cell_count, cell => cell)
-    .filter(cell => pen_round(center).any(at => (pasture.center_of(cell) - at).length() < 0.985))
+    .filter(cell => pen_round(middle).any(at => (pasture.center_of(cell) - at).length() < 0.985))
   pressed = under.map(cell => lagoon.grass.cells[cell])
   expect pressed.count(grams => 0 < grams < 250) > 100
 
-  lay(edit lagoon, pen_round(center))
+  lay(edit lagoon, pen_round(middle))
   run_for(edit lagoon, 60)
   (present, grass) = (roll_call(lagoon), copy lagoon.grass)
   lagoon.lift_rock(0)
@@ -355,7 +309,7 @@ test "a wedge of grass stays standing behind a boulder, and is mown once that's 
   set_time_limit(2m)
   var lagoon = at_peace(each(1..=3))
   (behind, opposite) = (vec2(32.5, 20), vec2(23.5, 20))
-  lagoon.plant(center, :large)
+  lagoon.plant(middle, :large)
   var bare = copy lagoon
   run_for(edit bare, 90)
   expect height_around(bare, behind, 0.2) < 0.2 and height_around(bare, opposite, 0.2) < 0.2
@@ -376,26 +330,21 @@ test "a wall cuts a corridor, which grows over on both sides until the wall is l
   set_time_limit(2m)
   var lagoon = at_peace(each(1..=3))
   for x in [F32(22), 34] { lagoon.plant(vec2(x, 20), :medium) }
-  corridor = [vec2(26.6, 20), vec2(29.4, 20), center]
+  corridor = [vec2(26.6, 20), vec2(29.4, 20), middle]
   run_for(edit lagoon, 90)
   expect corridor.all(at => height_around(lagoon, at, 0.2) < 0.2)
 
   lay(edit lagoon, wall_at(28))
-  for _ in 0..60 * ticks_per_second {
-    (before, eaten_before) = (Map.of(all_fish(lagoon), one => (one.id, one)), lagoon.grass.eaten)
-    lagoon.tick()
-    expect_sound(lagoon, before, eaten_before)
-  }
-
+  for _ in 0..60 * ticks_per_second { tick_soundly(edit lagoon) }
   expect corridor[..2].all(at => height_around(lagoon, at, 0.2) > 0.9)
   lagoon.lift_rock(0)
   run_for(edit lagoon, 45)
   expect corridor.all(at => height_around(lagoon, at, 0.2) < 0.2)
 }
 
-// How far across the mown ground ends, going this way along a row from the center's column.
+// How far across the mown ground ends, going this way along a row from the middle's column.
 fn brink_of(lagoon: Lagoon, y: F32, way: F32) -> F32 {
-  var x = center.x
+  var x = middle.x
   while height_around(lagoon, vec2(x, y), 0.2) < 0.5 { x += way * 0.05 }
   x
 }
@@ -403,7 +352,7 @@ fn brink_of(lagoon: Lagoon, y: F32, way: F32) -> F32 {
 test "a halo is flat beside a wall, and leaves a fringe of grass there" {
   set_time_limit(2m)
   var lagoon = at_peace(each(1..=3))
-  lagoon.plant(center, :medium)
+  lagoon.plant(middle, :medium)
   lay(edit lagoon, wall_at(33))
   run_for(edit lagoon, 90)
   for y in 18..=22 {
@@ -411,7 +360,7 @@ test "a halo is flat beside a wall, and leaves a fringe of grass there" {
     expect height_around(lagoon, vec2(31.6, F32(y)), 0.2) == 1
   }
 
-  expect 4.5 < center.x - brink_of(lagoon, 20, -1) < 5.5
+  expect 4.5 < middle.x - brink_of(lagoon, 20, -1) < 5.5
 }
 
 // A lagoon with no coral, and a calm fish at each of these places.
@@ -436,7 +385,7 @@ test "a fish neither fears nor remembers a shark that's behind rock, or over it"
     (vec2(30, 21.1), true),
     (vec2(33.1, 20), true),
   )
-  var lagoon = with_fish_at([center])
+  var lagoon = with_fish_at([middle])
   lay(edit lagoon, [boulder])
   before = lagoon.cover.lurking_at(vec2(32, 16.5), lagoon.grass)
   lagoon.spread_fear(ambush_in(lagoon))
@@ -448,7 +397,7 @@ test "a fish neither fears nor remembers a shark that's behind rock, or over it"
 test "a fish in a hole can't see the shark through rock either" {
   is_walled = each(true, false)
   var lagoon = at_peace()
-  lagoon.plant(center, :small)
+  lagoon.plant(middle, :small)
   if is_walled { lay(edit lagoon, wall_at(31)) }
   guest = Fish(0, :convict, lagoon.reef.heads[0].mouth(0), edit lagoon.rng)
   expect lagoon.reef.admit(HoleId { head: 0, slot: 0 }, guest) is none
@@ -463,16 +412,16 @@ test "a fish in a hole can't see the shark through rock either" {
 
 test "a panic doesn't spread through rock" {
   is_walled = each(true, false)
-  var lagoon = with_fish_at([center, center + vec2(2.2, 0)])
+  var lagoon = with_fish_at([middle, middle + vec2(2.2, 0)])
   if is_walled { lay(edit lagoon, wall_at(29.1)) }
-  lagoon.spread_fear(Alarm { at: center - vec2(0, 0.1), radius: 1, fright: 1000 })
+  lagoon.spread_fear(Alarm { at: middle - vec2(0, 0.1), radius: 1, fright: 1000 })
   run_for(edit lagoon, 1)
   expect lagoon.swimmers.count(one => one.mind.mood.scare > 0) == if is_walled { 1 } else { 2 }
 }
 
 test "a wall has a fringe even when it's as close to a head as it can be" {
   var lagoon = at_peace()
-  lagoon.plant(center, each(Stage.small, :large))
+  lagoon.plant(middle, each(Stage.small, :large))
   lay(edit lagoon, wall_at(31))
   run_for(edit lagoon, 90)
   for y in 17..=23 {
