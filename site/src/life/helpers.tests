@@ -44,6 +44,11 @@ pub fn fish_by_id(lagoon: Lagoon) -> Map<Size, Fish> {
 
 pub fn roll_call(lagoon: Lagoon) -> List<Size> { all_fish(lagoon).map(one => one.id).sorted() }
 
+// The ids of the fish in each hole of the first head.
+pub fn lodgers(lagoon: Lagoon) -> List<List<Size>> {
+  lagoon.reef.heads[0].holes.map(hole => hole.guests.map(guest => guest.id))
+}
+
 // Runs one tick, and expects that no fish is lost, doubled or sent through rock, and that all
 // that's eaten goes into a fish.
 pub fn tick_soundly(edit lagoon: Lagoon) {
