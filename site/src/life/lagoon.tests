@@ -86,6 +86,24 @@ test "a shark that no fish can see leaves no dread" {
   }
 }
 
+test "fish behind a ridge never take fright, but share the memory of those that saw the shark" {
+  set_time_limit(2m)
+  has_witnesses = each(false, true)
+  var lagoon = at_peace()
+  lay(edit lagoon, List.filled_by(41, y => vec2(30, F32(y))))
+  lagoon.plant(vec2(25, 20), :large)
+  if has_witnesses { lagoon.plant(vec2(40, 20), :medium) }
+  for y in [F32(26), 14] { lagoon.shark.lead(vec2(33, y)) }
+  lagoon.shark.let_go()
+  for _ in 0..120 * ticks_per_second {
+    lagoon.tick()
+    lagoon.each_fish(one => if one.body.at.x < 30 { expect one.mind.mood.scare == 0 })
+  }
+
+  lurking = lagoon.cover.lurking_at(vec2(27, 20), lagoon.grass)
+  expect if has_witnesses { lurking > 200 } else { lurking < 100 }
+}
+
 // ## Hiding
 
 test "the fish hide from the shark, and come out again when it has gone" {

@@ -29,6 +29,52 @@ test "it patrols a line there and back" {
   expect places.all(place => 3 < place.y < 13)
 }
 
+type Crossing = top_leftward | top_rightward | bottom_leftward | bottom_rightward
+
+// How it crosses the middle of a U that's this wide, in two minutes of patrolling it.
+fn crossings_of_u(width: F32) -> List<Crossing> {
+  var shark = Shark(), crossings = List<Crossing>()
+  for stop in [vec2(20, 10), vec2(20, 25), vec2(20 + width, 25), vec2(20 + width, 10)] {
+    shark.lead(stop)
+    _ = track(edit shark, 1)
+  }
+
+  shark.let_go()
+  _ = track(edit shark, 30)
+  (places, middle) = (track(edit shark, 120), 20 + width / 2)
+  for index in 1..places.size {
+    (from, to) = (places[index - 1], places[index])
+    if from.x < middle <= to.x {
+      crossings.push(if to.y < 17.5 { :top_rightward } else { :bottom_rightward })
+    } else if to.x < middle <= from.x {
+      crossings.push(if to.y < 17.5 { :top_leftward } else { :bottom_leftward })
+    }
+  }
+
+  Crossing.all.filter(crossing => crossings.has(crossing))
+}
+
+test "it swims a U that's 8 m wide as a loop, and one that's 10 m wide there and back" {
+  expect crossings_of_u(8) == [:top_leftward, :bottom_rightward]
+  expect crossings_of_u(10) == [:bottom_leftward, :bottom_rightward]
+}
+
+test "it forgets the start of a route of seven sweeps across the lagoon" {
+  var shark = Shark()
+  for sweep in 0..7 {
+    for x in if sweep % 2 == 0 { [F32(2), 62] } else { [F32(62), 2] } {
+      shark.lead(vec2(x, F32(8 + sweep * 4)))
+    }
+  }
+
+  shark.let_go()
+
+  // A route may cut a corner by less than the way between two stops.
+  start = shark.route[0]
+  expect 30 < start.x < 38 and (start.y - 12).abs() < stop_spacing
+  expect shark.route.all(stop => stop.y > 11) and passes(shark.route, vec2(62, 32))
+}
+
 test "it patrols a route that's drawn by steering, and is steered as before once that has ended" {
   var shark = Shark()
   shark.toggle_route()

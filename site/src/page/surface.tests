@@ -252,6 +252,76 @@ test "a second finger, a canceled touch or another tool leaves the head where it
   expect count_around(tab, 29, 20, 0.45, is_coral) >= 8
 }
 
+// ## Tools, keys and drags together
+
+test "a drag belongs to the tool that was on at its press" {
+  set_time_limit(8m)
+  tab = open_lagoon()
+  tab.press("p")
+  for (key, from, to) in [("2", (22.0, 28.0), (26.0, 28.0)), ("4", (29, 15), (29, 20))] {
+    tab.press(key)
+    hold(tab, [from])
+    tab.press("1")
+    move_to(tab, to.0, to.1)
+    let_go(tab)
+  }
+
+  watch_for(tab, 100ms)
+  expect count_around(tab, 26, 28, 0.45, is_coral) >= 8
+  expect count_around(tab, 22, 28, 0.45, is_sand) >= 12  // The fish in the open are still there.
+  for y in [15.0, 17.5, 20] { expect count_around(tab, 29, y, 0.15, is_stone) >= 20 }
+  expect tally(tab).room_left == 221 and is_on(tab, "Let the shark roam")
+}
+
+test "a canceled touch keeps its ridge, and ends it" {
+  set_time_limit(8m)
+  tab = open_lagoon(has_touch_screen: true)
+  for key in ["p", "4"] { tab.press(key) }
+  hold(tab, [(29, 15), (29, 20)], by: :finger)
+  tab.cancel_touch()
+  tab.press("left")
+  watch_for(tab, 100ms)
+  for y in [15.0, 17.5, 20] { expect count_around(tab, 29, y, 0.15, is_stone) >= 20 }
+  expect count_around(tab, 27.3, 20, 0.1, is_stone) == 0 and not is_on(tab, "Let the shark roam")
+}
+
+// The shark starts at about (41.6, 19.5), and a small head is 1.3 m in radius.
+test "a drag takes over from a move that the keys have begun" {
+  set_time_limit(8m)
+  tab = open_lagoon()
+  for key in ["p", "t", "2", "d", "up", "up"] { tab.press(key) }
+  watch_for(tab, 100ms)
+  expect count_on_outline(tab, 41.5, 17.45, 1.3) == 12
+
+  drag(tab, [(30, 18), (20, 18)])
+  watch_for(tab, 100ms)
+  expect count_on_outline(tab, 41.5, 17.45, 1.3) == 0 and tally(tab).room_left == 242
+  expect count_around(tab, 41.5, 19.4, 0.2, is_coral) >= 5
+
+  tab.press("r")
+  wait(100ms)
+  expect is_on(tab, "Let the shark roam")
+  tab.press("up")
+  wait(100ms)
+  expect not is_on(tab, "Let the shark roam")
+}
+
+test "boulders may lie on one another, and each takes a tap to lift" {
+  set_time_limit(8m)
+  tab = open_lagoon()
+  tab.press("p")
+  for (keys, room_left) in [("4 4 2 1", 221), ("2 1", 242)] {
+    for key in keys.words() {
+      tab.press(key)
+      tap_at(tab, 29, 18)
+    }
+
+    wait(100ms)
+    expect tally(tab).room_left == room_left
+    expect tab.count(css(".toast")) == 1 and tab.is_visible("That's too close to rock.")
+  }
+}
+
 // ## Clicks that were meant for something else
 
 // It's paused, with this tool on.

@@ -1,5 +1,5 @@
 import test_tabs { BrowserTab, css, role, wait }
-import ./helpers { capacity, count_around, is_coral, is_on, open_lagoon, watch_for }
+import ./helpers { capacity, count_around, is_coral, is_on, open_lagoon, tally, watch_for }
 
 with test_tabs
 
@@ -51,6 +51,21 @@ test "after a choice from Reefs, the arrows carry a head and steer, and the keys
   choose(tab, "Necklace", true)
   wait(100ms)
   expect capacity(tab) >= 120
+}
+
+test "if Reefs is closed with no choice, up opens it again, and left steers the shark" {
+  set_time_limit(8m)
+  tab = open_lagoon()
+  tab.press("p")
+  tab.click(reefs)
+  for (key, menus, roams) in [("up", 1, true), ("left", 0, false)] {
+    tab.press("escape")
+    expect tab.count(css("[role=menu]")) == 0
+    tab.press(key)
+    wait(100ms)
+    expect (tab.count(css("[role=menu]")), is_on(tab, "Let the shark roam")) == (menus, roams)
+    expect tally(tab).room_left == 221
+  }
 }
 
 fn expect_arrows_to_steer(tab: BrowserTab, after: Str) {
