@@ -4,6 +4,7 @@ import ./life/floor
 import ./life/helpers { at_peace, lay, with_heads }
 import ./life/reef { Head }
 import ./life/shark { Orders }
+import ./rules/refusal { Refusal }
 
 test "taps plant a head, grow it twice, and lift it" {
   var toy = Toy(Lagoon(1))
@@ -69,15 +70,19 @@ test "in any window, a tap where the shark is plants there just if that place is
 
 fn point_of(x: F32, y: F32) -> Vec2 { vec2(x, y) / floor.size }
 
+// A drag from one place to another in the whole lagoon's view, which hasn't been let go yet.
+fn Toy.hold(edit self, tool: Tool, from: Vec2, to: Vec2) {
+  @apply(:pull(Pull { tool, from: from / floor.size, to: to / floor.size }))
+  @apply(:drag(tool, to / floor.size))
+}
+
 fn Toy.boulder_count(self) -> Size { @lagoon.cover.rocks.boulders.size }
 
 test "a tap lifts a lone boulder, or all that one drag laid, though they touch" {
   var toy = Toy(Lagoon(1))
   toy.apply(:tap(:rock, point_of(29.5, 20)))
-  for input in [Input.start_ridge(point_of(28, 14)), :extend_ridge(point_of(28, 26)), :end_ridge] {
-    toy.apply(input)
-  }
-
+  toy.hold(:rock, vec2(28, 14), vec2(28, 26))
+  toy.apply(:let_go)
   toy.apply(:tap(:rock, point_of(28, 27)))
   expect toy.boulder_count() == 15 and toy.lagoon.shark == Lagoon(1).shark
   for (x, y, left) in [(F32(26), F32(20), 15), (28, 16, 2), (29.5, 21.5, 1), (28, 27, 0)] {
@@ -107,39 +112,34 @@ test "the lagoon takes only so many boulders" {
 
 test "the keys draw a ridge from the shark to the edge of the view, and leave its orders alone" {
   var toy = Toy(Lagoon(1))
-  toy.apply(:toggle_route(:rock))
+  toy.apply(:start_or_end(:rock))
   for _ in 0..30 { toy.apply(:steer(vec2(0, -1))) }
   expect toy.boulder_count() == 20 and toy.lagoon.shark == Lagoon(1).shark
 
   // Once it has ended, the arrows steer the shark again.
-  toy.apply(each(Input.toggle_route(:rock), :end_ridge, :arrange(:lattice)))
+  toy.apply(each(Input.start_or_end(:rock), :put_away(:rock), :arrange(:lattice)))
   toy.apply(:steer(vec2(1, 0)))
   expect toy.lagoon.shark.orders == :patrol
 }
 
 test "the keys start no ridge out of sight, or before the shark's route has been ended" {
   var toy = Toy(at_peace())
-  expect toy.apply(:toggle_route(:rock)) fails Refusal.shark_out_of_sight
-  toy.apply(:toggle_route(:plant))
-  toy.apply(:toggle_route(:rock))
+  expect toy.apply(:start_or_end(:rock)) fails Refusal.shark_out_of_sight
+  toy.apply(:start_or_end(:plant))
+  toy.apply(:start_or_end(:rock))
   expect toy.boulder_count() == 0 and toy.lagoon.shark.orders == :patrol
 }
 
 test "a drag that leaves the window lays no rock out of sight" {
   var toy = Toy(Lagoon(1))
   toy.apply(:pinch(vec2(0.5, 0.5), Vec2.zero(), 2))
-  toy.apply(:start_ridge(vec2(0.5, 0.5)))
-  toy.apply(:extend_ridge(vec2(0.5, 3)))
+  (from, to) = (vec2(0.5, 0.5), vec2(0.5, 3))
+  toy.apply(:pull(Pull { tool: :rock, from, to }))
+  toy.apply(:drag(:rock, to))
   expect toy.boulder_count() == 11
 }
 
 // ## Carrying a head
-
-// A drag with Lift, which hasn't been let go yet.
-fn Toy.hold(edit self, from: Vec2, to: Vec2) {
-  @apply(:pick_up(from / floor.size))
-  @apply(:drag(to / floor.size))
-}
 
 fn Toy.has_heads_at(self, places: [Vec2]) -> Bool {
   @lagoon.reef.heads.map(head => floor.to_spot(head.at + 0.005))
@@ -149,7 +149,7 @@ fn Toy.has_heads_at(self, places: [Vec2]) -> Bool {
 test "a head stays put while its outline is carried, and then shifts by as much as the pointer did" {
   var toy = Toy(with_heads([vec2(28, 20)], stage: :large))
   (before, shark) = (copy toy.lagoon.reef.heads[0], copy toy.lagoon.shark)
-  toy.hold(vec2(29, 20), vec2(30, 20.5))
+  toy.hold(:lift, vec2(29, 20), vec2(30, 20.5))
   expect toy.lagoon.reef.heads == [before]
   expect toy.outline() == Outline { head: 0, at: vec2(29, 20.5), radius: before.radius() }
 
@@ -160,11 +160,11 @@ test "a head stays put while its outline is carried, and then shifts by as much 
 
 test "a head that's carried too close to another stays where it was" {
   var toy = Toy(with_heads([vec2(22, 20), vec2(34, 20)]))
-  toy.hold(vec2(34, 20), vec2(25.5, 20))
+  toy.hold(:lift, vec2(34, 20), vec2(25.5, 20))
   expect toy.apply(:let_go) fails Refusal.head_near_head
   expect toy.has_heads_at([vec2(22, 20), vec2(34, 20)]) and toy.outline() is none
 
-  toy.hold(vec2(34, 20), vec2(25.7, 20))
+  toy.hold(:lift, vec2(34, 20), vec2(25.7, 20))
   toy.apply(:let_go)
   expect toy.has_heads_at([vec2(22, 20), vec2(25.7, 20)])
 }
@@ -172,7 +172,7 @@ test "a head that's carried too close to another stays where it was" {
 test "a head and its outline keep a meter inside the edge" {
   (to, site) = each((vec2(0.2, 20), vec2(1, 20)), (vec2(90, 55), vec2(63, 39)))
   var toy = Toy(with_heads([vec2(20, 20)]))
-  toy.hold(vec2(20, 20), to)
+  toy.hold(:lift, vec2(20, 20), to)
   expect toy.outline()?.at == site
   toy.apply(:let_go)
   expect toy.has_heads_at([site])
@@ -181,7 +181,7 @@ test "a head and its outline keep a meter inside the edge" {
 test "a head can be moved in a full lagoon" {
   places = List.filled_by(32, k => vec2(F32(k % 8 + 1), F32(k / 8 + 1)) * 5)
   var toy = Toy(with_heads(places))
-  toy.hold(places[0], vec2(50, 30))
+  toy.hold(:lift, places[0], vec2(50, 30))
   toy.apply(:let_go)
   expect toy.has_heads_at([vec2(50, 30)] + places[1..])
 }
@@ -189,33 +189,35 @@ test "a head can be moved in a full lagoon" {
 test "a drag that starts in open water or right on rock leads the shark, and moves no head" {
   var toy = Toy(with_heads([vec2(28, 20)], stage: :large))
   lay(edit toy.lagoon, [vec2(31, 20)])
-  toy.hold(each(vec2(20, 20), vec2(30.2, 20)), vec2(28, 20))
-  toy.apply(:drag(point_of(36, 20)))
+  toy.hold(:lift, each(vec2(20, 20), vec2(30.2, 20)), vec2(28, 20))
+  toy.apply(:drag(:lift, point_of(36, 20)))
   expect toy.outline() is none
   toy.apply(:let_go)
   expect toy.has_heads_at([vec2(28, 20)]) and toy.lagoon.shark.orders == :patrol
 }
 
 test "a drag whose head is put back or taken away moves no head, and doesn't lead the shark" {
-  var toy = Toy(with_heads([vec2(28, 20), vec2(10, 10)]))
-  toy.hold(vec2(28, 20), vec2(32, 20))
-  toy.apply(each(Input.put_back, :tap(:lift, point_of(28, 20)), :arrange(:lattice)))
+  var toy = with_shark_over_head()
+  toy.lagoon.plant(vec2(10, 10), :medium)
+  toy.hold(:lift, vec2(41, 20), vec2(32, 20))
+  toy.apply(each(Input.put_away(:lift), :tap_shark(:lift), :arrange(:lattice)))
   heads = copy toy.lagoon.reef.heads
-  toy.apply(:drag(point_of(33, 20)))
+  toy.apply(:drag(:lift, point_of(33, 20)))
   expect toy.outline() is none
   toy.apply(:let_go)
-  expect toy.lagoon.reef.heads == heads and toy.lagoon.shark.orders == :stay_away
+  expect toy.lagoon.reef.heads == heads and toy.lagoon.shark == Lagoon(1).shark
 
-  toy.apply(:drag(point_of(33, 20)))
+  toy.apply(:drag(:lift, point_of(33, 20)))
   expect toy.lagoon.shark.orders == :follow
 }
 
 test "a drag keeps hold of its head as another is lifted, and as the view zooms" {
-  var toy = Toy(with_heads([vec2(10, 10), vec2(28, 20), vec2(50, 10)]))
-  toy.hold(vec2(28, 20), vec2(32, 20))
-  toy.apply(:tap(:lift, point_of(10, 10)))
+  var toy = with_shark_over_head()
+  for at in [vec2(28, 20), vec2(50, 10)] { toy.lagoon.plant(at, :medium) }
+  toy.hold(:lift, vec2(28, 20), vec2(32, 20))
+  toy.apply(:tap_shark(:lift))
   toy.apply(:pinch(vec2(0.5, 0.5), Vec2.zero(), 2))
-  toy.apply(:drag(vec2(0.75, 0.5)))
+  toy.apply(:drag(:lift, vec2(0.75, 0.5)))
   toy.apply(:let_go)
   expect toy.has_heads_at([vec2(40, 20), vec2(50, 10)])
 }
@@ -233,7 +235,7 @@ fn Toy.press(edit self, way: Vec2, times: Int) {
 
 test "the keys carry the head that the shark is over, a meter at a time, and leave its orders alone" {
   var toy = with_shark_over_head()
-  toy.apply(:toggle_route(:lift))
+  toy.apply(:start_or_end(:lift))
   toy.press(vec2(-1, 0), 3)
 
   // It stops a meter from the edge, and the first step back takes effect.
@@ -241,21 +243,23 @@ test "the keys carry the head that the shark is over, a meter at a time, and lea
   toy.press(vec2(0, 1), 1)
   expect toy.outline()?.at == vec2(38, 2) and toy.has_heads_at([vec2(41, 20)])
 
-  toy.apply(:toggle_route(:lift))
+  toy.apply(:start_or_end(:lift))
   expect toy.has_heads_at([vec2(38, 2)]) and toy.lagoon.shark == Lagoon(1).shark
 }
 
 test "once the keys' head is set down, put back or taken away, the arrows steer the shark again" {
   var toy = with_shark_over_head()
-  toy.apply(:toggle_route(:lift))
-  toy.apply(each(Input.toggle_route(:lift), :put_back, :tap_shark(:lift), :arrange(:lattice)))
+  toy.apply(:start_or_end(:lift))
+  toy.apply(
+    each(Input.start_or_end(:lift), :put_away(:lift), :tap_shark(:lift), :arrange(:lattice))
+  )
   toy.press(vec2(1, 0), 1)
   expect toy.outline() is none and toy.lagoon.shark.orders == :patrol
 }
 
 test "the keys carry no outline out of view, but can bring one back" {
   var toy = with_shark_over_head()
-  toy.apply(:toggle_route(:lift))
+  toy.apply(:start_or_end(:lift))
   toy.press(vec2(1, 0), 10)
   toy.apply(:pinch(vec2(0.5, 0.5), Vec2.zero(), 2))
   toy.press(vec2(-1, 0), 50)
@@ -264,11 +268,11 @@ test "the keys carry no outline out of view, but can bring one back" {
 
 test "D is for the shark's route unless, with Lift, it's in view over a head and has none begun" {
   var toy = with_shark_over_head()
-  for input in [Input.toggle_route(:plant), :toggle_route(:lift)] { toy.apply(input) }
+  for input in [Input.start_or_end(:plant), :start_or_end(:lift)] { toy.apply(input) }
   expect toy.outline() is none and toy.lagoon.shark.orders == :patrol
 
   toy.apply(each(Input.pinch(Vec2.zero(), Vec2.zero(), 2), :tap_shark(:lift)))
-  toy.apply(:toggle_route(:lift))
+  toy.apply(:start_or_end(:lift))
   expect toy.outline() is none and toy.lagoon.shark.orders == :follow
 }
 
@@ -276,9 +280,12 @@ test "D is for the shark's route unless, with Lift, it's in view over a head and
 
 test "a shark whose drag is taken back swims back to its patrol from where it was led" {
   var toy = Toy(Lagoon(1))
-  for input in [Input.drag(point_of(40, 18)), :drag(point_of(20, 18)), :let_go] { toy.apply(input) }
+  for input in [Input.drag(:plant, point_of(40, 18)), :drag(:plant, point_of(20, 18)), :let_go] {
+    toy.apply(input)
+  }
+
   route = copy toy.lagoon.shark.route
-  toy.apply(:drag(point_of(25, 34)))
+  toy.apply(:drag(:plant, point_of(25, 34)))
   for _ in 0..50 { toy.advance(0.1, :live_action) }
   toy.apply(:take_back)
   expect toy.lagoon.shark.route == route and toy.lagoon.shark.body.is_within(3, vec2(25, 34))
@@ -295,21 +302,21 @@ test "a shark whose drag is taken back swims back to its patrol from where it wa
 test "an order that's given during a drag isn't taken back with it" {
   (order, orders) = each((Input.send_away, Orders.stay_away), (Input.set_free, Orders.roam))
   var toy = Toy(Lagoon(1))
-  for input in [Input.steer(vec2(1, 0)), :drag(point_of(20, 18)), order] { toy.apply(input) }
-  for _ in 0..each(0, 1) { toy.apply(:drag(point_of(25, 18))) }
+  for input in [Input.steer(vec2(1, 0)), :drag(:plant, point_of(20, 18)), order] {
+    toy.apply(input)
+  }
+
+  for _ in 0..each(0, 1) { toy.apply(:drag(:plant, point_of(25, 18))) }
   toy.apply(:take_back)
   expect toy.lagoon.shark.orders == orders
 }
 
 test "a drag that's taken back doesn't revive the keys' ridge or move, once the tool has changed" {
   var toy = with_shark_over_head()
-  for input in each(
-    [Input.toggle_route(:lift), :pick_up(point_of(41, 20)), :put_back, :take_back],
-    [Input.toggle_route(:rock), :start_ridge(point_of(9, 9)), :end_ridge, :take_back_ridge],
-  ) {
-    toy.apply(input) catch _ {}  // The keys' ridge starts too close to the head.
-  }
-
+  (tool, from) = each((Tool.lift, vec2(41, 20)), (Tool.rock, vec2(9, 9)))
+  toy.apply(:start_or_end(tool)) catch _ {}  // The keys' ridge starts too close to the head.
+  toy.hold(tool, from, from)
+  for input in [Input.put_away(tool), :take_back] { toy.apply(input) }
   toy.press(vec2(1, 0), 1)
   expect toy.outline() is none and toy.lagoon.shark.orders == :patrol
 }

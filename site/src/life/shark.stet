@@ -57,10 +57,8 @@ pub fn Shark.let_go(edit self) {
   if (@route[0] - @goal).length() > widest_gap { @route += @route.reversed() }
 }
 
-// Starts a route from where it is, for `steer` to draw, or else lets go of the one that's begun.
-pub fn Shark.toggle_route(edit self) {
-  if @orders == :follow { @let_go() } else { @lead(@body.at) }
-}
+// Starts a route from where it is, for `steer` to draw.
+pub fn Shark.start_route(edit self) { @lead(@body.at) }
 
 // Adds a step in this direction to a route that's being drawn. If there's none, it sends the shark
 // a little way off, to circle there.

@@ -77,10 +77,10 @@ test "it forgets the start of a route of seven sweeps across the lagoon" {
 
 test "it patrols a route that's drawn by steering, and is steered as before once that has ended" {
   var shark = Shark()
-  shark.toggle_route()
+  shark.start_route()
   for _ in 0..8 { shark.steer(vec2(-1, 0)) }
   for _ in 0..4 { shark.steer(vec2(0, 1)) }
-  shark.toggle_route()
+  shark.let_go()
   _ = track(edit shark, 20)
   places = track(edit shark, 30)
   expect [vec2(41, 19.5), vec2(18, 19.5), vec2(18, 30.5)].all(stop => passes(places, stop))

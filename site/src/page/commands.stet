@@ -16,7 +16,7 @@ pub table Command | label: Str                            | keys: shortcuts.Keys
   swim_right      | "Steer right"                         | "right"              | true
   swim_up         | "Steer up"                            | "up"                 | true
   swim_down       | "Steer down"                          | "down"               | true
-  route           | "Start or end a route, ridge or move" | "d"                  | false
+  start_or_end    | "Start or end a route, ridge or move" | "d"                  | false
   tap_shark       | "Tap where the shark is"              | "t"                  | false
   zoom_in         | "Zoom in"                             | "i"                  | true
   zoom_out        | "Zoom out"                            | "o"                  | true
@@ -47,7 +47,7 @@ pub fn run(command: Command) {
     :swim_right => player.send(:steer(vec2(1, 0)))
     :swim_up => player.send(:steer(vec2(0, -1)))
     :swim_down => player.send(:steer(vec2(0, 1)))
-    :route => player.send(:toggle_route(player.tool))
+    :start_or_end => player.send(:start_or_end(player.tool))
     :tap_shark => player.send(:tap_shark(player.tool))
     :zoom_in => zoom(zoom_step)
     :zoom_out => zoom(1 / zoom_step)

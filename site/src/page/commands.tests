@@ -115,12 +115,10 @@ test "the keys carry a head, as Lift's hint says" {
 // A new kind of input doesn't compile until this says how it's given without a pointer.
 fn keys_for(input: Input) -> List<Text> {
   match input {
-    :tap(_, _) | :end_slip(_, _) | :tap_shark(_) => ["t"]
-    :drag(_) | :let_go | :toggle_route(_) => ["d", "left", "right", "up", "down"]
-    :start_ridge(_) | :extend_ridge(_) | :end_ridge => ["d", "left", "right", "up", "down"]
-    :pick_up(_) | :slip(_, _) => ["d"]
-    :put_back => ["1", "3", "4"]
-    :take_back | :take_back_ridge => []  // Only a finger can start one by mistake.
+    :tap(_, _) | :tap_shark(_) => ["t"]
+    :pull(_) | :drag(_, _) | :let_go | :start_or_end(_) => ["d", "left", "right", "up", "down"]
+    :put_away(_) => ["1", "2", "3", "4"]
+    :take_back => []  // Only a finger can start a drag by mistake.
     :steer(_) => ["left", "right", "up", "down"]
     :pinch(_, _, _) => ["i", "o", "shift+left", "shift+right", "shift+up", "shift+down"]
     :set_free => ["r"]

@@ -1,17 +1,18 @@
-// Turns the pointer's events into the toy's input.
+// Turns the pointer's events into the toy's input. It tells a tap from a drag or a pinch, and
+// leaves what each tool does with them to gesture.stet.
 import shading { Vec2, vec2 }
 import extra/gestures
-import ../toy { Input, Tool }
+import ../gesture { Pull, Tool }
+import ../toy { Input }
 
 const main_button = 0
 const right_button = 2
 
 const double_click_ms = 500.0
 
-// What moving the pointer does. Fingers never lift quite together, so a pinch goes on panning until
-// the last of them has. Only the toy knows whether `carry` has hold of a head, or leads the shark,
-// and whether `about_to_carry` has already slipped far enough to pick one up.
-type Grip = idle | lead | about_to_lay | lay | about_to_carry(id: Int, from: Vec2) | carry | pan
+// A press keeps the tool that was on as it began. Fingers never lift quite together, so a pinch
+// goes on panning until the last of them has.
+type Grip = idle | pressing(id: Int, tool: Tool, from: Vec2) | dragging(Tool) | panning
 
 // The position is in the window's pixels, and the time in milliseconds.
 data Click { x: F64, y: F64, time: F64 }
@@ -43,59 +44,46 @@ pub fn Hand.press(edit self, event: PointerEvent, tool: Tool) -> List<Input> {
   @pointers.press(event)
   @is_stray = @panel_click is some(click) and click.is_repeated_by(event)
   is_pinch = @pointers.count() > 1
-  undoing: List<Input> = match @grip {
-    :lay if is_pinch => [:take_back_ridge]
-    :lead | :about_to_carry(_, _) | :carry if is_pinch => [:take_back]
-    else => []
-  }
-
+  has_begun = @grip is :pressing(_, _, _) | :dragging(_)
   @grip = if is_pinch or event.button == right_button {
-    :pan
-  } else if tool == :rock {
-    :about_to_lay
-  } else if tool == :lift {
-    :about_to_carry(event.id, point_of(event))
+    :panning
   } else {
-    :lead
+    :pressing(event.id, tool, point_of(event))
   }
 
-  undoing
+  if is_pinch and has_begun { [:take_back] } else { [] }
 }
 
 pub fn Hand.move(edit self, event: PointerEvent) -> List<Input> {
-  motion = @pointers.move(event) else return @slip(event)
-  from = share_of(event, motion.x - motion.dx, motion.y - motion.dy)
+  motion = @pointers.move(event) else return @slight_pull(event)
   to = share_of(event, motion.x, motion.y)
-  match @grip {
-    :lead | :carry => [:drag(to)]
-    :about_to_lay => {
-      @grip = :lay
-      [:start_ridge(from), :extend_ridge(to)]
+  match copy @grip {
+    :pressing(_, tool, _) => {
+      @grip = :dragging(tool)
+      from = share_of(event, motion.x - motion.dx, motion.y - motion.dy)
+      [:pull(Pull { tool, from, to }), :drag(tool, to)]
     }
-    :lay => [:extend_ridge(to)]
-    :about_to_carry(_, _) => {
-      @grip = :carry
-      [:pick_up(from), :drag(to)]
-    }
-    :pan => [pinch(event, motion)]
+    :dragging(tool) => [:drag(tool, to)]
+    :panning => [pinch(event, motion)]
     :idle => []
   }
 }
 
-fn Hand.slip(self, event: PointerEvent) -> List<Input> {
-  if @grip is :about_to_carry(id, from) and id == event.id and not @is_stray {
-    [:slip(from, point_of(event))]
+fn Hand.slight_pull(self, event: PointerEvent) -> List<Input> {
+  if @grip is :pressing(id, tool, from) and id == event.id and not @is_stray {
+    [:pull(Pull { tool, from, to: point_of(event), is_slight: true })]
   } else {
     []
   }
 }
 
+// A tap is for the tool that's on as it ends.
 pub fn Hand.lift(edit self, event: PointerEvent, tool: Tool) -> List<Input> {
-  is_tap = @pointers.lift(event) and not @is_stray
-  inputs: List<Input> = match @grip {
-    :about_to_carry(_, _) if is_tap => @slip(event) + [:end_slip(tool, point_of(event))]
-    :lead | :about_to_lay if is_tap => [:tap(tool, point_of(event))]
-    else => [@let_go()]
+  is_tap = @pointers.lift(event) and not @is_stray and @grip is :pressing(_, _, _)
+  inputs: List<Input> = if is_tap {
+    @slight_pull(event) + [:tap(tool, point_of(event))]
+  } else {
+    [:let_go]
   }
 
   if @pointers.count() == 0 { @grip = :idle }
@@ -105,17 +93,13 @@ pub fn Hand.lift(edit self, event: PointerEvent, tool: Tool) -> List<Input> {
 pub fn Hand.cancel(edit self, event: PointerEvent) -> List<Input> {
   @pointers.cancel(event)
   inputs: List<Input> = match @grip {
-    :about_to_carry(_, _) => [:take_back, :let_go]
-    :carry => [:put_back, :let_go]
-    else => [@let_go()]
+    :pressing(_, _, _) => [:take_back]
+    :dragging(tool) => [:put_away(tool), :let_go]
+    :idle | :panning => [:let_go]
   }
 
   if @pointers.count() == 0 { @grip = :idle }
   inputs
-}
-
-fn Hand.let_go(self) -> Input {
-  if @grip == :lay { :end_ridge } else { :let_go }
 }
 
 pub fn pinch(event: PointerEvent, motion: gestures.Motion) -> Input {

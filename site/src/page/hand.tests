@@ -167,13 +167,8 @@ test "the right button pans with any tool, and never taps" (tool: Tool) {
   expect drag_with(1, tool, 160) == [:let_go]
 
   middle = vec2(0.5, 0.5)
-  tap: List<Input> = if tool == :lift {
-    [:slip(middle, middle), :slip(middle, middle), :end_slip(tool, middle)]
-  } else {
-    [:tap(tool, middle)]
-  }
-
-  expect drag_with(0, tool, 0) == tap
+  still = Input.pull(Pull { tool, from: middle, to: middle, is_slight: true })
+  expect drag_with(0, tool, 0) == [still, still, :tap(tool, middle)]
 }
 
 // The first finger goes 12 pixels before the second lands.
@@ -203,18 +198,18 @@ test "a pinch with an early finger zooms, and leaves the shark its route, Away o
 
 test "a right click doesn't end the route that the keys are drawing" {
   var viewer = Viewer(vec2(640, 400), :plant, has_fingers: false)
-  viewer.send([:toggle_route(:plant), :steer(vec2(-1, 0))])
+  viewer.send([:start_or_end(:plant), :steer(vec2(-1, 0))])
   before = copy viewer.toy.lagoon.shark
   viewer.press(vec2(320, 200), button: right_button)
   viewer.lift(vec2(320, 200), button: right_button)
   expect viewer.toy.lagoon.shark == before
 }
 
-type Deed = toggle_route | steer(Offset) | send_away | set_free | drag(Offset)
+type Deed = start_or_end | steer(Offset) | send_away | set_free | drag(Offset)
 
 fn Viewer.act(edit self, deed: Deed) {
   match deed {
-    :toggle_route => @send([:toggle_route(@tool)])
+    :start_or_end => @send([:start_or_end(@tool)])
     :steer(way) => @send([:steer(way.pixels().normalize_or_zero())])
     :send_away => @send([:send_away])
     :set_free => @send([:set_free])
@@ -276,7 +271,7 @@ test "whatever has been begun, panning and zooming change only the view" (
 
   // Whatever the keys were drawing goes on as it would have.
   viewer.toy.lens = undisturbed.toy.lens
-  for deed in [Deed.steer(Offset { x: 0, y: -1 }), :toggle_route] {
+  for deed in [Deed.steer(Offset { x: 0, y: -1 }), :start_or_end] {
     viewer.act(deed)
     undisturbed.act(deed)
     expect_alike(viewer.toy, undisturbed.toy)

@@ -2,9 +2,9 @@
 import icons { Icon }
 import widgets/dialog
 import widgets/shortcuts
+import ../gesture { Tool }
 import ../report { Portrait, Report }
 import ../rules/mood { utmost }
-import ../toy { Tool }
 import ./commands
 import ./player
 

@@ -5,13 +5,14 @@ import gpu
 import graphics
 import shading { vec2 }
 import widgets/toasts
+import ../gesture { Tool }
 import ../life/lagoon { Lagoon }
 import ../life/reef { most_heads }
 import ../picture/painter
 import ../report { Report }
 import ../rules/refusal { Refusal }
 import ../rules/rock { most_boulders }
-import ../toy { Input, Pace, Tool, Toy }
+import ../toy { Input, Pace, Toy }
 
 // Figures that changed on every frame would be too quick to read.
 const ms_between_reports = 250.0
@@ -30,8 +31,7 @@ pub fn attach(canvas: HTMLCanvasElement) { @screen = canvas }
 pub fn send(input: Input) { @inputs.push(input) }
 
 pub fn choose(tool: Tool) {
-  if @tool == :rock and tool != :rock { send(:end_ridge) }
-  if @tool == :lift and tool != :lift { send(:put_back) }
+  if tool != @tool { send(:put_away(@tool)) }
   @tool = tool
 }
 

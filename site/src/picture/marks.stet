@@ -2,11 +2,11 @@
 import gpu
 import graphics { RenderPass }
 import shading { Quad, Rgba, Vec2, srgb }
+import ../gesture { Outline }
 import ../life/fish { Fish }
 import ../life/floor
 import ../life/shark { Shark }
 import ../rules/rock { Rocks }
-import ../toy { Outline }
 import ./scene { Scene, share_along }
 
 // A stroke that keeps `radius` meters from a line. So it's the line itself if that's 0, and a ring
