@@ -1,4 +1,5 @@
-// The lagoon in the viewer's hands: what each touch does to it, and how its time passes.
+// The lagoon in the viewer's hands: the input that it takes, what a tap does, and how its time
+// passes. What a drag or the arrows do is in gesture.stet.
 import shading { Vec2 }
 import ./chart { Chart }
 import ./gesture { Gesture, Outline, Pull, Tool, head_to_lift, shark_in_view }
