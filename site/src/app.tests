@@ -52,6 +52,24 @@ test "a tap plants a coral head, and a halo opens round it" {
   expect count_on_ring(tab, 8, 7, 1.9, is_sand) >= 60
 }
 
+test "the README's first design gives two halos and a corridor" {
+  set_time_limit(8m)
+  tab = open_lagoon()
+  tab.click("Send the shark away")
+  tab.click("Rearrange the reefs")
+  tab.click("Open meadow")
+  wait(1s)
+  for x in [320.0, 320, 213, 213] { tap_at(tab, x, 200, unit: :pixels) }
+  watch_for(tab, 90s)
+  for x in [21.3, 32] {
+    expect count_around(tab, x, 20, 0.3, is_coral) >= 8
+    expect count_on_ring(tab, x, 20, 2.5, is_sand) >= 90
+  }
+
+  expect count_around(tab, 26.7, 20, 0.2, is_sand) >= 15
+  for y in [16.0, 24] { expect count_around(tab, 26.7, y, 0.2, is_sand) == 0 }
+}
+
 test "a right click plants nothing" {
   set_time_limit(8m)
   tab = open_lagoon()
