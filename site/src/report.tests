@@ -38,7 +38,7 @@ test "a portrait passes over a hole that's believed full, and allows for grass a
   expect Portrait.of(one, lagoon).range == Mood { ..calm.mood, scare: 1000 }.range(360)
 }
 
-test "with 221 places in the holes and 40 fish inside, there's room left for 181" {
+test "with holes for 221 fish and 40 inside, there's room left for 181" {
   var lagoon = Lagoon.settled(1)
   expect Report.of(lagoon, none).room_left == 221
 

@@ -45,7 +45,7 @@ pub fn Census.hold(edit self, reef: Reef, rocks: Rocks, edit swimmers: List<Fish
   swimmers.retain(swimmer => not swimmer.is_gone())
   send_off_homeless(rocks, edit swimmers, edit rng)
   var roll = Roll.of(reef, rocks, swimmers)
-  if roll.is_crowded() and rng.chance(roll.chance_to_thin()) { thin_crowd(edit swimmers) }
+  if roll.is_crowded() and rng.chance(roll.chance_to_thin()) { thin(edit swimmers) }
   for home in 0..reef.heads.size {
     invariant if are_sensible(old swimmers, rocks) { are_sensible(swimmers, rocks) }
     invariant count_residents(swimmers, rocks) + max(roll.vacancies, 0) <= most
@@ -104,7 +104,7 @@ fn send_off_homeless(rocks: Rocks, edit swimmers: List<Fish>, edit rng: Rng) {
   }
 }
 
-fn thin_crowd(edit swimmers: List<Fish>) {
+fn thin(edit swimmers: List<Fish>) {
   claim if are_exposed(old swimmers) { are_exposed(swimmers) }
 
   leaver = hungriest(swimmers, one => one.is_grazing()) else return

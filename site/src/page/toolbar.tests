@@ -47,7 +47,7 @@ test "after a choice from Reefs, the arrows carry a head and steer, and the keys
   wait(100ms)
   expect not is_on(tab, "Let the shark roam")
 
-  // Necklace has ten small heads, with at least 12 places each.
+  // Necklace has ten small heads, which each hold at least 12 fish.
   choose(tab, "Necklace", true)
   wait(100ms)
   expect capacity(tab) >= 120
