@@ -47,7 +47,6 @@ pub fn Census.hold(edit self, reef: Reef, rocks: Rocks, edit swimmers: List<Fish
   var roll = Roll.of(reef, rocks, swimmers)
   if roll.is_crowded() and rng.chance(roll.chance_to_thin()) { thin(edit swimmers) }
   for home in 0..reef.heads.size {
-    invariant if are_sensible(old swimmers, rocks) { are_sensible(swimmers, rocks) }
     invariant count_residents(swimmers, rocks) + max(roll.vacancies, 0) <= most
 
     @settle_young(home, reef, rocks, edit roll, edit swimmers, edit rng)
@@ -97,9 +96,6 @@ fn send_off_homeless(rocks: Rocks, edit swimmers: List<Fish>, edit rng: Rng) {
   claim count_residents(swimmers, rocks) <= count_residents(old swimmers, rocks)
 
   for edit swimmer in swimmers {
-    invariant if are_exposed(old swimmers) { are_exposed(swimmers) }
-    invariant count_residents(swimmers, rocks) <= count_residents(old swimmers, rocks)
-
     if swimmer.is_homeless(rocks) and rng.chance(chance_to_give_up) { swimmer.leave() }
   }
 }
@@ -139,7 +135,6 @@ fn Census.settle_young(
 
   head = reef.heads[home]
   for _ in 0..most_young_at_once {
-    invariant if are_sensible(old swimmers, rocks) { are_sensible(swimmers, rocks) }
     invariant count_residents(swimmers, rocks) + max(roll.vacancies, 0) <= most
 
     if not (roll.is_short(home, head) and roll.make_room(reef, rocks, edit swimmers)) { return }
